@@ -1,0 +1,18 @@
+# Notes
+
+## Open questions
+- **Do beats keep increasing across a seek?** The spec says that they're strictly increasing sample
+  positions, and also that the player seeks. Here a position is a place in the song, so the order
+  and the spacing hold from one seek to the next, and start again after each. A player that wants
+  one timeline that never goes back can seek to the position that it has already reached.
+- **How long are "slightly ahead", "a set time" and "sustained", and what is the fastest tempo?** The
+  spec gives no numbers, so each is a setting, with a default that README.md gives.
+
+## Rules that must always hold
+1. Beats come in order, and never closer together than the fastest allowed tempo.
+2. I hear of a beat before it happens, with the warning that I asked for, and not much earlier.
+3. The tempo doesn't jump, even to half or double speed, until a rival has led for the set time.
+4. Sustained silence stops the beats.
+5. After a seek, nothing that was heard before it has any effect.
+6. "Found" and "lost" take turns, and beats only come between a "found" and the next "lost".
+7. Whatever the samples are, the library doesn't crash, hang or allocate in the player's audio thread.

@@ -1,0 +1,1 @@
+// Listens to streaming music, and announces its beats slightly ahead of time.
