@@ -1,1 +1,8 @@
 // Listens to streaming music, and announces its beats slightly ahead of time.
+
+// A panic would end the player's process.
+must not panic
+
+import ./core/settings
+
+pub type Settings = settings.Settings

@@ -1,0 +1,110 @@
+// What the player chooses, and what those choices come to in frames, hops and ticks.
+
+import ./units { Period, hops_per_second, ticks_per_hop }
+
+pub data Settings {
+  // Frames a second, from 8,000 to 768,000.
+  sample_rate: Int,
+  // How many channels are interleaved in the samples, from 1 to 32.
+  channels: Int,
+  // The allowed tempos in beats a minute, somewhere from 30 to 300.
+  slowest_bpm: Int = 60,
+  fastest_bpm: Int = 200,
+  // The least warning that's given of a beat.
+  lead_ms: Int = 100,
+  // How long a rival tempo has to lead before it takes over.
+  takeover_ms: Int = 3000,
+  // How long a silence has to last to stop the beats. It can't be 0.
+  silence_ms: Int = 1500,
+}
+
+// Returns the default settings for a stream.
+export fn Settings.new(sample_rate: Int, channels: Int) -> Settings {
+  Settings { sample_rate, channels }
+}
+
+// The setting that's out of range.
+pub type BadSetting = sample_rate | channels | tempo_range | lead | takeover | silence
+
+pub const max_channels = 32
+
+pub type SampleRate = Int where 8000 <= it <= 768_000
+pub type Channels = Int where 1 <= it <= max_channels
+pub type Bpm = Int where 30 <= it <= 300
+pub type Milliseconds = Int where 0 <= it < 1 << 31
+
+// Settings that are known to be in range.
+pub data Config {
+  sample_rate: SampleRate,
+  channels: Channels,
+  slowest_bpm: Bpm,
+  fastest_bpm: Bpm,
+  lead_ms: Milliseconds,
+  takeover_ms: Milliseconds,
+  silence_ms: Milliseconds,
+} where slowest_bpm <= fastest_bpm and silence_ms > 0
+
+pub fn Config.new(settings: Settings) -> Config fails BadSetting {
+  claim if succeeds { result.settings() == settings }
+
+  sample_rate = SampleRate.of(settings.sample_rate) else fail :sample_rate
+  channels = Channels.of(settings.channels) else fail :channels
+  slowest_bpm = Bpm.of(settings.slowest_bpm) else fail :tempo_range
+  fastest_bpm = Bpm.of(settings.fastest_bpm) else fail :tempo_range
+  if slowest_bpm > fastest_bpm { fail :tempo_range }
+  lead_ms = Milliseconds.of(settings.lead_ms) else fail :lead
+  takeover_ms = Milliseconds.of(settings.takeover_ms) else fail :takeover
+  silence_ms = Milliseconds.of(settings.silence_ms) else fail :silence
+  if silence_ms == 0 { fail :silence }
+
+  Config { sample_rate, channels, slowest_bpm, fastest_bpm, lead_ms, takeover_ms, silence_ms }
+}
+
+pub spec fn Config.settings(self) -> Settings {
+  Settings {
+    sample_rate: @sample_rate,
+    channels: @channels,
+    slowest_bpm: @slowest_bpm,
+    fastest_bpm: @fastest_bpm,
+    lead_ms: @lead_ms,
+    takeover_ms: @takeover_ms,
+    silence_ms: @silence_ms,
+  }
+}
+
+pub type HopFrames = Int where 80 <= it <= 7680
+
+pub fn Config.hop_frames(self) -> HopFrames { @sample_rate / hops_per_second }
+
+// Returns the fewest frames that last at least this long.
+pub fn Config.frames_in(self, time: Milliseconds) -> Int {
+  claim 0 <= result < 1 << 41
+  claim 0 <= result * 1000 - time * @sample_rate < 1000
+
+  (time * @sample_rate).ceil_div(1000)
+}
+
+// Returns the fewest frames between two beats that aren't faster than the fastest tempo.
+pub fn Config.min_beat_gap(self) -> Int {
+  claim 0 < result < 1 << 21
+  claim 0 <= result * @fastest_bpm - 60 * @sample_rate < @fastest_bpm
+
+  (60 * @sample_rate).ceil_div(@fastest_bpm)
+}
+
+// Returns the fewest hops that last at least the takeover time.
+pub fn Config.takeover_hops(self) -> Size {
+  claim result * @hop_frames() * 1000 >= @takeover_ms * @sample_rate
+
+  @frames_in(@takeover_ms).ceil_div(@hop_frames())
+}
+
+pub fn Config.period_at(self, bpm: Bpm) -> Period { @ticks_per_minute() / bpm }
+
+pub fn Config.bpm_at(self, period: Period) -> F64 { F64(@ticks_per_minute()) / F64(period) }
+
+type TicksPerMinute = Int where 6000 * ticks_per_hop <= it <= 6120 * ticks_per_hop
+
+fn Config.ticks_per_minute(self) -> TicksPerMinute {
+  60 * ticks_per_hop * @sample_rate / @hop_frames()
+}
