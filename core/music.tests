@@ -1,0 +1,61 @@
+// Makes music for the tests, with beats at known positions.
+
+import math { tau }
+import random
+
+// The lowest rate that's allowed keeps the tests quick.
+pub const rate = 8000
+
+pub fn frames(seconds: F64) -> Size {
+  (seconds * F64(rate)).round().to_int(0, 1 << 40) else panic("a time in a test is out of range")
+}
+
+// A bar of four beats has a letter for each step: k is a kick, s a snare, h a hi-hat, n a piano
+// note, and a dot is a rest.
+pub const metronome = "ssss"
+pub const rock = "khshkhsh"
+
+pub data Song { samples: List<F32> = [], beats: List<Int> = [], rng: random.Rng = random.new(1) }
+
+pub fn Song.silence(edit self, seconds: F64) { @samples.grow_by(frames(seconds), 0.0) }
+
+pub fn Song.hiss(edit self, seconds: F64, level: F64) {
+  for _ in 0..frames(seconds) { @samples.push(F32(level * @noise())) }
+}
+
+pub fn Song.chord(edit self, seconds: F64, pitches_hz: [F64]) {
+  for at in 0..frames(seconds) {
+    @samples.push(F32(pitches_hz.sum(hz => 0.2 * (tau * hz * F64(at) / F64(rate)).sin())))
+  }
+}
+
+// Plays as many whole beats of the pattern as fit in the time.
+pub fn Song.play(edit self, pattern: Str, bpm: F64, seconds: F64) {
+  for beat in 0..frames(seconds) / frames(60.0 / bpm) { @play_beat(pattern, beat, bpm) }
+}
+
+pub fn Song.play_beat(edit self, pattern: Str, beat: Size, bpm: F64) {
+  @beats.push(@samples.size)
+  steps = pattern.size / 4
+  for step in 0..steps {
+    @hit(pattern[beat % 4 * steps + step], 60.0 / bpm / F64(steps))
+  }
+}
+
+pub fn Song.hit(edit self, letter: u8, seconds: F64) {
+  pitch_hz = 200.0 + 400.0 * @rng.float()
+  for at in 0..frames(seconds) {
+    t = F64(at) / F64(rate)
+    sample = match letter {
+      'k' => 0.7 * (tau * (55.0 * t - 2.0 * (-40.0 * t).exp() + 2.0)).sin() * (-20.0 * t).exp()
+      's' => (0.4 * @noise() + 0.3 * (tau * 190.0 * t).sin()) * (-30.0 * t).exp()
+      'h' => 0.1 * @noise() * (tau * 3400.0 * t).sin() * (-60.0 * t).exp()
+      'n' => 0.3 * (tau * pitch_hz * t).sin() * (-8.0 * t).exp()
+      else => 0.0
+    }
+
+    @samples.push(F32(sample))
+  }
+}
+
+fn Song.noise(edit self) -> F64 { 2.0 * @rng.float() - 1.0 }

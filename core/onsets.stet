@@ -1,0 +1,127 @@
+// Measures how suddenly the energy rises in four frequency bands, once in each hop.
+
+import arrays
+import math { pi }
+import ./settings { Channels, Config, max_channels }
+
+// The bands are roughly a kick drum, a snare's body, most notes' attacks, and cymbals.
+const band_count = 4
+const crossovers_hz = [150.0, 700.0, 2800.0]
+
+// Low sounds count for more, since cymbals often play between the beats.
+const band_weights = [1.0, 0.8, 0.6, 0.4]
+
+// A band has to pass its highest level in this many hops, so that the ripple of a held bass note
+// isn't a rise.
+const recent_hops = 4
+
+// A rise is a ratio of levels, so that volume doesn't matter. These shares of the band's own peak
+// and of the whole sound's are added to both levels, or a whisper after nothing would be huge.
+const own_floor = 0.3
+const shared_floor = 0.05
+
+const peak_decay = 0.997  // for each hop, which halves a peak in about 2 seconds
+const least_rise = 0.05   // Anything less is a swell or a flutter.
+const inaudible = 1e-9
+
+// A two-pole Butterworth filter in state-variable form, which is stable at any sample rate.
+type Crossover { gain: F64, scale: F64 }
+type CrossoverState { band: F64 = 0.0, low: F64 = 0.0 }
+
+const damping = 2.0.sqrt()
+
+fn Crossover.new(hz: F64, sample_rate: Int) -> Crossover {
+  gain = (pi * hz / F64(sample_rate)).tan()
+  Crossover { gain, scale: 1.0 / (1.0 + gain * (gain + damping)) }
+}
+
+// Returns the parts of the input that are below and above the crossover.
+fn Crossover.split(self, edit state: CrossoverState, input: F64) -> (F64, F64) {
+  high = (input - (@gain + damping) * state.band - state.low) * @scale
+  band = @gain * high + state.band
+  low = @gain * band + state.low
+  state = CrossoverState { band: band + @gain * high, low: low + @gain * band }
+  (low, high)
+}
+
+type Band { recent: [F64; recent_hops] = [0.0; recent_hops], peak: F64 = inaudible }
+
+// Takes the band's level in the hop that has just ended, and returns how much of a rise that is.
+fn Band.rise(edit self, level: F64, overall_peak: F64) -> F64 {
+  var before = 0.0
+  for earlier in @recent { before = max(before, earlier) }
+  for age in reverse 1..recent_hops { @recent[age] = @recent[age - 1] }
+  @recent[0] = level
+  @peak = follow_peak(@peak, level)
+
+  floor = own_floor * @peak + shared_floor * overall_peak
+  max(((level + floor) / (before + floor)).ln() - least_rise, 0.0)
+}
+
+fn follow_peak(peak: F64, level: F64) -> F64 { max(max(peak * peak_decay, level), inaudible) }
+
+// Each channel is filtered by itself, because mixing them first could cancel a sound out.
+pub type Onsets {
+  channels: Channels,
+  hop_samples: F64,
+  crossovers: [Crossover; band_count - 1],
+  states: [[CrossoverState; band_count - 1]; max_channels],
+  next_channel: Int = 0,
+  energies: [F64; band_count] = [0.0; band_count],
+  previous_energies: [F64; band_count] = [0.0; band_count],
+  bands: [Band; band_count] = [Band {}; band_count],
+  peak: F64 = inaudible,
+} where 0 <= next_channel < channels
+
+pub fn Onsets.new(config: Config) -> Onsets {
+  Onsets {
+    channels: config.channels,
+    hop_samples: F64(config.hop_frames() * config.channels),
+    crossovers: arrays.map(crossovers_hz, hz => Crossover.new(hz, config.sample_rate)),
+    states: [[CrossoverState {}; band_count - 1]; max_channels],
+  }
+}
+
+// Adds interleaved samples to the current hop. They can end in the middle of a frame.
+pub fn Onsets.hear(edit self, samples: [F32]) {
+  for sample in samples {
+    // A NaN or an infinity would stay in the filters for good, so it's heard as silence.
+    var rest = if sample.is_finite() { F64(sample) } else { 0.0 }
+    for band in 0..band_count - 1 {
+      (low, high) = @crossovers[band].split(edit @states[@next_channel][band], rest)
+      @energies[band] += low * low
+      rest = high
+    }
+
+    @energies[band_count - 1] += rest * rest
+    @next_channel = if @next_channel + 1 < @channels { @next_channel + 1 } else { 0 }
+  }
+}
+
+// Ends the hop, and returns the strength of its onset. That's 0 for steady sound, and about 3 for
+// a loud hit in every band.
+pub fn Onsets.end_hop(edit self) -> F64 {
+  @peak = follow_peak(@peak, @level(@energies.sum() + @previous_energies.sum()))
+
+  var strength = 0.0
+  for band in 0..band_count {
+    level = @level(@energies[band] + @previous_energies[band])
+    strength += band_weights[band] * @bands[band].rise(level, @peak)
+  }
+
+  @previous_energies = replace(edit @energies, [0.0; band_count])
+  @settle_filters()
+  strength
+}
+
+// A level is measured over two hops, since one is too little of a low note's wave.
+fn Onsets.level(self, energy: F64) -> F64 { (energy / (2.0 * @hop_samples)).sqrt() }
+
+// A filter that's left to ring down reaches subnormal numbers, which are very slow to compute with.
+fn Onsets.settle_filters(edit self) {
+  for channel in 0..@channels {
+    for edit state in @states[channel] {
+      if state.band.abs() + state.low.abs() < inaudible { state = CrossoverState {} }
+    }
+  }
+}
