@@ -11,3 +11,30 @@ pub const max_period = 204 * ticks_per_hop  // 30 beats a minute, even if a hop 
 
 // The time from one beat to the next, in ticks.
 pub type Period = Int where min_period <= it <= max_period
+
+// Whether `other` is within 4% of `period`, which a listener takes for the same tempo.
+pub fn is_same_tempo(period: Int, other: Int) -> Bool {
+  require 0 <= period < 1 << 32, 0 <= other < 1 << 32
+
+  25 * (other - period).abs() <= period
+}
+
+// Reads between the entries of a series that has one for each hop.
+pub fn value_at(series: [F64], ticks: Size) -> F64 {
+  require ticks / ticks_per_hop + 1 < series.size
+
+  hop = ticks / ticks_per_hop
+  share = F64(ticks % ticks_per_hop) / F64(ticks_per_hop)
+  series[hop] + share * (series[hop + 1] - series[hop])
+}
+
+// Given three scores that are `step` ticks apart, returns how far the top of a parabola through
+// them is from the middle one. It looks no further than halfway to the others.
+pub fn peak_offset(before: F64, middle: F64, after: F64, step: u16) -> Int {
+  claim result.abs() <= step / 2
+
+  bend = 2.0 * middle - before - after
+  if not (bend > 0.0) { return 0 }
+  reach = Int(step / 2)
+  (F64(step) * (after - before) / (2.0 * bend)).round().to_int_clamped(-reach, reach)
+}

@@ -1,0 +1,58 @@
+import random
+
+const config = Config {
+  sample_rate: 8000,
+  channels: 1,
+  slowest_bpm: 60,
+  fastest_bpm: 200,
+  lead_ms: 0,
+  takeover_ms: 0,
+  silence_ms: 1,
+}
+
+// Returns the guesses after ten seconds of onsets.
+fn after(strength_at: fn(Int) -> F64, allowed: Config = config) -> Guesses {
+  var history = History.new(), guesses = Guesses.new(allowed)
+  for hop in 0..1000 {
+    history.push(strength_at(hop))
+    guesses.learn(history)
+  }
+
+  guesses
+}
+
+fn click(hop: Int, bpm: Int) -> F64 {
+  if hop * bpm % 6000 < bpm { 2.0 } else { 0.0 }
+}
+
+fn Guesses.leading_bpm(self, reigning: Period? = none) -> F64 {
+  config.bpm_at(@leader(reigning) else panic("no guess leads"))
+}
+
+test "the tempo of a steady click leads" {
+  bpm = each(60, 73, 90, 120, 128, 157)
+  expect after(hop => click(hop, bpm)).leading_bpm().is_near(F64(bpm), 0.5)
+}
+
+test "a click that's faster than is allowed is followed at half speed" {
+  guesses = after(hop => click(hop, 140), Config { ..config, fastest_bpm: 100 })
+  expect guesses.leading_bpm().is_near(70.0, 0.5)
+}
+
+test "when half and double speed both fit, the one that's in use keeps the lead" {
+  guesses = after(hop => click(hop, 170))
+  bpm = each(85, 170)
+  expect guesses.leading_bpm(config.period_at(bpm)).is_near(F64(bpm), 0.5)
+}
+
+test "a tempo that doesn't fit loses the lead, though it's in use" {
+  expect after(hop => click(hop, 100)).leading_bpm(config.period_at(130)).is_near(100.0, 0.5)
+}
+
+test "nothing leads without onsets, or with random ones" {
+  expect after(_ => 0.0).leader(none) is none
+
+  var rng = random.new(each(0..5))
+  strengths = List.filled_by(1000, _ => if rng.chance(0.05) { 2.0 } else { 0.0 })
+  expect after(hop => strengths[hop]).leader(none) is none
+}
