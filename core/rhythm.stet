@@ -1,0 +1,80 @@
+// Turns a stream of onsets into a forecast of the beats.
+
+import math
+import ./contest { Contest, is_fair_change }
+import ./guesses { Guesses, scored_beats }
+import ./history { History, smoothing_delay_hops, variance_floor }
+import ./phase { Age, find_beat }
+import ./settings { Config }
+import ./units { Period, ticks_per_hop }
+
+pub type Confidence = F64 where 0.0 <= it <= 1.0
+
+// Beats are expected every `period`, and one of them was `since_beat` ticks before the hop's end.
+pub data Forecast { period: Period, since_beat: u16, confidence: Confidence }
+
+// An onset is found at the end of its hop, which is on average this long after it began.
+const onset_delay = ticks_per_hop * 3 / 4
+
+pub type Rhythm {
+  history: History,
+  guesses: Guesses,
+  pub readonly contest: Contest,
+  beat_age: Age? = none,
+}
+
+pub fn Rhythm.new(config: Config) -> Rhythm {
+  Rhythm {
+    history: History.new(),
+    guesses: Guesses.new(config),
+    contest: Contest.new(config.takeover_hops()),
+  }
+}
+
+// Takes the strength of a hop's onset. There's no forecast until a tempo has been chosen.
+pub fn Rhythm.follow(edit self, strength: F64) -> Forecast? {
+  claim is_fair_change(old @contest, @contest, @contest.takeover_hops)
+  claim @contest.takeover_hops == old @contest.takeover_hops
+  claim @contest.leaders.size == old @contest.leaders.size + 1
+  claim if result is some(forecast) { @contest.tempo == forecast.period }
+
+  @history.push(strength)
+  @guesses.learn(@history)
+  @contest.observe(@guesses.leader(@contest.tempo))
+  period = try @contest.tempo
+  age = find_beat(@history, period, @beat_age)
+  @beat_age = age
+
+  since_beat = u16(age + smoothing_delay_hops * ticks_per_hop + onset_delay)
+  Forecast { period, since_beat, confidence: @confidence(period) }
+}
+
+// The guess's score is steady but slow to fall, so the last few seconds have to agree with it.
+fn Rhythm.confidence(self, period: Period) -> Confidence {
+  fit = min(@guesses.score(period), recent_fit(@history, period))
+  if fit >= 1.0 { 1.0 } else if fit > 0.0 { fit } else { 0.0 }
+}
+
+const recent_hops = 300
+
+// Returns about 1 if the recent onsets repeat those of the beats before, and 0 if they don't.
+fn recent_fit(history: History, period: Period) -> F64 {
+  recent = history.strengths[..recent_hops]
+  recent_variance = mean_product(recent, recent)
+
+  var total = 0.0
+  for beats in 1..=scored_beats {
+    lag = (beats * period + ticks_per_hop / 2) / ticks_per_hop
+    earlier = history.strengths[lag..lag + recent_hops]
+    variance = max(recent_variance, mean_product(earlier, earlier))
+    total += mean_product(recent, earlier) / (variance + variance_floor)
+  }
+
+  total / F64(scored_beats)
+}
+
+fn mean_product(a: [F64], b: [F64]) -> F64 {
+  require a.size == b.size
+
+  math.dot(a, b) / F64(a.size)
+}
