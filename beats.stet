@@ -3,6 +3,8 @@
 // A panic would end the player's process.
 must not panic
 
+import ./core/announcer
 import ./core/settings
 
+pub type Event = announcer.Event
 pub type Settings = settings.Settings

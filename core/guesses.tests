@@ -1,14 +1,7 @@
 import random
+import ./settings { Settings }
 
-const config = Config {
-  sample_rate: 8000,
-  channels: 1,
-  slowest_bpm: 60,
-  fastest_bpm: 200,
-  lead_ms: 0,
-  takeover_ms: 0,
-  silence_ms: 1,
-}
+const config = Config.new(Settings.new(8000, 1))
 
 // Returns the guesses after ten seconds of onsets.
 fn after(strength_at: fn(Int) -> F64, allowed: Config = config) -> Guesses {

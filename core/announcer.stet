@@ -1,0 +1,141 @@
+// Decides what the player is told, and when. A forecast only proposes a beat, and the rules about
+// order, spacing and warning are all kept here.
+
+import ./rhythm { Confidence, Forecast }
+import ./settings { Config }
+import ./units { ticks_per_hop }
+
+// A stream at the highest rate would take 190,000 years to get this far.
+export const max_position = 1 << 62
+
+// A number of frames from the start of the song.
+pub type Position = Int where 0 <= it <= max_position
+
+// A beat that's still to come.
+pub data Beat {
+  // The frame that it falls on.
+  position: Int,
+  // The tempo, in beats a minute.
+  bpm: F64,
+  // From 0 to 1. It's near 1 for a drum machine, and falls as the rhythm fades.
+  confidence: Confidence,
+}
+
+// The pulse was found when the stream was at `position`.
+pub data Found { position: Position, bpm: F64 }
+
+// The pulse was lost when the stream was at `position`. Beats that are still to come are void.
+pub data Lost { position: Position, reason: LossReason }
+
+pub type LossReason = no_rhythm | silence | seek
+
+pub type Event = found(Found) | beat(Beat) | lost(Lost)
+
+// These are apart so that a confidence that hovers doesn't make the notices flicker.
+const finding_confidence = 0.25
+const losing_confidence = 0.12
+
+// A beat is announced once it's within this many hops of the least warning. It's also how far a
+// beat may be put off to give that warning or to keep its distance, before it's dropped instead.
+const slack_hops = 2
+
+type BeatPosition = Int where 0 <= it <= max_position + (1 << 42)
+
+pub type Announcer {
+  pub readonly has_pulse: Bool = false,
+  pub readonly last_beat: BeatPosition? = none,
+}
+
+// Whether a beat is after the one before it by no less than a beat of the fastest tempo.
+pub spec fn keeps_spacing(
+  config: Config,
+  before: Announcer,
+  event: Event?,
+  after: Announcer,
+) -> Bool {
+  some(:beat(beat)) = event else return after.last_beat == before.last_beat
+  if after.last_beat != beat.position { return false }
+  last = before.last_beat else return true
+  (beat.position - last) * config.fastest_bpm >= 60 * config.sample_rate
+}
+
+// Whether a beat is ahead of the stream by the lead time, and by at most 41 ms more.
+pub spec fn gives_warning(config: Config, now: Int, event: Event?) -> Bool {
+  some(:beat(beat)) = event else return true
+  ahead = (beat.position - now) * 1000
+  config.lead_ms * config.sample_rate <= ahead <= (config.lead_ms + 41) * config.sample_rate
+}
+
+// Whether "found" and "lost" take turns, with beats only between them.
+pub spec fn is_in_turn(before: Announcer, event: Event?, after: Announcer) -> Bool {
+  match event {
+    some(:found(_)) => not before.has_pulse and after.has_pulse
+    some(:beat(_)) => before.has_pulse and after.has_pulse
+    some(:lost(_)) => before.has_pulse and not after.has_pulse
+    none => before.has_pulse == after.has_pulse
+  }
+}
+
+pub fn Announcer.new() -> Announcer { Announcer {} }
+
+// Takes the forecast for the hop that ends at `now`.
+pub fn Announcer.announce(edit self, config: Config, now: Position, latest: Forecast?) -> Event? {
+  claim keeps_spacing(config, old self, result, self)
+  claim gives_warning(config, now, result)
+  claim is_in_turn(old self, result, self)
+
+  forecast = latest else return @lose(now, :no_rhythm)
+  if forecast.confidence < losing_confidence { return @lose(now, :no_rhythm) }
+
+  bpm = config.bpm_at(forecast.period)
+  if not @has_pulse {
+    if forecast.confidence < finding_confidence { return none }
+    @has_pulse = true
+    return :found(Found { position: now, bpm })
+  }
+
+  position = try @due_beat(config, now, forecast)
+  @last_beat = position
+  :beat(Beat { position, bpm, confidence: forecast.confidence })
+}
+
+// Gives up the pulse, and returns the notice of that if there was one to lose.
+pub fn Announcer.lose(edit self, now: Position, reason: LossReason) -> Event? {
+  claim not @has_pulse and @last_beat == old @last_beat
+  claim if old @has_pulse {
+    result == :lost(Lost { position: now, reason })
+  } else {
+    result is none
+  }
+
+  if not @has_pulse { return none }
+  @has_pulse = false
+  :lost(Lost { position: now, reason })
+}
+
+// Returns the position of the beat that it's time to announce. A beat stays due for a few hops,
+// and it's the gap after the last one that stops it from being announced again.
+fn Announcer.due_beat(self, config: Config, now: Position, forecast: Forecast) -> BeatPosition? {
+  slack = slack_hops * config.hop_frames()
+  soonest = now + config.frames_in(config.lead_ms)
+  predicted = first_beat_from(soonest - slack, config, now, forecast)
+  if predicted > soonest + slack { return none }
+
+  allowed = if @last_beat is some(last) {
+    max(soonest, last + config.min_beat_gap())
+  } else {
+    soonest
+  }
+
+  if allowed > predicted + slack { return none }
+  max(predicted, allowed)
+}
+
+// Returns the first beat of the forecast that isn't before the frame `start`.
+fn first_beat_from(start: Int, config: Config, now: Position, forecast: Forecast) -> Int {
+  require now - (1 << 42) <= start <= now + (1 << 42)
+
+  period = forecast.period * config.hop_frames() / ticks_per_hop
+  known_beat = now - Int(forecast.since_beat) * config.hop_frames() / ticks_per_hop
+  start + (known_beat - start).floor_mod(period)
+}
