@@ -3,8 +3,89 @@
 // A panic would end the player's process.
 must not panic
 
-import ./core/announcer
-import ./core/settings
+import ./core/announcer {
+  Announcer, Event, Position, gives_warning, is_in_turn, keeps_spacing, max_position,
+}
+import ./core/contest { is_fair_change }
+import ./core/onsets { Onsets }
+import ./core/rhythm { Rhythm }
+import ./core/settings { BadSetting, Config, Settings }
 
-pub type Event = announcer.Event
-pub type Settings = settings.Settings
+// What came of one call of `listen`.
+pub data Heard {
+  // How many of the samples were taken. Pass the rest to the next call.
+  used: Size,
+  event: Event?,
+}
+
+// The position is negative, or would pass `max_position`.
+pub type BadPosition = out_of_range
+
+// Follows one stream. It owns no memory besides its own struct.
+pub type Predictor {
+  config: Config,
+  hop_start: Position,
+  samples_in_hop: Size = 0,
+  onsets: Onsets,
+  rhythm: Rhythm,
+  announcer: Announcer,
+} where samples_in_hop < config.hop_samples()
+  claim @rhythm.contest.takeover_hops == @config.takeover_hops()
+
+// Returns a predictor for a stream that starts at frame 0.
+export fn Predictor.new(settings: Settings) -> Predictor fails BadSetting {
+  claim if succeeds { result.config.settings() == settings }
+
+  Predictor.starting_at(Config.new(settings), 0)
+}
+
+fn Predictor.starting_at(config: Config, position: Position) -> Predictor {
+  Predictor {
+    config,
+    hop_start: position,
+    onsets: Onsets.new(config),
+    rhythm: Rhythm.new(config),
+    announcer: Announcer.new(),
+  }
+}
+
+// Returns the frame that the next sample belongs to.
+export fn Predictor.position(self) -> Int { @hop_start + @samples_in_hop / @config.channels }
+
+spec fn Predictor.sample_index(self) -> Int { @hop_start * @config.channels + @samples_in_hop }
+
+// Takes interleaved samples, whose full scale is -1 to 1. It stops at the end of the current 10 ms
+// of sound, so that a call is short and has at most one event. Call it again with those it left.
+export fn Predictor.listen(edit self, samples: [F32]) -> Heard fails BadPosition {
+  claim never allocates
+  claim terminates
+  claim @config == old @config
+  claim fails == (old @hop_start + @config.hop_frames() > max_position)
+  claim if fails { identical(self, old self) }
+  claim if succeeds {
+    min(1, samples.size) <= result.used <= samples.size
+      and @sample_index() == (old self).sample_index() + result.used
+  }
+
+  claim if succeeds {
+    keeps_spacing(@config, old @announcer, result.event, @announcer)
+  }
+
+  claim if succeeds { gives_warning(@config, @position(), result.event) }
+  claim if succeeds { is_in_turn(old @announcer, result.event, @announcer) }
+  claim is_fair_change(old @rhythm.contest, @rhythm.contest, @config.takeover_hops())
+
+  hop_end = Position.of(@hop_start + @config.hop_frames()) else fail :out_of_range
+  room = @config.hop_samples() - @samples_in_hop
+  used = min(samples.size, room)
+  @onsets.hear(samples[..used])
+  if used < room {
+    @samples_in_hop += used
+    return Heard { used, event: none }
+  }
+
+  @hop_start = hop_end
+  @samples_in_hop = 0
+  forecast = @rhythm.follow(@onsets.end_hop())
+  Heard { used, event: @announcer.announce(@config, hop_end, forecast) }
+}

@@ -11,6 +11,9 @@ const guess_step = ticks_per_hop / scored_beats
 const lag_count = scored_beats * max_period / ticks_per_hop + 3
 const memory_hops = 400.0
 
+// No guess leads at first, or a fast one would win before slower ones had heard a whole bar.
+const warm_up_hops = 250
+
 // Noise seldom scores this much.
 const convincing_score = 0.2
 
@@ -27,6 +30,9 @@ pub type Guesses {
   longest: Period,
   // The running mean of the newest strength times the one that's so many hops older.
   correlations: [F64; lag_count] = [0.0; lag_count],
+  // The running mean of that older strength's square.
+  variances: [F64; lag_count] = [0.0; lag_count],
+  hops_to_warm_up: Size = warm_up_hops,
 }
 
 pub fn Guesses.new(config: Config) -> Guesses {
@@ -38,9 +44,13 @@ pub fn Guesses.new(config: Config) -> Guesses {
 
 // Call this after each hop is added to the history.
 pub fn Guesses.learn(edit self, history: History) {
+  if @hops_to_warm_up > 0 { @hops_to_warm_up -= 1 }
+
   newest = history.strengths[0]
   for lag in 0..lag_count {
-    @correlations[lag] = fade(@correlations[lag], newest * history.strengths[lag], memory_hops)
+    older = history.strengths[lag]
+    @correlations[lag] = fade(@correlations[lag], newest * older, memory_hops)
+    @variances[lag] = fade(@variances[lag], older * older, memory_hops)
   }
 }
 
@@ -49,17 +59,29 @@ pub fn Guesses.score(self, period: Size) -> F64 {
   require period <= max_period + guess_step
 
   var total = 0.0
-  for beats in 1..=scored_beats { total += value_at(@correlations, beats * period) }
-  total / F64(scored_beats) / (@correlations[0] + variance_floor)
+  for beats in 1..=scored_beats { total += @fit(beats * period) }
+  total / F64(scored_beats)
+}
+
+// Returns about 1 if the onsets are the same as they were `lag` ticks earlier.
+fn Guesses.fit(self, lag: Size) -> F64 {
+  require lag <= scored_beats * (max_period + guess_step)
+
+  // Early in a song a long lag has seen few onsets, and dividing by the newest variance alone would
+  // favor fast tempos.
+  spread = ((@variances[0] + variance_floor) * (value_at(@variances, lag) + variance_floor)).sqrt()
+  value_at(@correlations, lag) / spread
 }
 
 // Returns the best guess, unless none is convincing.
 pub fn Guesses.leader(self, reigning: Period?) -> Period? {
+  if @hops_to_warm_up > 0 { return none }
+
   var best: Period? = none, best_merit = 0.0
   for period in @shortest..=@longest by guess_step {
     score = @score(period)
     if score < convincing_score { continue }
-    merit = score * appeal(period) * loyalty(period, reigning)
+    merit = score * @bar_bonus(period) * appeal(period) * loyalty(period, reigning)
     if merit > best_merit { (best, best_merit) = (period, merit) }
   }
 
@@ -72,6 +94,10 @@ fn Guesses.refine(self, guess: Period) -> Period {
     peak_offset(@score(guess - guess_step), @score(guess), @score(guess + guess_step), guess_step)
   max(@shortest, min(guess + offset, @longest))
 }
+
+// Syncopated hits often repeat best at three quarters of a beat, but only the true beat adds up to
+// a bar of three or four that repeats.
+fn Guesses.bar_bonus(self, period: Period) -> F64 { 0.3 + max(@fit(3 * period), @fit(4 * period)) }
 
 // Returns 1 for the favorite tempo, and 0.64 for half or double that.
 fn appeal(period: Period) -> F64 {

@@ -11,9 +11,9 @@ const crossovers_hz = [150.0, 700.0, 2800.0]
 // Low sounds count for more, since cymbals often play between the beats.
 const band_weights = [1.0, 0.8, 0.6, 0.4]
 
-// A band has to pass its highest level in this many hops, so that the ripple of a held bass note
-// isn't a rise.
-const recent_hops = 4
+// A band has to pass its highest level in this many hops, so that the ripple of a held bass note,
+// or the throb of a held chord, isn't a rise.
+const recent_hops = 6
 
 // A rise is a ratio of levels, so that volume doesn't matter. These shares of the band's own peak
 // and of the whole sound's are added to both levels, or a whisper after nothing would be huge.
@@ -76,7 +76,7 @@ pub type Onsets {
 pub fn Onsets.new(config: Config) -> Onsets {
   Onsets {
     channels: config.channels,
-    hop_samples: F64(config.hop_frames() * config.channels),
+    hop_samples: F64(config.hop_samples()),
     crossovers: arrays.map(crossovers_hz, hz => Crossover.new(hz, config.sample_rate)),
     states: [[CrossoverState {}; band_count - 1]; max_channels],
   }

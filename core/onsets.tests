@@ -4,7 +4,7 @@ import ./settings { Settings }
 fn strengths(samples: [F32], channels: Int = 1) -> List<F64> {
   config = Config.new(Settings.new(rate, channels))
   var onsets = Onsets.new(config), found = List<F64>()
-  for hop in samples.chunks(config.hop_frames() * channels) {
+  for hop in samples.chunks(config.hop_samples()) {
     onsets.hear(hop)
     found.push(onsets.end_hop())
   }

@@ -7,10 +7,10 @@ import ./units { Period, max_period, peak_offset, ticks_per_hop, value_at }
 pub type Age = Int where 0 <= it <= max_period + 2 * ticks_per_hop
 
 const teeth = 8
-const tooth_decay = 0.75  // Older beats count for less, since the tempo may have drifted.
+const tooth_decay = 0.8  // Older beats count for less, since the tempo may have drifted.
 
 // Staying in step gets a head start, or the beats would hop onto the offbeats and back.
-const in_step_bonus = 1.3
+const in_step_bonus = 1.5
 
 // Returns the age of the latest beat. `previous` is what this returned for the hop before.
 pub fn find_beat(history: History, period: Period, previous: Age?) -> Age {

@@ -60,21 +60,24 @@ const recent_hops = 300
 // Returns about 1 if the recent onsets repeat those of the beats before, and 0 if they don't.
 fn recent_fit(history: History, period: Period) -> F64 {
   recent = history.strengths[..recent_hops]
-  recent_variance = mean_product(recent, recent)
+  recent_variance = covariance(recent, recent)
 
   var total = 0.0
   for beats in 1..=scored_beats {
     lag = (beats * period + ticks_per_hop / 2) / ticks_per_hop
     earlier = history.strengths[lag..lag + recent_hops]
-    variance = max(recent_variance, mean_product(earlier, earlier))
-    total += mean_product(recent, earlier) / (variance + variance_floor)
+    variance = max(recent_variance, covariance(earlier, earlier))
+    total += covariance(recent, earlier) / (variance + variance_floor)
   }
 
   total / F64(scored_beats)
 }
 
-fn mean_product(a: [F64], b: [F64]) -> F64 {
+// The means are taken out, since every strength is a little negative for a while after a rhythm
+// ends, and that would look like repetition.
+fn covariance(a: [F64], b: [F64]) -> F64 {
   require a.size == b.size
 
-  math.dot(a, b) / F64(a.size)
+  count = F64(a.size)
+  math.dot(a, b) / count - (math.sum(a) / count) * (math.sum(b) / count)
 }

@@ -76,6 +76,8 @@ pub type HopFrames = Int where 80 <= it <= 7680
 
 pub fn Config.hop_frames(self) -> HopFrames { @sample_rate / hops_per_second }
 
+pub fn Config.hop_samples(self) -> Size { @hop_frames() * @channels }
+
 // Returns the fewest frames that last at least this long.
 pub fn Config.frames_in(self, time: Milliseconds) -> Int {
   claim 0 <= result < 1 << 41

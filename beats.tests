@@ -1,0 +1,82 @@
+import ./core/announcer { Beat }
+import ./core/music { Song, frames, metronome, rate, rock }
+
+const mono = Settings.new(rate, 1)
+
+fn Predictor.push(edit self, samples: [F32]) -> List<Event> {
+  var events = List<Event>(), at = 0
+  while at < samples.size {
+    heard = @listen(samples[at..])
+    at += heard.used
+    if heard.event is some(event) { events.push(event) }
+  }
+
+  events
+}
+
+fn events_in(song: Song, settings: Settings = mono) -> List<Event> {
+  var predictor = Predictor.new(settings)
+  predictor.push(song.samples)
+}
+
+fn beats_in(events: [Event]) -> List<Beat> {
+  events.filter_map(event => if event is :beat(beat) { beat } else { none })
+}
+
+fn notices_in(events: [Event]) -> List<Event> { events.filter(event => event is not :beat(_)) }
+
+fn song_of(pattern: Str, bpm: F64, seconds: F64) -> Song {
+  var song = Song {}
+  song.play(pattern, bpm, seconds)
+  song
+}
+
+// Whether the song's beats from this time on were each announced to within 15 ms, and no others.
+fn lands_on_beats(events: [Event], song: Song, from_seconds: F64) -> Bool {
+  tolerance = frames(0.015)
+  wanted = song.beats.filter(position => position >= frames(from_seconds))
+  announced = beats_in(events)
+    .map(beat => beat.position)
+    .filter(position => wanted[0] - tolerance <= position < song.samples.size - tolerance)
+
+  announced.size == wanted.size
+    and every at in 0..wanted.size { (announced[at] - wanted[at]).abs() <= tolerance }
+}
+
+test "beats land on a steady rhythm" {
+  bpm = each(72.0, 100.0, 128.0, 141.0, 174.0)
+  song = song_of(each(metronome, rock), bpm, 12.0)
+  events = events_in(song)
+  expect notices_in(events) is [:found(found)] and found.bpm.is_near(bpm, 1.0)
+  expect lands_on_beats(events, song, 6.0)
+  expect beats_in(events).last() is some(beat) and beat.confidence > 0.5
+}
+
+test "a song that's faster than is allowed is followed at half speed" {
+  song = song_of(rock, 150.0, 12.0)
+  beats = beats_in(events_in(song, Settings { ..mono, fastest_bpm: 130 }))
+  expect beats.size > 8 and beats.all(beat => beat.bpm.is_near(75.0, 1.0))
+}
+
+test "syncopated kicks don't pull the tempo to four thirds of the beat's" {
+  beats = beats_in(events_in(song_of("khhkshkhhhkhshhh", 105.0, 15.0)))
+  expect beats.last() is some(beat) and beat.bpm.is_near(105.0, 1.0)
+}
+
+test "it makes no difference how the samples are cut into blocks" {
+  song = song_of(rock, 120.0, 5.0)
+  var stereo = List<F32>()
+  for sample in song.samples { stereo.extend([sample, sample / 2.0]) }
+
+  var whole = Predictor.new(Settings.new(rate, 2)), cut = copy whole, events = List<Event>()
+  for block in stereo.chunks(each(1, 159, 161, 4097)) { events.append(cut.push(block)) }
+  expect events.size > 2 and events == whole.push(stereo)
+  expect cut.position() == song.samples.size
+}
+
+test "an empty block changes nothing" {
+  var predictor = Predictor.new(mono)
+  expect predictor.listen([]) == Heard { used: 0, event: none } and predictor.position() == 0
+}
+
+expect Predictor.new(Settings.new(0, 2)) fails :sample_rate
