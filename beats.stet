@@ -10,6 +10,7 @@ import ./core/contest { is_fair_change }
 import ./core/onsets { Onsets }
 import ./core/rhythm { Rhythm }
 import ./core/settings { BadSetting, Config, Settings }
+import ./core/silence { Silence, ends_in_silence }
 
 // What came of one call of `listen`.
 pub data Heard {
@@ -27,10 +28,12 @@ pub type Predictor {
   hop_start: Position,
   samples_in_hop: Size = 0,
   onsets: Onsets,
+  silence: Silence,
   rhythm: Rhythm,
   announcer: Announcer,
 } where samples_in_hop < config.hop_samples()
   claim @rhythm.contest.takeover_hops == @config.takeover_hops()
+  claim @silence.needed == @config.silence_samples()
 
 // Returns a predictor for a stream that starts at frame 0.
 export fn Predictor.new(settings: Settings) -> Predictor fails BadSetting {
@@ -44,6 +47,7 @@ fn Predictor.starting_at(config: Config, position: Position) -> Predictor {
     config,
     hop_start: position,
     onsets: Onsets.new(config),
+    silence: Silence.new(config),
     rhythm: Rhythm.new(config),
     announcer: Announcer.new(),
   }
@@ -53,6 +57,10 @@ fn Predictor.starting_at(config: Config, position: Position) -> Predictor {
 export fn Predictor.position(self) -> Int { @hop_start + @samples_in_hop / @config.channels }
 
 spec fn Predictor.sample_index(self) -> Int { @hop_start * @config.channels + @samples_in_hop }
+
+spec fn Predictor.is_in_silence(self) -> Bool {
+  ends_in_silence(@silence.heard, @config.silence_samples())
+}
 
 // Takes interleaved samples, whose full scale is -1 to 1. It stops at the end of the current 10 ms
 // of sound, so that a call is short and has at most one event. Call it again with those it left.
@@ -73,12 +81,26 @@ export fn Predictor.listen(edit self, samples: [F32]) -> Heard fails BadPosition
 
   claim if succeeds { gives_warning(@config, @position(), result.event) }
   claim if succeeds { is_in_turn(old @announcer, result.event, @announcer) }
+
+  // Once a silence has lasted for the set time, the pulse is gone by the end of that hop.
+  claim if succeeds {
+    identical(@silence.heard, old @silence.heard + samples[..result.used])
+  }
+
+  claim if succeeds and @is_in_silence() {
+    result.event is none | some(:lost(_))
+      and (@hop_start == old @hop_start or not @announcer.has_pulse)
+  }
+
+  // The tempo only changes by the contest's rule, unless a silence has made us forget it.
   claim is_fair_change(old @rhythm.contest, @rhythm.contest, @config.takeover_hops())
+    or (@is_in_silence() and @rhythm.contest.tempo is none)
 
   hop_end = Position.of(@hop_start + @config.hop_frames()) else fail :out_of_range
   room = @config.hop_samples() - @samples_in_hop
   used = min(samples.size, room)
   @onsets.hear(samples[..used])
+  @silence.hear(samples[..used])
   if used < room {
     @samples_in_hop += used
     return Heard { used, event: none }
@@ -86,6 +108,13 @@ export fn Predictor.listen(edit self, samples: [F32]) -> Heard fails BadPosition
 
   @hop_start = hop_end
   @samples_in_hop = 0
-  forecast = @rhythm.follow(@onsets.end_hop())
+  strength = @onsets.end_hop()
+  if @silence.is_sustained() {
+    // What comes next may be another song, which shouldn't have to displace this one's tempo.
+    @rhythm = Rhythm.new(@config)
+    return Heard { used, event: @announcer.lose(hop_end, :silence) }
+  }
+
+  forecast = @rhythm.follow(strength)
   Heard { used, event: @announcer.announce(@config, hop_end, forecast) }
 }

@@ -80,3 +80,33 @@ test "an empty block changes nothing" {
 }
 
 expect Predictor.new(Settings.new(0, 2)) fails :sample_rate
+
+test "a sustained silence stops the beats, and the next song is found afresh" {
+  var song = song_of(rock, 120.0, 8.0)
+  song.hiss(0.01, 0.5)
+  silence_start = song.samples.size
+  song.hiss(3.0, each(0.0, 0.0009))
+  next_start = song.samples.size
+  song.play(rock, 140.0, 8.0)
+
+  events = events_in(song)
+  [:found(_), :lost(lost), :found(found)] = notices_in(events) else panic("wrong notices")
+  expect lost.reason == :silence and lost.position == silence_start + frames(1.5)
+  expect found.bpm.is_near(140.0, 1.0) and found.position - next_start < frames(4.0)
+  expect not beats_in(events)
+    .any(beat => lost.position + frames(0.14) < beat.position < found.position)
+}
+
+test "the beats carry on through a short break" {
+  var song = song_of(rock, 120.0, 8.0)
+  song.play("....", 120.0, 1.0)
+  song.play(rock, 120.0, 4.0)
+  events = events_in(song)
+  expect notices_in(events) is [:found(_)] and lands_on_beats(events, song, 6.0)
+}
+
+test "a stream that's silent from the start has no events" {
+  var song = Song {}
+  song.silence(5.0)
+  expect events_in(song).is_empty()
+}

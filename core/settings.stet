@@ -101,6 +101,8 @@ pub fn Config.takeover_hops(self) -> Size {
   @frames_in(@takeover_ms).ceil_div(@hop_frames())
 }
 
+pub fn Config.silence_samples(self) -> Size { @frames_in(@silence_ms) * @channels }
+
 pub fn Config.period_at(self, bpm: Bpm) -> Period { @ticks_per_minute() / bpm }
 
 pub fn Config.bpm_at(self, period: Period) -> F64 { F64(@ticks_per_minute()) / F64(period) }

@@ -6,6 +6,7 @@ test "the defaults come to these sizes for a CD" {
   expect config.frames_in(config.lead_ms) == 4410
   expect config.min_beat_gap() == 13_230
   expect config.takeover_hops() == 300
+  expect config.silence_samples() == 132_300
   expect config.period_at(120) == 50 * ticks_per_hop
   expect config.bpm_at(50 * ticks_per_hop) == 120.0
 }

@@ -1,0 +1,42 @@
+// Notices when every channel has been silent for long enough.
+
+import ./settings { Config }
+
+// Anything below -60 dB is silent, and so is a sample that isn't a finite number.
+fn is_audible(sample: F32) -> Bool { sample.is_finite() and sample.abs() >= 0.001 }
+
+pub type Silence {
+  // How many silent samples in a row make a sustained silence.
+  pub readonly needed: Size,
+  // How many the stream ends with, counting no further than `needed`.
+  run: Size = 0,
+  pub readonly heard: ProofOnly<List<F32>> = proof_only([]),
+}
+  claim @run <= @needed and ends_in_silence(@heard, @run)
+  claim if @run < min(@needed, @heard.size) { is_audible(@heard[@heard.size - 1 - @run]) }
+
+// Whether the last `count` samples are all silent.
+pub spec fn ends_in_silence(samples: [F32], count: Int) -> Bool {
+  0 <= count <= samples.size
+    and every at in samples.size - count..samples.size { not is_audible(samples[at]) }
+}
+
+pub fn Silence.new(config: Config) -> Silence { Silence { needed: config.silence_samples() } }
+
+pub fn Silence.hear(edit self, samples: [F32]) {
+  claim identical(@heard, old @heard + samples) and @needed == old @needed
+
+  run = match samples.find_last_where(is_audible) {
+    some(at) => samples.size - 1 - at
+    none => @run + samples.size
+  }
+
+  @run = min(run, @needed)
+  @heard = proof_only(@heard + samples)
+}
+
+pub fn Silence.is_sustained(self) -> Bool {
+  claim result == ends_in_silence(@heard, @needed)
+
+  @run == @needed
+}
