@@ -118,3 +118,23 @@ export fn Predictor.listen(edit self, samples: [F32]) -> Heard fails BadPosition
   forecast = @rhythm.follow(strength)
   Heard { used, event: @announcer.announce(@config, hop_end, forecast) }
 }
+
+// Forgets all that was heard, and takes the next sample to begin the frame at `position`. Beats
+// that were announced and are still to come are void. If there was a pulse, it returns its loss.
+export fn Predictor.seek(edit self, position: Int) -> Event? fails BadPosition {
+  claim never allocates
+  claim fails == not (0 <= position <= max_position)
+  claim if fails { identical(self, old self) }
+  claim if succeeds {
+    identical(self, Predictor.starting_at(old @config, position))
+  }
+
+  claim if succeeds {
+    @position() == position and is_in_turn(old @announcer, result, @announcer)
+  }
+
+  start = Position.of(position) else fail :out_of_range
+  notice = @announcer.lose(start, :seek)
+  self = Predictor.starting_at(@config, start)
+  notice
+}

@@ -1,4 +1,4 @@
-import ./core/announcer { Beat }
+import ./core/announcer { Beat, Lost }
 import ./core/music { Song, frames, metronome, rate, rock }
 
 const mono = Settings.new(rate, 1)
@@ -109,4 +109,37 @@ test "a stream that's silent from the start has no events" {
   var song = Song {}
   song.silence(5.0)
   expect events_in(song).is_empty()
+}
+
+test "after a seek, the beats are those of a new predictor, counted from the new position" {
+  var predictor = Predictor.new(mono)
+  _ = predictor.push(song_of(rock, 100.0, 7.0).samples + [0.5, 0.5, 0.5])
+  position = each(0, 12_345, 1 << 50)
+  expect predictor.seek(position) == :lost(Lost { position, reason: :seek })
+  expect predictor.position() == position
+
+  song = song_of(rock, 140.0, 7.0)
+  fresh = beats_in(events_in(song)).map(beat => Beat { ..beat, position: beat.position + position })
+  expect fresh.size > 5 and beats_in(predictor.push(song.samples)) == fresh
+}
+
+test "a seek without a pulse has no notice" {
+  var predictor = Predictor.new(mono)
+  expect predictor.seek(100) is none
+}
+
+test "a seek in the middle of a frame begins a whole one" {
+  var predictor = Predictor.new(Settings.new(rate, 2))
+  _ = predictor.push([0.5])
+  _ = predictor.seek(100)
+  _ = predictor.push([0.5])
+  expect predictor.position() == 100
+}
+
+test "a position that's out of range is refused" {
+  var predictor = Predictor.new(mono)
+  expect predictor.seek(each(-1, max_position + 1)) fails :out_of_range
+  expect predictor.position() == 0
+  _ = predictor.seek(max_position)
+  expect predictor.listen([0.0]) fails :out_of_range
 }

@@ -24,7 +24,8 @@ pub data Beat {
 // The pulse was found when the stream was at `position`.
 pub data Found { position: Position, bpm: F64 }
 
-// The pulse was lost when the stream was at `position`. Beats that are still to come are void.
+// The pulse was lost when the stream was at `position`, which for a seek is where it went. Beats
+// that are still to come are void.
 pub data Lost { position: Position, reason: LossReason }
 
 pub type LossReason = no_rhythm | silence | seek
