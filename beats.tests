@@ -1,5 +1,6 @@
 import ./core/announcer { Beat, Lost }
 import ./core/music { Song, frames, metronome, rate, rock }
+import ./core/settings { Bpm }
 
 const mono = Settings.new(rate, 1)
 
@@ -142,4 +143,109 @@ test "a position that's out of range is refused" {
   expect predictor.position() == 0
   _ = predictor.seek(max_position)
   expect predictor.listen([0.0]) fails :out_of_range
+}
+
+test "a new tempo takes over later by just as much as the takeover time is longer" {
+  var song = song_of(rock, 120.0, 8.0)
+  song.play(rock, 150.0, 16.0)
+  prompt = first_beat_at(150.0, events_in(song, Settings { ..mono, takeover_ms: 2000 }))
+  patient = first_beat_at(150.0, events_in(song, Settings { ..mono, takeover_ms: 6000 }))
+  expect prompt > frames(8.0 + 2.0)
+  expect (patient - prompt - frames(4.0)).abs() <= frames(0.4)
+  expect lands_on_beats(events_in(song), song, 18.0)
+}
+
+fn first_beat_at(bpm: F64, events: [Event]) -> Int {
+  beat = beats_in(events).first_where(beat => beat.bpm.is_near(bpm, 2.0)) else panic("no such beat")
+  beat.position
+}
+
+test "double-time and half-time passages don't flip the tempo" {
+  var song = song_of(metronome, 90.0, 8.0)
+  song.play("ssssssss", 90.0, 16.0)
+  song.play("s.s.", 90.0, 8.0)
+  song.play(metronome, 90.0, 4.0)
+  events = events_in(song)
+  expect notices_in(events) is [:found(_)] and lands_on_beats(events, song, 6.0)
+}
+
+test "a band that slowly speeds up is followed" {
+  var song = Song {}
+  for beat in 0..80 { song.play_beat(rock, beat, 120.0 + F64(beat) * 0.04) }
+  events = events_in(song)
+  expect notices_in(events) is [:found(_)] and lands_on_beats(events, song, 6.0)
+}
+
+test "beats are found under hiss and a held chord" {
+  var song = song_of(rock, 128.0, 12.0), hiss = Song {}, chord = Song {}
+  hiss.hiss(12.5, 0.1)
+  chord.chord(12.5, [110.0, 220.0, 330.0])
+  for at in 0..song.samples.size { song.samples[at] += hiss.samples[at] + chord.samples[at] }
+  expect lands_on_beats(events_in(song), song, 7.0)
+}
+
+type Shapeless = hiss | chord | random_notes
+
+fn Song.add_shapeless(edit self, sound: Shapeless, seconds: F64) {
+  end = @samples.size + frames(seconds)
+  match sound {
+    :hiss => @hiss(seconds, 0.3)
+    :chord => @chord(seconds, [130.8, 164.8, 196.0])
+    :random_notes => while @samples.size < end { @hit('n', 0.05 + 0.6 * @rng.float()) }
+  }
+}
+
+test "sound without a rhythm has no pulse" {
+  var song = Song {}
+  song.add_shapeless(each(Shapeless.all), 20.0)
+  expect events_in(song).is_empty()
+}
+
+test "when the rhythm disappears but the sound goes on, confidence falls and the pulse is lost" {
+  var song = song_of(rock, 120.0, 10.0)
+  song.add_shapeless(each(Shapeless.all), 15.0)
+  events = events_in(song)
+  [:found(_), :lost(lost)] = notices_in(events) else panic("wrong notices")
+  expect lost.reason == :no_rhythm and frames(10.0) < lost.position < frames(13.5)
+  expect beats_in(events).last() is some(beat) and beat.confidence < 0.5
+}
+
+type Passage = drums(Bpm) | shapeless(Shapeless) | silence | odd_sample(F32) | seek(u32)
+type Passages = List<Passage> where it.size <= 5
+
+fn sound_of(passage: Passage) -> List<F32> {
+  var song = Song {}
+  match passage {
+    :drums(bpm) => song.play(rock, F64(bpm), 6.0)
+    :shapeless(sound) => song.add_shapeless(sound, 2.0)
+    :silence => song.silence(2.0)
+    :odd_sample(sample) => song.samples.push(sample)
+    :seek(_) => {}
+  }
+
+  song.samples
+}
+
+// This sees only what a player would, so it doesn't rely on the state that the claims speak of.
+test "any stream's events keep the rules" (passages: Passages, fastest_bpm: Bpm, lead_ms: u8) {
+  var predictor = Predictor.new(Settings { ..mono, slowest_bpm: 30, fastest_bpm, lead_ms })
+  var has_pulse = false, last_beat: Int? = none
+  for passage in [Passage.drums(fastest_bpm)] + passages {
+    if passage is :seek(position) {
+      expect (predictor.seek(position) is not none) == has_pulse
+      (has_pulse, last_beat) = (false, none)
+    }
+
+    for block in sound_of(passage).chunks(1) {
+      event = predictor.listen(block).event else continue
+      expect has_pulse == (event is not :found(_))
+      has_pulse = event is not :lost(_)
+      :beat(beat) = event else continue
+      expect 0 <= (beat.position - predictor.position()) * 1000 / rate - lead_ms <= 41
+      if last_beat is some(last) { expect (beat.position - last) * fastest_bpm >= 60 * rate }
+      last_beat = beat.position
+    }
+
+    if passage is :silence { expect not has_pulse }
+  }
 }
