@@ -85,8 +85,7 @@ pub fn Onsets.new(config: Config) -> Onsets {
 // Adds interleaved samples to the current hop. They can end in the middle of a frame.
 pub fn Onsets.hear(edit self, samples: [F32]) {
   for sample in samples {
-    // A NaN or an infinity would stay in the filters for good, so it's heard as silence.
-    var rest = if sample.is_finite() { F64(sample) } else { 0.0 }
+    var rest = as_heard(sample)
     for band in 0..band_count - 1 {
       (low, high) = @crossovers[band].split(edit @states[@next_channel][band], rest)
       @energies[band] += low * low
@@ -96,6 +95,13 @@ pub fn Onsets.hear(edit self, samples: [F32]) {
     @energies[band_count - 1] += rest * rest
     @next_channel = if @next_channel + 1 < @channels { @next_channel + 1 } else { 0 }
   }
+}
+
+// A damaged stream can decode to anything. A NaN or an infinity would stay in the filters for good,
+// so it's heard as silence. A huge sample would raise the peaks for minutes, so it's clipped, as
+// playback would clip it, but with room for a decoder's overshoot.
+fn as_heard(sample: F32) -> F64 {
+  if sample.is_finite() { F64(sample).clamp(-4.0, 4.0) } else { 0.0 }
 }
 
 // Ends the hop, and returns the strength of its onset. That's 0 for steady sound, and about 3 for

@@ -57,3 +57,9 @@ test "a sample that isn't a number is heard as silence" {
   damaged[100] = each(F32.nan(), F32.infinity(), -F32.infinity())
   expect strengths(damaged) == strengths(one_hit('s'))
 }
+
+test "a sample that's absurdly loud doesn't drown out what follows" {
+  var damaged = one_hit('s')
+  damaged[100] = each(F32(1e38), F32(-1e38))
+  expect strengths(damaged)[20] > 1.0
+}

@@ -1,0 +1,168 @@
+// Calls the built library as a player would.
+#include <algorithm>
+#include <cstdio>
+#include <cstdlib>
+#include <cstring>
+#include <string>
+#include <thread>
+
+#include "beat_predictor.hpp"
+#include "drums.hpp"
+
+#define EXPECT(condition)                                                  \
+  do {                                                                     \
+    if (!(condition)) {                                                    \
+      std::fprintf(stderr, "tests.cpp:%d: %s\n", __LINE__, #condition);    \
+      std::exit(1);                                                        \
+    }                                                                      \
+  } while (false)
+
+// Keeps what a predictor says.
+struct Player {
+  explicit Player(const beats::Settings& chosen) : settings(chosen), predictor(chosen) {}
+
+  void operator()(const beats::Event& event) {
+    if (auto* found = std::get_if<beats::Found>(&event)) finds.push_back(*found);
+    if (auto* lost = std::get_if<beats::Lost>(&event)) losses.push_back(*lost);
+    if (auto* beat = std::get_if<beats::Beat>(&event)) {
+      EXPECT((beat->position - predictor.position()) * 1000 >= settings.lead_ms * settings.sample_rate);
+      positions.push_back(beat->position);
+    }
+  }
+
+  void play(const std::vector<float>& samples, int times = 1, std::size_t block = 1023) {
+    for (int time = 0; time < times; time++) {
+      for (std::size_t at = 0; at < samples.size(); at += block) {
+        predictor.push(&samples[at], std::min(block, samples.size() - at), *this);
+      }
+    }
+  }
+
+  // Expects each beat from the first that was announced until now, to within 10 ms.
+  void expect_every_beat(std::int64_t frames_per_beat, std::int64_t start = 0) const {
+    EXPECT(!positions.empty());
+    std::int64_t wanted = start + (positions[0] - start + frames_per_beat / 2) / frames_per_beat * frames_per_beat;
+    for (std::int64_t position : positions) {
+      EXPECT(std::abs(position - wanted) <= settings.sample_rate / 100);
+      wanted += frames_per_beat;
+    }
+    EXPECT(wanted > predictor.position());
+  }
+
+  beats::Settings settings;
+  beats::Predictor predictor;
+  std::vector<beats::Found> finds;
+  std::vector<std::int64_t> positions;
+  std::vector<beats::Lost> losses;
+};
+
+static const beats::Settings cd = beats::default_settings(44100, 2);
+static const std::vector<float> cd_bar = drum_bar(44100, 2, 22050);
+
+static void beats_land_at_every_sample_rate() {
+  for (std::int64_t rate : {8000, 11025, 22050, 44100, 48000, 96000, 192000}) {
+    const std::int64_t frames_per_beat = rate * 60 / 127;
+    Player player(beats::default_settings(rate, 2));
+    player.play(drum_bar(rate, 2, frames_per_beat), 8);
+    EXPECT(player.finds.size() == 1 && std::abs(player.finds[0].bpm - 127) < 1);
+    player.expect_every_beat(frames_per_beat);
+  }
+}
+
+static void the_largest_settings_work_with_a_whole_bar_at_a_time() {
+  beats::Settings settings = beats::default_settings(768000, 32);
+  settings.slowest_bpm = 30;
+  settings.fastest_bpm = 300;
+  const std::vector<float> bar = drum_bar(768000, 32, 384000);
+  Player player(settings);
+  player.play(bar, 3, bar.size());
+  player.expect_every_beat(384000);
+}
+
+static void an_hour_of_music_never_misses_a_beat() {
+  Player player(cd);
+  player.play(cd_bar, 1800);
+  EXPECT(player.finds.size() == 1 && player.losses.empty() && player.positions.size() > 7190);
+  player.expect_every_beat(22050);
+}
+
+static void silence_loses_the_pulse() {
+  Player player(cd);
+  player.play(cd_bar, 4);
+  player.play(std::vector<float>(2 * 44100), 5);
+  EXPECT(player.losses.size() == 1 && player.losses[0].reason == beats::LossReason::silence);
+  EXPECT(player.positions.back() < 44100 * 19 / 2);
+}
+
+static void a_seek_starts_again_from_its_position() {
+  Player player(cd);
+  player.play(cd_bar, 4);
+  player.predictor.seek(7777, player);
+  EXPECT(player.losses.size() == 1 && player.losses[0].reason == beats::LossReason::seek);
+  EXPECT(player.predictor.position() == 7777);
+
+  player.positions.clear();
+  player.play(cd_bar, 4);
+  EXPECT(player.finds.size() == 2);
+  player.expect_every_beat(22050, 7777);
+}
+
+static void it_recovers_from_garbage() {
+  std::mt19937 random(1);
+  std::vector<float> garbage(2 * 44100 * 2);
+  for (float& sample : garbage) {
+    const std::uint32_t bits = random();
+    std::memcpy(&sample, &bits, sizeof sample);
+  }
+
+  Player player(cd);
+  player.play(cd_bar, 4);
+  player.play(garbage);
+  player.play(cd_bar, 10);
+  player.positions.clear();
+  player.play(cd_bar, 4);
+  player.expect_every_beat(22050);
+}
+
+static void predictors_on_different_threads_agree() {
+  Player first(cd), second(cd);
+  std::thread thread([&] { first.play(cd_bar, 10); });
+  second.play(cd_bar, 10);
+  thread.join();
+  EXPECT(!first.positions.empty() && first.positions == second.positions);
+}
+
+template <class Exception, class Action>
+static std::string message_of(Action action) {
+  try {
+    action();
+  } catch (const Exception& exception) {
+    return exception.what();
+  }
+  return "nothing was thrown";
+}
+
+static void mistakes_throw() {
+  EXPECT(message_of<std::invalid_argument>([] { Player(beats::default_settings(44100, 0)); }) ==
+         "channels must be from 1 to 32");
+
+  const std::string range = "a position must be from 0 to 2^62";
+  Player player(cd);
+  EXPECT(message_of<std::out_of_range>([&] { player.predictor.seek(-1, player); }) == range);
+  player.predictor.push(nullptr, 0, player);
+  EXPECT(player.predictor.position() == 0);
+  player.predictor.seek(beats_max_position, player);
+  EXPECT(message_of<std::out_of_range>([&] { player.play(cd_bar); }) == range);
+}
+
+int main() {
+  beats_land_at_every_sample_rate();
+  the_largest_settings_work_with_a_whole_bar_at_a_time();
+  an_hour_of_music_never_misses_a_beat();
+  silence_loses_the_pulse();
+  a_seek_starts_again_from_its_position();
+  it_recovers_from_garbage();
+  predictors_on_different_threads_agree();
+  mistakes_throw();
+  std::puts("The C++ tests passed.");
+}
