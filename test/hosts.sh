@@ -1,5 +1,5 @@
 #!/bin/sh
-# Builds the library for C++, and runs the C++ tests. It runs in the package's folder.
+# Builds the library for C++, and runs the C++ tests and the demo. It runs in the package's folder.
 set -eu
 
 stet build --lib c beats.stet -o dist/c
@@ -10,3 +10,25 @@ compile() {
 
 compile tests
 dist/tests
+
+compile demo
+dist/demo > dist/demo.txt
+# The last hi-hat dies away at 65.82 s, and the silence has to last for 1.5 s.
+grep -v 'beat at' dist/demo.txt > dist/notices.txt
+diff - dist/notices.txt <<'END'
+   3.50 s  found the pulse, 120 BPM
+  60.00 s  lost the pulse: seek
+  63.50 s  found the pulse, 120 BPM
+  67.32 s  lost the pulse: silence
+END
+
+# Each beat is one sample of 0.5 as a little-endian float, and then 3,999 of silence.
+for _ in 1 2 3 4 5 6 7 8 9 10; do
+  printf '\000\000\000\077'
+  head -c 15996 /dev/zero
+done | dist/demo 8000 1 > dist/clicks.txt
+grep -q 'found the pulse, 120 BPM' dist/clicks.txt
+grep -q 'beat at 4\.50' dist/clicks.txt
+
+if dist/demo 44100 0 < /dev/null 2> dist/error.txt; then exit 1; fi
+grep -q 'channels must be from 1 to 32' dist/error.txt
