@@ -96,6 +96,15 @@ export fn Predictor.listen(edit self, samples: [F32]) -> Heard fails BadPosition
   claim is_fair_change(old @rhythm.contest, @rhythm.contest, @config.takeover_hops())
     or (@is_in_silence() and @rhythm.contest.tempo is none)
 
+  // The contest sees one leader for each hop of sound, and it's that tempo which the beats have.
+  claim @hop_start == old @hop_start or @hop_start == old @hop_start + @config.hop_frames()
+  claim @is_in_silence()
+    or @rhythm.contest.leaders.size
+      == old @rhythm.contest.leaders.size + Int(@hop_start != old @hop_start)
+  claim if succeeds and result.event is some(:beat(beat)) {
+    @rhythm.contest.tempo is some(period) and identical(beat.bpm, @config.bpm_at(period))
+  }
+
   hop_end = Position.of(@hop_start + @config.hop_frames()) else fail :out_of_range
   room = @config.hop_samples() - @samples_in_hop
   used = min(samples.size, room)

@@ -84,6 +84,9 @@ pub fn Announcer.announce(edit self, config: Config, now: Position, latest: Fore
   claim keeps_spacing(config, old self, result, self)
   claim gives_warning(config, now, result)
   claim is_in_turn(old self, result, self)
+  claim if result is some(:beat(beat)) {
+    latest is some(used) and identical(beat.bpm, config.bpm_at(used.period))
+  }
 
   forecast = latest else return @lose(now, :no_rhythm)
   if forecast.confidence < losing_confidence { return @lose(now, :no_rhythm) }

@@ -101,7 +101,12 @@ pub fn Config.takeover_hops(self) -> Size {
   @frames_in(@takeover_ms).ceil_div(@hop_frames())
 }
 
-pub fn Config.silence_samples(self) -> Size { @frames_in(@silence_ms) * @channels }
+// Returns the samples in the fewest frames that last at least the silence time.
+pub fn Config.silence_samples(self) -> Size {
+  claim 0 <= result * 1000 - @silence_ms * @sample_rate * @channels < 1000 * @channels
+
+  @frames_in(@silence_ms) * @channels
+}
 
 pub fn Config.period_at(self, bpm: Bpm) -> Period { @ticks_per_minute() / bpm }
 

@@ -3,7 +3,13 @@
 import ./settings { Config }
 
 // Anything below -60 dB is silent, and so is a sample that isn't a finite number.
-fn is_audible(sample: F32) -> Bool { sample.is_finite() and sample.abs() >= 0.001 }
+spec fn is_silent(sample: F32) -> Bool { -0.001 < sample < 0.001 or not sample.is_finite() }
+
+fn is_audible(sample: F32) -> Bool {
+  claim result == not is_silent(sample)
+
+  sample.is_finite() and sample.abs() >= 0.001
+}
 
 pub type Silence {
   // How many silent samples in a row make a sustained silence.
@@ -13,12 +19,12 @@ pub type Silence {
   pub readonly heard: ProofOnly<List<F32>> = proof_only([]),
 }
   claim @run <= @needed and ends_in_silence(@heard, @run)
-  claim if @run < min(@needed, @heard.size) { is_audible(@heard[@heard.size - 1 - @run]) }
+  claim if @run < min(@needed, @heard.size) { not is_silent(@heard[@heard.size - 1 - @run]) }
 
 // Whether the last `count` samples are all silent.
 pub spec fn ends_in_silence(samples: [F32], count: Int) -> Bool {
   0 <= count <= samples.size
-    and every at in samples.size - count..samples.size { not is_audible(samples[at]) }
+    and every at in samples.size - count..samples.size { is_silent(samples[at]) }
 }
 
 pub fn Silence.new(config: Config) -> Silence { Silence { needed: config.silence_samples() } }
