@@ -16,3 +16,16 @@
 5. After a seek, nothing that was heard before it has any effect.
 6. "Found" and "lost" take turns, and beats only come between a "found" and the next "lost".
 7. Whatever the samples are, the library doesn't crash, hang or allocate in the player's audio thread.
+
+## Other rules
+- A sample that's NaN or infinite is heard as silence, and one beyond ±4 is clipped. Neither is reported.
+- A silence has to be in every channel. Channels that are out of phase don't cancel.
+- The first tempo after the start, a seek or a sustained silence has to lead for 1 s, and not for `takeover_ms`.
+- A guess within 4% of the current tempo isn't a rival. The tempo glides toward it.
+- Losing the pulse for want of a rhythm keeps the tempo, so a different one still has to wait its turn.
+- The pulse is found at a confidence of 0.25, and lost below 0.12.
+- A beat that would be too close to the last one, or would have too little warning, is put off by up
+  to 20 ms. If that isn't enough, it's dropped.
+- Beats carry on through a silence that's shorter than `silence_ms`, unless their confidence runs out.
+- A seek only gives a `Lost` if there was a pulse, and its position is where the seek went.
+- A position past 2^62, or a time setting of 2^31 ms or more, is refused.

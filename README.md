@@ -1,3 +1,118 @@
 # Live Beat Predictor
 
-A library for C++ players that listens to streaming music and announces beats slightly ahead of time.
+A library for C++ music players. You push decoded samples, and it announces each beat slightly before
+it happens, with a confidence, so that an animation can land on it. It also says when it finds or
+loses the pulse. Playback and drawing stay with the player.
+
+## Build it and run the demo
+
+    stet release beats.stet --lib c -o dist/c
+    c++ -std=c++17 -O2 -Idist/c hosts/cpp/demo.cpp dist/c/libbeats.a -pthread -o dist/demo
+    dist/demo
+
+The demo plays itself a drum loop, with a seek and a silence, and begins:
+
+       3.50 s  found the pulse, 120 BPM
+       3.89 s  beat at 4.003 s, confidence 0.83
+       4.39 s  beat at 4.503 s, confidence 0.85
+
+To try a song, decode it to raw 32-bit floats, and give the sample rate and the number of channels:
+`dist/demo 44100 2 < song.f32`. `sh test/hosts.sh` builds and runs the C++ tests.
+
+## Use it
+Put hosts/cpp and dist/c on the include path, and link with dist/c/libbeats.a.
+
+```cpp
+#include <deque>
+
+#include "beat_predictor.hpp"
+
+class Artwork {
+ public:
+  // Samples are interleaved floats from -1 to 1, in blocks of any size.
+  void on_decoded(const float* samples, std::size_t count) { predictor_.push(samples, count, *this); }
+  void on_seek(std::int64_t frame) { predictor_.seek(frame, *this); }
+
+  void operator()(const beats::Event& event) {
+    if (auto* beat = std::get_if<beats::Beat>(&event)) coming_.push_back(*beat);
+    if (auto* lost = std::get_if<beats::Lost>(&event)) {
+      if (lost->reason == beats::LossReason::seek) coming_.clear();
+      while (!coming_.empty() && coming_.back().position > lost->position) coming_.pop_back();
+    }
+  }
+
+  // Call this as you draw. It returns how hard to pulse, which is 0 between beats.
+  double pulse(std::int64_t playing_frame) {
+    double strength = 0;
+    for (; !coming_.empty() && coming_.front().position <= playing_frame; coming_.pop_front()) {
+      strength = coming_.front().confidence;
+    }
+    return strength;
+  }
+
+ private:
+  beats::Predictor predictor_{beats::default_settings(44100, 2)};
+  std::deque<beats::Beat> coming_;
+};
+```
+
+A position counts frames (one sample for each channel) from the start of the song. Events come on
+the thread that pushes. A Predictor, like this Artwork, is for one thread at a time, so if you draw
+on another, pass the events over in a queue.
+
+| Event | It has | It means |
+|-|-|-|
+| `Found` | position, bpm | Beats will follow. |
+| `Beat` | position, bpm, confidence from 0 to 1 | A beat is coming at that position. |
+| `Lost` | position, reason (`no_rhythm`, `silence` or `seek`) | Drop the beats after that position, or all of them after a seek, and settle down. |
+
+To change a setting, edit what `default_settings` returns. One that's out of range makes the
+constructor throw `std::invalid_argument`.
+
+| Setting | Default | Range | What it is |
+|-|-|-|-|
+| `sample_rate` | | 8,000 to 768,000 | Frames a second |
+| `channels` | | 1 to 32 | |
+| `slowest_bpm`, `fastest_bpm` | 60, 200 | 30 to 300 | The allowed tempos |
+| `lead_ms` | 100 | from 0 | The least warning of a beat, counted from the last sample pushed |
+| `takeover_ms` | 3,000 | from 0 | How long a rival tempo has to lead |
+| `silence_ms` | 1,500 | from 1 | How long a silence (below -60 dB) has to last to stop the beats |
+
+## What to expect
+- A clear beat is found about 3.5 s after the start or a seek, and a faint one can take 10 s or more.
+- If the rhythm stops but the sound goes on, confidence falls, and the pulse is lost within about 3 s.
+- After a sudden change of tempo, the pulse is usually lost, and found at the new one 7 to 9 s later.
+- A slow song with busy cymbals may be followed at double speed, and a very fast one at half. Narrow
+  the allowed tempos to settle that. Heavy syncopation can put the beats on the offbeats, or now and
+  then at 4/3 of the tempo.
+- An hour of CD audio took under 8 s of one core. A Predictor is 32 KB, and has no other memory.
+
+**It has only been tried on synthesized music.** Listen to it on real songs before you ship.
+
+## How it works
+| In core/ | Its job, every 10 ms |
+|-|-|
+| onsets | Measures sudden rises of energy in four frequency bands |
+| history, guesses | Score each allowed tempo by how well the rises repeat at it, with a handicap for half and double the current speed |
+| contest | Lets the leading guess take over once it has led for long enough |
+| phase, rhythm | Find where the beats fall, and how confident to be |
+| silence | Notices a sustained silence |
+| announcer | Turns the forecast into events that are in order, spaced and early enough |
+
+## What's proved
+These hold for all samples, settings and block sizes.
+- From one seek to the next, beats are strictly increasing, and never closer than the fastest allowed tempo.
+- A beat is ahead of the samples taken so far by at least `lead_ms`, and by at most 41 ms more.
+- The beats' tempo moves by at most 0.05% in each 10 ms, unless it goes to a rival that has led (to
+  within 4%) for all of `takeover_ms`. A seek or a sustained silence forgets the tempo. Which guess
+  leads is only tested.
+- While the last `silence_ms` of samples are all silent, there's no beat and no `Found`, and the
+  pulse is lost by the end of that 10 ms.
+- After a seek, the predictor is identical to a new one at that position.
+- `Found` and `Lost` take turns, and beats only come between them.
+- Taking samples ends, and neither that nor seeking panics or allocates.
+
+## What's only tested
+That it finds a pulse at all, and that its beats land on the music's (within 15 ms, on the tests'
+drum patterns). So are the confidence, the handicap on half and double speed, that a rival does take
+over, that noise has no pulse, that block sizes make no difference, and the C++ wrapper and demo.

@@ -25,7 +25,7 @@ pub data Beat {
 pub data Found { position: Position, bpm: F64 }
 
 // The pulse was lost when the stream was at `position`, which for a seek is where it went. Beats
-// that are still to come are void.
+// after that position are void, and after a seek they all are.
 pub data Lost { position: Position, reason: LossReason }
 
 pub type LossReason = no_rhythm | silence | seek

@@ -25,7 +25,7 @@ enum class LossReason : std::uint8_t {
   seek = beats_LossReason_seek,
 };
 
-// Beats that were announced and are still to come are void.
+// Beats after `position` are void, and after a seek they all are.
 struct Lost {
   std::int64_t position;
   LossReason reason;
