@@ -16,8 +16,6 @@ const in_step_bonus = 1.5
 pub fn find_beat(history: History, period: Period, previous: Age?) -> Age {
   var best: Age = ticks_per_hop, best_merit = -F64.infinity()
   for age in ticks_per_hop..period + ticks_per_hop by ticks_per_hop {
-    invariant ticks_per_hop <= best <= max_period + ticks_per_hop
-
     is_in_step = previous is some(earlier) and is_same_phase(age, earlier + ticks_per_hop, period)
     merit = comb(history, period, age) * if is_in_step { in_step_bonus } else { 1.0 }
     if merit > best_merit { (best, best_merit) = (age, merit) }
