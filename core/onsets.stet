@@ -1,6 +1,5 @@
 // Measures how suddenly the energy rises in four frequency bands, once in each hop.
 
-import arrays
 import math { pi }
 import ./settings { Channels, Config, max_channels }
 
@@ -74,10 +73,12 @@ pub type Onsets {
 } where 0 <= next_channel < channels
 
 pub fn Onsets.new(config: Config) -> Onsets {
+  [low, middle, high] = crossovers_hz
+  rate = config.sample_rate
   Onsets {
     channels: config.channels,
     hop_samples: F64(config.hop_samples()),
-    crossovers: arrays.map(crossovers_hz, hz => Crossover.new(hz, config.sample_rate)),
+    crossovers: [Crossover.new(low, rate), Crossover.new(middle, rate), Crossover.new(high, rate)],
     states: [[CrossoverState {}; band_count - 1]; max_channels],
   }
 }
