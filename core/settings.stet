@@ -74,7 +74,12 @@ pub spec fn Config.settings(self) -> Settings {
 
 pub type HopFrames = Int where 80 <= it <= 7680
 
-pub fn Config.hop_frames(self) -> HopFrames { @sample_rate / hops_per_second }
+// Returns the most frames that fit in 10 ms.
+pub fn Config.hop_frames(self) -> HopFrames {
+  claim result * 1000 <= 10 * @sample_rate < (result + 1) * 1000
+
+  @sample_rate / hops_per_second
+}
 
 pub fn Config.hop_samples(self) -> Size { @hop_frames() * @channels }
 
