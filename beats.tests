@@ -1,5 +1,5 @@
 import ./core/announcer { Beat, Lost }
-import ./core/music { Song, frames, metronome, rate, rock }
+import ./core/music { Song, clicks, frames, metronome, rate, rock }
 import ./core/settings { Bpm }
 
 const mono = Settings.new(rate, 1)
@@ -51,6 +51,48 @@ test "beats land on a steady rhythm" {
   expect notices_in(events) is [:found(found)] and found.bpm.is_near(bpm, 1.0)
   expect lands_on_beats(events, song, 6.0)
   expect beats_in(events).last() is some(beat) and beat.confidence > 0.5
+}
+
+// Expects one "found" at this tempo and no "lost", and then a beat on each of the song's and
+// nowhere else. Returns where the pulse was found.
+fn expect_followed(events: [Event], song: Song, bpm: F64) -> Int {
+  [:found(found)] = notices_in(events) else panic("wrong notices")
+  expect found.bpm.is_near(bpm, 1.0)
+  first = beats_in(events).first() else panic("no beats")
+  expect lands_on_beats(events, song, F64(first.position) / F64(rate) - 0.015)
+  found.position
+}
+
+test "slow clicks are found at their own tempo by the ninth" {
+  (bpm, slowest_bpm) = each((60.0, 60), (64.0, 60), (50.0, 40))
+  song = song_of(clicks, bpm, 60.0)
+  events = events_in(song, Settings { ..mono, slowest_bpm })
+  expect expect_followed(events, song, bpm) <= song.beats[8]
+}
+
+test "slow clicks are found at their own tempo after a seek from fast ones" {
+  var predictor = Predictor.new(mono)
+  fast = song_of(clicks, 120.0, 10.0)
+  expect expect_followed(predictor.push(fast.samples), fast, 120.0) <= frames(3.5)
+  expect predictor.seek(800_000) == :lost(Lost { position: 800_000, reason: :seek })
+
+  var slow = song_of(clicks, 60.0, 60.0)
+  events = predictor.push(slow.samples)
+  slow.delay(800_000)
+  expect expect_followed(events, slow, 60.0) <= 864_000
+}
+
+test "clicks that drop to half time keep their beat" {
+  var song = song_of(clicks, 120.0, 10.0)
+  song.play("c.c.", 120.0, each(2.0, 20.0))
+  song.play(clicks, 120.0, 8.0)
+  expect expect_followed(events_in(song), song, 120.0) <= frames(3.5)
+}
+
+test "clicks that are slower than is allowed are followed at double speed" {
+  bpm = each(100.0, 118.0)
+  song = song_of("c.c.", bpm, 60.0)
+  expect expect_followed(events_in(song), song, bpm) <= frames(3.5)
 }
 
 test "a song that's faster than is allowed is followed at half speed" {

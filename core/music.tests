@@ -11,13 +11,20 @@ pub fn frames(seconds: F64) -> Size {
 }
 
 // A bar of four beats has a letter for each step: k is a kick, s a snare, h a hi-hat, n a piano
-// note, and a dot is a rest.
+// note, c a click of one sample, and a dot is a rest.
+pub const clicks = "cccc"
 pub const metronome = "ssss"
 pub const rock = "khshkhsh"
 
 pub data Song { samples: List<F32> = [], beats: List<Int> = [], rng: random.Rng = random.new(1) }
 
 pub fn Song.silence(edit self, seconds: F64) { @samples.grow_by(frames(seconds), 0.0) }
+
+// Moves the song to where it is in a stream that played it from this frame.
+pub fn Song.delay(edit self, start: Size) {
+  @samples = List.filled(start, F32(0.0)) + @samples
+  for edit position in @beats { position += start }
+}
 
 pub fn Song.hiss(edit self, seconds: F64, level: F64) {
   for _ in 0..frames(seconds) { @samples.push(F32(level * @noise())) }
@@ -51,6 +58,7 @@ pub fn Song.hit(edit self, letter: u8, seconds: F64) {
       's' => (0.4 * @noise() + 0.3 * (tau * 190.0 * t).sin()) * (-30.0 * t).exp()
       'h' => 0.1 * @noise() * (tau * 3400.0 * t).sin() * (-60.0 * t).exp()
       'n' => 0.3 * (tau * pitch_hz * t).sin() * (-8.0 * t).exp()
+      'c' if at == 0 => 0.5
       else => 0.0
     }
 

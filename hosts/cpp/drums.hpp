@@ -8,7 +8,7 @@
 
 // Returns one bar of kick, snare, kick, snare, with a hi-hat after each, as interleaved samples.
 inline std::vector<float> drum_bar(std::int64_t sample_rate, std::int64_t channels,
-                                   std::int64_t frames_per_beat) {
+                                   std::int64_t frames_per_beat, double hi_hat_level = 0.05) {
   const double tau = 2 * std::acos(-1.0);
   const double half_beat = 0.5 * frames_per_beat / sample_rate;
   std::minstd_rand random(1);
@@ -19,7 +19,7 @@ inline std::vector<float> drum_bar(std::int64_t sample_rate, std::int64_t channe
     const bool is_kick = frame / frames_per_beat % 2 == 0;
     double sample = is_kick ? 0.7 * std::sin(tau * 60 * t) * std::exp(-20 * t)
                             : (0.4 * noise + 0.3 * std::sin(tau * 190 * t)) * std::exp(-30 * t);
-    if (t >= half_beat) sample += 0.05 * noise * std::exp(-60 * (t - half_beat));
+    if (t >= half_beat) sample += hi_hat_level * noise * std::exp(-60 * (t - half_beat));
     samples.insert(samples.end(), channels, static_cast<float>(sample));
   }
   return samples;

@@ -69,6 +69,15 @@ static void beats_land_at_every_sample_rate() {
   }
 }
 
+static void a_slow_kick_and_snare_are_followed_at_their_own_tempo() {
+  const std::int64_t frames_per_beat = 44100 * 60 / 66;
+  Player player(cd);
+  player.play(drum_bar(44100, 2, frames_per_beat, /*hi_hat_level=*/0), 17);
+  EXPECT(player.finds.size() == 1 && std::abs(player.finds[0].bpm - 66) < 1);
+  EXPECT(player.finds[0].position <= 8 * frames_per_beat && player.losses.empty());
+  player.expect_every_beat(frames_per_beat);
+}
+
 static void the_largest_settings_work_with_a_whole_bar_at_a_time() {
   beats::Settings settings = beats::default_settings(768000, 32);
   settings.slowest_bpm = 30;
@@ -157,6 +166,7 @@ static void mistakes_throw() {
 
 int main() {
   beats_land_at_every_sample_rate();
+  a_slow_kick_and_snare_are_followed_at_their_own_tempo();
   the_largest_settings_work_with_a_whole_bar_at_a_time();
   an_hour_of_music_never_misses_a_beat();
   silence_loses_the_pulse();
