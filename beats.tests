@@ -33,8 +33,8 @@ fn song_of(pattern: Str, bpm: F64, seconds: F64) -> Song {
 }
 
 // Whether the song's beats from this time on were each announced to within 15 ms, and no others.
-fn lands_on_beats(events: [Event], song: Song, from_seconds: F64) -> Bool {
-  tolerance = frames(0.015)
+fn lands_on_beats(events: [Event], song: Song, from_seconds: F64, put_off: F64 = 0.0) -> Bool {
+  tolerance = frames(0.015 + put_off)
   wanted = song.beats.filter(position => position >= frames(from_seconds))
   announced = beats_in(events)
     .map(beat => beat.position)
@@ -68,6 +68,82 @@ test "slow clicks are found at their own tempo by the ninth" {
   song = song_of(clicks, bpm, 60.0)
   events = events_in(song, Settings { ..mono, slowest_bpm })
   expect expect_followed(events, song, bpm) <= song.beats[8]
+}
+
+table Sound      | pattern: Str {
+  click          | clicks
+  kick_and_snare | "ksks"
+  snare          | metronome
+  piano          | "nnnn"
+}
+
+type Percent = Int where 0 <= it < 100
+type EvenBpm = Int where 30 <= it <= 200
+
+// How a pulse comes to be heard. A rest and a seek are measured in percent of a beat, and a seek
+// may land in the sound of a hit.
+type Opening = start | rest(Percent) | seek(Percent) | silence
+
+// Returns the events from the opening on, and the song as the stream has it.
+fn open_with(opening: Opening, take song: Song, settings: Settings) -> (List<Event>, Song) {
+  var predictor = Predictor.new(settings), start = 0
+  beat = song.beats[1]
+  match opening {
+    :start => {}
+    :rest(percent) => song.delay(beat * percent / 100)
+    :seek(percent) => {
+      _ = predictor.push(song_of(rock, 120.0, 4.0).samples)
+      start = beat * percent / 100
+      _ = predictor.seek(start)
+    }
+    :silence => {
+      var earlier = song_of(rock, 120.0, 4.0)
+      earlier.silence(F64(settings.silence_ms) / 1000.0)
+      _ = predictor.push(earlier.samples)
+      start = predictor.position()
+      song.delay(start)
+    }
+  }
+
+  song.beats.retain(position => position >= start)
+  (predictor.push(song.samples[start..]), song)
+}
+
+fn expect_even_pulse_followed(sound: Sound, bpm: Bpm, opening: Opening, settings: Settings) {
+  var played = Song {}
+  for beat in 0..max(16, bpm / 5) { played.play_beat(sound.pattern, beat, F64(bpm)) }
+  (events, song) = open_with(opening, played, settings)
+
+  [:found(found)] = notices_in(events) else panic("wrong notices")
+  expect found.position <= if bpm >= 90 { song.beats[0] + frames(3.51) } else { song.beats[8] }
+  expect_beats_on_hits(events, song, bpm)
+}
+
+// Expects a beat on each hit from the first beat on, and no others. By NOTES.md, a tempo within 4%
+// is the same one, and a beat that's due just after the "found" may be put off by 20 ms.
+fn expect_beats_on_hits(events: [Event], song: Song, bpm: Bpm) {
+  beats = beats_in(events)
+  expect beats.size > 3 and beats.all(beat => beat.bpm.is_near(F64(bpm), 0.04 * F64(bpm)))
+  expect lands_on_beats(events, song, F64(beats[0].position) / F64(rate) - 0.035, put_off: 0.02)
+}
+
+test "any even pulse at an allowed tempo has a beat on each hit, and none between" (
+  sound: Sound,
+  bpm: EvenBpm,
+  slowest_bpm: Bpm,
+  takeover_ms: u16,
+  opening: Opening,
+) {
+  set_time_limit(120s)
+
+  // The gaps of the slowest tempos would be sustained silences by default.
+  settings = Settings { ..mono, slowest_bpm: min(slowest_bpm, bpm), takeover_ms, silence_ms: 2100 }
+  expect_even_pulse_followed(sound, bpm, opening, settings)
+}
+
+test "the sound that a seek lands in isn't taken for a hit of a faster pulse" {
+  settings = Settings { ..mono, slowest_bpm: 40 }
+  expect_even_pulse_followed(:piano, each(45, 60), :seek(each(25, 33, 50, 67)), settings)
 }
 
 test "slow clicks are found at their own tempo after a seek from fast ones" {
