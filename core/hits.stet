@@ -1,0 +1,90 @@
+// Notices when the latest hits are evenly spaced, with nothing between them.
+
+import ./settings { Config }
+import ./units { Period, max_period, ticks_per_hop }
+
+// It takes this many even gaps in a row to be sure, since syncopation often has four or five.
+const sure_gaps = 6
+
+// A weaker onset is a flutter in the background.
+const least_strength = 0.2
+
+// What comes within this many hops is part of the same hit. It's under half of the shortest beat,
+// or every other stroke of a roll could pass for a pulse.
+const hit_hops = 8
+
+// A musician's timing may add this many hops to a stretch of time, or take them away.
+const timing_hops = 3
+
+// A pause is far too long to be the gap of any tempo.
+const pause_hops = 2 * max_period / ticks_per_hop
+
+// A number of hops, counting no further than a pause.
+type Gap = Int where 0 <= it <= pause_hops
+
+type Hit { gap_before: Gap = pause_hops }
+
+pub type Hits {
+  shortest: Period,
+  longest: Period,
+  // The newest comes first.
+  latest: [Hit; sure_gaps + 2] = [Hit {}; sure_gaps + 2],
+  since_hit: Gap = pause_hops,
+}
+
+// The latest hits, as far back as they're evenly spaced.
+pub data EvenHits {
+  period: Period,
+  // How many gaps they have between them, counting no further than it takes to be sure.
+  gaps: Size,
+  // Whether the start or a pause came just before them. One hit may have come in between, since
+  // that can be an upbeat, or only the sound that a seek landed in.
+  come_first: Bool,
+}
+
+pub fn Hits.new(config: Config) -> Hits {
+  Hits {
+    shortest: config.period_at(config.fastest_bpm),
+    longest: config.period_at(config.slowest_bpm),
+  }
+}
+
+// Takes the strength of a hop's onset.
+pub fn Hits.hear(edit self, strength: F64) {
+  if @since_hit < pause_hops { @since_hit += 1 }
+  if @since_hit > hit_hops and strength >= least_strength {
+    for age in reverse 1..@latest.size { @latest[age] = @latest[age - 1] }
+    @latest[0] = Hit { gap_before: @since_hit }
+    @since_hit = 0
+  }
+}
+
+// Returns none if the next hit is overdue, or the latest ones aren't at an allowed tempo.
+pub fn Hits.even(self) -> EvenHits? {
+  last_gap = @latest[0].gap_before
+  leeway = timing_hops + last_gap / 25
+  if @since_hit > last_gap + leeway { return none }
+
+  uneven = @latest[..sure_gaps].find_where(hit => (hit.gap_before - last_gap).abs() > leeway)
+  gaps = uneven else sure_gaps
+
+  // The oldest gap isn't measured if there are others, since it may only happen to be like them.
+  period = try @allowed_period(@latest[..max(gaps - 1, 1)])
+  come_first = @latest[gaps..gaps + 2].any(hit => hit.gap_before == pause_hops)
+  EvenHits { period, gaps, come_first }
+}
+
+// Returns the mean gap before these hits, if its tempo is allowed. A musician's timing is only
+// excused at the slow end, because beats can never come closer than the fastest tempo.
+fn Hits.allowed_period(self, hits: [Hit]) -> Period? {
+  require 1 <= hits.size <= sure_gaps
+
+  var hops = 0
+  for hit in hits { hops += hit.gap_before }
+  is_too_fast = (hops + 1) * ticks_per_hop <= hits.size * @shortest
+  is_too_slow = (hops - timing_hops) * ticks_per_hop > hits.size * @longest
+  if is_too_fast or is_too_slow { return none }
+  max(@shortest, min(hops * ticks_per_hop / hits.size, @longest))
+}
+
+pub fn EvenHits.are_sure(self) -> Bool { @gaps >= sure_gaps }

@@ -1,0 +1,71 @@
+import ./settings { Settings }
+
+fn Hits.rest(edit self, hops: Int) {
+  for _ in 0..hops { @hear(0.0) }
+}
+
+// Returns what's known just after a first hit, and one more after each of these gaps.
+fn after(gaps: [Int]) -> Hits {
+  var hits = Hits.new(Config.new(Settings.new(8000, 1)))
+  hits.hear(2.0)
+  for gap in gaps {
+    hits.rest(gap - 1)
+    hits.hear(2.0)
+  }
+
+  hits
+}
+
+fn even_after(gaps: [Int]) -> EvenHits { after(gaps).even() else panic("they aren't even") }
+
+test "seven evenly spaced hits make it sure" {
+  expect after([]).even() is none
+  count = each(1..10)
+  even = even_after(List.filled(count, 80))
+  expect even.period == 80 * ticks_per_hop and even.gaps == min(count, 6)
+  expect even.are_sure() == (count >= 6)
+}
+
+test "a musician's timing is even enough, and syncopation and swing aren't" {
+  expect even_after([100, 98, 103, 99, 102, 100]).are_sure()
+  expect even_after([45, 45, 45, 60, 45, 45]).gaps == 2
+  expect even_after([36, 30, 36, 30, 36, 30]).gaps == 1
+}
+
+test "something between two hits starts the count again, unless it's a flutter" {
+  strength = each(0.1, 0.3)
+  var hits = after(List.filled(6, 100))
+  hits.rest(49)
+  hits.hear(strength)
+  hits.rest(49)
+  hits.hear(2.0)
+  expect hits.even() is some(even) and even.gaps == if strength < 0.2 { 6 } else { 2 }
+}
+
+test "a flam is one hit, and a roll has no pulse" {
+  expect even_after([5, 75, 5, 75]).period == 80 * ticks_per_hop
+  expect after(List.filled(40, each(1..=19))).even() is none
+}
+
+test "hits stop being even when the next is overdue" {
+  var hits = after(List.filled(6, 100))
+  hits.rest(107)
+  expect hits.even() is not none
+  hits.rest(1)
+  expect hits.even() is none
+}
+
+test "only hits at an allowed tempo count" {
+  gap = each(29, 30, 100, 101)
+  expect (after(List.filled(6, gap)).even() is not none) == (30 <= gap <= 100)
+}
+
+test "a first gap that's a little long doesn't make the slowest tempo too slow" {
+  expect even_after([107, 100, 100]).period == 100 * ticks_per_hop
+}
+
+test "even hits come first if at most one other came since the start or a pause" {
+  expect even_after([90]).come_first and even_after([45, 90, 90]).come_first
+  expect not even_after([45, 45, 90, 90]).come_first
+  expect even_after([45, 45, 1000, 90, 90]).come_first
+}
