@@ -1,26 +1,39 @@
 # Notes
 
 ## Open questions
-- **Do beats keep increasing across a seek?** The spec says that they're strictly increasing sample
-  positions, and also that the player seeks. Here a position is a place in the song, so the order
-  and the spacing hold from one seek to the next, and start again after each. A player that wants
-  one timeline that never goes back can seek to the position that it has already reached.
-- **How long are "slightly ahead", "a set time" and "sustained", and what is the fastest tempo?** The
-  spec gives no numbers, so each is a setting, with a default that README.md gives.
+- **Should a pulse below 40 BPM be found with the default `silence_ms`?** Its gaps can be longer than
+  1.5 s, and each is then a sustained silence. Rule 4 wins, so there are no beats. A player that
+  allows such tempos has to set `silence_ms` above its slowest beat.
+- **May fast music that opens like a slow pulse be found later?** Music of 90 BPM or more is to be
+  found with no extra wait. But if it has only played every other beat so far, nothing tells it from
+  an even pulse. Rule 8 wins, so it waits for the first hit in between, or is found at the slow tempo.
 
 ## Rules that must always hold
-1. Beats come in order, and never closer together than the fastest allowed tempo.
+1. From one seek to the next, beats come in order, and never closer together than the fastest
+   allowed tempo.
 2. I hear of a beat before it happens, with the warning that I asked for, and not much earlier.
-3. The tempo doesn't jump, even to half or double speed, until a rival has led for the set time.
+3. Once beats have begun, the tempo doesn't jump, even to half or double speed, until a rival has
+   led for the set time.
 4. Sustained silence stops the beats.
 5. After a seek, nothing that was heard before it has any effect.
 6. "Found" and "lost" take turns, and beats only come between a "found" and the next "lost".
 7. Whatever the samples are, the library doesn't crash, hang or allocate in the player's audio thread.
+8. An even pulse at an allowed tempo, with nothing between its hits, never gets a beat between them,
+   unless it's a half-time passage of a faster song.
 
 ## Other rules
 - A sample that's NaN or infinite is heard as silence, and one beyond ±4 is clipped. Neither is reported.
 - A silence has to be in every channel. Channels that are out of phase don't cancel.
 - The first tempo after the start, a seek or a sustained silence has to lead for 1 s, and not for `takeover_ms`.
+  Until beats have begun, an even pulse replaces a tempo that doesn't suit it with no wait.
+- After the start, a seek or a sustained silence, an even pulse is found at its own tempo by its ninth
+  hit. From 90 BPM up it's found at 3.5 s, even where the ninth hit comes sooner.
+- Seven hits make an even pulse, if their gaps agree to within 4% and 30 ms. Sounds within 80 ms are
+  one hit. A pulse that's up to 6 ms a beat slower than the slowest tempo counts as allowed.
+- Fewer even hits hold back a new, faster tempo if they're all that's been heard, apart from one
+  upbeat. So do three, if no onsets have come one beat of that tempo apart.
+- A half-time passage is an even pulse at half the tempo that the beats last had, even if the pulse
+  was lost in between for want of a rhythm.
 - A guess within 4% of the current tempo isn't a rival. The tempo glides toward it.
 - Losing the pulse for want of a rhythm keeps the tempo, so a different one still has to wait its turn.
 - The pulse is found at a confidence of 0.25, and lost below 0.12.

@@ -80,6 +80,11 @@ constructor throw `std::invalid_argument`.
 
 ## What to expect
 - A clear beat is found about 3.5 s after the start or a seek, and a faint one can take 10 s or more.
+- Evenly spaced hits with nothing between them are followed at their own tempo, if it's allowed. Below
+  about 70 BPM it usually waits for the seventh hit, to be sure. Below 40 BPM, raise `silence_ms` too.
+  If they're slower than is allowed, they may be followed at double speed.
+- A song that drops to half time after its pulse was found resists flipping, and keeps its beats
+  between the hits.
 - If the rhythm stops but the sound goes on, confidence falls, and the pulse is lost within about 3 s.
 - After a sudden change of tempo, the pulse is usually lost, and found at the new one 7 to 9 s later.
 - A slow song with busy cymbals may be followed at double speed, and a very fast one at half. Narrow
@@ -94,6 +99,7 @@ constructor throw `std::invalid_argument`.
 |-|-|
 | onsets | Measures sudden rises of energy in four frequency bands |
 | history, guesses | Score each allowed tempo by how well the rises repeat at it, with a handicap for half and double the current speed |
+| hits | Notices an even pulse with nothing between its hits, which rules out the guesses that don't suit it |
 | contest | Lets the leading guess take over once it has led for long enough |
 | phase, rhythm | Find where the beats fall, and how confident to be |
 | silence | Notices a sustained silence |
@@ -103,9 +109,9 @@ constructor throw `std::invalid_argument`.
 These hold for all samples, settings and block sizes.
 - From one seek to the next, beats are strictly increasing, and never closer than the fastest allowed tempo.
 - A beat is ahead of the samples taken so far by at least `lead_ms`, and by at most 41 ms more.
-- The beats' tempo moves by at most 0.05% in each 10 ms, unless it goes to a rival that has led (to
-  within 4%) for all of `takeover_ms`. A seek or a sustained silence forgets the tempo. Which guess
-  leads is only tested.
+- From the first `Found` on, the beats' tempo moves by at most 0.05% in each 10 ms, unless it goes to
+  a rival that has led (to within 4%) for all of `takeover_ms`. A seek or a sustained silence forgets
+  the tempo, and starts that again. Which guess leads is only tested.
 - While the last `silence_ms` of samples are all silent, there's no beat and no `Found`, and the
   pulse is lost by the end of that 10 ms.
 - After a seek, the predictor is identical to a new one at that position.
@@ -114,5 +120,7 @@ These hold for all samples, settings and block sizes.
 
 ## What's only tested
 That it finds a pulse at all, and that its beats land on the music's (within 15 ms, on the tests'
-drum patterns). So are the confidence, the handicap on half and double speed, that a rival does take
-over, that noise has no pulse, that block sizes make no difference, and the C++ wrapper and demo.
+drum patterns). So is the rule that an even pulse is found at its own tempo and gets no beats between
+its hits, on drawn tempos, sounds and openings. So are the confidence, the handicap on half and double
+speed, that a rival does take over, that noise has no pulse, that block sizes make no difference, and
+the C++ wrapper and demo.

@@ -33,6 +33,7 @@ pub type Predictor {
   announcer: Announcer,
 } where samples_in_hop < config.hop_samples()
   claim @rhythm.contest.takeover_hops == @config.takeover_hops()
+  claim if @announcer.has_pulse { @has_begun() }
   claim @silence.needed == @config.silence_samples()
 
 // Returns a predictor for a stream that starts at frame 0.
@@ -57,6 +58,9 @@ fn Predictor.starting_at(config: Config, position: Position) -> Predictor {
 export fn Predictor.position(self) -> Int { @hop_start + @samples_in_hop / @config.channels }
 
 spec fn Predictor.sample_index(self) -> Int { @hop_start * @config.channels + @samples_in_hop }
+
+// Whether a pulse has been found since the start, the last seek or the last sustained silence.
+spec fn Predictor.has_begun(self) -> Bool { @rhythm.announced is not none }
 
 spec fn Predictor.is_in_silence(self) -> Bool {
   ends_in_silence(@silence.heard, @config.silence_samples())
@@ -92,9 +96,12 @@ export fn Predictor.listen(edit self, samples: [F32]) -> Heard fails BadPosition
       and (@hop_start == old @hop_start or not @announcer.has_pulse)
   }
 
-  // The tempo only changes by the contest's rule, unless a silence has made us forget it.
-  claim is_fair_change(old @rhythm.contest, @rhythm.contest, @config.takeover_hops())
-    or (@is_in_silence() and @rhythm.contest.tempo is none)
+  // Once beats have begun, the tempo only changes by the contest's rule, until a silence makes us
+  // forget it.
+  claim if (old self).has_begun() {
+    (@has_begun() and is_fair_change(old @rhythm.contest, @rhythm.contest, @config.takeover_hops()))
+      or (@is_in_silence() and @rhythm.contest.tempo is none)
+  }
 
   // The contest sees one leader for each hop of sound, and it's that tempo which the beats have.
   claim @hop_start == old @hop_start or @hop_start == old @hop_start + @config.hop_frames()
@@ -125,7 +132,9 @@ export fn Predictor.listen(edit self, samples: [F32]) -> Heard fails BadPosition
   }
 
   forecast = @rhythm.follow(strength)
-  Heard { used, event: @announcer.announce(@config, hop_end, forecast) }
+  event = @announcer.announce(@config, hop_end, forecast)
+  if @announcer.has_pulse { @rhythm.mark_announced() }
+  Heard { used, event }
 }
 
 // Forgets all that was heard, and takes the next sample to begin the frame at `position`. Beats

@@ -158,6 +158,22 @@ test "slow clicks are found at their own tempo after a seek from fast ones" {
   expect expect_followed(events, slow, 60.0) <= 864_000
 }
 
+test "a slow pulse isn't doubled after a few stray notes" {
+  var song = Song {}
+  for seconds in [0.13, 0.17, 0.11] { song.hit('n', seconds) }
+  song.play(clicks, 60.0, 20.0)
+  expect expect_followed(events_in(song), song, 60.0) <= song.beats[8]
+}
+
+// At 3.5 s, the last of these has only been an upbeat and an even pulse at half its speed.
+test "a fast song's long gaps keep it waiting only while they could be a slow pulse" {
+  (beats, seconds) = each(("s.s.s.ss", 3.5), ("sss.s.s.", 3.5), ("ss.s.s.s", 3.85))
+  var song = Song {}
+  for letter in beats.repeat(2).bytes { song.hit(letter, 0.48) }
+  [:found(found)] = notices_in(events_in(song)) else panic("wrong notices")
+  expect found.bpm.is_near(125.0, 1.0) and found.position == frames(seconds)
+}
+
 test "clicks that drop to half time keep their beat" {
   var song = song_of(clicks, 120.0, 10.0)
   song.play("c.c.", 120.0, each(2.0, 20.0))

@@ -62,6 +62,12 @@ pub fn Contest.observe(edit self, leader: Period?) {
   if rival.hops_led >= wait { @tempo = rival.period } else { @rival = rival }
 }
 
+// Replaces the tempo with no wait, which is only fair if no beats have had it.
+pub fn Contest.overrule(edit self, tempo: Period?) {
+  @tempo = tempo
+  @rival = none
+}
+
 fn glide(from: Period, toward: Period) -> Period {
   step = from / glide_parts
   toward.clamp(from - step, from + step)

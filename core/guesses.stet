@@ -17,6 +17,9 @@ const warm_up_hops = 250
 // Noise seldom scores this much.
 const convincing_score = 0.2
 
+// A lag fits about this well if it parts one pair of onsets in ten.
+const heard_fit = 0.1
+
 // All else being equal, people tap at about 120 beats a minute.
 const favorite_period = 50 * ticks_per_hop
 
@@ -73,14 +76,17 @@ fn Guesses.fit(self, lag: Size) -> F64 {
   value_at(@correlations, lag) / spread
 }
 
-// Returns the best guess, unless none is convincing.
-pub fn Guesses.leader(self, reigning: Period?) -> Period? {
+// Whether some of the onsets have come just one beat of this period apart.
+pub fn Guesses.has_heard(self, period: Period) -> Bool { @fit(period) >= heard_fit }
+
+// Returns the best of the guesses that may lead, unless none of them is convincing.
+pub fn Guesses.leader(self, reigning: Period?, may_lead: fn(Period) -> Bool) -> Period? {
   if @hops_to_warm_up > 0 { return none }
 
   var best: Period? = none, best_merit = 0.0
   for period in @shortest..=@longest by guess_step {
     score = @score(period)
-    if score < convincing_score { continue }
+    if score < convincing_score or not may_lead(period) { continue }
     merit = score * @bar_bonus(period) * appeal(period) * loyalty(period, reigning)
     if merit > best_merit { (best, best_merit) = (period, merit) }
   }

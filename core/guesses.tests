@@ -19,7 +19,7 @@ fn click(hop: Int, bpm: Int) -> F64 {
 }
 
 fn Guesses.leading_bpm(self, reigning: Period? = none) -> F64 {
-  config.bpm_at(@leader(reigning) else panic("no guess leads"))
+  config.bpm_at(@leader(reigning, _ => true) else panic("no guess leads"))
 }
 
 test "the tempo of a steady click leads" {
@@ -42,10 +42,22 @@ test "a tempo that doesn't fit loses the lead, though it's in use" {
   expect after(hop => click(hop, 100)).leading_bpm(config.period_at(130)).is_near(100.0, 0.5)
 }
 
+test "the best guess that may lead does" {
+  guesses = after(hop => click(hop, 120))
+  leader = guesses.leader(none, period => period > config.period_at(100)) else panic("none leads")
+  expect config.bpm_at(leader).is_near(60.0, 0.5)
+}
+
+test "double speed scores well on slow clicks, though its beat was never heard" {
+  guesses = after(hop => click(hop, 60))
+  expect guesses.score(config.period_at(120)) > convincing_score
+  expect guesses.has_heard(config.period_at(60)) and not guesses.has_heard(config.period_at(120))
+}
+
 test "nothing leads without onsets, or with random ones" {
-  expect after(_ => 0.0).leader(none) is none
+  expect after(_ => 0.0).leader(none, _ => true) is none
 
   var rng = random.new(each(0..5))
   strengths = List.filled_by(1000, _ => if rng.chance(0.05) { 2.0 } else { 0.0 })
-  expect after(hop => strengths[hop]).leader(none) is none
+  expect after(hop => strengths[hop]).leader(none, _ => true) is none
 }

@@ -1,7 +1,7 @@
 // Notices when the latest hits are evenly spaced, with nothing between them.
 
 import ./settings { Config }
-import ./units { Period, max_period, ticks_per_hop }
+import ./units { Period, is_same_tempo, max_period, ticks_per_hop }
 
 // It takes this many even gaps in a row to be sure, since syncopation often has four or five.
 const sure_gaps = 6
@@ -88,3 +88,9 @@ fn Hits.allowed_period(self, hits: [Hit]) -> Period? {
 }
 
 pub fn EvenHits.are_sure(self) -> Bool { @gaps >= sure_gaps }
+
+// Whether beats with this period would all land on these hits.
+pub fn EvenHits.carry(self, period: Period) -> Bool {
+  hits_per_beat = (period + @period / 2) / @period
+  is_same_tempo(hits_per_beat * @period, period)
+}

@@ -69,3 +69,9 @@ test "even hits come first if at most one other came since the start or a pause"
   expect not even_after([45, 45, 90, 90]).come_first
   expect even_after([45, 45, 1000, 90, 90]).come_first
 }
+
+test "hits carry beats on each of them or on every few, and no others" {
+  even = even_after([60, 60])
+  expect even.carry(each(58, 60, 62, 120, 180) * ticks_per_hop)
+  expect not even.carry(each(20, 30, 40, 57, 63, 90) * ticks_per_hop)
+}

@@ -4,9 +4,10 @@ import math
 import ./contest { Contest, is_fair_change }
 import ./guesses { Guesses, scored_beats }
 import ./history { History, smoothing_delay_hops, variance_floor }
+import ./hits { EvenHits, Hits }
 import ./phase { Age, find_beat }
 import ./settings { Config }
-import ./units { Period, ticks_per_hop }
+import ./units { Period, is_same_tempo, ticks_per_hop }
 
 pub type Confidence = F64 where 0.0 <= it <= 1.0
 
@@ -19,7 +20,10 @@ const onset_delay = ticks_per_hop * 3 / 4
 pub type Rhythm {
   history: History,
   guesses: Guesses,
+  hits: Hits,
   pub readonly contest: Contest,
+  // The tempo that the player was last given, once beats have begun.
+  pub readonly announced: Period? = none,
   beat_age: Age? = none,
 }
 
@@ -27,26 +31,70 @@ pub fn Rhythm.new(config: Config) -> Rhythm {
   Rhythm {
     history: History.new(),
     guesses: Guesses.new(config),
+    hits: Hits.new(config),
     contest: Contest.new(config.takeover_hops()),
   }
 }
 
-// Takes the strength of a hop's onset. There's no forecast until a tempo has been chosen.
+// Takes the strength of a hop's onset. There's no forecast until a tempo has been chosen, and none
+// at a new tempo that doesn't suit the hits.
 pub fn Rhythm.follow(edit self, strength: F64) -> Forecast? {
-  claim is_fair_change(old @contest, @contest, @contest.takeover_hops)
+  claim @announced == old @announced
+  claim if @announced is not none {
+    is_fair_change(old @contest, @contest, @contest.takeover_hops)
+  }
+
   claim @contest.takeover_hops == old @contest.takeover_hops
   claim @contest.leaders.size == old @contest.leaders.size + 1
   claim if result is some(forecast) { @contest.tempo == forecast.period }
 
   @history.push(strength)
   @guesses.learn(@history)
-  @contest.observe(@guesses.leader(@contest.tempo))
+  @hits.hear(strength)
+  even = @hits.even()
+  @choose_tempo(even)
   period = try @contest.tempo
   age = find_beat(@history, period, @beat_age)
   @beat_age = age
+  if not @is_announced(period) and not @suits(period, even) { return none }
 
   since_beat = u16(age + smoothing_delay_hops * ticks_per_hop + onset_delay)
   Forecast { period, since_beat, confidence: @confidence(period) }
+}
+
+// Call this after each hop in which the player has a pulse.
+pub fn Rhythm.mark_announced(edit self) { @announced = @contest.tempo }
+
+fn Rhythm.is_announced(self, period: Period) -> Bool {
+  @announced is some(announced) and is_same_tempo(announced, period)
+}
+
+fn Rhythm.choose_tempo(edit self, even: EvenHits?) {
+  has_begun = @announced is not none
+
+  // Until beats begin, a mere doubt leaves the contest alone. If the next hit clears it, the tempo
+  // that was held back has then lost no time.
+  heeded = if has_begun or (even is some(hits) and hits.are_sure()) { even } else { none }
+  leader = @guesses.leader(@contest.tempo, guess => @suits(guess, heeded))
+  @contest.observe(leader)
+  if not has_begun and @contest.tempo is some(tempo) and not @suits(tempo, heeded) {
+    @contest.overrule(leader)
+  }
+}
+
+// Whether beats may have this period, given the even hits that were just heard, if any.
+fn Rhythm.suits(self, period: Period, even: EvenHits?) -> Bool {
+  hits = even else return true
+  if hits.carry(period) { return true }
+
+  is_announced = @is_announced(period)
+  is_half_time = is_announced and is_same_tempo(hits.period, 2 * period)
+  if hits.are_sure() { return is_half_time }
+
+  // A few long gaps may only be a sparse bar. They cast doubt on a faster tempo if they're all that
+  // there's been, or if its own beat was never heard.
+  is_in_doubt = hits.come_first or (hits.gaps >= 2 and not @guesses.has_heard(period))
+  is_announced or period > hits.period or not is_in_doubt
 }
 
 // The guess's score is steady but slow to fall, so the last few seconds have to agree with it.
