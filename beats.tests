@@ -294,6 +294,19 @@ fn first_beat_at(bpm: F64, events: [Event]) -> Int {
   beat.position
 }
 
+test "the old tempo's beats stop between even hits while their tempo waits to take over" {
+  var song = song_of(rock, 100.0, 8.0)
+  change = song.beats.size
+  song.play(clicks, 150.0, 24.0)
+  events = events_in(song, Settings { ..mono, takeover_ms: 10_000 })
+  expect first_beat_at(150.0, events) > song.beats[change] + frames(10.0)
+  expect_beats_on_hits(beats_after(events, song.beats[change + 8]), song, 150)
+}
+
+fn beats_after(events: [Event], position: Int) -> List<Event> {
+  events.filter(event => event is :beat(beat) and beat.position > position)
+}
+
 test "double-time and half-time passages don't flip the tempo" {
   var song = song_of(metronome, 90.0, 8.0)
   song.play("ssssssss", 90.0, 16.0)
