@@ -303,6 +303,51 @@ test "the old tempo's beats stop between even hits while their tempo waits to ta
   expect_beats_on_hits(beats_after(events, song.beats[change + 8]), song, 150)
 }
 
+// Tempos in a simple ratio share many of their beats, so they're the hardest to tell apart.
+table Ratio    | times: F64 {
+  same         | 1.0
+  double       | 2.0
+  triple       | 3.0
+  three_halves | 1.5
+  two_thirds   | 2.0 / 3.0
+  four_thirds  | 4.0 / 3.0
+  unrelated    | 1.13
+}
+
+type OldBpm = Int where 60 <= it <= 130
+
+fn expect_no_beats_between(old_bpm: Bpm, bpm: F64, rest: Percent, takeover_ms: Int) {
+  var song = song_of(metronome, F64(old_bpm), 7.0)
+  gap = frames(60.0 / bpm)
+  song.samples.grow_by(gap * rest / 100, 0.0)
+  change = song.beats.size
+  for beat in 0..18 { song.play_beat(clicks, beat, bpm) }
+
+  settings = Settings { ..mono, slowest_bpm: 40, fastest_bpm: 300, takeover_ms, silence_ms: 4000 }
+  events = events_in(song, settings)
+  expect events.first() is some(:found(_))
+
+  // A beat may be put off by 20 ms, and a hit is only timed to 10 ms.
+  for beat in beats_in(beats_after(events, song.beats[change + 8])) {
+    past_hit = (beat.position - song.beats[change]) % gap
+    expect min(past_hit, gap - past_hit) <= gap / 4 + frames(0.03)
+  }
+}
+
+test "whatever came before, an even pulse has no beats between its hits from the ninth on" (
+  old_bpm: OldBpm,
+  ratio: Ratio,
+  rest: Percent,
+  takeover_ms: u16,
+) {
+  set_time_limit(120s)
+  expect_no_beats_between(old_bpm, min(F64(old_bpm) * ratio.times, 300.0), rest, takeover_ms)
+}
+
+test "beats stop if even hits move away from them" {
+  expect_no_beats_between(60, each(180.0, 240.0), 50, 3000)
+}
+
 fn beats_after(events: [Event], position: Int) -> List<Event> {
   events.filter(event => event is :beat(beat) and beat.position > position)
 }
