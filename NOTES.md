@@ -32,6 +32,9 @@
   one hit. A pulse that's up to 6 ms a beat slower than the slowest tempo counts as allowed.
 - Fewer even hits hold back a new, faster tempo if they're all that's been heard, apart from one
   upbeat. So do three, if no onsets have come one beat of that tempo apart.
+- When an even pulse follows other music, the old beats may go on until its seventh hit. From then on,
+  if they'd fall between hits, the pulse is lost until the new tempo has taken over or the beats are
+  back in step. A beat within a quarter of a gap of a hit isn't between hits.
 - A half-time passage is an even pulse at half the tempo that the beats last had, even if the pulse
   was lost in between for want of a rhythm.
 - A guess within 4% of the current tempo isn't a rival. The tempo glides toward it.

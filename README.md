@@ -87,6 +87,7 @@ constructor throw `std::invalid_argument`.
   between the hits.
 - If the rhythm stops but the sound goes on, confidence falls, and the pulse is lost within about 3 s.
 - After a sudden change of tempo, the pulse is usually lost, and found at the new one 7 to 9 s later.
+  If the new one is an even pulse, the old beats stop falling between its hits at the seventh.
 - A slow song with busy cymbals may be followed at double speed, and a very fast one at half. Narrow
   the allowed tempos to settle that. Heavy syncopation can put the beats on the offbeats, or now and
   then at 4/3 of the tempo.
@@ -121,6 +122,6 @@ These hold for all samples, settings and block sizes.
 ## What's only tested
 That it finds a pulse at all, and that its beats land on the music's (within 15 ms, on the tests'
 drum patterns). So is the rule that an even pulse is found at its own tempo and gets no beats between
-its hits, on drawn tempos, sounds and openings. So are the confidence, the handicap on half and double
+its hits, on drawn tempos, sounds, openings and changes of tempo. So are the confidence, the handicap on half and double
 speed, that a rival does take over, that noise has no pulse, that block sizes make no difference, and
 the C++ wrapper and demo.

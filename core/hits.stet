@@ -40,6 +40,7 @@ pub data EvenHits {
   // Whether the start or a pause came just before them. One hit may have come in between, since
   // that can be an upbeat, or only the sound that a seek landed in.
   come_first: Bool,
+  hops_since_last: Gap,
 }
 
 pub fn Hits.new(config: Config) -> Hits {
@@ -71,7 +72,7 @@ pub fn Hits.even(self) -> EvenHits? {
   // The oldest gap isn't measured if there are others, since it may only happen to be like them.
   period = try @allowed_period(@latest[..max(gaps - 1, 1)])
   come_first = @latest[gaps..gaps + 2].any(hit => hit.gap_before == pause_hops)
-  EvenHits { period, gaps, come_first }
+  EvenHits { period, gaps, come_first, hops_since_last: @since_hit }
 }
 
 // Returns the mean gap before these hits, if its tempo is allowed. A musician's timing is only
@@ -93,4 +94,10 @@ pub fn EvenHits.are_sure(self) -> Bool { @gaps >= sure_gaps }
 pub fn EvenHits.carry(self, period: Period) -> Bool {
   hits_per_beat = (period + @period / 2) / @period
   is_same_tempo(hits_per_beat * @period, period)
+}
+
+// Whether the time that's this many ticks from now is more than a quarter of a gap from any hit.
+pub fn EvenHits.are_either_side_of(self, ticks_ahead: i32) -> Bool {
+  after_hit = (@hops_since_last * ticks_per_hop + ticks_ahead).floor_mod(@period)
+  min(after_hit, @period - after_hit) > @period / 4
 }

@@ -75,3 +75,11 @@ test "hits carry beats on each of them or on every few, and no others" {
   expect even.carry(each(58, 60, 62, 120, 180) * ticks_per_hop)
   expect not even.carry(each(20, 30, 40, 57, 63, 90) * ticks_per_hop)
 }
+
+test "the middle half of a gap has hits on either side" {
+  var hits = after([80, 80])
+  hits.rest(10)
+  even = hits.even() else panic("they aren't even")
+  expect even.are_either_side_of(i32(each(-50, 11, 49, 110) * ticks_per_hop))
+  expect not even.are_either_side_of(i32(each(-10, 10, 50, 70) * ticks_per_hop))
+}

@@ -37,7 +37,7 @@ pub fn Rhythm.new(config: Config) -> Rhythm {
 }
 
 // Takes the strength of a hop's onset. There's no forecast until a tempo has been chosen, and none
-// at a new tempo that doesn't suit the hits.
+// that would put beats between even hits. So a tempo can fall silent while its rival still waits.
 pub fn Rhythm.follow(edit self, strength: F64) -> Forecast? {
   claim @announced == old @announced
   claim if @announced is not none {
@@ -56,9 +56,9 @@ pub fn Rhythm.follow(edit self, strength: F64) -> Forecast? {
   period = try @contest.tempo
   age = find_beat(@history, period, @beat_age)
   @beat_age = age
-  if not @is_announced(period) and not @suits(period, even) { return none }
 
   since_beat = u16(age + smoothing_delay_hops * ticks_per_hop + onset_delay)
+  if not @suits(period, even) or is_out_of_step(period, since_beat, even) { return none }
   Forecast { period, since_beat, confidence: @confidence(period) }
 }
 
@@ -95,6 +95,12 @@ fn Rhythm.suits(self, period: Period, even: EvenHits?) -> Bool {
   // there's been, or if its own beat was never heard.
   is_in_doubt = hits.come_first or (hits.gaps >= 2 and not @guesses.has_heard(period))
   is_announced or period > hits.period or not is_in_doubt
+}
+
+// The comb takes several beats to notice that even hits have moved to where there were none.
+fn is_out_of_step(period: Period, since_beat: u16, even: EvenHits?) -> Bool {
+  hits = even else return false
+  hits.are_sure() and hits.carry(period) and hits.are_either_side_of(i32(period - Int(since_beat)))
 }
 
 // The guess's score is steady but slow to fall, so the last few seconds have to agree with it.
