@@ -146,6 +146,12 @@ test "the sound that a seek lands in isn't taken for a hit of a faster pulse" {
   expect_even_pulse_followed(:piano, each(45, 60), :seek(each(25, 33, 50, 67)), settings)
 }
 
+test "very fast clicks are found at their own tempo, if that's allowed" {
+  song = song_of(clicks, 240.0, 20.0)
+  events = events_in(song, Settings { ..mono, fastest_bpm: 240 })
+  expect expect_followed(events, song, 240.0) <= frames(3.5)
+}
+
 test "slow clicks are found at their own tempo after a seek from fast ones" {
   var predictor = Predictor.new(mono)
   fast = song_of(clicks, 120.0, 10.0)
