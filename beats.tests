@@ -78,7 +78,6 @@ table Sound      | pattern: Str {
 }
 
 type Percent = Int where 0 <= it < 100
-type EvenBpm = Int where 30 <= it <= 200
 
 // How a pulse comes to be heard. A rest and a seek are measured in percent of a beat, and a seek
 // may land in the sound of a hit.
@@ -114,8 +113,10 @@ fn expect_even_pulse_followed(sound: Sound, bpm: Bpm, opening: Opening, settings
   for beat in 0..max(16, bpm / 5) { played.play_beat(sound.pattern, beat, F64(bpm)) }
   (events, song) = open_with(opening, played, settings)
 
+  // Past 195 BPM, half speed may take the lead from the first guess, and then needs its own second.
+  seconds = if bpm > 195 { 4.51 } else { 3.51 }
   [:found(found)] = notices_in(events) else panic("wrong notices")
-  expect found.position <= if bpm >= 90 { song.beats[0] + frames(3.51) } else { song.beats[8] }
+  expect found.position <= if bpm >= 90 { song.beats[0] + frames(seconds) } else { song.beats[8] }
   expect_beats_on_hits(events, song, bpm)
 }
 
@@ -129,15 +130,23 @@ fn expect_beats_on_hits(events: [Event], song: Song, bpm: Bpm) {
 
 test "any even pulse at an allowed tempo has a beat on each hit, and none between" (
   sound: Sound,
-  bpm: EvenBpm,
+  bpm: Bpm,
   slowest_bpm: Bpm,
+  fastest_bpm: Bpm,
   takeover_ms: u16,
   opening: Opening,
 ) {
   set_time_limit(120s)
 
   // The gaps of the slowest tempos would be sustained silences by default.
-  settings = Settings { ..mono, slowest_bpm: min(slowest_bpm, bpm), takeover_ms, silence_ms: 2100 }
+  settings = Settings {
+    ..mono,
+    slowest_bpm: min(slowest_bpm, bpm),
+    fastest_bpm: max(fastest_bpm, bpm),
+    takeover_ms,
+    silence_ms: 2100,
+  }
+
   expect_even_pulse_followed(sound, bpm, opening, settings)
 }
 
