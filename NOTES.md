@@ -27,7 +27,10 @@
 - The first tempo after the start, a seek or a sustained silence has to lead for 1 s, and not for `takeover_ms`.
   Until beats have begun, an even pulse replaces a tempo that doesn't suit it with no wait.
 - After the start, a seek or a sustained silence, an even pulse is found at its own tempo by its ninth
-  hit. From 90 BPM up it's found at 3.5 s, even where the ninth hit comes sooner.
+  hit. From 90 BPM up it's found at 3.5 s, or up to 4.5 s past 195 BPM, even where the ninth hit comes
+  sooner.
+- If every other hit of an even pulse is under about half as strong, it's taken to be played between
+  the beats, so half speed is still a guess.
 - Seven hits make an even pulse, if their gaps agree to within 4% and 30 ms. Sounds within 80 ms are
   one hit. A pulse that's up to 6 ms a beat slower than the slowest tempo counts as allowed.
 - Fewer even hits hold back a new, faster tempo if they're all that's been heard, apart from one

@@ -88,9 +88,9 @@ constructor throw `std::invalid_argument`.
 - If the rhythm stops but the sound goes on, confidence falls, and the pulse is lost within about 3 s.
 - After a sudden change of tempo, the pulse is usually lost, and found at the new one 7 to 9 s later.
   If the new one is an even pulse, the old beats stop falling between its hits at the seventh.
-- A slow song with busy cymbals may be followed at double speed, and a very fast one at half. Narrow
-  the allowed tempos to settle that. Heavy syncopation can put the beats on the offbeats, or now and
-  then at 4/3 of the tempo.
+- A slow song with busy cymbals may be followed at double speed, and a very fast one with strong
+  accents at half. Narrow the allowed tempos to settle that. Heavy syncopation can put the beats on
+  the offbeats, or now and then at 4/3 of the tempo.
 - An hour of CD audio took under 8 s of one core. A Predictor is 32 KB, and has no other memory.
 
 **It has only been tried on synthesized music.** Listen to it on real songs before you ship.

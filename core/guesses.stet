@@ -20,6 +20,9 @@ const convincing_score = 0.2
 // A lag fits about this well if it parts one pair of onsets in ten.
 const heard_fit = 0.1
 
+// Hits that take turns fit about this well if one is half as strong as the other.
+const unaccented_fit = 0.8
+
 // All else being equal, people tap at about 120 beats a minute.
 const favorite_period = 50 * ticks_per_hop
 
@@ -78,6 +81,12 @@ fn Guesses.fit(self, lag: Size) -> F64 {
 
 // Whether some of the onsets have come just one beat of this period apart.
 pub fn Guesses.has_heard(self, period: Period) -> Bool { @fit(period) >= heard_fit }
+
+// Whether hits that are a `gap` apart are much less alike than those that are a `period` apart, as
+// when a hi-hat plays between the beats.
+pub fn Guesses.is_accented(self, gap: Period, period: Period) -> Bool {
+  @fit(gap) < unaccented_fit * @fit(period)
+}
 
 // Returns the best of the guesses that may lead, unless none of them is convincing.
 pub fn Guesses.leader(self, reigning: Period?, may_lead: fn(Period) -> Bool) -> Period? {

@@ -54,6 +54,12 @@ test "double speed scores well on slow clicks, though its beat was never heard" 
   expect guesses.has_heard(config.period_at(60)) and not guesses.has_heard(config.period_at(120))
 }
 
+test "clicks are accented if every other one is under half as strong" {
+  offbeat = each(0.4, 0.8, 1.2, 2.0)
+  guesses = after(hop => if hop % 60 == 0 { 2.0 } else if hop % 60 == 30 { offbeat } else { 0.0 })
+  expect guesses.is_accented(config.period_at(200), config.period_at(100)) == (offbeat < 1.0)
+}
+
 test "nothing leads without onsets, or with random ones" {
   expect after(_ => 0.0).leader(none, _ => true) is none
 

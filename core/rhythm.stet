@@ -70,26 +70,35 @@ fn Rhythm.is_announced(self, period: Period) -> Bool {
 }
 
 fn Rhythm.choose_tempo(edit self, even: EvenHits?) {
-  has_begun = @announced is not none
+  if @announced is not none {
+    @contest.observe(@guesses.leader(@contest.tempo, guess => @suits(guess, even)))
+    return
+  }
 
-  // Until beats begin, a mere doubt leaves the contest alone. If the next hit clears it, the tempo
-  // that was held back has then lost no time.
-  heeded = if has_begun or (even is some(hits) and hits.are_sure()) { even } else { none }
-  leader = @guesses.leader(@contest.tempo, guess => @suits(guess, heeded))
-  @contest.observe(leader)
-  if not has_begun and @contest.tempo is some(tempo) and not @suits(tempo, heeded) {
-    @contest.overrule(leader)
+  // Until beats begin, every guess takes part, and the hits only judge the winner. A tempo that
+  // they hold back has then lost no time if the next hit clears it.
+  @contest.observe(@guesses.leader(@contest.tempo, _ => true))
+  is_sure = even is some(hits) and hits.are_sure()
+  if is_sure and @contest.tempo is some(tempo) and not @suits(tempo, even) {
+    @contest.overrule(@guesses.leader(none, guess => @suits(guess, even)))
   }
 }
 
 // Whether beats may have this period, given the even hits that were just heard, if any.
 fn Rhythm.suits(self, period: Period, even: EvenHits?) -> Bool {
   hits = even else return true
-  if hits.carry(period) { return true }
+  if is_same_tempo(hits.period, period) { return true }
 
   is_announced = @is_announced(period)
-  is_half_time = is_announced and is_same_tempo(hits.period, 2 * period)
-  if hits.are_sure() { return is_half_time }
+  if hits.are_sure() {
+    // Beats may skip hits in a double-time passage, or if some hits stand out from the rest.
+    if hits.carry(period) {
+      return is_announced or @guesses.is_accented(hits.period, period)
+    }
+
+    // Only a half-time passage has beats between its hits.
+    return is_announced and is_same_tempo(hits.period, 2 * period)
+  }
 
   // A few long gaps may only be a sparse bar. They cast doubt on a faster tempo if they're all that
   // there's been, or if its own beat was never heard.
