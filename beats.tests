@@ -247,6 +247,13 @@ test "a sustained silence stops the beats, and the next song is found afresh" {
     .any(beat => lost.position + frames(0.14) < beat.position < found.position)
 }
 
+test "a quiet pulse after a loud song and a sustained silence is found by its ninth hit" {
+  var quiet = song_of(clicks, 60.0, 20.0)
+  for edit sample in quiet.samples { sample /= 20.0 }
+  (events, song) = open_with(:silence, quiet, mono)
+  expect expect_followed(events, song, 60.0) <= song.beats[8]
+}
+
 test "the beats carry on through a short break" {
   var song = song_of(rock, 120.0, 8.0)
   song.play("....", 120.0, 1.0)
