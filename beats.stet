@@ -96,6 +96,11 @@ export fn Predictor.listen(edit self, samples: [F32]) -> Heard fails BadPosition
       and (@hop_start == old @hop_start or not @announcer.has_pulse)
   }
 
+  // What comes after that is heard as a new predictor would hear it.
+  claim if succeeds and @is_in_silence() and @hop_start != old @hop_start {
+    identical(@onsets, Onsets.new(@config)) and identical(@rhythm, Rhythm.new(@config))
+  }
+
   // Once beats have begun, the tempo only changes by the contest's rule, until a silence makes us
   // forget it.
   claim if (old self).has_begun() {
