@@ -114,7 +114,7 @@ These hold for all samples, settings and block sizes.
   a rival that has led (to within 4%) for all of `takeover_ms`. A seek or a sustained silence forgets
   the tempo, and starts that again. Which guess leads is only tested.
 - While the last `silence_ms` of samples are all silent, there's no beat and no `Found`, and the
-  pulse is lost by the end of that 10 ms.
+  pulse is lost by the end of that 10 ms. The last song's loudness and rhythm are then forgotten.
 - After a seek, the predictor is identical to a new one at that position.
 - `Found` and `Lost` take turns, and beats only come between them.
 - Taking samples ends, and neither that nor seeking panics or allocates.

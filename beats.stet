@@ -131,7 +131,9 @@ export fn Predictor.listen(edit self, samples: [F32]) -> Heard fails BadPosition
   @samples_in_hop = 0
   strength = @onsets.end_hop()
   if @silence.is_sustained() {
-    // What comes next may be another song, which shouldn't have to displace this one's tempo.
+    // What comes next may be another song, which shouldn't have to displace this one's tempo, or be
+    // as loud as it was.
+    @onsets = Onsets.new(@config)
     @rhythm = Rhythm.new(@config)
     return Heard { used, event: @announcer.lose(hop_end, :silence) }
   }
