@@ -32,7 +32,7 @@
 - If every other hit of an even pulse is under about half as strong, it's taken to be played between
   the beats, so half speed is still a guess.
 - Seven hits make an even pulse, if their gaps agree to within 4% and 30 ms. Sounds within 80 ms are
-  one hit. A pulse that's up to 6 ms a beat slower than the slowest tempo counts as allowed.
+  one hit. A pulse counts as allowed if it's up to 6 ms a beat too slow, or 4 ms too fast.
 - Fewer even hits hold back a new, faster tempo if they're all that's been heard, apart from one
   upbeat. So do three, if no onsets have come one beat of that tempo apart.
 - When an even pulse follows other music, the old beats may go on until its seventh hit. From then on,

@@ -161,6 +161,18 @@ test "very fast clicks are found at their own tempo, if that's allowed" {
   expect expect_followed(events, song, 240.0) <= frames(3.5)
 }
 
+test "soft notes at just the fastest allowed tempo are found at it" {
+  settings = Settings {
+    ..mono,
+    slowest_bpm: 30,
+    fastest_bpm: 294,
+    takeover_ms: 0,
+    silence_ms: 2100,
+  }
+
+  expect_even_pulse_followed(:piano, 294, :silence, settings)
+}
+
 test "slow clicks are found at their own tempo after a seek from fast ones" {
   var predictor = Predictor.new(mono)
   fast = song_of(clicks, 120.0, 10.0)

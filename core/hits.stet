@@ -13,6 +13,10 @@ const least_strength = 0.2
 // or every other stroke of a roll could pass for a pulse.
 const hit_hops = 8
 
+// The time between two hits is measured wrongly by less than this. Each is rounded to a hop, and a
+// soft one may be noticed a hop late.
+const blur_hops = 2
+
 // A musician's timing may add this many hops to a stretch of time, or take them away.
 const timing_hops = 3
 
@@ -75,14 +79,14 @@ pub fn Hits.even(self) -> EvenHits? {
   EvenHits { period, gaps, come_first, hops_since_last: @since_hit }
 }
 
-// Returns the mean gap before these hits, if its tempo is allowed. A musician's timing is only
-// excused at the slow end, because beats can never come closer than the fastest tempo.
+// Returns the mean gap before these hits, if its tempo is allowed. Less is excused at the fast
+// end, because beats can never come closer than the fastest tempo.
 fn Hits.allowed_period(self, hits: [Hit]) -> Period? {
   require 1 <= hits.size <= sure_gaps
 
   var hops = 0
   for hit in hits { hops += hit.gap_before }
-  is_too_fast = (hops + 1) * ticks_per_hop <= hits.size * @shortest
+  is_too_fast = (hops + blur_hops) * ticks_per_hop <= hits.size * @shortest
   is_too_slow = (hops - timing_hops) * ticks_per_hop > hits.size * @longest
   if is_too_fast or is_too_slow { return none }
   max(@shortest, min(hops * ticks_per_hop / hits.size, @longest))

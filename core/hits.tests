@@ -60,6 +60,10 @@ test "only hits at an allowed tempo count" {
   expect (after(List.filled(6, gap)).even() is not none) == (30 <= gap <= 100)
 }
 
+test "a hit that's noticed a hop late doesn't make the fastest tempo too fast" {
+  expect even_after([31, 29, 30, 30, 30, 30]).period == 30 * ticks_per_hop
+}
+
 test "a first gap that's a little long doesn't make the slowest tempo too slow" {
   expect even_after([107, 100, 100]).period == 100 * ticks_per_hop
 }
