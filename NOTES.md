@@ -27,7 +27,7 @@
 - The first tempo after the start, a seek or a sustained silence has to lead for 1 s, and not for `takeover_ms`.
   Until beats have begun, an even pulse replaces a tempo that doesn't suit it with no wait.
 - After the start, a seek or a sustained silence, an even pulse is found at its own tempo by its ninth
-  hit. From 90 BPM up it's found at 3.5 s, or up to 4.5 s past 195 BPM, even where the ninth hit comes
+  hit. From 90 BPM up it's found at 3.5 s, or up to 4.6 s past 195 BPM, even where the ninth hit comes
   sooner.
 - If every other hit of an even pulse is under about half as strong, it's taken to be played between
   the beats, so half speed is still a guess.

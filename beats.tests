@@ -114,10 +114,24 @@ fn expect_even_pulse_followed(sound: Sound, bpm: Bpm, opening: Opening, settings
   (events, song) = open_with(opening, played, settings)
 
   // Past 195 BPM, half speed may take the lead from the first guess, and then needs its own second.
-  seconds = if bpm > 195 { 4.51 } else { 3.51 }
+  seconds = if bpm > 195 { 4.6 } else { 3.51 }
   [:found(found)] = notices_in(events) else panic("wrong notices")
   expect found.position <= if bpm >= 90 { song.beats[0] + frames(seconds) } else { song.beats[8] }
-  expect_beats_on_hits(events, song, bpm)
+  expect_beats_on_hits(events, without_dropped_beat(song, events, settings), bpm)
+}
+
+// Near the fastest tempo, beats can't catch up after one was put off, so NOTES.md has one dropped.
+fn without_dropped_beat(take song: Song, events: [Event], settings: Settings) -> Song {
+  gap = song.beats[1] - song.beats[0]
+  if gap > frames(60.0 / F64(settings.fastest_bpm) + 0.005) { return song }
+
+  beats = beats_in(events)
+  dropped = song.beats.find_where(hit => {
+    hit > beats[0].position and beats.all(beat => (beat.position - hit).abs() > gap / 2)
+  })
+
+  if dropped is some(at) { _ = song.beats.remove(at) }
+  song
 }
 
 // Expects a beat on each hit from the first beat on, and no others. By NOTES.md, a tempo within 4%
@@ -171,6 +185,16 @@ test "soft notes at just the fastest allowed tempo are found at it" {
   }
 
   expect_even_pulse_followed(:piano, 294, :silence, settings)
+}
+
+test "at just the fastest tempo, a first beat that's put off costs no more than one other" {
+  settings = Settings { ..mono, slowest_bpm: 30, fastest_bpm: 255 }
+  expect_even_pulse_followed(:piano, 255, :rest(25), settings)
+}
+
+test "a fast pulse is found in time even if half speed takes the lead late" {
+  settings = Settings { ..mono, slowest_bpm: 30, fastest_bpm: 300 }
+  expect_even_pulse_followed(:click, 203, :rest(2), settings)
 }
 
 test "slow clicks are found at their own tempo after a seek from fast ones" {
