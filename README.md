@@ -82,7 +82,8 @@ constructor throw `std::invalid_argument`.
 - A clear beat is found about 3.5 s after the start or a seek, and a faint one can take 10 s or more.
 - Evenly spaced hits with nothing between them are followed at their own tempo, if it's allowed. Below
   about 70 BPM it usually waits for the seventh hit, to be sure. Below 40 BPM, raise `silence_ms` too.
-  If they're slower than is allowed, they may be followed at double speed.
+  If they're slower than is allowed, they may be followed at double speed. Loud background noise can
+  pass for hits in between, and then double speed is a guess again.
 - A song that drops to half time after its pulse was found resists flipping, and keeps its beats
   between the hits.
 - If the rhythm stops but the sound goes on, confidence falls, and the pulse is lost within about 3 s.
@@ -122,6 +123,6 @@ These hold for all samples, settings and block sizes.
 ## What's only tested
 That it finds a pulse at all, and that its beats land on the music's (within 15 ms, on the tests'
 drum patterns). So is the rule that an even pulse is found at its own tempo and gets no beats between
-its hits, on drawn tempos, sounds, openings and changes of tempo. So are the confidence, the handicap on half and double
-speed, that a rival does take over, that noise has no pulse, that block sizes make no difference, and
-the C++ wrapper and demo.
+its hits, on drawn tempos, sounds, openings and changes of tempo. So are the confidence, the handicap
+on half and double speed, that a rival does take over, that noise has no pulse, that block sizes make
+no difference, and the C++ wrapper and demo.
