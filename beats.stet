@@ -38,7 +38,12 @@ pub type Predictor {
 
 // Returns a predictor for a stream that starts at frame 0.
 export fn Predictor.new(settings: Settings) -> Predictor fails BadSetting {
-  claim if succeeds { result.config.settings() == settings }
+  claim succeeds == settings.are_in_range()
+  claim if succeeds {
+    result.config.settings() == settings and result.position() == 0
+  }
+
+  claim if succeeds { not result.announcer.has_pulse }
 
   Predictor.starting_at(Config.new(settings), 0)
 }
@@ -148,10 +153,11 @@ export fn Predictor.listen(edit self, samples: [F32]) -> Heard fails BadPosition
 // that were announced and are still to come are void. If there was a pulse, it returns its loss.
 export fn Predictor.seek(edit self, position: Int) -> Event? fails BadPosition {
   claim never allocates
+  claim terminates
   claim fails == not (0 <= position <= max_position)
   claim if fails { identical(self, old self) }
   claim if succeeds {
-    identical(self, Predictor.starting_at(old @config, position))
+    identical(self, Predictor { ..Predictor.new((old @config).settings()), hop_start: position })
   }
 
   claim if succeeds {

@@ -23,6 +23,15 @@ export fn Settings.new(sample_rate: Int, channels: Int) -> Settings {
   Settings { sample_rate, channels }
 }
 
+pub spec fn Settings.are_in_range(self) -> Bool {
+  8000 <= @sample_rate <= 768_000
+    and 1 <= @channels <= 32
+    and 30 <= @slowest_bpm <= @fastest_bpm <= 300
+    and 0 <= @lead_ms < 1 << 31
+    and 0 <= @takeover_ms < 1 << 31
+    and 1 <= @silence_ms < 1 << 31
+}
+
 // The setting that's out of range.
 pub type BadSetting = sample_rate | channels | tempo_range | lead | takeover | silence
 
@@ -45,6 +54,7 @@ pub data Config {
 } where slowest_bpm <= fastest_bpm and silence_ms > 0
 
 pub fn Config.new(settings: Settings) -> Config fails BadSetting {
+  claim succeeds == settings.are_in_range()
   claim if succeeds { result.settings() == settings }
 
   sample_rate = SampleRate.of(settings.sample_rate) else fail :sample_rate

@@ -39,4 +39,5 @@ test "a setting that's out of range is named" {
   expect Config.new(Settings { ..cd, lead_ms: -1 }) fails :lead
   expect Config.new(Settings { ..cd, takeover_ms: -1 }) fails :takeover
   expect Config.new(Settings { ..cd, silence_ms: 0 }) fails :silence
+  expect Config.new(Settings { ..cd, silence_ms: 1 << 31 }) fails :silence
 }
