@@ -4,7 +4,7 @@
 must not panic
 
 import ./core/announcer {
-  Announcer, Event, Position, gives_warning, is_in_turn, keeps_spacing, max_position,
+  Announcer, Event, Position, gives_warning, is_in_turn, keeps_spacing, max_position, reported_bpm,
 }
 import ./core/contest { is_fair_change }
 import ./core/onsets { Onsets }
@@ -60,7 +60,11 @@ fn Predictor.starting_at(config: Config, position: Position) -> Predictor {
 }
 
 // Returns the frame that the next sample belongs to.
-export fn Predictor.position(self) -> Int { @hop_start + @samples_in_hop / @config.channels }
+export fn Predictor.position(self) -> Int {
+  claim result == @sample_index() / @config.channels
+
+  @hop_start + @samples_in_hop / @config.channels
+}
 
 spec fn Predictor.sample_index(self) -> Int { @hop_start * @config.channels + @samples_in_hop }
 
@@ -91,6 +95,13 @@ export fn Predictor.listen(edit self, samples: [F32]) -> Heard fails BadPosition
   claim if succeeds { gives_warning(@config, @position(), result.event) }
   claim if succeeds { is_in_turn(old @announcer, result.event, @announcer) }
 
+  // A notice says where the stream is, and a loss says why.
+  claim if succeeds and result.event is some(:found(found)) { found.position == @position() }
+  claim if succeeds and result.event is some(:lost(lost)) {
+    lost.position == @position()
+      and lost.reason == if @is_in_silence() { :silence } else { :no_rhythm }
+  }
+
   // Once a silence has lasted for the set time, the pulse is gone by the end of that hop.
   claim if succeeds {
     identical(@silence.heard, old @silence.heard + samples[..result.used])
@@ -113,13 +124,13 @@ export fn Predictor.listen(edit self, samples: [F32]) -> Heard fails BadPosition
       or (@is_in_silence() and @rhythm.contest.tempo is none)
   }
 
-  // The contest sees one leader for each hop of sound, and it's that tempo which the beats have.
+  // The contest sees one leader for each hop of sound, and it's that tempo which is reported.
   claim @hop_start == old @hop_start or @hop_start == old @hop_start + @config.hop_frames()
   claim @is_in_silence()
     or @rhythm.contest.leaders.size
       == old @rhythm.contest.leaders.size + Int(@hop_start != old @hop_start)
-  claim if succeeds and result.event is some(:beat(beat)) {
-    @rhythm.contest.tempo is some(period) and identical(beat.bpm, @config.bpm_at(period))
+  claim if succeeds and reported_bpm(result.event) is some(bpm) {
+    @rhythm.contest.tempo is some(period) and identical(bpm, @config.bpm_at(period))
   }
 
   hop_end = Position.of(@hop_start + @config.hop_frames()) else fail :out_of_range
@@ -162,6 +173,10 @@ export fn Predictor.seek(edit self, position: Int) -> Event? fails BadPosition {
 
   claim if succeeds {
     @position() == position and is_in_turn(old @announcer, result, @announcer)
+  }
+
+  claim if succeeds and result is some(event) {
+    event is :lost(lost) and lost.position == position and lost.reason == :seek
   }
 
   start = Position.of(position) else fail :out_of_range

@@ -77,6 +77,15 @@ pub spec fn is_in_turn(before: Announcer, event: Event?, after: Announcer) -> Bo
   }
 }
 
+// Returns the tempo that an event gives the player, if it has one.
+pub spec fn reported_bpm(event: Event?) -> F64? {
+  match event {
+    some(:found(found)) => found.bpm
+    some(:beat(beat)) => beat.bpm
+    some(:lost(_)) | none => none
+  }
+}
+
 pub fn Announcer.new() -> Announcer { Announcer {} }
 
 // Takes the forecast for the hop that ends at `now`.
@@ -84,8 +93,18 @@ pub fn Announcer.announce(edit self, config: Config, now: Position, latest: Fore
   claim keeps_spacing(config, old self, result, self)
   claim gives_warning(config, now, result)
   claim is_in_turn(old self, result, self)
+  claim if reported_bpm(result) is some(bpm) {
+    latest is some(used) and identical(bpm, config.bpm_at(used.period))
+  }
+
+  claim if result is some(:found(found)) { found.position == now }
+  claim if result is some(:lost(lost)) { lost.position == now and lost.reason == :no_rhythm }
+
+  // The pulse is found at a confidence of 0.25, and lost below 0.12.
+  claim @has_pulse
+    == (latest is some(used) and used.confidence >= if old @has_pulse { 0.12 } else { 0.25 })
   claim if result is some(:beat(beat)) {
-    latest is some(used) and identical(beat.bpm, config.bpm_at(used.period))
+    latest is some(used) and identical(beat.confidence, used.confidence)
   }
 
   forecast = latest else return @lose(now, :no_rhythm)

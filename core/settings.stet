@@ -112,6 +112,7 @@ pub fn Config.min_beat_gap(self) -> Int {
 // Returns the fewest hops that last at least the takeover time.
 pub fn Config.takeover_hops(self) -> Size {
   claim result * @hop_frames() * 1000 >= @takeover_ms * @sample_rate
+  claim (result - 1) * @hop_frames() * 1000 < @takeover_ms * @sample_rate
 
   @frames_in(@takeover_ms).ceil_div(@hop_frames())
 }
