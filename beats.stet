@@ -133,6 +133,10 @@ export fn Predictor.listen(edit self, samples: [F32]) -> Heard fails BadPosition
     @rhythm.contest.tempo is some(period) and identical(bpm, @config.bpm_at(period))
   }
 
+  claim if succeeds and reported_bpm(result.event) is some(bpm) {
+    F64(@config.slowest_bpm) <= bpm <= F64(@config.fastest_bpm)
+  }
+
   hop_end = Position.of(@hop_start + @config.hop_frames()) else fail :out_of_range
   room = @config.hop_samples() - @samples_in_hop
   used = min(samples.size, room)

@@ -244,6 +244,24 @@ test "a song that's faster than is allowed is followed at half speed" {
   expect beats.size > 8 and beats.all(beat => beat.bpm.is_near(75.0, 1.0))
 }
 
+fn tempos_in(events: [Event]) -> List<F64> {
+  events.filter_map(event => match event {
+    :found(found) => found.bpm
+    :beat(beat) => beat.bpm
+    :lost(_) => none
+  })
+}
+
+// A beat at 130 BPM isn't a whole number of ticks.
+test "a song that's just outside the allowed tempos is reported at the limit, and not past it" {
+  (slowest_bpm, fastest_bpm, bpm) = each((100, 130, 130.5), (130, 130, 130.0), (130, 160, 129.5))
+  settings = Settings { ..mono, slowest_bpm, fastest_bpm }
+  tempos = tempos_in(events_in(song_of(rock, bpm, 8.0), settings))
+  expect tempos.size > 5
+  for tempo in tempos { expect F64(slowest_bpm) <= tempo <= F64(fastest_bpm) }
+  expect tempos.all(tempo => tempo.is_near(130.0, 0.1))
+}
+
 test "syncopated kicks don't pull the tempo to four thirds of the beat's" {
   beats = beats_in(events_in(song_of("khhkshkhhhkhshhh", 105.0, 15.0)))
   expect beats.last() is some(beat) and beat.bpm.is_near(105.0, 1.0)

@@ -126,7 +126,12 @@ pub fn Config.silence_samples(self) -> Size {
 
 pub fn Config.period_at(self, bpm: Bpm) -> Period { @ticks_per_minute() / bpm }
 
-pub fn Config.bpm_at(self, period: Period) -> F64 { F64(@ticks_per_minute()) / F64(period) }
+// A period is rounded down to whole ticks, so the shortest allowed one can be a shade too fast.
+pub fn Config.bpm_at(self, period: Period) -> F64 {
+  claim F64(@slowest_bpm) <= result <= F64(@fastest_bpm)
+
+  (F64(@ticks_per_minute()) / F64(period)).clamp(F64(@slowest_bpm), F64(@fastest_bpm))
+}
 
 type TicksPerMinute = Int where 6000 * ticks_per_hop <= it <= 6120 * ticks_per_hop
 
