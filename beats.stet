@@ -33,6 +33,9 @@ pub type Predictor {
   announcer: Announcer,
 } where samples_in_hop < config.hop_samples()
   claim @rhythm.contest.takeover_hops == @config.takeover_hops()
+  claim @rhythm.guesses.shortest == @config.period_at(@config.fastest_bpm)
+  claim @rhythm.guesses.longest == @config.period_at(@config.slowest_bpm)
+  claim if @rhythm.contest.tempo is some(period) { @config.allows(period) }
   claim if @announcer.has_pulse { @has_begun() }
   claim @silence.needed == @config.silence_samples()
 
@@ -135,6 +138,10 @@ export fn Predictor.listen(edit self, samples: [F32]) -> Heard fails BadPosition
 
   claim if succeeds and reported_bpm(result.event) is some(bpm) {
     F64(@config.slowest_bpm) <= bpm <= F64(@config.fastest_bpm)
+  }
+
+  claim if succeeds and reported_bpm(result.event) is some(bpm) {
+    @rhythm.contest.tempo is some(period) and @config.is_tempo_of(@config.beat_frames(period), bpm)
   }
 
   hop_end = Position.of(@hop_start + @config.hop_frames()) else fail :out_of_range

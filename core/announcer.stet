@@ -158,7 +158,7 @@ fn Announcer.due_beat(self, config: Config, now: Position, forecast: Forecast) -
 fn first_beat_from(start: Int, config: Config, now: Position, forecast: Forecast) -> Int {
   require now - (1 << 42) <= start <= now + (1 << 42)
 
-  period = forecast.period * config.hop_frames() / ticks_per_hop
+  period = config.beat_frames(forecast.period)
   known_beat = now - Int(forecast.since_beat) * config.hop_frames() / ticks_per_hop
   start + (known_beat - start).floor_mod(period)
 }

@@ -35,6 +35,12 @@ pub spec fn is_fair_change(before: Contest, after: Contest, hops: Int) -> Bool {
   2000 * (to - from).abs() <= from or has_led(after.leaders, to, hops)
 }
 
+// Whether the tempo, and any rival that could take over from it, are between these periods.
+pub spec fn Contest.is_within(self, shortest: Int, longest: Int) -> Bool {
+  (@tempo is none or (@tempo is some(tempo) and shortest <= tempo <= longest))
+    and (@rival is none or (@rival is some(rival) and shortest <= rival.period <= longest))
+}
+
 pub fn Contest.new(takeover_hops: Size) -> Contest { Contest { takeover_hops } }
 
 // Takes the guess that leads in this hop, if any does.

@@ -32,8 +32,8 @@ const reigning_bonus = 1.15
 const octave_handicap = 0.85
 
 pub type Guesses {
-  shortest: Period,
-  longest: Period,
+  pub readonly shortest: Period,
+  pub readonly longest: Period,
   // The running mean of the newest strength times the one that's so many hops older.
   correlations: [F64; lag_count] = [0.0; lag_count],
   // The running mean of that older strength's square.
@@ -90,6 +90,8 @@ pub fn Guesses.is_accented(self, gap: Period, period: Period) -> Bool {
 
 // Returns the best of the guesses that may lead, unless none of them is convincing.
 pub fn Guesses.leader(self, reigning: Period?, may_lead: fn(Period) -> Bool) -> Period? {
+  claim if result is some(period) { @shortest <= period <= @longest }
+
   if @hops_to_warm_up > 0 { return none }
 
   var best: Period? = none, best_merit = 0.0

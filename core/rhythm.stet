@@ -19,13 +19,14 @@ const onset_delay = ticks_per_hop * 3 / 4
 
 pub type Rhythm {
   history: History,
-  guesses: Guesses,
+  pub readonly guesses: Guesses,
   hits: Hits,
   pub readonly contest: Contest,
   // The tempo that the player was last given, once beats have begun.
   pub readonly announced: Period? = none,
   beat_age: Age? = none,
 }
+  claim @contest.is_within(@guesses.shortest, @guesses.longest)
 
 pub fn Rhythm.new(config: Config) -> Rhythm {
   Rhythm {

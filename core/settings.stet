@@ -1,5 +1,7 @@
 // What the player chooses, and what those choices come to in frames, hops and ticks.
 
+part proofs/settings
+
 import ./units { Period, hops_per_second, ticks_per_hop }
 
 pub data Settings {
@@ -84,6 +86,8 @@ pub spec fn Config.settings(self) -> Settings {
 
 pub type HopFrames = Int where 80 <= it <= 7680
 
+pub type BeatFrames = Int where 1600 <= it < 1 << 21
+
 // Returns the most frames that fit in 10 ms.
 pub fn Config.hop_frames(self) -> HopFrames {
   claim result * 1000 <= 10 * @sample_rate < (result + 1) * 1000
@@ -126,9 +130,27 @@ pub fn Config.silence_samples(self) -> Size {
 
 pub fn Config.period_at(self, bpm: Bpm) -> Period { @ticks_per_minute() / bpm }
 
+// Whether this is the period of an allowed tempo, once that's rounded down to whole ticks.
+pub spec fn Config.allows(self, period: Int) -> Bool {
+  @period_at(@fastest_bpm) <= period <= @period_at(@slowest_bpm)
+}
+
+// Returns the whole frames in a beat of this period.
+pub fn Config.beat_frames(self, period: Period) -> BeatFrames {
+  period * @hop_frames() / ticks_per_hop
+}
+
+// Whether beats that are `frames` apart have this tempo, to within 0.1%.
+pub spec fn Config.is_tempo_of(self, frames: BeatFrames, bpm: F64) -> Bool {
+  59.94 * F64(@sample_rate) <= bpm * F64(frames) <= 60.06 * F64(@sample_rate)
+}
+
 // A period is rounded down to whole ticks, so the shortest allowed one can be a shade too fast.
 pub fn Config.bpm_at(self, period: Period) -> F64 {
   claim F64(@slowest_bpm) <= result <= F64(@fastest_bpm)
+  claim if @allows(period) { @is_tempo_of(@beat_frames(period), result) } by {
+    reported_tempo_is_true(self, period)
+  }
 
   (F64(@ticks_per_minute()) / F64(period)).clamp(F64(@slowest_bpm), F64(@fastest_bpm))
 }
