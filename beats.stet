@@ -4,7 +4,8 @@
 must not panic
 
 import ./core/announcer {
-  Announcer, Event, Position, gives_warning, is_in_turn, keeps_spacing, max_position, reported_bpm,
+  Announcer, Event, Position, gives_warning, is_in_turn, is_on_forecast, keeps_spacing,
+  max_position, reported_bpm,
 }
 import ./core/contest { is_fair_change }
 import ./core/onsets { Onsets }
@@ -142,6 +143,24 @@ export fn Predictor.listen(edit self, samples: [F32]) -> Heard fails BadPosition
 
   claim if succeeds and reported_bpm(result.event) is some(bpm) {
     @rhythm.contest.tempo is some(period) and @config.is_tempo_of(@config.beat_frames(period), bpm)
+  }
+
+  // The beats are those of a forecast at that tempo, and while there's a pulse, none is left out.
+  claim if succeeds and result.event is some(:beat(_)) {
+    @rhythm.forecast is some(used) and @rhythm.contest.tempo == used.period
+  }
+
+  claim if succeeds {
+    is_on_forecast(@config, @position(), @rhythm.forecast, result.event)
+  }
+
+  claim if succeeds and @hop_start != old @hop_start and @announcer.has_pulse {
+    @rhythm.forecast is not none and every position: Int {
+      if old @announcer.has_pulse
+          and (old @announcer).owes(@config, @position(), @rhythm.forecast, position) {
+        result.event is some(:beat(beat)) and beat.position == position
+      }
+    }
   }
 
   hop_end = Position.of(@hop_start + @config.hop_frames()) else fail :out_of_range

@@ -67,6 +67,37 @@ pub spec fn gives_warning(config: Config, now: Int, event: Event?) -> Bool {
   config.lead_ms * config.sample_rate <= ahead <= (config.lead_ms + 41) * config.sample_rate
 }
 
+// Returns how many frames it is from the forecast's last beat before `position` to that position.
+// Its beats are one period apart, counting from the one that was heard.
+pub spec fn frames_past_beat(config: Config, now: Int, forecast: Forecast, position: Int) -> Int {
+  heard = now - Int(forecast.since_beat) * config.hop_frames() / ticks_per_hop
+  (position - heard).floor_mod(config.beat_frames(forecast.period))
+}
+
+// Whether a beat is one of the forecast's, put off by at most 20 ms.
+pub spec fn is_on_forecast(config: Config, now: Int, latest: Forecast?, event: Event?) -> Bool {
+  some(:beat(beat)) = event else return true
+  forecast = latest else return false
+  frames_past_beat(config, now, forecast, beat.position) * 1000 <= 20 * config.sample_rate
+}
+
+// Whether the forecast has a beat at `position` that has the least warning or up to two hops more,
+// and isn't too close to the last one. Time moves by one hop, so no beat can slip past that span.
+pub spec fn Announcer.owes(
+  self,
+  config: Config,
+  now: Int,
+  latest: Forecast?,
+  position: Int,
+) -> Bool {
+  forecast = latest else return false
+  spare = position - now - config.frames_in(config.lead_ms)
+  if not (0 <= spare <= 2 * config.hop_frames()) { return false }
+  if frames_past_beat(config, now, forecast, position) != 0 { return false }
+  last = @last_beat else return true
+  (position - last) * config.fastest_bpm >= 60 * config.sample_rate
+}
+
 // Whether "found" and "lost" take turns, with beats only between them.
 pub spec fn is_in_turn(before: Announcer, event: Event?, after: Announcer) -> Bool {
   match event {
@@ -93,6 +124,13 @@ pub fn Announcer.announce(edit self, config: Config, now: Position, latest: Fore
   claim keeps_spacing(config, old self, result, self)
   claim gives_warning(config, now, result)
   claim is_in_turn(old self, result, self)
+  claim is_on_forecast(config, now, latest, result)
+  claim every position: Int {
+    if old @has_pulse and @has_pulse and (old self).owes(config, now, latest, position) {
+      result is some(:beat(beat)) and beat.position == position
+    }
+  }
+
   claim if reported_bpm(result) is some(bpm) {
     latest is some(used) and identical(bpm, config.bpm_at(used.period))
   }

@@ -25,6 +25,8 @@ pub type Rhythm {
   // The tempo that the player was last given, once beats have begun.
   pub readonly announced: Period? = none,
   beat_age: Age? = none,
+  // What `follow` last returned.
+  pub readonly forecast: ProofOnly<Forecast?> = proof_only(none),
 }
   claim @contest.is_within(@guesses.shortest, @guesses.longest)
 
@@ -48,7 +50,9 @@ pub fn Rhythm.follow(edit self, strength: F64) -> Forecast? {
   claim @contest.takeover_hops == old @contest.takeover_hops
   claim @contest.leaders.size == old @contest.leaders.size + 1
   claim if result is some(forecast) { @contest.tempo == forecast.period }
+  claim identical(@forecast, result)
 
+  @forecast = proof_only(none)
   @history.push(strength)
   @guesses.learn(@history)
   @hits.hear(strength)
@@ -60,7 +64,9 @@ pub fn Rhythm.follow(edit self, strength: F64) -> Forecast? {
 
   since_beat = u16(age + smoothing_delay_hops * ticks_per_hop + onset_delay)
   if not @suits(period, even) or is_out_of_step(period, since_beat, even) { return none }
-  Forecast { period, since_beat, confidence: @confidence(period) }
+  forecast = Forecast { period, since_beat, confidence: @confidence(period) }
+  @forecast = proof_only(forecast)
+  forecast
 }
 
 // Call this after each hop in which the player has a pulse.
