@@ -29,12 +29,13 @@ type Gap = Int where 0 <= it <= pause_hops
 type Hit { gap_before: Gap = pause_hops }
 
 pub type Hits {
-  shortest: Period,
-  longest: Period,
+  pub readonly shortest: Period,
+  pub readonly longest: Period,
   // The newest comes first.
   latest: [Hit; sure_gaps + 2] = [Hit {}; sure_gaps + 2],
   since_hit: Gap = pause_hops,
 }
+  claim @shortest <= @longest
 
 // The latest hits, as far back as they're evenly spaced.
 pub data EvenHits {
@@ -64,8 +65,29 @@ pub fn Hits.hear(edit self, strength: F64) {
   }
 }
 
+// Whether the last seven hits' gaps agree with the latest to within 4% and 30 ms, and the next hit
+// isn't overdue by more than that.
+spec fn Hits.are_seven_even(self) -> Bool {
+  last = @latest[0].gap_before
+  25 * (@since_hit - 3) <= 26 * last
+    and every age in 0..6 { 25 * ((@latest[age].gap_before - last).abs() - 3) <= last }
+}
+
+// Returns the ticks that the last five gaps add up to.
+spec fn Hits.five_gaps(self) -> Int { ticks_per_hop * @latest[..5].sum(hit => hit.gap_before) }
+
 // Returns none if the next hit is overdue, or the latest ones aren't at an allowed tempo.
 pub fn Hits.even(self) -> EvenHits? {
+  // They may be under 4 ms a beat too fast, or up to 6 ms too slow.
+  spec is_allowed =
+    5 * @shortest - 2 * ticks_per_hop < @five_gaps() <= 5 * @longest + 3 * ticks_per_hop
+
+  claim (result is some(even) and even.gaps >= 6) == (@are_seven_even() and is_allowed)
+  claim if result is some(even) { even.hops_since_last == @since_hit }
+  claim if result is some(even) and even.gaps >= 6 {
+    (5 * even.period - @five_gaps()).abs() <= 3 * ticks_per_hop
+  }
+
   last_gap = @latest[0].gap_before
   leeway = timing_hops + last_gap / 25
   if @since_hit > last_gap + leeway { return none }
@@ -85,7 +107,12 @@ fn Hits.allowed_period(self, hits: [Hit]) -> Period? {
   require 1 <= hits.size <= sure_gaps
 
   var hops = 0
-  for hit in hits { hops += hit.gap_before }
+  for at, hit in hits {
+    invariant hops == hits[..at].sum(earlier => earlier.gap_before)
+
+    hops += hit.gap_before
+  }
+
   is_too_fast = (hops + blur_hops) * ticks_per_hop <= hits.size * @shortest
   is_too_slow = (hops - timing_hops) * ticks_per_hop > hits.size * @longest
   if is_too_fast or is_too_slow { return none }

@@ -20,7 +20,7 @@ const onset_delay = ticks_per_hop * 3 / 4
 pub type Rhythm {
   history: History,
   pub readonly guesses: Guesses,
-  hits: Hits,
+  pub readonly hits: Hits,
   pub readonly contest: Contest,
   // The tempo that the player was last given, once beats have begun.
   pub readonly announced: Period? = none,
@@ -29,6 +29,7 @@ pub type Rhythm {
   pub readonly forecast: ProofOnly<Forecast?> = proof_only(none),
 }
   claim @contest.is_within(@guesses.shortest, @guesses.longest)
+  claim @hits.shortest == @guesses.shortest and @hits.longest == @guesses.longest
 
 pub fn Rhythm.new(config: Config) -> Rhythm {
   Rhythm {
