@@ -38,6 +38,7 @@ pub type Predictor {
   claim @rhythm.guesses.longest == @config.period_at(@config.slowest_bpm)
   claim if @rhythm.contest.tempo is some(period) { @config.allows(period) }
   claim if @announcer.has_pulse { @has_begun() }
+  claim if @announcer.has_pulse { @rhythm.announced == @rhythm.contest.tempo }
   claim @silence.needed == @config.silence_samples()
 
 // Returns a predictor for a stream that starts at frame 0.
@@ -160,6 +161,18 @@ export fn Predictor.listen(edit self, samples: [F32]) -> Heard fails BadPosition
           and (old @announcer).owes(@config, @position(), @rhythm.forecast, position) {
         result.event is some(:beat(beat)) and beat.position == position
       }
+    }
+  }
+
+  // A tempo only counts as one that the beats had if the player had a pulse at it.
+  claim @announcer.has_pulse
+    or @rhythm.announced is none
+    or @rhythm.announced == old @rhythm.announced
+
+  // The first tempo is no faster than even hits that are all that's been heard.
+  claim if succeeds and result.event is some(:found(_)) and not (old self).has_begun() {
+    if @rhythm.hits.even() is some(hits) and hits.come_first {
+      @rhythm.contest.tempo is some(period) and 25 * period >= 24 * hits.period
     }
   }
 

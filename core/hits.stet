@@ -123,12 +123,28 @@ pub fn EvenHits.are_sure(self) -> Bool { @gaps >= sure_gaps }
 
 // Whether beats with this period would all land on these hits.
 pub fn EvenHits.carry(self, period: Period) -> Bool {
+  claim result == @divide(period)
+
   hits_per_beat = (period + @period / 2) / @period
   is_same_tempo(hits_per_beat * @period, period)
 }
 
 // Whether the time that's this many ticks from now is more than a quarter of a gap from any hit.
 pub fn EvenHits.are_either_side_of(self, ticks_ahead: i32) -> Bool {
+  claim result == (4 * @ticks_from_hit(ticks_ahead) > @period)
+
   after_hit = (@hops_since_last * ticks_per_hop + ticks_ahead).floor_mod(@period)
   min(after_hit, @period - after_hit) > @period / 4
+}
+
+// Returns how far the time that's this many ticks from now is from the nearest hit, if they go on.
+pub spec fn EvenHits.ticks_from_hit(self, ticks_ahead: Int) -> Int {
+  after_hit = (@hops_since_last * ticks_per_hop + ticks_ahead).floor_mod(@period)
+  min(after_hit, @period - after_hit)
+}
+
+// Whether this period is a whole number of gaps, to within 4%.
+pub spec fn EvenHits.divide(self, period: Int) -> Bool {
+  whole_gaps = (period + @period / 2) / @period * @period
+  25 * (period - whole_gaps).abs() <= whole_gaps
 }

@@ -31,6 +31,19 @@ pub type Rhythm {
   claim @contest.is_within(@guesses.shortest, @guesses.longest)
   claim @hits.shortest == @guesses.shortest and @hits.longest == @guesses.longest
 
+// Whether the next beat is within a quarter of a gap of a hit, and those after it are a whole
+// number of gaps apart, to within 4%.
+pub spec fn Forecast.lands_on(self, hits: EvenHits) -> Bool {
+  4 * hits.ticks_from_hit(@period - Int(@since_beat)) <= hits.period and hits.divide(@period)
+}
+
+// Whether the player's beats last had this period, and the hits are at half of its speed.
+pub spec fn Rhythm.is_half_time(self, period: Int, hits: EvenHits) -> Bool {
+  @announced is some(last)
+    and 25 * (period - last).abs() <= last
+    and 25 * (2 * period - hits.period).abs() <= hits.period
+}
+
 pub fn Rhythm.new(config: Config) -> Rhythm {
   Rhythm {
     history: History.new(),
@@ -52,6 +65,14 @@ pub fn Rhythm.follow(edit self, strength: F64) -> Forecast? {
   claim @contest.leaders.size == old @contest.leaders.size + 1
   claim if result is some(forecast) { @contest.tempo == forecast.period }
   claim identical(@forecast, result)
+  claim if result is some(forecast) and @hits.even() is some(hits) and hits.gaps >= 6 {
+    forecast.lands_on(hits) or @is_half_time(forecast.period, hits)
+  }
+
+  // Otherwise beats could begin at double speed, and the hits then pass for a half-time passage.
+  claim if result is some(forecast) and @announced is none and @hits.even() is some(hits) {
+    if hits.come_first { 25 * forecast.period >= 24 * hits.period }
+  }
 
   @forecast = proof_only(none)
   @history.push(strength)
@@ -94,6 +115,10 @@ fn Rhythm.choose_tempo(edit self, even: EvenHits?) {
 
 // Whether beats may have this period, given the even hits that were just heard, if any.
 fn Rhythm.suits(self, period: Period, even: EvenHits?) -> Bool {
+  claim if result and even is some(sure) and sure.gaps >= 6 {
+    sure.divide(period) or @is_half_time(period, sure)
+  }
+
   hits = even else return true
   if is_same_tempo(hits.period, period) { return true }
 
