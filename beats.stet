@@ -3,15 +3,19 @@
 // A panic would end the player's process.
 must not panic
 
+part proofs/beats
+
 import ./core/announcer {
-  Announcer, Event, Position, gives_warning, is_in_turn, is_on_forecast, keeps_spacing,
-  max_position, reported_bpm,
+  Announcer, Event, Position, frames_past_beat, gives_warning, is_in_turn, is_on_forecast,
+  keeps_spacing, max_position, reported_bpm,
 }
 import ./core/contest { is_fair_change }
+import ./core/hits { EvenHits }
 import ./core/onsets { Onsets }
-import ./core/rhythm { Rhythm }
-import ./core/settings { BadSetting, Config, Settings }
+import ./core/rhythm { Forecast, Rhythm }
+import ./core/settings { BadSetting, Config, HopFrames, Settings }
 import ./core/silence { Silence, ends_in_silence }
+import ./core/units { Period, min_period, ticks_per_hop }
 
 // What came of one call of `listen`.
 pub data Heard {
@@ -78,6 +82,14 @@ spec fn Predictor.has_begun(self) -> Bool { @rhythm.announced is not none }
 
 spec fn Predictor.is_in_silence(self) -> Bool {
   ends_in_silence(@silence.heard, @config.silence_samples())
+}
+
+// Whether a position is within a quarter of a gap of where one of these hits will be. It's allowed
+// 25 ms more, since a beat may be put off, and 5% of how far ahead it is, since tempos differ a
+// little.
+spec fn is_near_hit(config: Config, now: Int, hits: EvenHits, position: Int) -> Bool {
+  ahead = (position - now) * ticks_per_hop / config.hop_frames()
+  hits.ticks_from_hit(ahead) <= hits.period / 4 + 5 * ticks_per_hop / 2 + ahead / 20
 }
 
 // Takes interleaved samples, whose full scale is -1 to 1. It stops at the end of the current 10 ms
@@ -164,6 +176,16 @@ export fn Predictor.listen(edit self, samples: [F32]) -> Heard fails BadPosition
     }
   }
 
+  // No beat falls between even hits, unless they're a half-time passage.
+  claim if succeeds
+      and result.event is some(:beat(beat))
+      and @rhythm.contest.tempo is some(period) {
+    if @rhythm.hits.even() is some(hits) and hits.gaps >= 6 {
+      is_near_hit(@config, @position(), hits, beat.position)
+        or (old @rhythm).is_half_time(period, hits)
+    }
+  }
+
   // A tempo only counts as one that the beats had if the player had a pulse at it.
   claim @announcer.has_pulse
     or @rhythm.announced is none
@@ -199,6 +221,7 @@ export fn Predictor.listen(edit self, samples: [F32]) -> Heard fails BadPosition
 
   forecast = @rhythm.follow(strength)
   event = @announcer.announce(@config, hop_end, forecast)
+  proof any_beat_is_near_hit(@config, hop_end, forecast, @rhythm.hits.even(), event)
   if @announcer.has_pulse { @rhythm.mark_announced() }
   Heard { used, event }
 }

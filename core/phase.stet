@@ -14,6 +14,8 @@ const in_step_bonus = 1.5
 
 // Returns the age of the latest beat. `previous` is what this returned for the hop before.
 pub fn find_beat(history: History, period: Period, previous: Age?) -> Age {
+  claim ticks_per_hop / 2 <= result < period + 3 * ticks_per_hop / 2
+
   var best: Age = ticks_per_hop, best_merit = -F64.infinity()
   for age in ticks_per_hop..period + ticks_per_hop by ticks_per_hop {
     is_in_step = previous is some(earlier) and is_same_phase(age, earlier + ticks_per_hop, period)

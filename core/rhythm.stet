@@ -31,6 +31,11 @@ pub type Rhythm {
   claim @contest.is_within(@guesses.shortest, @guesses.longest)
   claim @hits.shortest == @guesses.shortest and @hits.longest == @guesses.longest
 
+// Whether it counts from the latest beat that could have been heard, which takes three hops or so.
+pub spec fn Forecast.is_recent(self) -> Bool {
+  3 * ticks_per_hop <= @since_beat <= @period + 5 * ticks_per_hop
+}
+
 // Whether the next beat is within a quarter of a gap of a hit, and those after it are a whole
 // number of gaps apart, to within 4%.
 pub spec fn Forecast.lands_on(self, hits: EvenHits) -> Bool {
@@ -63,7 +68,7 @@ pub fn Rhythm.follow(edit self, strength: F64) -> Forecast? {
 
   claim @contest.takeover_hops == old @contest.takeover_hops
   claim @contest.leaders.size == old @contest.leaders.size + 1
-  claim if result is some(forecast) { @contest.tempo == forecast.period }
+  claim if result is some(forecast) { @contest.tempo == forecast.period and forecast.is_recent() }
   claim identical(@forecast, result)
   claim if result is some(forecast) and @hits.even() is some(hits) and hits.gaps >= 6 {
     forecast.lands_on(hits) or @is_half_time(forecast.period, hits)
