@@ -1,5 +1,5 @@
 import ./core/announcer { Beat, Lost }
-import ./core/music { Song, clicks, frames, metronome, rate, rock }
+import ./core/music { Song, cd_rate, clicks, frames, metronome, pulse_in_band, rate, rock }
 import ./core/settings { Bpm }
 
 const mono = Settings.new(rate, 1)
@@ -450,6 +450,17 @@ test "beats are found under hiss and a held chord" {
   chord.chord(12.5, [110.0, 220.0, 330.0])
   for at in 0..song.samples.size { song.samples[at] += hiss.samples[at] + chord.samples[at] }
   expect lands_on_beats(events_in(song), song, 7.0)
+}
+
+test "a pulse that's in just one frequency band is followed" {
+  var predictor = Predictor.new(Settings.new(cd_rate, 1))
+  events = predictor.push(pulse_in_band(each(0..4), 10))
+  expect notices_in(events) is [:found(found)] and found.bpm.is_near(120.0, 1.0)
+  beats = beats_in(events).last_items(6)
+  expect beats.size == 6
+  for at, beat in beats {
+    expect (beat.position - (15 + at) * cd_rate / 2).abs() <= cd_rate * 15 / 1000
+  }
 }
 
 type Shapeless = hiss | chord | random_notes

@@ -67,3 +67,27 @@ pub fn Song.hit(edit self, letter: u8, seconds: F64) {
 }
 
 fn Song.noise(edit self) -> F64 { 2.0 * @rng.float() - 1.0 }
+
+// The highest band only has room for a pitch of its own at a rate like this.
+pub const cd_rate = 44_100
+
+// There's a pitch in the middle of each frequency band.
+pub const band_pitches_hz = [50.0, 320.0, 1400.0, 10_000.0]
+
+// Returns mono samples at the CD rate. One band has a note every half second after the start, and
+// each of the others holds a softer one, so only that band can hear the pulse.
+pub fn pulse_in_band(band: Size, seconds: Size) -> List<F32> {
+  List.filled_by(seconds * cd_rate, at => {
+    t = F64(at) / F64(cd_rate)
+    into_note = F64(at % (cd_rate / 2)) / F64(cd_rate)
+
+    // A sharper attack or ending would be a click in every band.
+    swell = if t < 0.5 { 0.0 } else { min(into_note / 0.01, 1.0 - into_note / 0.3).clamp(0.0, 1.0) }
+    var sample = 0.0
+    for other, hz in band_pitches_hz {
+      sample += (tau * hz * t).sin() * if other == band { 0.4 * swell } else { 0.1 }
+    }
+
+    F32(sample)
+  })
+}

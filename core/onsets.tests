@@ -1,8 +1,8 @@
-import ./music { Song, rate }
+import ./music { Song, cd_rate, pulse_in_band, rate }
 import ./settings { Settings }
 
-fn strengths(samples: [F32], channels: Int = 1) -> List<F64> {
-  config = Config.new(Settings.new(rate, channels))
+fn strengths(samples: [F32], channels: Int = 1, sample_rate: Int = rate) -> List<F64> {
+  config = Config.new(Settings.new(sample_rate, channels))
   var onsets = Onsets.new(config), found = List<F64>()
   for hop in samples.chunks(config.hop_samples()) {
     onsets.hear(hop)
@@ -38,6 +38,39 @@ test "a hi-hat is heard over a louder bass note" {
   song.chord(0.7, [55.0])
   for at, sample in one_hit('h') { song.samples[at] += sample }
   expect strengths(song.samples)[20] > 0.3
+}
+
+test "each band hears a note that the others can't, and a lower one counts for more" {
+  heard =
+    List.filled_by(band_count, band => strengths(pulse_in_band(band, 1), 1, cd_rate)[50..].sum())
+  expect heard.all(strength => strength > 0.25)
+  expect every band in 1..band_count { heard[band] < heard[band - 1] }
+}
+
+test "hits that are a tenth of a second apart are each an onset" {
+  var song = Song {}
+  for _ in 0..10 { song.hit('c', 0.1) }
+  found = strengths(song.samples)
+  expect every hop in 0..100 { (found[hop] > 1.0) == (hop % 10 == 0) }
+}
+
+test "a quiet hit is faint just after a loud one, and clear once that's long past" {
+  (seconds, is_clear) = each((0.5, false), (15.0, true))
+  var song = Song {}
+  song.hit('c', seconds)
+  found = strengths(song.samples + one_hit('c').map(sample => sample / 100.0))
+  expect (found.last_items(50)[0] > 1.0) == is_clear
+}
+
+test "the filters come to rest in a silence, and don't ring on in numbers that are slow" {
+  var onsets = Onsets.new(Config.new(Settings.new(rate, 2)))
+  onsets.hear([0.5, -0.5])
+  for _ in 0..20 {
+    onsets.hear(List.filled(160, F32(0.0)))
+    _ = onsets.end_hop()
+  }
+
+  expect onsets.states.all(states => states.all(state => state == CrossoverState {}))
 }
 
 test "volume makes no difference" {
