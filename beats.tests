@@ -53,6 +53,13 @@ test "beats land on a steady rhythm" {
   expect beats_in(events).last() is some(beat) and beat.confidence > 0.5
 }
 
+test "beats are neither early nor late on average, wherever in a hop the hits fall" {
+  song = song_of(each(clicks, metronome), 127.0, 20.0)
+  gap = song.beats[1]
+  errors = beats_in(events_in(song)).map(beat => (beat.position + gap / 2) % gap - gap / 2)
+  expect errors.size > 30 and (errors.sum() / errors.size).abs() <= frames(0.002)
+}
+
 // Expects one "found" at this tempo and no "lost", and then a beat on each of the song's and
 // nowhere else. Returns where the pulse was found.
 fn expect_followed(events: [Event], song: Song, bpm: F64) -> Int {

@@ -69,3 +69,11 @@ test "the tempo is kept while nothing leads" {
   contest.lead(none, 1000)
   expect contest.tempo == usual
 }
+
+test "a tempo that's put in place with no wait leaves no rival a head start" {
+  var contest = settled()
+  contest.lead(6000, takeover)
+  contest.overrule(9000)
+  contest.lead(6000, takeover)
+  expect contest.tempo == 9000
+}

@@ -42,6 +42,20 @@ test "a tempo that doesn't fit loses the lead, though it's in use" {
   expect after(hop => click(hop, 100)).leading_bpm(config.period_at(130)).is_near(100.0, 0.5)
 }
 
+test "double speed takes the lead from a tempo that's in use, if people would much rather tap it" {
+  expect after(hop => click(hop, 120)).leading_bpm(config.period_at(40)).is_near(120.0, 0.5)
+}
+
+test "a tempo that's between two guesses is found between them" {
+  guesses = Guesses {
+    ..after(hop => click(hop, 120)),
+    shortest: 40 * ticks_per_hop + guess_step / 2,
+  }
+
+  leader = guesses.leader(none, _ => true) else panic("none leads")
+  expect (leader - 50 * ticks_per_hop).abs() < guess_step / 4
+}
+
 test "the best guess that may lead does" {
   guesses = after(hop => click(hop, 120))
   leader = guesses.leader(none, period => period > config.period_at(100)) else panic("none leads")
@@ -54,10 +68,21 @@ test "double speed scores well on slow clicks, though its beat was never heard" 
   expect guesses.has_heard(config.period_at(60)) and not guesses.has_heard(config.period_at(120))
 }
 
+test "double speed was heard if every sixth gap has a click in it, and not every fourteenth" {
+  gaps = each(6, 14)
+  guesses = after(hop => if hop % 60 == 0 or hop % (60 * gaps) == 270 { 2.0 } else { 0.0 })
+  expect guesses.has_heard(30 * ticks_per_hop) == (gaps == 6)
+}
+
 test "clicks are accented if every other one is under half as strong" {
   offbeat = each(0.4, 0.8, 1.2, 2.0)
   guesses = after(hop => if hop % 60 == 0 { 2.0 } else if hop % 60 == 30 { offbeat } else { 0.0 })
   expect guesses.is_accented(config.period_at(200), config.period_at(100)) == (offbeat < 1.0)
+}
+
+test "a faint flutter doesn't lead, however regular it is" {
+  strength = each(0.01, 0.03)
+  expect after(hop => click(hop, 120) * strength).leader(none, _ => true) is none
 }
 
 test "nothing leads without onsets, or with random ones" {

@@ -35,6 +35,16 @@ test "a beat that's shared by two hops is placed between them" {
   expect (find_beat(history, period, none) - 19 * ticks_per_hop / 2).abs() < ticks_per_hop / 10
 }
 
+test "recent beats count for more than older ones" {
+  var history = History.new()
+  for hop in 0..=1010 + smoothing_delay_hops {
+    history.push(if hop % 50 == (if hop < 900 { 25 } else { 0 }) { 1.0 } else { 0.0 })
+  }
+
+  // The comb's eight teeth reach three of the new beats, and five of the old.
+  expect hops_ago(history, none) == 10
+}
+
 test is_same_phase {
   100, 1100, 8000 => true
   100, 1101, 8000 => false
