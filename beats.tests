@@ -171,6 +171,14 @@ test "any even pulse at an allowed tempo has a beat on each hit, and none betwee
   expect_even_pulse_followed(sound, bpm, opening, settings)
 }
 
+test "an even pulse has a beat on each hit, however much warning is asked for" {
+  bpm = each(66, 143)
+  song = song_of(metronome, F64(bpm), 16.0)
+  events = events_in(song, Settings { ..mono, lead_ms: each(0, 500, 2000) })
+  expect notices_in(events) is [:found(_)]
+  expect_beats_on_hits(events, song, bpm)
+}
+
 test "the sound that a seek lands in isn't taken for a hit of a faster pulse" {
   settings = Settings { ..mono, slowest_bpm: 40 }
   expect_even_pulse_followed(:piano, each(45, 60), :seek(each(25, 33, 50, 67)), settings)
@@ -306,6 +314,27 @@ test "a sustained silence stops the beats, and the next song is found afresh" {
   expect found.bpm.is_near(140.0, 1.0) and found.position - next_start < frames(4.0)
   expect not beats_in(events)
     .any(beat => lost.position + frames(0.14) < beat.position < found.position)
+}
+
+// A hop is 220 frames at this rate, so the silence time isn't a whole number of them.
+test "a silence stops the beats if it lasts 10 ms past the set time, and not if it's short of it" {
+  (silent_frames, stops) = each((4409, false), (4410 + 220, true))
+  var predictor = Predictor.new(Settings { sample_rate: 22_050, channels: 2, silence_ms: 200 })
+
+  // Clicks over a hum that's just audible, in one channel only.
+  var samples = List<F32>()
+  for frame in 0..5 * 22_050 + each(0, 73, 150) {
+    samples.extend([0.0, if frame % 11_025 == 0 { 0.5 } else { 0.001 }])
+  }
+
+  samples.grow_by(2 * silent_frames, 0.0)
+  samples.grow_by(2 * 220, 0.001)
+  notices = notices_in(predictor.push(samples))
+  if stops {
+    expect notices is [:found(_), :lost(lost)] and lost.reason == :silence
+  } else {
+    expect notices is [:found(_)]
+  }
 }
 
 test "a quiet pulse after a loud song and a sustained silence is found by its ninth hit" {
