@@ -3,6 +3,7 @@
 #include <cstdio>
 #include <cstdlib>
 #include <cstring>
+#include <new>
 #include <string>
 #include <thread>
 
@@ -17,6 +18,18 @@
     }                                                                      \
   } while (false)
 
+// The library is proved not to allocate, but its wrapper isn't, so C++'s allocations are counted.
+static thread_local std::size_t allocations = 0;
+
+[[gnu::noinline]] void* operator new(std::size_t size) {
+  allocations++;
+  if (void* memory = std::malloc(size ? size : 1)) return memory;
+  throw std::bad_alloc();
+}
+
+[[gnu::noinline]] void operator delete(void* memory) noexcept { std::free(memory); }
+[[gnu::noinline]] void operator delete(void* memory, std::size_t) noexcept { std::free(memory); }
+
 // Keeps what a predictor says.
 struct Player {
   explicit Player(const beats::Settings& chosen) : settings(chosen), predictor(chosen) {}
@@ -26,6 +39,8 @@ struct Player {
     if (auto* lost = std::get_if<beats::Lost>(&event)) losses.push_back(*lost);
     if (auto* beat = std::get_if<beats::Beat>(&event)) {
       EXPECT((beat->position - predictor.position()) * 1000 >= settings.lead_ms * settings.sample_rate);
+      EXPECT(settings.slowest_bpm <= beat->bpm && beat->bpm <= settings.fastest_bpm);
+      EXPECT(0.12 <= beat->confidence && beat->confidence <= 1);
       positions.push_back(beat->position);
     }
   }
@@ -103,6 +118,33 @@ static void silence_loses_the_pulse() {
   EXPECT(player.positions.back() < 44100 * 19 / 2);
 }
 
+static void sound_without_a_rhythm_loses_the_pulse() {
+  Player player(cd);
+  player.play(cd_bar, 4);
+  player.play(std::vector<float>(2 * 44100, 0.1f), 5);
+  EXPECT(player.losses.size() == 1 && player.losses[0].reason == beats::LossReason::no_rhythm);
+  EXPECT(8 * 44100 < player.losses[0].position && player.losses[0].position < 12 * 44100);
+}
+
+static void pushing_and_seeking_do_not_allocate() {
+  const std::size_t at_start = allocations;
+  const std::vector<float> silence(2 * 44100 * 2);
+  beats::Predictor predictor(cd);
+  const std::size_t before = allocations;
+  EXPECT(before > at_start);  // The vector shows that they're being counted.
+
+  int counts[std::variant_size_v<beats::Event>] = {};
+  const auto count = [&](const beats::Event& event) { counts[event.index()]++; };
+  for (int bar = 0; bar < 3; bar++) predictor.push(cd_bar.data(), cd_bar.size(), count);
+  predictor.seek(0, count);
+  for (int bar = 0; bar < 3; bar++) predictor.push(cd_bar.data(), cd_bar.size(), count);
+  predictor.push(silence.data(), silence.size(), count);
+  EXPECT(allocations == before);
+
+  const auto [finds, announced, losses] = counts;
+  EXPECT(finds == 2 && announced > 8 && losses == 2);
+}
+
 static void a_seek_starts_again_from_its_position() {
   Player player(cd);
   player.play(cd_bar, 4);
@@ -151,9 +193,20 @@ static std::string message_of(Action action) {
   return "nothing was thrown";
 }
 
+static std::string refusal_of(std::int64_t beats::Settings::*setting, std::int64_t value) {
+  beats::Settings settings = cd;
+  settings.*setting = value;
+  return message_of<std::invalid_argument>([&] { Player player(settings); });
+}
+
 static void mistakes_throw() {
-  EXPECT(message_of<std::invalid_argument>([] { Player(beats::default_settings(44100, 0)); }) ==
-         "channels must be from 1 to 32");
+  using beats::Settings;
+  EXPECT(refusal_of(&Settings::sample_rate, 7999) == "sample_rate must be from 8000 to 768000");
+  EXPECT(refusal_of(&Settings::channels, 0) == "channels must be from 1 to 32");
+  EXPECT(refusal_of(&Settings::fastest_bpm, 59) == "30 <= slowest_bpm <= fastest_bpm <= 300 must hold");
+  EXPECT(refusal_of(&Settings::lead_ms, -1) == "lead_ms must be from 0 to 2^31 - 1");
+  EXPECT(refusal_of(&Settings::takeover_ms, -1) == "takeover_ms must be from 0 to 2^31 - 1");
+  EXPECT(refusal_of(&Settings::silence_ms, 0) == "silence_ms must be from 1 to 2^31 - 1");
 
   const std::string range = "a position must be from 0 to 2^62";
   Player player(cd);
@@ -170,6 +223,8 @@ int main() {
   the_largest_settings_work_with_a_whole_bar_at_a_time();
   an_hour_of_music_never_misses_a_beat();
   silence_loses_the_pulse();
+  sound_without_a_rhythm_loses_the_pulse();
+  pushing_and_seeking_do_not_allocate();
   a_seek_starts_again_from_its_position();
   it_recovers_from_garbage();
   predictors_on_different_threads_agree();
