@@ -15,7 +15,7 @@ import ./core/onsets { Onsets }
 import ./core/rhythm { Forecast, Rhythm }
 import ./core/settings { BadSetting, Config, HopFrames, Settings }
 import ./core/silence { Silence, ends_in_silence }
-import ./core/units { Period, min_period, ticks_per_hop }
+import ./core/units { Period, ticks_per_hop }
 
 // What came of one call of `listen`.
 pub data Heard {

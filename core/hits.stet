@@ -107,12 +107,7 @@ fn Hits.allowed_period(self, hits: [Hit]) -> Period? {
   require 1 <= hits.size <= sure_gaps
 
   var hops = 0
-  for at, hit in hits {
-    invariant hops == hits[..at].sum(earlier => earlier.gap_before)
-
-    hops += hit.gap_before
-  }
-
+  for hit in hits { hops += hit.gap_before }
   is_too_fast = (hops + blur_hops) * ticks_per_hop <= hits.size * @shortest
   is_too_slow = (hops - timing_hops) * ticks_per_hop > hits.size * @longest
   if is_too_fast or is_too_slow { return none }

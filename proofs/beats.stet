@@ -45,8 +45,6 @@ proof fn beat_is_near_hit(
   put_off = from_heard.floor_mod(frames)
   ahead = (position - now) * ticks_per_hop / hop
   gaps = (period + hits.period / 2) / hits.period
-  prove put_off <= 2 * hop + 1
-  prove from_heard == beats * frames + put_off
   frames_are_ticks(
     hop,
     period,
@@ -86,12 +84,6 @@ proof fn frames_are_ticks(
   claim (ahead - (beats * period - since)).abs() <= 520 + 4 * beats
 
   prove since_frames >= 3 * hop
-  prove frames > 0
-  prove beats >= 1
-  prove 0 <= beats * (period * hop - frames * ticks_per_hop) <= beats * ticks_per_hop
-  prove beats * ticks_per_hop <= 4 * beats * hop
-  prove (ahead - (beats * period - since)) * hop <= 520 * hop
-  prove (beats * period - since - ahead) * hop <= (520 + 4 * beats) * hop
 }
 
 // Each beat after the next may be 4% of a beat further from its hit.
@@ -109,28 +101,9 @@ proof fn drift_is_small(
   require drift == ahead - (period - since) - later * whole_gaps
 
   claim drift.abs() <= ahead / 20 + 5 * ticks_per_hop / 2
-
-  prove 24 * later * (period - whole_gaps) <= later * period
-  prove 24 * later * (whole_gaps - period) <= later * period
-  prove later * period >= later * min_period
 }
 
 proof fn whole_gaps_change_nothing(hits: EvenHits, ticks: Int, gaps: Int, drift: Int) {
   claim hits.ticks_from_hit(ticks + gaps * hits.period + drift)
     <= hits.ticks_from_hit(ticks) + drift.abs()
-
-  from_last = hits.hops_since_last * ticks_per_hop + ticks
-  before = from_last.floor_div(hits.period)
-  no_hit_is_nearer(hits, ticks + gaps * hits.period + drift, before + gaps)
-  no_hit_is_nearer(hits, ticks + gaps * hits.period + drift, before + gaps + 1)
-}
-
-proof fn no_hit_is_nearer(hits: EvenHits, ticks: Int, hit: Int) {
-  spec from_last = hits.hops_since_last * ticks_per_hop + ticks
-
-  claim hits.ticks_from_hit(ticks) <= (from_last - hit * hits.period).abs()
-
-  before = from_last.floor_div(hits.period)
-  prove if hit <= before { hit * hits.period <= before * hits.period }
-  prove if hit > before { hit * hits.period >= (before + 1) * hits.period }
 }

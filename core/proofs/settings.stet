@@ -34,10 +34,6 @@ proof fn rounding_loses_little(
   claim 5996 * rate * period <= 100 * minute * frames <= 6000 * rate * period
 
   prove ticks_per_hop * minute * frames <= minute * period * hop
-  prove minute * period * hop <= 60 * ticks_per_hop * rate * period
-  prove 60 * ticks_per_hop * rate * period <= (minute + 1) * period * hop
-  prove (minute + 1) * period * hop <= ticks_per_hop * (minute + 1) * (frames + 1)
-  prove 5996 * (minute + 1) * (frames + 1) <= 6000 * minute * frames
 }
 
 proof fn quotient_is_true(
@@ -50,17 +46,7 @@ proof fn quotient_is_true(
 
   claim 59.959 * F64(rate) <= F64(minute) / F64(period) * F64(frames) <= 60.002 * F64(rate)
 
-  product_converts(minute, frames)
-  product_converts(rate, period)
   ratio_converts(rate * period, minute * frames)
-  prove 59.9595 * F64(rate) * F64(period) <= F64(minute) * F64(frames)
-  prove F64(minute) * F64(frames) <= 60.001 * F64(rate) * F64(period)
-}
-
-proof fn product_converts(a: Int, b: Int) {
-  require 1 <= a < 1 << 21, 1 <= b < 1 << 21
-
-  claim 0.999999 * F64(a * b) <= F64(a) * F64(b) <= 1.000001 * F64(a * b)
 }
 
 proof fn ratio_converts(a: Int, b: Int) {
