@@ -43,7 +43,7 @@ test "a tempo that doesn't fit loses the lead, though it's in use" {
 }
 
 test "double speed takes the lead from a tempo that's in use, if people would much rather tap it" {
-  expect after(hop => click(hop, 120)).leading_bpm(config.period_at(40)).is_near(120.0, 0.5)
+  expect after(hop => click(hop, 120)).leading_bpm(config.period_at(60)).is_near(120.0, 0.5)
 }
 
 test "a tempo that's between two guesses is found between them" {
@@ -68,9 +68,9 @@ test "double speed scores well on slow clicks, though its beat was never heard" 
   expect guesses.has_heard(config.period_at(60)) and not guesses.has_heard(config.period_at(120))
 }
 
-test "double speed was heard if every sixth gap has a click in it, and not every fourteenth" {
-  gaps = each(6, 14)
-  guesses = after(hop => if hop % 60 == 0 or hop % (60 * gaps) == 270 { 2.0 } else { 0.0 })
+test "double speed was heard if every sixth gap has a click in it, and not every tenth" {
+  gaps = each(6, 10)
+  guesses = after(hop => if hop % 60 == 0 or hop % (60 * gaps) == 30 { 2.0 } else { 0.0 })
   expect guesses.has_heard(30 * ticks_per_hop) == (gaps == 6)
 }
 
