@@ -7,6 +7,9 @@
 - **May fast music that opens like a slow pulse be found later?** Music of 90 BPM or more is to be
   found with no extra wait. But if it has only played every other beat so far, nothing tells it from
   an even pulse. Rule 8 wins, so it waits for the first hit in between, or is found at the slow tempo.
+- **Should `lead_ms` have a practical limit?** Only the forecast's next beat is held against even hits.
+  With a lead of many seconds, the one that's announced is much later, and a small error in the tempo
+  could carry it between two hits, against rule 8. Any lead is accepted for now.
 
 ## Rules that must always hold
 1. From one seek to the next, beats come in order, and never closer together than the fastest
@@ -20,10 +23,14 @@
 7. Whatever the samples are, the library doesn't crash, hang or allocate in the player's audio thread.
 8. An even pulse at an allowed tempo, with nothing between its hits, never gets a beat between them,
    unless it's a half-time passage of a faster song.
+9. The tempo that I'm told is an allowed one, and it's the one that the beats are placed by.
 
 ## Other rules
 - A sample that's NaN or infinite is heard as silence, and one beyond ±4 is clipped. Neither is reported.
 - A silence has to be in every channel. Channels that are out of phase don't cancel.
+- A silence is judged at the end of each 10 ms, so one that ends within 10 ms of reaching `silence_ms`
+  may not stop the beats.
+- A song that's just outside the allowed tempos may be followed, and is then reported at the limit.
 - The first tempo after the start, a seek or a sustained silence has to lead for 1 s, and not for `takeover_ms`.
   Until beats have begun, an even pulse replaces a tempo that doesn't suit it with no wait.
 - After the start, a seek or a sustained silence, an even pulse is found at its own tempo by its ninth

@@ -109,20 +109,47 @@ constructor throw `std::invalid_argument`.
 
 ## What's proved
 These hold for all samples, settings and block sizes.
+
+**Events**
 - From one seek to the next, beats are strictly increasing, and never closer than the fastest allowed tempo.
 - A beat is ahead of the samples taken so far by at least `lead_ms`, and by at most 41 ms more.
-- From the first `Found` on, the beats' tempo moves by at most 0.05% in each 10 ms, unless it goes to
-  a rival that has led (to within 4%) for all of `takeover_ms`. A seek or a sustained silence forgets
+- `Found` and `Lost` take turns, and beats only come between them. Both have the stream's position,
+  and a `Lost` blames a silence or a seek just when there was one.
+
+**Tempo**
+- A `Found` or a `Beat` reports the tempo that's in use, which is from `slowest_bpm` to `fastest_bpm`.
+- A beat is a whole number of beats at that tempo (to within 0.1%) after the last one that was heard,
+  or up to 20 ms later. While there's a pulse, such a beat is announced when it's due, unless it's
+  too close to the one before. Where the last beat was heard is worked out again every 10 ms, and
+  that's only tested. So it isn't proved that one announced beat follows another by just one beat.
+- From the first `Found` on, the tempo moves by at most 0.05% in each 10 ms, unless it goes to a
+  rival that has led (to within 4%) for all of `takeover_ms`. A seek or a sustained silence forgets
   the tempo, and starts that again. Which guess leads is only tested.
-- While the last `silence_ms` of samples are all silent, there's no beat and no `Found`, and the
-  pulse is lost by the end of that 10 ms. The last song's loudness and rhythm are then forgotten.
-- After a seek, the predictor is identical to a new one at that position.
-- `Found` and `Lost` take turns, and beats only come between them.
-- Taking samples ends, and neither that nor seeking panics or allocates.
+
+**Even pulses**
+- While the last seven hits are evenly spaced at an allowed tempo, and the next isn't overdue, a
+  beat that's announced is near where a hit is expected. That's within a quarter of a gap, plus 25 ms
+  and 5% of how far ahead the beat is. The one exception is a half-time passage, where the beats
+  already had twice the hits' tempo.
+- The first `Found` is at most about 4% faster than even hits at an allowed tempo, if they're all
+  that's been heard.
+- Both are about the hits as they were noticed. Noticing them in the sound is only tested, and so is
+  telling whether they're all that's been heard.
+
+**Silence and seeking**
+- While the last `silence_ms` of samples are all silent, there's no beat and no `Found`. If that's so
+  at the end of a 10 ms step, the pulse is lost, and the last song's loudness and rhythm are forgotten.
+- After a seek, the predictor is identical to a new one with the same settings, but for its position.
+
+**Safety**
+- Settings are accepted just when they're in range, and so is the position of a seek.
+- Taking samples and seeking both end, and neither panics or allocates.
 
 ## What's only tested
-That it finds a pulse at all, and that its beats land on the music's (within 15 ms, on the tests'
-drum patterns). So is the rule that an even pulse is found at its own tempo and gets no beats between
-its hits, on drawn tempos, sounds, openings and changes of tempo. So are the confidence, the handicap
-on half and double speed, that a rival does take over, that noise has no pulse, that block sizes make
-no difference, and the C++ wrapper and demo.
+- That it finds a pulse at all, in any one of the four frequency bands, and that noise has none.
+- That its beats land on the music's (within 15 ms, on the tests' drum patterns).
+- That an even pulse is found at its own tempo, and in time, with a beat on each hit and none between.
+  That's tried on drawn tempos, sounds, openings and changes of tempo.
+- The confidence, the handicap on half and double speed, and that a rival does take over.
+- That block sizes make no difference, and that a seek's position only shifts the events after it.
+- The C++ wrapper, including that it doesn't allocate, and the demo.
