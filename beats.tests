@@ -1,5 +1,5 @@
 import ./core/announcer { Beat, Lost }
-import ./core/music { Song, cd_rate, clicks, frames, metronome, pulse_in_band, rate, rock }
+import ./core/music { Song, Wave, cd_rate, clicks, frames, metronome, pulse_in_band, rate, rock }
 import ./core/settings { Bpm }
 
 const mono = Settings.new(rate, 1)
@@ -523,6 +523,20 @@ test "when the rhythm disappears but the sound goes on, confidence falls and the
   [:found(_), :lost(lost)] = notices_in(events) else panic("wrong notices")
   expect lost.reason == :no_rhythm and frames(10.0) < lost.position < frames(13.5)
   expect beats_in(events).last() is some(beat) and beat.confidence < 0.5
+}
+
+test "the beats stop when a song ends on a held bass note" {
+  var song = song_of(rock, 120.0, 8.0)
+  song.hold(:sawtooth, 55.0, 12.0)
+  [:found(_), :lost(lost)] = notices_in(events_in(song)) else panic("wrong notices")
+  expect lost.reason == :no_rhythm and lost.position < frames(11.5)
+}
+
+test "a held bass note has no pulse" {
+  (wave, pitch_hz) = each((Wave.sawtooth, 55.0), (Wave.square, 27.5))
+  var song = Song {}
+  song.hold(wave, pitch_hz, 12.0)
+  expect events_in(song).is_empty()
 }
 
 type Passage = drums(Bpm) | shapeless(Shapeless) | silence | odd_sample(F32) | seek(u32)

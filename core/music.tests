@@ -36,6 +36,33 @@ pub fn Song.chord(edit self, seconds: F64, pitches_hz: [F64]) {
   }
 }
 
+// The shapes that a synthesizer's wave can have.
+pub type Wave = sine | organ | square | sawtooth | buzz
+
+// Returns how loud the harmonic is that has this many times the note's pitch.
+fn Wave.level_of(self, harmonic: Int) -> F64 {
+  match self {
+    :sine => if harmonic == 1 { 0.3 } else { 0.0 }
+    :organ => if harmonic <= 3 { 0.3 / F64(harmonic) } else { 0.0 }
+    :square => if harmonic % 2 == 1 { 0.3 / F64(harmonic) } else { 0.0 }
+    :sawtooth => 0.3 / F64(harmonic)
+    :buzz => 0.01
+  }
+}
+
+// Holds a note at an even level. It starts and stops with no fade.
+pub fn Song.hold(edit self, wave: Wave, pitch_hz: F64, seconds: F64) {
+  start = @samples.size
+  @silence(seconds)
+  for harmonic in 1..=(0.45 * F64(rate) / pitch_hz).to_int_clamped(1, 80) {
+    level = wave.level_of(harmonic)
+    if level == 0.0 { continue }
+    for at, edit sample in @samples[start..] {
+      sample += F32(level * (tau * F64(harmonic) * pitch_hz * F64(at) / F64(rate)).sin())
+    }
+  }
+}
+
 // Plays as many whole beats of the pattern as fit in the time.
 pub fn Song.play(edit self, pattern: Str, bpm: F64, seconds: F64) {
   for beat in 0..frames(seconds) / frames(60.0 / bpm) { @play_beat(pattern, beat, bpm) }
