@@ -1,4 +1,4 @@
-import ./music { Song, cd_rate, pulse_in_band, rate }
+import ./music { Song, Wave, cd_rate, pulse_in_band, rate }
 import ./settings { Settings }
 
 fn strengths(samples: [F32], channels: Int = 1, sample_rate: Int = rate) -> List<F64> {
@@ -31,6 +31,16 @@ test "a held note has no onsets, however low it is" {
   var song = Song {}
   song.chord(2.0, [each(21.5, 27.5, 41.2, 50.5, 440.0, 3000.0)])
   expect strengths(song.samples)[5..].all(strength => strength == 0.0)
+}
+
+// From the lowest note that can be heard, up to where a hop holds a whole wave.
+type LowPitchTenths = Int where 200 <= it <= 1000
+
+test "no held note has onsets, whatever its wave" (wave: Wave, pitch: LowPitchTenths, delay: u8) {
+  var song = Song {}
+  song.delay(delay)
+  song.hold(wave, F64(pitch) / 10.0, 1.0)
+  expect strengths(song.samples)[10..100].all(strength => strength == 0.0)
 }
 
 test "a hi-hat is heard over a louder bass note" {
