@@ -14,6 +14,13 @@ const band_weights = [1.0, 0.8, 0.6, 0.4]
 // or the throb of a held chord, isn't a rise.
 const recent_hops = 6
 
+// A level is measured over two hops, since one is too little of a low note's wave. Even so, a
+// bright low note is louder wherever those happen to hold two of its wave's edges. So the highest
+// level is looked for after each slice of a hop, in a span that's a slice longer. However a note's
+// waves fall, one of those spans has held all that the latest two hops do.
+const slices_per_hop = 8
+const level_slices = 2 * slices_per_hop
+
 // A rise is a ratio of levels, so that volume doesn't matter. These shares of the band's own peak
 // and of the whole sound's are added to both levels, or a whisper after nothing would be huge.
 const own_floor = 0.3
@@ -43,14 +50,36 @@ fn Crossover.split(self, edit state: CrossoverState, input: F64) -> (F64, F64) {
   (low, high)
 }
 
-type Band { recent: [F64; recent_hops] = [0.0; recent_hops], peak: F64 = inaudible }
+// A power is the mean square of some samples, and a level is its root. The newest come first.
+type Band {
+  slice_powers: [F64; level_slices + 1] = [0.0; level_slices + 1],
+  highest_in_hop: F64 = 0.0,
+  recent_highest: [F64; recent_hops] = [0.0; recent_hops],
+  peak: F64 = inaudible,
+}
 
-// Takes the band's level in the hop that has just ended, and returns how much of a rise that is.
-fn Band.rise(edit self, level: F64, overall_peak: F64) -> F64 {
-  var before = 0.0
-  for earlier in @recent { before = max(before, earlier) }
-  for age in reverse 1..recent_hops { @recent[age] = @recent[age - 1] }
-  @recent[0] = level
+fn Band.add_slice(edit self, power: F64) {
+  for age in reverse 1..=level_slices { @slice_powers[age] = @slice_powers[age - 1] }
+  @slice_powers[0] = power
+  @highest_in_hop = max(@highest_in_hop, @power(level_slices + 1))
+}
+
+// Returns the power of the latest slices.
+fn Band.power(self, slices: Size) -> F64 {
+  require slices <= level_slices + 1
+
+  @slice_powers[..slices].sum() / F64(slices)
+}
+
+// Ends the hop, and returns how much of a rise its level is.
+fn Band.rise(edit self, overall_peak: F64) -> F64 {
+  var highest = 0.0
+  for earlier in @recent_highest { highest = max(highest, earlier) }
+  for age in reverse 1..recent_hops { @recent_highest[age] = @recent_highest[age - 1] }
+  @recent_highest[0] = replace(edit @highest_in_hop, 0.0)
+
+  before = highest.sqrt()
+  level = @power(level_slices).sqrt()
   @peak = follow_peak(@peak, level)
 
   floor = own_floor * @peak + shared_floor * overall_peak
@@ -62,22 +91,23 @@ fn follow_peak(peak: F64, level: F64) -> F64 { max(max(peak * peak_decay, level)
 // Each channel is filtered by itself, because mixing them first could cancel a sound out.
 pub type Onsets {
   channels: Channels,
-  hop_samples: F64,
+  hop_samples: Size,
   crossovers: [Crossover; band_count - 1],
   states: [[CrossoverState; band_count - 1]; max_channels],
   next_channel: Int = 0,
+  // A slice needn't be whole samples, so this counts in parts, of which a slice has `hop_samples`.
+  slice_fill: Size = 0,
   energies: [F64; band_count] = [0.0; band_count],
-  previous_energies: [F64; band_count] = [0.0; band_count],
   bands: [Band; band_count] = [Band {}; band_count],
   peak: F64 = inaudible,
-} where 0 <= next_channel < channels
+} where 0 <= next_channel < channels and slice_fill < hop_samples and hop_samples >= slices_per_hop
 
 pub fn Onsets.new(config: Config) -> Onsets {
   [low, middle, high] = crossovers_hz
   rate = config.sample_rate
   Onsets {
     channels: config.channels,
-    hop_samples: F64(config.hop_samples()),
+    hop_samples: config.hop_samples(),
     crossovers: [Crossover.new(low, rate), Crossover.new(middle, rate), Crossover.new(high, rate)],
     states: [[CrossoverState {}; band_count - 1]; max_channels],
   }
@@ -95,7 +125,18 @@ pub fn Onsets.hear(edit self, samples: [F32]) {
 
     @energies[band_count - 1] += rest * rest
     @next_channel = if @next_channel + 1 < @channels { @next_channel + 1 } else { 0 }
+
+    fill = @slice_fill + slices_per_hop
+    is_full = fill >= @hop_samples
+    @slice_fill = if is_full { fill - @hop_samples } else { fill }
+    if is_full { @end_slice() }
   }
+}
+
+fn Onsets.end_slice(edit self) {
+  slice_samples = F64(@hop_samples) / F64(slices_per_hop)
+  for band in 0..band_count { @bands[band].add_slice(@energies[band] / slice_samples) }
+  @energies = [0.0; band_count]
 }
 
 // A damaged stream can decode to anything. A NaN or an infinity would stay in the filters for good,
@@ -108,21 +149,13 @@ fn as_heard(sample: F32) -> F64 {
 // Ends the hop, and returns the strength of its onset. That's 0 for steady sound, and about 3 for
 // a loud hit in every band.
 pub fn Onsets.end_hop(edit self) -> F64 {
-  @peak = follow_peak(@peak, @level(@energies.sum() + @previous_energies.sum()))
+  @peak = follow_peak(@peak, @bands.sum(band => band.power(level_slices)).sqrt())
 
   var strength = 0.0
-  for band in 0..band_count {
-    level = @level(@energies[band] + @previous_energies[band])
-    strength += band_weights[band] * @bands[band].rise(level, @peak)
-  }
-
-  @previous_energies = replace(edit @energies, [0.0; band_count])
+  for band in 0..band_count { strength += band_weights[band] * @bands[band].rise(@peak) }
   @settle_filters()
   strength
 }
-
-// A level is measured over two hops, since one is too little of a low note's wave.
-fn Onsets.level(self, energy: F64) -> F64 { (energy / (2.0 * @hop_samples)).sqrt() }
 
 // A filter that's left to ring down reaches subnormal numbers, which are very slow to compute with.
 fn Onsets.settle_filters(edit self) {

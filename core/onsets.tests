@@ -83,6 +83,14 @@ test "the filters come to rest in a silence, and don't ring on in numbers that a
   expect onsets.states.all(states => states.all(state => state == CrossoverState {}))
 }
 
+test "a hop ends with a slice, even if its samples don't divide evenly" {
+  config = Config.new(Settings.new(each(8100, 11_025, 44_100), each(1, 2, 3)))
+  var onsets = Onsets.new(config)
+  onsets.hear(List.filled(config.hop_samples(), F32(0.5)))
+  expect onsets.slice_fill == 0
+  expect onsets.bands[0].slice_powers.count(power => power > 0.0) == slices_per_hop
+}
+
 test "volume makes no difference" {
   loud = one_hit('s')
   expect strengths(loud.map(sample => sample / 100.0))[20].is_near(strengths(loud)[20], 0.001)
