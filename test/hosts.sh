@@ -5,8 +5,12 @@ set -eu
 stet build --lib c beats.stet -o dist/c
 
 compile() {
-  c++ -std=c++17 -O2 -Wall -Wextra -Werror -Idist/c "hosts/cpp/$1.cpp" dist/c/libbeats.a -pthread -o "dist/$1"
+  c++ -std=c++17 -O2 -Wall -Wextra -Werror -Idist -Idist/c -Ihosts/cpp \
+    "hosts/cpp/$1.cpp" dist/c/libbeats.a -pthread -o "dist/$1"
 }
+
+# Players copy the README's example, so the tests try it just as it's printed.
+sed -n '/^```cpp$/,/^```$/p' README.md | sed '/^```/d' > dist/readme_example.hpp
 
 compile tests
 dist/tests

@@ -9,6 +9,7 @@
 
 #include "beat_predictor.hpp"
 #include "drums.hpp"
+#include "readme_example.hpp"
 
 #define EXPECT(condition)                                                  \
   do {                                                                     \
@@ -158,6 +159,35 @@ static void a_seek_starts_again_from_its_position() {
   player.expect_every_beat(22050, 7777);
 }
 
+// Plays stereo samples that begin at `start` to the README's example, with the decoder `buffered`
+// frames ahead of playback. Returns the frames at which the artwork pulsed.
+static std::vector<std::int64_t> pulses_of(Artwork& artwork, const std::vector<float>& samples,
+                                           std::int64_t start, std::int64_t buffered) {
+  const std::int64_t block = 441, frames = samples.size() / 2;
+  std::vector<std::int64_t> pulses;
+  for (std::int64_t decoded = block; decoded <= frames; decoded += block) {
+    artwork.on_decoded(&samples[2 * (decoded - block)], 2 * block);
+    const std::int64_t playing = start + std::max<std::int64_t>(decoded - buffered, 0);
+    if (artwork.pulse(playing) > 0) pulses.push_back(playing);
+  }
+  return pulses;
+}
+
+static std::vector<float> bars_and_silence(int bars, std::int64_t silent_frames) {
+  std::vector<float> samples;
+  for (int bar = 0; bar < bars; bar++) samples.insert(samples.end(), cd_bar.begin(), cd_bar.end());
+  samples.resize(samples.size() + 2 * silent_frames);
+  return samples;
+}
+
+static void the_example_pulses_again_when_a_song_is_rewound_from_its_end() {
+  Artwork artwork;
+  const std::vector<float> song = bars_and_silence(5, 2 * 44100);
+  const std::vector<std::int64_t> first_time = pulses_of(artwork, song, 0, 44100);
+  artwork.on_seek(0);
+  EXPECT(first_time.size() > 10 && pulses_of(artwork, song, 0, 44100) == first_time);
+}
+
 static void it_recovers_from_garbage() {
   std::mt19937 random(1);
   std::vector<float> garbage(2 * 44100 * 2);
@@ -226,6 +256,7 @@ int main() {
   sound_without_a_rhythm_loses_the_pulse();
   pushing_and_seeking_do_not_allocate();
   a_seek_starts_again_from_its_position();
+  the_example_pulses_again_when_a_song_is_rewound_from_its_end();
   it_recovers_from_garbage();
   predictors_on_different_threads_agree();
   mistakes_throw();
