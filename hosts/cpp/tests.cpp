@@ -188,6 +188,27 @@ static void the_example_pulses_again_when_a_song_is_rewound_from_its_end() {
   EXPECT(first_time.size() > 10 && pulses_of(artwork, song, 0, 44100) == first_time);
 }
 
+// The seek comes before the pulse is found, while it's on, and after it's lost for either reason.
+static void whenever_it_seeks_the_example_goes_on_as_a_new_one_would() {
+  const std::vector<float> next = bars_and_silence(3, 0);
+  for (float ending : {0.0f, 0.1f}) {
+    for (std::int64_t seconds : {2, 5, 8, 10}) {
+      std::vector<float> before = bars_and_silence(3, 0);
+      before.resize(2 * 44100 * seconds, ending);
+      for (std::int64_t buffered : {0, 44100, 3 * 44100}) {
+        for (std::int64_t target : {0, 60 * 44100}) {
+          Artwork used, fresh;
+          pulses_of(used, before, 0, buffered);
+          used.on_seek(target);
+          fresh.on_seek(target);
+          const std::vector<std::int64_t> wanted = pulses_of(fresh, next, target, 0);
+          EXPECT(!wanted.empty() && pulses_of(used, next, target, 0) == wanted);
+        }
+      }
+    }
+  }
+}
+
 static void it_recovers_from_garbage() {
   std::mt19937 random(1);
   std::vector<float> garbage(2 * 44100 * 2);
@@ -256,6 +277,7 @@ int main() {
   sound_without_a_rhythm_loses_the_pulse();
   pushing_and_seeking_do_not_allocate();
   a_seek_starts_again_from_its_position();
+  whenever_it_seeks_the_example_goes_on_as_a_new_one_would();
   the_example_pulses_again_when_a_song_is_rewound_from_its_end();
   it_recovers_from_garbage();
   predictors_on_different_threads_agree();
