@@ -31,12 +31,16 @@ class Artwork {
  public:
   // Samples are interleaved floats from -1 to 1, in blocks of any size.
   void on_decoded(const float* samples, std::size_t count) { predictor_.push(samples, count, *this); }
-  void on_seek(std::int64_t frame) { predictor_.seek(frame, *this); }
+
+  // Beats can still be waiting to be played after the pulse was lost, and then no Lost voids them.
+  void on_seek(std::int64_t frame) {
+    predictor_.seek(frame, *this);
+    coming_.clear();
+  }
 
   void operator()(const beats::Event& event) {
     if (auto* beat = std::get_if<beats::Beat>(&event)) coming_.push_back(*beat);
     if (auto* lost = std::get_if<beats::Lost>(&event)) {
-      if (lost->reason == beats::LossReason::seek) coming_.clear();
       while (!coming_.empty() && coming_.back().position > lost->position) coming_.pop_back();
     }
   }
@@ -58,13 +62,14 @@ class Artwork {
 
 A position counts frames (one sample for each channel) from the start of the song. Events come on
 the thread that pushes. A Predictor, like this Artwork, is for one thread at a time, so if you draw
-on another, pass the events over in a queue.
+on another, pass the events and your seeks over in one queue. **Drop all waiting beats whenever you
+seek,** since a seek only gives a `Lost` if there's a pulse to lose.
 
 | Event | It has | It means |
 |-|-|-|
 | `Found` | position, bpm | Beats will follow. |
 | `Beat` | position, bpm, confidence from 0 to 1 | A beat is coming at that position. |
-| `Lost` | position, reason (`no_rhythm`, `silence` or `seek`) | Drop the beats after that position, or all of them after a seek, and settle down. |
+| `Lost` | position, reason (`no_rhythm`, `silence` or `seek`) | Drop the beats after that position, and settle down. |
 
 To change a setting, edit what `default_settings` returns. One that's out of range makes the
 constructor throw `std::invalid_argument`.
@@ -152,4 +157,4 @@ These hold for all samples, settings and block sizes.
   That's tried on drawn tempos, sounds, openings and changes of tempo.
 - The confidence, the handicap on half and double speed, and that a rival does take over.
 - That block sizes make no difference, and that a seek's position only shifts the events after it.
-- The C++ wrapper, including that it doesn't allocate, and the demo.
+- The C++ wrapper, including that it doesn't allocate, the demo, and the example above.

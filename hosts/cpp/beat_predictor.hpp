@@ -65,8 +65,9 @@ class Predictor {
   }
 
   // Forgets all that was heard, and takes the next sample to begin the frame at `position`. If
-  // there was a pulse, it calls `on_event` with its loss. Throws std::out_of_range, and changes
-  // nothing, if the position is negative or past 2^62.
+  // there was a pulse, it calls `on_event` with its loss. Whether or not it does, drop the beats
+  // that are waiting to be played. Throws std::out_of_range, and changes nothing, if the position
+  // is negative or past 2^62.
   template <class OnEvent>
   void seek(std::int64_t position, OnEvent&& on_event) {
     const beats_EventOrNoneOrBadPosition moved = beats_Predictor_seek(&handle_, position);

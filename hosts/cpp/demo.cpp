@@ -16,6 +16,8 @@ class Player {
       : sample_rate_(sample_rate), predictor_(beats::default_settings(sample_rate, channels)) {}
 
   void play(const float* samples, std::size_t count) { predictor_.push(samples, count, *this); }
+
+  // A real player would also drop all the beats that it has queued, even if no Lost comes.
   void seek(std::int64_t frame) { predictor_.seek(frame, *this); }
 
   void operator()(const beats::Event& event) {
