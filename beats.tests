@@ -401,6 +401,15 @@ test "a new tempo takes over later by just as much as the takeover time is longe
   expect lands_on_beats(events_in(song), song, 18.0)
 }
 
+test "a count-in at another tempo doesn't make the first beats wait for the takeover time" {
+  var song = song_of(metronome, 100.0, 1.8)
+  song.play("khhhshkhhhkhshhh", 112.0, 10.0)
+  events = events_in(song, Settings { ..mono, takeover_ms: 30_000 })
+  expect notices_in(events) is [:found(found)]
+    and found.bpm.is_near(112.0, 1.0)
+    and found.position < frames(7.0)
+}
+
 fn first_beat_at(bpm: F64, events: [Event]) -> Int {
   beat = beats_in(events).first_where(beat => beat.bpm.is_near(bpm, 2.0)) else panic("no such beat")
   beat.position
