@@ -410,6 +410,23 @@ test "a count-in at another tempo doesn't make the first beats wait for the take
     and found.position < frames(7.0)
 }
 
+type CountIn = Int where 2 <= it <= 4
+type SongBpm = Int where 70 <= it <= 180
+
+test "however a song opens, a takeover time past 1 s doesn't change where its pulse is found" (
+  count_in: CountIn,
+  count_bpm: SongBpm,
+  bpm: SongBpm,
+  extra_ms: u16,
+) {
+  set_time_limit(120s)
+  var song = Song {}
+  for beat in 0..count_in { song.play_beat(metronome, beat, F64(count_bpm)) }
+  song.play("khhhshkhhhkhshhh", F64(bpm), 7.0)
+  expect events_in(song, Settings { ..mono, takeover_ms: 1000 + Int(extra_ms) }).first()
+    == events_in(song, Settings { ..mono, takeover_ms: 1000 }).first()
+}
+
 fn first_beat_at(bpm: F64, events: [Event]) -> Int {
   beat = beats_in(events).first_where(beat => beat.bpm.is_near(bpm, 2.0)) else panic("no such beat")
   beat.position
