@@ -32,6 +32,7 @@
   may not stop the beats.
 - A song that's just outside the allowed tempos may be followed, and is then reported at the limit.
 - The first tempo after the start, a seek or a sustained silence has to lead for 1 s, and not for `takeover_ms`.
+  If another displaces it before beats have begun, that one waits for whichever is shorter.
   Until beats have begun, an even pulse replaces a tempo that doesn't suit it with no wait.
 - After the start, a seek or a sustained silence, an even pulse is found at its own tempo by its ninth
   hit. From 90 BPM up it's found at 3.5 s, or up to 4.6 s past 195 BPM, even where the ninth hit comes

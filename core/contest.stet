@@ -43,10 +43,11 @@ pub spec fn Contest.is_within(self, shortest: Int, longest: Int) -> Bool {
 
 pub fn Contest.new(takeover_hops: Size) -> Contest { Contest { takeover_hops } }
 
-// Takes the guess that leads in this hop, if any does.
-pub fn Contest.observe(edit self, leader: Period?) {
+// Takes the guess that leads in this hop, if any does. Until beats have begun, a rival would be the
+// player's first tempo, so it waits no longer than one.
+pub fn Contest.observe(edit self, leader: Period?, has_begun: Bool = true) {
   claim @leaders == old @leaders + [leader] and @takeover_hops == old @takeover_hops
-  claim is_fair_change(old self, self, @takeover_hops)
+  claim if has_begun { is_fair_change(old self, self, @takeover_hops) }
 
   @leaders = proof_only(@leaders + [leader])
   previous = @rival.take()
@@ -56,7 +57,8 @@ pub fn Contest.observe(edit self, leader: Period?) {
     return
   }
 
-  wait = if @tempo is none { first_tempo_hops } else { @takeover_hops }
+  takeover = if has_begun { @takeover_hops } else { min(@takeover_hops, first_tempo_hops) }
+  wait = if @tempo is none { first_tempo_hops } else { takeover }
   rival = match previous {
     some(same) if is_same_tempo(same.period, period) => Rival {
       ..same,

@@ -29,6 +29,15 @@ test "a rival takes over as soon as it has led for the set time, and no sooner" 
   expect contest.tempo == rival
 }
 
+test "until beats have begun, a rival waits for a second at most" {
+  (takeover_hops, wait) = each((takeover, 100), (40, 40))
+  var contest = settled(takeover_hops)
+  for _ in 0..wait { contest.observe(6000, has_begun: false) }
+  expect contest.tempo == usual
+  contest.observe(6000, has_begun: false)
+  expect contest.tempo == 6000
+}
+
 test "a rival that loses the lead for a moment has to start again" {
   interruptions: List<Period?> = [none, usual, 9000]
   var contest = settled()

@@ -111,7 +111,7 @@ fn Rhythm.choose_tempo(edit self, even: EvenHits?) {
 
   // Until beats begin, every guess takes part, and the hits only judge the winner. A tempo that
   // they hold back has then lost no time if the next hit clears it.
-  @contest.observe(@guesses.leader(@contest.tempo, _ => true))
+  @contest.observe(@guesses.leader(@contest.tempo, _ => true), has_begun: false)
   is_sure = even is some(hits) and hits.are_sure()
   if is_sure and @contest.tempo is some(tempo) and not @suits(tempo, even) {
     @contest.overrule(@guesses.leader(none, guess => @suits(guess, even)))
