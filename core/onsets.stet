@@ -11,8 +11,8 @@ const crossovers_hz = [150.0, 700.0, 2800.0]
 const band_weights = [1.0, 0.8, 0.6, 0.4]
 
 // A band has to pass its highest level in this many hops, so that the ripple of a held bass note,
-// or the throb of a held chord, isn't a rise.
-const recent_hops = 6
+// or the throb of a held chord, isn't a rise. Any more would mask the sixteenths of a fast song.
+const recent_hops = 5
 
 // A level is measured over two hops, since one is too little of a low note's wave. Even so, a
 // bright low note is louder wherever those happen to hold two of its wave's edges. So the highest
