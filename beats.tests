@@ -171,6 +171,24 @@ test "any even pulse at an allowed tempo has a beat on each hit, and none betwee
   expect_even_pulse_followed(sound, bpm, opening, settings)
 }
 
+// Returns 16 beats of a note that's held for this share of each, and then cut off.
+fn held_notes(wave: Wave, pitch_hz: F64, bpm: Bpm, percent: Percent) -> Song {
+  var note = Song {}, song = Song {}
+  note.hold(wave, pitch_hz, 0.6 * F64(percent) / F64(bpm))
+  note.samples.grow_to(frames(60.0 / F64(bpm)), 0.0)
+  for _ in 0..16 {
+    song.beats.push(song.samples.size)
+    song.samples.extend(note.samples)
+  }
+
+  song
+}
+
+test "slow, low beeps have no beats between them" {
+  song = held_notes(:sine, 110.0, 60, 22)
+  expect expect_followed(events_in(song), song, 60.0) <= song.beats[8]
+}
+
 test "an even pulse has a beat on each hit, however much warning is asked for" {
   bpm = each(66, 143)
   song = song_of(metronome, F64(bpm), 16.0)
