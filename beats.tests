@@ -189,6 +189,21 @@ test "slow, low beeps have no beats between them" {
   expect expect_followed(events_in(song), song, 60.0) <= song.beats[8]
 }
 
+type Pitch = Int where 30 <= it <= 1000
+type SlowBpm = Int where 60 <= it <= 90
+type HeldPercent = Int where 5 <= it <= 85
+
+test "slow notes have a beat on each and none between, whatever their wave, pitch and length" (
+  wave: Wave,
+  pitch: Pitch,
+  bpm: SlowBpm,
+  percent: HeldPercent,
+) {
+  set_time_limit(120s)
+  song = held_notes(wave, F64(pitch), bpm, percent)
+  expect expect_followed(events_in(song), song, F64(bpm)) <= song.beats[8]
+}
+
 test "an even pulse has a beat on each hit, however much warning is asked for" {
   bpm = each(66, 143)
   song = song_of(metronome, F64(bpm), 16.0)
