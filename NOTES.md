@@ -41,6 +41,8 @@
   the beats, so half speed is still a guess.
 - Seven hits make an even pulse, if their gaps agree to within 4% and 30 ms. Sounds within 80 ms are
   one hit. A pulse counts as allowed if it's up to 6 ms a beat too slow, or 4 ms too fast.
+- The click of a note that's cut off isn't a hit, if the whole sound then falls by 20 dB. So a hit
+  that leaves the whole sound no louder is counted 10 ms late.
 - Fewer even hits hold back a new, faster tempo if they're all that's been heard, apart from one
   upbeat. So do three, if no onsets have come one beat of that tempo apart.
 - When an even pulse follows other music, the old beats may go on until its seventh hit. From then on,

@@ -210,7 +210,7 @@ export fn Predictor.listen(edit self, samples: [F32]) -> Heard fails BadPosition
 
   @hop_start = hop_end
   @samples_in_hop = 0
-  strength = @onsets.end_hop()
+  onset = @onsets.end_hop()
   if @silence.is_sustained() {
     // What comes next may be another song, which shouldn't have to displace this one's tempo, or be
     // as loud as it was.
@@ -219,7 +219,7 @@ export fn Predictor.listen(edit self, samples: [F32]) -> Heard fails BadPosition
     return Heard { used, event: @announcer.lose(hop_end, :silence) }
   }
 
-  forecast = @rhythm.follow(strength)
+  forecast = @rhythm.follow(onset)
   event = @announcer.announce(@config, hop_end, forecast)
   proof any_beat_is_near_hit(@config, hop_end, forecast, @rhythm.hits.even(), event)
   if @announcer.has_pulse { @rhythm.mark_announced() }

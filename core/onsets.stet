@@ -30,6 +30,18 @@ const peak_decay = 0.997  // for each hop, which halves a peak in about 2 second
 const least_rise = 0.05   // Anything less is a swell or a flutter.
 const inaudible = 1e-9
 
+// A sound has stopped if its last half hop has less than this share of the level that it had.
+const stopped_share = 0.1
+
+// What was heard in one hop. A strength is 0 for steady sound, and about 3 for a loud hit in every
+// band.
+pub data Onset {
+  strength: F64,
+  // The same, but without the click of a note that's cut off. An onset that leaves the whole sound
+  // no louder could be one, so here it comes a hop late, and only if the sound has gone on.
+  hit_strength: F64,
+}
+
 // A two-pole Butterworth filter in state-variable form, which is stable at any sample rate.
 type Crossover { gain: F64, scale: F64 }
 type CrossoverState { band: F64 = 0.0, low: F64 = 0.0 }
@@ -50,36 +62,40 @@ fn Crossover.split(self, edit state: CrossoverState, input: F64) -> (F64, F64) {
   (low, high)
 }
 
-// A power is the mean square of some samples, and a level is its root. The newest come first.
-type Band {
+// Keeps a sound's latest powers, newest first. A power is a mean square, and a level is its root.
+type Meter {
   slice_powers: [F64; level_slices + 1] = [0.0; level_slices + 1],
   highest_in_hop: F64 = 0.0,
   recent_highest: [F64; recent_hops] = [0.0; recent_hops],
-  peak: F64 = inaudible,
 }
 
-fn Band.add_slice(edit self, power: F64) {
+fn Meter.add_slice(edit self, power: F64) {
   for age in reverse 1..=level_slices { @slice_powers[age] = @slice_powers[age - 1] }
   @slice_powers[0] = power
   @highest_in_hop = max(@highest_in_hop, @power(level_slices + 1))
 }
 
 // Returns the power of the latest slices.
-fn Band.power(self, slices: Size) -> F64 {
+fn Meter.power(self, slices: Size) -> F64 {
   require slices <= level_slices + 1
 
   @slice_powers[..slices].sum() / F64(slices)
 }
 
-// Ends the hop, and returns how much of a rise its level is.
-fn Band.rise(edit self, overall_peak: F64) -> F64 {
+// Ends the hop, and returns the highest level in the hops before it, and its own level.
+fn Meter.end_hop(edit self) -> (F64, F64) {
   var highest = 0.0
   for earlier in @recent_highest { highest = max(highest, earlier) }
   for age in reverse 1..recent_hops { @recent_highest[age] = @recent_highest[age - 1] }
   @recent_highest[0] = replace(edit @highest_in_hop, 0.0)
+  (highest.sqrt(), @power(level_slices).sqrt())
+}
 
-  before = highest.sqrt()
-  level = @power(level_slices).sqrt()
+type Band { meter: Meter = Meter {}, peak: F64 = inaudible }
+
+// Ends the hop, and returns how much of a rise its level is.
+fn Band.rise(edit self, overall_peak: F64) -> F64 {
+  (before, level) = @meter.end_hop()
   @peak = follow_peak(@peak, level)
 
   floor = own_floor * @peak + shared_floor * overall_peak
@@ -99,7 +115,10 @@ pub type Onsets {
   slice_fill: Size = 0,
   energies: [F64; band_count] = [0.0; band_count],
   bands: [Band; band_count] = [Band {}; band_count],
+  whole: Meter = Meter {},
   peak: F64 = inaudible,
+  // The strength of the last hop's onset, if that could be the end of a note.
+  doubted: F64 = 0.0,
 } where 0 <= next_channel < channels and slice_fill < hop_samples and hop_samples >= slices_per_hop
 
 pub fn Onsets.new(config: Config) -> Onsets {
@@ -135,7 +154,11 @@ pub fn Onsets.hear(edit self, samples: [F32]) {
 
 fn Onsets.end_slice(edit self) {
   slice_samples = F64(@hop_samples) / F64(slices_per_hop)
-  for band in 0..band_count { @bands[band].add_slice(@energies[band] / slice_samples) }
+  for band in 0..band_count {
+    @bands[band].meter.add_slice(@energies[band] / slice_samples)
+  }
+
+  @whole.add_slice(@energies.sum() / slice_samples)
   @energies = [0.0; band_count]
 }
 
@@ -146,15 +169,20 @@ fn as_heard(sample: F32) -> F64 {
   if sample.is_finite() { F64(sample).clamp(-4.0, 4.0) } else { 0.0 }
 }
 
-// Ends the hop, and returns the strength of its onset. That's 0 for steady sound, and about 3 for
-// a loud hit in every band.
-pub fn Onsets.end_hop(edit self) -> F64 {
-  @peak = follow_peak(@peak, @bands.sum(band => band.power(level_slices)).sqrt())
+// Ends the hop, and returns its onset.
+pub fn Onsets.end_hop(edit self) -> Onset {
+  (before, level) = @whole.end_hop()
+  @peak = follow_peak(@peak, level)
 
   var strength = 0.0
   for band in 0..band_count { strength += band_weights[band] * @bands[band].rise(@peak) }
   @settle_filters()
-  strength
+
+  has_stopped = @whole.power(slices_per_hop / 2).sqrt() < stopped_share * before
+  cleared = if has_stopped { 0.0 } else { @doubted }
+  is_louder = level > (1.0 + least_rise) * before
+  @doubted = if is_louder { 0.0 } else { strength }
+  Onset { strength, hit_strength: if is_louder { max(strength, cleared) } else { cleared } }
 }
 
 // A filter that's left to ring down reaches subnormal numbers, which are very slow to compute with.

@@ -1,15 +1,19 @@
 import ./music { Song, Wave, cd_rate, pulse_in_band, rate }
 import ./settings { Settings }
 
-fn strengths(samples: [F32], channels: Int = 1, sample_rate: Int = rate) -> List<F64> {
+fn onsets_in(samples: [F32], channels: Int = 1, sample_rate: Int = rate) -> List<Onset> {
   config = Config.new(Settings.new(sample_rate, channels))
-  var onsets = Onsets.new(config), found = List<F64>()
+  var onsets = Onsets.new(config), found = List<Onset>()
   for hop in samples.chunks(config.hop_samples()) {
     onsets.hear(hop)
     found.push(onsets.end_hop())
   }
 
   found
+}
+
+fn strengths(samples: [F32], channels: Int = 1, sample_rate: Int = rate) -> List<F64> {
+  onsets_in(samples, channels, sample_rate).map(onset => onset.strength)
 }
 
 // The hit is in hop 20.
@@ -50,6 +54,28 @@ test "a hi-hat is heard over a louder bass note" {
   expect strengths(song.samples)[20] > 0.3
 }
 
+test "a hit counts at once, or a hop late if it leaves the whole sound no louder" {
+  alone = onsets_in(one_hit(each('k', 'h', 'c')))[20]
+  expect alone.hit_strength == alone.strength
+
+  var song = Song {}
+  song.hold(:sine, 50.0, 0.7)
+  for at, sample in one_hit('h') { song.samples[at] += sample }
+  found = onsets_in(song.samples)
+  expect found[20].strength > 0.2 and found[20].hit_strength == 0.0
+  expect found[21].hit_strength == found[20].strength
+}
+
+test "the click of a note that's cut off is no hit, wherever it falls in a hop" {
+  var song = Song {}
+  song.delay(each(0..80))
+  song.hold(:sine, 110.0, 0.22)
+  song.hiss(0.2, each(0.0, 0.01))
+  found = onsets_in(song.samples)[10..]
+  expect found.sum(onset => onset.strength) > 0.2
+  expect found.all(onset => onset.hit_strength < 0.1)
+}
+
 test "each band hears a note that the others can't, and a lower one counts for more" {
   heard =
     List.filled_by(band_count, band => strengths(pulse_in_band(band, 1), 1, cd_rate)[50..].sum())
@@ -88,7 +114,7 @@ test "a hop ends with a slice, even if its samples don't divide evenly" {
   var onsets = Onsets.new(config)
   onsets.hear(List.filled(config.hop_samples(), F32(0.5)))
   expect onsets.slice_fill == 0
-  expect onsets.bands[0].slice_powers.count(power => power > 0.0) == slices_per_hop
+  expect onsets.bands[0].meter.slice_powers.count(power => power > 0.0) == slices_per_hop
 }
 
 test "volume makes no difference" {

@@ -5,6 +5,7 @@ import ./contest { Contest, is_fair_change }
 import ./guesses { Guesses, scored_beats }
 import ./history { History, smoothing_delay_hops, variance_floor }
 import ./hits { EvenHits, Hits }
+import ./onsets { Onset }
 import ./phase { Age, find_beat }
 import ./settings { Config }
 import ./units { Period, is_same_tempo, ticks_per_hop }
@@ -58,9 +59,9 @@ pub fn Rhythm.new(config: Config) -> Rhythm {
   }
 }
 
-// Takes the strength of a hop's onset. There's no forecast until a tempo has been chosen, and none
-// that would put beats between even hits. So a tempo can fall silent while its rival still waits.
-pub fn Rhythm.follow(edit self, strength: F64) -> Forecast? {
+// Takes a hop's onset. There's no forecast until a tempo has been chosen, and none that would put
+// beats between even hits. So a tempo can fall silent while its rival still waits.
+pub fn Rhythm.follow(edit self, onset: Onset) -> Forecast? {
   claim @announced == old @announced
   claim if @announced is not none {
     is_fair_change(old @contest, @contest, @contest.takeover_hops)
@@ -80,9 +81,9 @@ pub fn Rhythm.follow(edit self, strength: F64) -> Forecast? {
   }
 
   @forecast = proof_only(none)
-  @history.push(strength)
+  @history.push(onset.strength)
   @guesses.learn(@history)
-  @hits.hear(strength)
+  @hits.hear(onset.hit_strength)
   even = @hits.even()
   @choose_tempo(even)
   period = try @contest.tempo
