@@ -1,6 +1,18 @@
 # Notes
 
 ## Open questions
+- **When does a half-time passage end?** It has no limit now. Clicks at 60 BPM get a beat between each
+  two for as long as they last, if the beats were last at 120. That's so even after two minutes of
+  sound with no rhythm, or if 120 only came from a count-in of four. A seek or a sustained silence
+  ends it, but a player with no gaps between songs has neither. The alternative is to forget the
+  tempo once the pulse has been lost for some seconds, which would let a song flip after a long break.
+- **Should a faint sound between slow hits count as a hit?** It does now, so from 60 to about 70 BPM
+  the beats can be at double speed. That happens with a rumble at -30 dB or louder, and with the click
+  of a low note that's cut off while other sound goes on. Ignoring what's much weaker than the hits
+  would ignore soft hi-hats too, and halve some songs of 120 to 140 BPM.
+- **Should a chord that throbs have a pulse?** A close chord whose root is under about 85 Hz swells
+  several times a second, and can be given beats with a confidence of up to about 0.6. Hearing
+  through that would also mask the sixteenths of fast songs, so it's left.
 - **Should a pulse below 40 BPM be found with the default `silence_ms`?** Its gaps can be longer than
   1.5 s, and each is then a sustained silence. Rule 4 wins, so there are no beats. A player that
   allows such tempos has to set `silence_ms` above its slowest beat.
@@ -9,7 +21,9 @@
   an even pulse. Rule 8 wins, so it waits for the first hit in between, or is found at the slow tempo.
 - **Should `lead_ms` have a practical limit?** Only the forecast's next beat is held against even hits.
   With a lead of many seconds, the one that's announced is much later, and a small error in the tempo
-  could carry it between two hits, against rule 8. Any lead is accepted for now.
+  carries it between two hits, against rule 8. That was seen at 5 s for a pulse that speeds up by
+  1 BPM a second, at 30 s for a player's timing, and at 60 s for a machine's. It wasn't seen at 2 s
+  or less. Any lead is accepted for now.
 
 ## Rules that must always hold
 1. From one seek to the next, beats come in order, and never closer together than the fastest
@@ -36,7 +50,8 @@
   Until beats have begun, an even pulse replaces a tempo that doesn't suit it with no wait.
 - After the start, a seek or a sustained silence, an even pulse is found at its own tempo by its ninth
   hit. From 90 BPM up it's found at 3.5 s, or up to 4.6 s past 195 BPM, even where the ninth hit comes
-  sooner.
+  sooner. Notes that take 100 ms or more to swell are faint hits, so they can take up to 10 s, and near
+  200 BPM may be found at half speed.
 - If every other hit of an even pulse is under about half as strong, it's taken to be played between
   the beats, so half speed is still a guess.
 - Seven hits make an even pulse, if their gaps agree to within 4% and 30 ms. Sounds within 80 ms are

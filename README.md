@@ -88,16 +88,19 @@ constructor throw `std::invalid_argument`.
 - Evenly spaced hits with nothing between them are followed at their own tempo, if it's allowed. Below
   about 70 BPM it usually waits for the seventh hit, to be sure. Below 40 BPM, raise `silence_ms` too.
   If they're slower than is allowed, they may be followed at double speed. Loud background noise can
-  pass for hits in between, and then double speed is a guess again.
+  pass for hits in between, as can a note that's cut off over other sound, and then double speed is
+  a guess again.
 - A song that drops to half time after its pulse was found resists flipping, and keeps its beats
-  between the hits.
+  between the hits. So does a next song at half its tempo, unless a seek or a silence comes first.
 - If the rhythm stops but the sound goes on, confidence falls, and the pulse is lost within about 3 s.
+  But a held chord in the deep bass throbs, and that can pass for a pulse.
+- Keep `lead_ms` to 2 s or less. The further ahead a beat is, the further off it can be.
 - After a sudden change of tempo, the pulse is usually lost, and found at the new one 7 to 9 s later.
   If the new one is an even pulse, the old beats stop falling between its hits at the seventh.
 - A slow song with busy cymbals may be followed at double speed, and a very fast one with strong
   accents at half. Narrow the allowed tempos to settle that. Heavy syncopation can put the beats on
   the offbeats, or now and then at 4/3 of the tempo.
-- An hour of CD audio took under 8 s of one core. A Predictor is 32 KB, and has no other memory.
+- An hour of CD audio took about 10 s of one core. A Predictor is 32 KB, and has no other memory.
 
 **It has only been tried on synthesized music.** Listen to it on real songs before you ship.
 
@@ -134,8 +137,8 @@ These hold for all samples, settings and block sizes.
 **Even pulses**
 - While the last seven hits are evenly spaced at an allowed tempo, and the next isn't overdue, a
   beat that's announced is near where a hit is expected. That's within a quarter of a gap, plus 25 ms
-  and 5% of how far ahead the beat is. The one exception is a half-time passage, where the beats
-  already had twice the hits' tempo.
+  and 5% of how far ahead the beat is, so it says nothing once `lead_ms` is about four gaps. The one
+  exception is a half-time passage, where the last beats had twice the hits' tempo, however long ago.
 - The first `Found` is at most about 4% faster than even hits at an allowed tempo, if they're all
   that's been heard.
 - Both are about the hits as they were noticed. Noticing them in the sound is only tested, and so is
@@ -145,16 +148,19 @@ These hold for all samples, settings and block sizes.
 - While the last `silence_ms` of samples are all silent, there's no beat and no `Found`. If that's so
   at the end of a 10 ms step, the pulse is lost, and the last song's loudness and rhythm are forgotten.
 - After a seek, the predictor is identical to a new one with the same settings, but for its position.
+  Dropping the beats that it announced before is up to the player.
 
 **Safety**
 - Settings are accepted just when they're in range, and so is the position of a seek.
 - Taking samples and seeking both end, and neither panics or allocates.
 
 ## What's only tested
-- That it finds a pulse at all, in any one of the four frequency bands, and that noise has none.
+- That it finds a pulse at all, in any one of the four frequency bands, and that noise and a held note
+  have none.
 - That its beats land on the music's (within 15 ms, on the tests' drum patterns).
 - That an even pulse is found at its own tempo, and in time, with a beat on each hit and none between.
   That's tried on drawn tempos, sounds, openings and changes of tempo.
 - The confidence, the handicap on half and double speed, and that a rival does take over.
+- That the first `Found` doesn't wait for `takeover_ms`.
 - That block sizes make no difference, and that a seek's position only shifts the events after it.
 - The C++ wrapper, including that it doesn't allocate, the demo, and the example above.
