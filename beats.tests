@@ -212,6 +212,12 @@ test "an even pulse has a beat on each hit, however much warning is asked for" {
   expect_beats_on_hits(events, song, bpm)
 }
 
+test "a warning of 2 s has beats only on the hits, and a longer one is refused" {
+  song = song_of(clicks, 120.0, 60.0)
+  _ = expect_followed(events_in(song, Settings { ..mono, lead_ms: 2000 }), song, 120.0)
+  expect Predictor.new(Settings { ..mono, lead_ms: each(2001, 5000) }) fails :lead
+}
+
 test "the sound that a seek lands in isn't taken for a hit of a faster pulse" {
   settings = Settings { ..mono, slowest_bpm: 40 }
   expect_even_pulse_followed(:piano, each(45, 60), :seek(each(25, 33, 50, 67)), settings)

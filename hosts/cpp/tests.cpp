@@ -255,7 +255,8 @@ static void mistakes_throw() {
   EXPECT(refusal_of(&Settings::sample_rate, 7999) == "sample_rate must be from 8000 to 768000");
   EXPECT(refusal_of(&Settings::channels, 0) == "channels must be from 1 to 32");
   EXPECT(refusal_of(&Settings::fastest_bpm, 59) == "30 <= slowest_bpm <= fastest_bpm <= 300 must hold");
-  EXPECT(refusal_of(&Settings::lead_ms, -1) == "lead_ms must be from 0 to 2^31 - 1");
+  EXPECT(refusal_of(&Settings::lead_ms, -1) == "lead_ms must be from 0 to 2000");
+  EXPECT(refusal_of(&Settings::lead_ms, 2001) == "lead_ms must be from 0 to 2000");
   EXPECT(refusal_of(&Settings::takeover_ms, -1) == "takeover_ms must be from 0 to 2^31 - 1");
   EXPECT(refusal_of(&Settings::silence_ms, 0) == "silence_ms must be from 1 to 2^31 - 1");
 
