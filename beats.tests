@@ -218,6 +218,32 @@ test "a warning of 2 s has beats only on the hits, and a longer one is refused" 
   expect Predictor.new(Settings { ..mono, lead_ms: each(2001, 5000) }) fails :lead
 }
 
+// Expects no beat between two of these hits. One within a quarter of a gap of either isn't.
+fn expect_none_between(beats: [Beat], hits: [Int]) {
+  for at in 1..hits.size {
+    quarter = (hits[at] - hits[at - 1]) / 4
+    expect beats.filter(beat => hits[at - 1] + quarter < beat.position < hits[at] - quarter) == []
+  }
+}
+
+type AskedLead = Int where 0 <= it <= 6000
+
+test "no warning that's accepted puts beats between the hits of a pulse that speeds up" (
+  lead_ms: AskedLead,
+  first_bpm: OldBpm,
+) {
+  set_time_limit(120s)
+  var predictor = Predictor.new(Settings { ..mono, lead_ms }) catch :lead { return }
+  var song = Song {}
+  while song.samples.size < frames(20.0) {
+    song.play_beat(clicks, 0, F64(first_bpm) + F64(song.samples.size) / F64(rate))
+  }
+
+  beats = beats_in(predictor.push(song.samples))
+  expect beats.size > 10
+  expect_none_between(beats, song.beats)
+}
+
 test "the sound that a seek lands in isn't taken for a hit of a faster pulse" {
   settings = Settings { ..mono, slowest_bpm: 40 }
   expect_even_pulse_followed(:piano, each(45, 60), :seek(each(25, 33, 50, 67)), settings)
