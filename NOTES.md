@@ -19,11 +19,6 @@
 - **May fast music that opens like a slow pulse be found later?** Music of 90 BPM or more is to be
   found with no extra wait. But if it has only played every other beat so far, nothing tells it from
   an even pulse. Rule 8 wins, so it waits for the first hit in between, or is found at the slow tempo.
-- **Should `lead_ms` have a practical limit?** Only the forecast's next beat is held against even hits.
-  With a lead of many seconds, the one that's announced is much later, and a small error in the tempo
-  carries it between two hits, against rule 8. That was seen at 5 s for a pulse that speeds up by
-  1 BPM a second, at 30 s for a player's timing, and at 60 s for a machine's. It wasn't seen at 2 s
-  or less. Any lead is accepted for now.
 
 ## Rules that must always hold
 1. From one seek to the next, beats come in order, and never closer together than the fastest
@@ -72,4 +67,4 @@
   to 20 ms. If that isn't enough, it's dropped.
 - Beats carry on through a silence that's shorter than `silence_ms`, unless their confidence runs out.
 - A seek only gives a `Lost` if there was a pulse, and its position is where the seek went.
-- A position past 2^62, or a time setting of 2^31 ms or more, is refused.
+- A position past 2^62, or a `takeover_ms` or `silence_ms` of 2^31 or more, is refused.

@@ -79,7 +79,7 @@ constructor throw `std::invalid_argument`.
 | `sample_rate` | | 8,000 to 768,000 | Frames a second |
 | `channels` | | 1 to 32 | |
 | `slowest_bpm`, `fastest_bpm` | 60, 200 | 30 to 300 | The allowed tempos |
-| `lead_ms` | 100 | from 0 | The least warning of a beat, counted from the last sample pushed |
+| `lead_ms` | 100 | 0 to 2,000 | The least warning of a beat, counted from the last sample pushed |
 | `takeover_ms` | 3,000 | from 0 | How long a rival tempo has to lead |
 | `silence_ms` | 1,500 | from 1 | How long a silence (below -60 dB) has to last to stop the beats |
 
@@ -94,7 +94,7 @@ constructor throw `std::invalid_argument`.
   between the hits. So does a next song at half its tempo, unless a seek or a silence comes first.
 - If the rhythm stops but the sound goes on, confidence falls, and the pulse is lost within about 3 s.
   But a held chord in the deep bass throbs, and that can pass for a pulse.
-- Keep `lead_ms` to 2 s or less. The further ahead a beat is, the further off it can be.
+- The longer `lead_ms` is, the further off a beat can be while the tempo drifts.
 - After a sudden change of tempo, the pulse is usually lost, and found at the new one 7 to 9 s later.
   If the new one is an even pulse, the old beats stop falling between its hits at the seventh.
 - A slow song with busy cymbals may be followed at double speed, and a very fast one with strong

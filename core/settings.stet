@@ -12,7 +12,7 @@ pub data Settings {
   // The allowed tempos in beats a minute, somewhere from 30 to 300.
   slowest_bpm: Int = 60,
   fastest_bpm: Int = 200,
-  // The least warning that's given of a beat.
+  // The least warning that's given of a beat, from 0 to 2,000.
   lead_ms: Int = 100,
   // How long a rival tempo has to lead before it takes over.
   takeover_ms: Int = 3000,
@@ -29,7 +29,7 @@ pub spec fn Settings.are_in_range(self) -> Bool {
   8000 <= @sample_rate <= 768_000
     and 1 <= @channels <= 32
     and 30 <= @slowest_bpm <= @fastest_bpm <= 300
-    and 0 <= @lead_ms < 1 << 31
+    and 0 <= @lead_ms <= 2000
     and 0 <= @takeover_ms < 1 << 31
     and 1 <= @silence_ms < 1 << 31
 }
@@ -44,13 +44,16 @@ pub type Channels = Int where 1 <= it <= max_channels
 pub type Bpm = Int where 30 <= it <= 300
 pub type Milliseconds = Int where 0 <= it < 1 << 31
 
+// Any further ahead, a small error in the tempo can put a beat between two hits.
+pub type LeadMs = Int where 0 <= it <= 2000
+
 // Settings that are known to be in range.
 pub data Config {
   sample_rate: SampleRate,
   channels: Channels,
   slowest_bpm: Bpm,
   fastest_bpm: Bpm,
-  lead_ms: Milliseconds,
+  lead_ms: LeadMs,
   takeover_ms: Milliseconds,
   silence_ms: Milliseconds,
 } where slowest_bpm <= fastest_bpm and silence_ms > 0
@@ -64,7 +67,7 @@ pub fn Config.new(settings: Settings) -> Config fails BadSetting {
   slowest_bpm = Bpm.of(settings.slowest_bpm) else fail :tempo_range
   fastest_bpm = Bpm.of(settings.fastest_bpm) else fail :tempo_range
   if slowest_bpm > fastest_bpm { fail :tempo_range }
-  lead_ms = Milliseconds.of(settings.lead_ms) else fail :lead
+  lead_ms = LeadMs.of(settings.lead_ms) else fail :lead
   takeover_ms = Milliseconds.of(settings.takeover_ms) else fail :takeover
   silence_ms = Milliseconds.of(settings.silence_ms) else fail :silence
   if silence_ms == 0 { fail :silence }

@@ -86,7 +86,7 @@ class Predictor {
       case beats_BadSetting_sample_rate: return "sample_rate must be from 8000 to 768000";
       case beats_BadSetting_channels: return "channels must be from 1 to 32";
       case beats_BadSetting_tempo_range: return "30 <= slowest_bpm <= fastest_bpm <= 300 must hold";
-      case beats_BadSetting_lead: return "lead_ms must be from 0 to 2^31 - 1";
+      case beats_BadSetting_lead: return "lead_ms must be from 0 to 2000";
       case beats_BadSetting_takeover: return "takeover_ms must be from 0 to 2^31 - 1";
       case beats_BadSetting_silence: return "silence_ms must be from 1 to 2^31 - 1";
       default: return "a setting is out of range";
