@@ -24,6 +24,17 @@ fn beats_in(events: [Event]) -> List<Beat> {
   events.filter_map(event => if event is :beat(beat) { beat } else { none })
 }
 
+// Returns the beats that no "lost" made void.
+fn standing_beats(events: [Event]) -> List<Beat> {
+  var beats = List<Beat>()
+  for event in events {
+    if event is :beat(beat) { beats.push(beat) }
+    if event is :lost(lost) { beats.retain(beat => beat.position <= lost.position) }
+  }
+
+  beats
+}
+
 fn notices_in(events: [Event]) -> List<Event> { events.filter(event => event is not :beat(_)) }
 
 fn song_of(pattern: Str, bpm: F64, seconds: F64) -> Song {
@@ -309,6 +320,46 @@ test "clicks that drop to half time keep their beat" {
   var song = song_of(clicks, 120.0, 10.0)
   song.play("c.c.", 120.0, each(2.0, 20.0))
   song.play(clicks, 120.0, 8.0)
+  expect expect_followed(events_in(song), song, 120.0) <= frames(3.5)
+}
+
+test "a half-time passage of eight bars keeps its beat" {
+  var song = song_of(clicks, 120.0, 20.0)
+  song.play("c.c.", 120.0, 16.0)
+  song.play(clicks, 120.0, 20.0)
+  expect expect_followed(events_in(song), song, 120.0) <= frames(3.5)
+}
+
+test "slow clicks after fast ones lose the beat at the twentieth, and then take over" {
+  (takeover_ms, earliest, latest) = each((3000, 312_000, 352_000), (30_000, 400_000, 568_000))
+  var song = song_of(clicks, 120.0, 20.0)
+  song.play(clicks, 60.0, 60.0)
+  events = events_in(song, Settings { ..mono, takeover_ms })
+  [:found(fast), :lost(lost), :found(slow)] = notices_in(events) else panic("wrong notices")
+  expect fast.bpm.is_near(120.0, 1.0) and 312_000 <= lost.position <= 312_080
+  expect slow.bpm.is_near(60.0, 1.0) and earliest <= slow.position <= latest
+  expect slow.position - lost.position >= takeover_ms * rate / 1000
+
+  later = standing_beats(events).filter(beat => beat.position > lost.position)
+  expect later.all(beat => beat.position > slow.position and beat.bpm.is_near(60.0, 1.0))
+  expect lands_on_beats(beats_after(events, lost.position), song, F64(slow.position) / F64(rate))
+}
+
+test "a fast count-in doesn't double a slow pulse past its twentieth hit" {
+  var song = song_of(clicks, 120.0, 2.0)
+  song.play(clicks, 60.0, 30.0)
+  beats = standing_beats(events_in(song))
+  expect_none_between(beats, song.beats[4 + 19..])
+  expect beats.last() is some(beat) and beat.bpm.is_near(60.0, 1.0)
+}
+
+test "half-time music keeps its beat for good if something is played between its hits" {
+  var song = song_of(clicks, 120.0, 10.0)
+  for _ in 0..3 {
+    song.play("c.c.", 120.0, 14.0)
+    song.play(each("c.cc", "khsh"), 120.0, 2.0)
+  }
+
   expect expect_followed(events_in(song), song, 120.0) <= frames(3.5)
 }
 
