@@ -345,6 +345,43 @@ test "slow clicks after fast ones lose the beat at the twentieth, and then take 
   expect lands_on_beats(beats_after(events, lost.position), song, F64(slow.position) / F64(rate))
 }
 
+type HalfBpm = Int where 60 <= it <= 100
+type ShortTakeover = Int where 0 <= it <= 10_000
+
+// Expects a pulse at half the tempo of the song before it to end up with its own beats. It may
+// speed up by a fraction of a BPM with each hit.
+fn expect_passage_ends(sound: Sound, bpm: Bpm, rest: Percent, drift: F64, settings: Settings) {
+  var song = song_of(metronome, F64(2 * bpm), 6.0)
+  song.silence(0.3 * F64(rest) / F64(bpm))
+  change = song.beats.size
+  hit_count = 26 + (settings.takeover_ms + settings.lead_ms) * bpm / 50_000
+  for hit in 0..hit_count {
+    song.play_beat(sound.pattern, hit, F64(bpm) + drift * F64(hit))
+  }
+
+  beats = standing_beats(events_in(song, settings))
+  expect beats[0].bpm.is_near(F64(2 * bpm), 2.0)
+  expect_none_between(beats, song.beats[change + 19..])
+
+  slow = beats.filter(beat => beat.bpm < 1.5 * F64(bpm))
+  expect slow.size >= 3 and slow.last() == beats.last()
+  expect slow[0].position > song.beats[change] + settings.takeover_ms * rate / 1000
+}
+
+test "any pulse at half the last tempo has no beats between its hits from the twentieth on" (
+  sound: Sound,
+  bpm: HalfBpm,
+  rest: Percent,
+  drifts: Bool,
+  takeover_ms: ShortTakeover,
+) {
+  set_time_limit(120s)
+  expect_passage_ends(sound, bpm, rest, if drifts { 0.3 } else { 0.0 }, Settings {
+    ..mono,
+    takeover_ms,
+  })
+}
+
 test "a fast count-in doesn't double a slow pulse past its twentieth hit" {
   var song = song_of(clicks, 120.0, 2.0)
   song.play(clicks, 60.0, 30.0)
