@@ -31,7 +31,7 @@
 6. "Found" and "lost" take turns, and beats only come between a "found" and the next "lost".
 7. Whatever the samples are, the library doesn't crash, hang or allocate in the player's audio thread.
 8. An even pulse at an allowed tempo, with nothing between its hits, never gets a beat between them,
-   unless it's a half-time passage of a faster song.
+   unless it's a half-time passage of a faster song, and that ends at its twentieth hit.
 9. The tempo that I'm told is an allowed one, and it's the one that the beats are placed by.
 
 ## Other rules
@@ -60,6 +60,9 @@
   back in step. A beat within a quarter of a gap of a hit isn't between hits.
 - A half-time passage is an even pulse at half the tempo that the beats last had, even if the pulse
   was lost in between for want of a rhythm.
+- A passage's hits count toward its twentieth for as long as each seven in a row are even, so it may
+  drift. A hit in between, or one that's left out, starts the count again. If the slower tempo hasn't
+  taken over by then, the old one may be found again, even after the twentieth.
 - A guess within 4% of the current tempo isn't a rival. The tempo glides toward it.
 - Losing the pulse for want of a rhythm keeps the tempo, so a different one still has to wait its turn.
 - The pulse is found at a confidence of 0.25, and lost below 0.12.

@@ -92,6 +92,9 @@ constructor throw `std::invalid_argument`.
   a guess again.
 - A song that drops to half time after its pulse was found resists flipping, and keeps its beats
   between the hits. So does a next song at half its tempo, unless a seek or a silence comes first.
+  **A half-time passage ends at its twentieth even hit,** which leaves room for eight bars. The pulse
+  is then lost until the slower tempo has led for `takeover_ms`. There's no such limit if something
+  is played between the hits, or if they're slower than is allowed.
 - If the rhythm stops but the sound goes on, confidence falls, and the pulse is lost within about 3 s.
   But a held chord in the deep bass throbs, and that can pass for a pulse.
 - The longer `lead_ms` is, the further off a beat can be while the tempo drifts.
@@ -138,7 +141,8 @@ These hold for all samples, settings and block sizes.
 - While the last seven hits are evenly spaced at an allowed tempo, and the next isn't overdue, a
   beat that's announced is near where a hit is expected. That's within a quarter of a gap, plus 25 ms
   and 5% of how far ahead the beat is, so it says nothing once `lead_ms` is about four gaps. The one
-  exception is a half-time passage, where the last beats had twice the hits' tempo, however long ago.
+  exception is a half-time passage, where the last beats had twice the hits' tempo, and fewer than
+  twenty hits have been counted.
 - The first `Found` is at most about 4% faster than even hits at an allowed tempo, if they're all
   that's been heard.
 - Both are about the hits as they were noticed. Noticing them in the sound is only tested, and so is

@@ -318,7 +318,7 @@ test "a fast song's long gaps keep it waiting only while they could be a slow pu
 
 test "clicks that drop to half time keep their beat" {
   var song = song_of(clicks, 120.0, 10.0)
-  song.play("c.c.", 120.0, each(2.0, 20.0))
+  song.play("c.c.", 120.0, each(2.0, 18.0))
   song.play(clicks, 120.0, 8.0)
   expect expect_followed(events_in(song), song, 120.0) <= frames(3.5)
 }
@@ -349,14 +349,15 @@ type HalfBpm = Int where 60 <= it <= 100
 type ShortTakeover = Int where 0 <= it <= 10_000
 
 // Expects a pulse at half the tempo of the song before it to end up with its own beats. It may
-// speed up by a fraction of a BPM with each hit.
+// speed up by a fraction of a BPM with each hit, but only to the twentieth, since a rival has to
+// keep one tempo to take over.
 fn expect_passage_ends(sound: Sound, bpm: Bpm, rest: Percent, drift: F64, settings: Settings) {
   var song = song_of(metronome, F64(2 * bpm), 6.0)
   song.silence(0.3 * F64(rest) / F64(bpm))
   change = song.beats.size
   hit_count = 26 + (settings.takeover_ms + settings.lead_ms) * bpm / 50_000
   for hit in 0..hit_count {
-    song.play_beat(sound.pattern, hit, F64(bpm) + drift * F64(hit))
+    song.play_beat(sound.pattern, hit, F64(bpm) + drift * F64(min(hit, 19)))
   }
 
   beats = standing_beats(events_in(song, settings))

@@ -6,6 +6,9 @@ import ./units { Period, is_same_tempo, max_period, ticks_per_hop }
 // It takes this many even gaps in a row to be sure, since syncopation often has four or five.
 const sure_gaps = 6
 
+// A half-time passage ends at its twentieth hit, which leaves room for eight bars.
+pub const passage_gaps = 19
+
 // A weaker onset is a flutter in the background.
 const least_strength = 0.2
 
@@ -26,6 +29,8 @@ const pause_hops = 2 * max_period / ticks_per_hop
 // A number of hops, counting no further than a pause.
 type Gap = Int where 0 <= it <= pause_hops
 
+type GapCount = Int where 0 <= it <= passage_gaps
+
 type Hit { gap_before: Gap = pause_hops }
 
 pub type Hits {
@@ -34,14 +39,17 @@ pub type Hits {
   // The newest comes first.
   latest: [Hit; sure_gaps + 2] = [Hit {}; sure_gaps + 2],
   since_hit: Gap = pause_hops,
+  // How many even gaps there had been when the newest hit came.
+  earlier_gaps: GapCount = 0,
 }
   claim @shortest <= @longest
 
 // The latest hits, as far back as they're evenly spaced.
 pub data EvenHits {
   period: Period,
-  // How many gaps they have between them, counting no further than it takes to be sure.
-  gaps: Size,
+  // How many gaps they have between them, counting no further than the end of a passage. Only seven
+  // hits in a row have to agree, so a pulse that drifts is still one pulse.
+  gaps: GapCount,
   // Whether the start or a pause came just before them. One hit may have come in between, since
   // that can be an upbeat, or only the sound that a seek landed in.
   come_first: Bool,
@@ -59,6 +67,7 @@ pub fn Hits.new(config: Config) -> Hits {
 pub fn Hits.hear(edit self, strength: F64) {
   if @since_hit < pause_hops { @since_hit += 1 }
   if @since_hit > hit_hops and strength >= least_strength {
+    @earlier_gaps = @even()?.gaps else 0
     for age in reverse 1..@latest.size { @latest[age] = @latest[age - 1] }
     @latest[0] = Hit { gap_before: @since_hit }
     @since_hit = 0
@@ -93,11 +102,12 @@ pub fn Hits.even(self) -> EvenHits? {
   if @since_hit > last_gap + leeway { return none }
 
   uneven = @latest[..sure_gaps].find_where(hit => (hit.gap_before - last_gap).abs() > leeway)
-  gaps = uneven else sure_gaps
+  agreeing = uneven else sure_gaps
+  gaps = uneven else (@earlier_gaps + 1).clamp(sure_gaps, passage_gaps)
 
   // The oldest gap isn't measured if there are others, since it may only happen to be like them.
-  period = try @allowed_period(@latest[..max(gaps - 1, 1)])
-  come_first = @latest[gaps..gaps + 2].any(hit => hit.gap_before == pause_hops)
+  period = try @allowed_period(@latest[..max(agreeing - 1, 1)])
+  come_first = @latest[agreeing..agreeing + 2].any(hit => hit.gap_before == pause_hops)
   EvenHits { period, gaps, come_first, hops_since_last: @since_hit }
 }
 

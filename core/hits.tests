@@ -18,12 +18,22 @@ fn after(gaps: [Int]) -> Hits {
 
 fn even_after(gaps: [Int]) -> EvenHits { after(gaps).even() else panic("they aren't even") }
 
-test "seven evenly spaced hits make it sure" {
+test "seven evenly spaced hits make it sure, and they're counted to the twentieth" {
   expect after([]).even() is none
-  count = each(1..10)
+  count = each(1..25)
   even = even_after(List.filled(count, 80))
-  expect even.period == 80 * ticks_per_hop and even.gaps == min(count, 6)
+  expect even.period == 80 * ticks_per_hop and even.gaps == min(count, 19)
   expect even.are_sure() == (count >= 6)
+}
+
+test "a pulse that drifts is counted as one, and an odd gap starts the count again" {
+  expect even_after(List.filled_by(19, at => 90 - at)).gaps == 19
+  count = each(1..25)
+  expect even_after(List.filled(25, 80) + [40] + List.filled(count, 80)).gaps == min(count, 19)
+}
+
+test "hits that were too slow aren't counted toward the twentieth" {
+  expect even_after(List.filled(25, 104) + List.filled(4, 99)).gaps == 6
 }
 
 test "a musician's timing is even enough, and syncopation and swing aren't" {
@@ -39,7 +49,7 @@ test "something between two hits starts the count again, unless it's a flutter" 
   hits.hear(strength)
   hits.rest(49)
   hits.hear(2.0)
-  expect hits.even() is some(even) and even.gaps == if strength < 0.2 { 6 } else { 2 }
+  expect hits.even() is some(even) and even.gaps == if strength < 0.2 { 7 } else { 2 }
 }
 
 test "a flam is one hit, and a roll has no pulse" {

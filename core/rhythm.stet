@@ -4,7 +4,7 @@ import math
 import ./contest { Contest, is_fair_change }
 import ./guesses { Guesses, scored_beats }
 import ./history { History, smoothing_delay_hops, variance_floor }
-import ./hits { EvenHits, Hits }
+import ./hits { EvenHits, Hits, passage_gaps }
 import ./onsets { Onset }
 import ./phase { Age, find_beat }
 import ./settings { Config }
@@ -43,11 +43,12 @@ pub spec fn Forecast.lands_on(self, hits: EvenHits) -> Bool {
   4 * hits.ticks_from_hit(@period - Int(@since_beat)) <= hits.period and hits.divide(@period)
 }
 
-// Whether the player's beats last had this period, and the hits are at half of its speed.
+// Whether the player's beats last had this period, and under twenty hits are at half of its speed.
 pub spec fn Rhythm.is_half_time(self, period: Int, hits: EvenHits) -> Bool {
   @announced is some(last)
     and 25 * (period - last).abs() <= last
     and 25 * (2 * period - hits.period).abs() <= hits.period
+    and hits.gaps + 1 < 20
 }
 
 pub fn Rhythm.new(config: Config) -> Rhythm {
@@ -136,7 +137,7 @@ fn Rhythm.suits(self, period: Period, even: EvenHits?) -> Bool {
     }
 
     // Only a half-time passage has beats between its hits.
-    return is_announced and is_same_tempo(hits.period, 2 * period)
+    return is_announced and is_same_tempo(hits.period, 2 * period) and hits.gaps < passage_gaps
   }
 
   // A few long gaps may only be a sparse bar. They cast doubt on a faster tempo if they're all that
