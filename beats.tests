@@ -401,6 +401,43 @@ test "half-time music keeps its beat for good if something is played between its
   expect expect_followed(events_in(song), song, 120.0) <= frames(3.5)
 }
 
+// Returns 20 s of clicks at 120 BPM, and then a soft note that's held for this long.
+fn clicks_and_break(seconds: F64) -> Song {
+  var song = song_of(clicks, 120.0, 20.0)
+  song.hold(:sine, 440.0, seconds)
+  for edit sample in song.samples[frames(20.0)..] { sample /= 3.0 }
+  song
+}
+
+test "slow clicks after a long break aren't a half-time passage" {
+  var song = clicks_and_break(30.0)
+  song.play(clicks, 60.0, 60.0)
+  events = events_in(song)
+  [:found(_), :lost(lost), :found(found)] = notices_in(events) else panic("wrong notices")
+  expect lost.position < 400_000 and found.bpm.is_near(60.0, 1.0) and found.position <= 480_000
+  expect lands_on_beats(events, song, F64(found.position) / F64(rate))
+}
+
+test "the old tempo is found again at once after a long break, and can drop to half time" {
+  var song = clicks_and_break(30.0)
+  song.play(clicks, 120.0, 30.0)
+  song.play("c.c.", 120.0, 16.0)
+  events = events_in(song)
+  [:found(_), :lost(_), :found(found)] = notices_in(events) else panic("wrong notices")
+  expect found.bpm.is_near(120.0, 1.0) and found.position <= 416_000
+  expect lands_on_beats(events, song, 52.0)
+}
+
+test "slow clicks after a short break are a half-time passage" {
+  var song = clicks_and_break(4.0)
+  song.play(clicks, 60.0, 8.0)
+  song.play(clicks, 120.0, 18.0)
+  events = events_in(song)
+  [:found(_), :lost(lost), :found(found)] = notices_in(events) else panic("wrong notices")
+  expect lost.position < 192_000 and found.position <= 220_000
+  expect tempos_in(events).all(bpm => bpm.is_near(120.0, 1.0))
+}
+
 test "clicks that are slower than is allowed are followed at double speed" {
   bpm = each(100.0, 118.0)
   song = song_of("c.c.", bpm, 60.0)
