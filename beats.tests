@@ -742,6 +742,29 @@ test "when the rhythm disappears but the sound goes on, confidence falls and the
   expect beats_in(events).last() is some(beat) and beat.confidence < 0.5
 }
 
+type BreakTenths = Int where 100 <= it <= 160
+
+test "once the pulse has been lost for 10 s, a pulse at half its tempo has no beats between hits" (
+  filler: Shapeless,
+  tenths: BreakTenths,
+  sound: Sound,
+  bpm: HalfBpm,
+  takeover_ms: ShortTakeover,
+) {
+  set_time_limit(120s)
+  var song = song_of(metronome, F64(2 * bpm), 5.0)
+  song.add_shapeless(filler, F64(tenths) / 10.0)
+  change = song.beats.size
+  for hit in 0..14 + takeover_ms * bpm / 50_000 { song.play_beat(sound.pattern, hit, F64(bpm)) }
+
+  events = events_in(song, Settings { ..mono, takeover_ms })
+  [:found(_), :lost(lost), :found(found), ..] = notices_in(events) else panic("wrong notices")
+  if found.position - lost.position < frames(10.0) { return }
+  expect found.position > song.beats[change] + takeover_ms * rate / 1000
+  expect found.bpm.is_near(F64(bpm), 0.04 * F64(bpm))
+  expect_none_between(standing_beats(events), song.beats[change..])
+}
+
 test "the beats stop when a song ends on a held bass note" {
   var song = song_of(rock, 120.0, 8.0)
   song.hold(:sawtooth, 55.0, 12.0)
