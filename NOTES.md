@@ -1,11 +1,6 @@
 # Notes
 
 ## Open questions
-- **When does a half-time passage end?** It has no limit now. Clicks at 60 BPM get a beat between each
-  two for as long as they last, if the beats were last at 120. That's so even after two minutes of
-  sound with no rhythm, or if 120 only came from a count-in of four. A seek or a sustained silence
-  ends it, but a player with no gaps between songs has neither. The alternative is to forget the
-  tempo once the pulse has been lost for some seconds, which would let a song flip after a long break.
 - **Should a faint sound between slow hits count as a hit?** It does now, so from 60 to about 70 BPM
   the beats can be at double speed. That happens with a rumble at -30 dB or louder, and with the click
   of a low note that's cut off while other sound goes on. Ignoring what's much weaker than the hits
@@ -25,7 +20,7 @@
    allowed tempo.
 2. I hear of a beat before it happens, with the warning that I asked for, and not much earlier.
 3. Once beats have begun, the tempo doesn't jump, even to half or double speed, until a rival has
-   led for the set time.
+   led for the set time, however long the pulse has been lost.
 4. Sustained silence stops the beats.
 5. After a seek, nothing that was heard before it has any effect.
 6. "Found" and "lost" take turns, and beats only come between a "found" and the next "lost".
@@ -59,7 +54,10 @@
   if they'd fall between hits, the pulse is lost until the new tempo has taken over or the beats are
   back in step. A beat within a quarter of a gap of a hit isn't between hits.
 - A half-time passage is an even pulse at half the tempo that the beats last had, even if the pulse
-  was lost in between for want of a rhythm.
+  was lost in between for under 10 s. Those count from the `Lost` to the next `Found`.
+- After a longer break, the old tempo isn't found while three or more even hits are at half its speed,
+  or two that come after a pause. It still competes until the sixth, so a song that comes back with a
+  sparse bar is found at its first hit in between. Once it's found, it can drop to half time again.
 - A passage's hits count toward its twentieth for as long as each seven in a row are even, so it may
   drift. A hit in between, or one that's left out, starts the count again. If the slower tempo hasn't
   taken over by then, the old one may be found again, even after the twentieth.

@@ -95,6 +95,8 @@ constructor throw `std::invalid_argument`.
   **A half-time passage ends at its twentieth even hit,** which leaves room for eight bars. The pulse
   is then lost until the slower tempo has led for `takeover_ms`. There's no such limit if something
   is played between the hits, or if they're slower than is allowed.
+- **Once the pulse has been lost for 10 s, nothing is a half-time passage of the old tempo.** Even
+  hits at half of it get no beats until their own tempo has led for `takeover_ms`.
 - If the rhythm stops but the sound goes on, confidence falls, and the pulse is lost within about 3 s.
   But a held chord in the deep bass throbs, and that can pass for a pulse.
 - The longer `lead_ms` is, the further off a beat can be while the tempo drifts.
@@ -143,10 +145,13 @@ These hold for all samples, settings and block sizes.
   and 5% of how far ahead the beat is, so it says nothing once `lead_ms` is about four gaps. The one
   exception is a half-time passage, where the last beats had twice the hits' tempo, and fewer than
   twenty hits have been counted.
+- Once the pulse has been lost for 10 s, the old tempo isn't found while the last three or more hits
+  are even, and at an allowed tempo that's half of it.
 - The first `Found` is at most about 4% faster than even hits at an allowed tempo, if they're all
   that's been heard.
-- Both are about the hits as they were noticed. Noticing them in the sound is only tested, and so is
-  telling whether they're all that's been heard.
+- These are about the hits as they were noticed. Noticing them in the sound is only tested. So are
+  counting them past the seventh, judging fewer than seven, and telling whether they're all that's
+  been heard.
 
 **Silence and seeking**
 - While the last `silence_ms` of samples are all silent, there's no beat and no `Found`. If that's so

@@ -38,6 +38,7 @@ pub type Predictor {
   announcer: Announcer,
 } where samples_in_hop < config.hop_samples()
   claim @rhythm.contest.takeover_hops == @config.takeover_hops()
+  claim @rhythm.long_break_hops == @config.hops_in(10_000)
   claim @rhythm.guesses.shortest == @config.period_at(@config.fastest_bpm)
   claim @rhythm.guesses.longest == @config.period_at(@config.slowest_bpm)
   claim if @rhythm.contest.tempo is some(period) { @config.allows(period) }
@@ -191,6 +192,26 @@ export fn Predictor.listen(edit self, samples: [F32]) -> Heard fails BadPosition
     or @rhythm.announced is none
     or @rhythm.announced == old @rhythm.announced
 
+  // A break is timed from the loss of the pulse, a hop at a time.
+  claim @is_in_silence()
+    or @rhythm.hops_lost
+      == if @hop_start == old @hop_start {
+        old @rhythm.hops_lost
+      } else if @announcer.has_pulse {
+        0
+      } else {
+        min(old @rhythm.hops_lost + 1, @config.hops_in(10_000))
+      }
+
+  // After 10 s of that, the old tempo isn't found again from even hits at half its speed.
+  claim if succeeds
+      and result.event is some(:found(_))
+      and old @rhythm.hops_lost >= @config.hops_in(10_000) {
+    if @rhythm.hits.even() is some(hits) and (hits.come_first or hits.gaps >= 2) {
+      @rhythm.contest.tempo is some(period) and not (old @rhythm).is_halved(period, hits)
+    }
+  }
+
   // The first tempo is no faster than even hits that are all that's been heard.
   claim if succeeds and result.event is some(:found(_)) and not (old self).has_begun() {
     if @rhythm.hits.even() is some(hits) and hits.come_first {
@@ -222,7 +243,7 @@ export fn Predictor.listen(edit self, samples: [F32]) -> Heard fails BadPosition
   forecast = @rhythm.follow(onset)
   event = @announcer.announce(@config, hop_end, forecast)
   proof any_beat_is_near_hit(@config, hop_end, forecast, @rhythm.hits.even(), event)
-  if @announcer.has_pulse { @rhythm.mark_announced() }
+  if @announcer.has_pulse { @rhythm.mark_announced() } else { @rhythm.mark_lost() }
   Heard { used, event }
 }
 

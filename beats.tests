@@ -428,6 +428,16 @@ test "the old tempo is found again at once after a long break, and can drop to h
   expect lands_on_beats(events, song, 52.0)
 }
 
+test "a song that comes back from a long break with seven slow hits keeps its tempo" {
+  var song = clicks_and_break(15.0)
+  song.play(clicks, 60.0, 7.0)
+  song.play(clicks, 120.0, 8.0)
+  events = events_in(song)
+  expect notices_in(events) is [:found(_), :lost(_), :found(found)]
+    and found.position < frames(43.0)
+  expect tempos_in(events).all(bpm => bpm.is_near(120.0, 1.0))
+}
+
 test "slow clicks after a short break are a half-time passage" {
   var song = clicks_and_break(4.0)
   song.play(clicks, 60.0, 8.0)
@@ -760,9 +770,11 @@ test "once the pulse has been lost for 10 s, a pulse at half its tempo has no be
   events = events_in(song, Settings { ..mono, takeover_ms })
   [:found(_), :lost(lost), :found(found), ..] = notices_in(events) else panic("wrong notices")
   if found.position - lost.position < frames(10.0) { return }
-  expect found.position > song.beats[change] + takeover_ms * rate / 1000
   expect found.bpm.is_near(F64(bpm), 0.04 * F64(bpm))
   expect_none_between(standing_beats(events), song.beats[change..])
+
+  // Among random notes, the slow tempo can take the lead by chance before its hits begin.
+  expect filler == :random_notes or found.position > song.beats[change] + takeover_ms * rate / 1000
 }
 
 test "the beats stop when a song ends on a held bass note" {

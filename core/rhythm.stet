@@ -18,6 +18,14 @@ pub data Forecast { period: Period, since_beat: u16, confidence: Confidence }
 // An onset is found at the end of its hop, which is on average this long after it began.
 const onset_delay = ticks_per_hop * 3 / 4
 
+// Once the pulse has been lost for this long, nothing is a half-time passage of the old tempo.
+const long_break_ms = 10_000
+
+// After such a break, it takes this many gaps at half speed to put the old tempo out of the
+// contest, since a song may come back with a sparse bar. It's one short of being sure, because the
+// sound of the break often hides the first hit.
+const ousting_gaps = 5
+
 pub type Rhythm {
   history: History,
   pub readonly guesses: Guesses,
@@ -25,11 +33,15 @@ pub type Rhythm {
   pub readonly contest: Contest,
   // The tempo that the player was last given, once beats have begun.
   pub readonly announced: Period? = none,
+  // How many hops ago the pulse was lost, counting no further than a long break.
+  pub readonly hops_lost: Size = 0,
+  pub readonly long_break_hops: Size,
   beat_age: Age? = none,
   // What `follow` last returned.
   pub readonly forecast: ProofOnly<Forecast?> = proof_only(none),
 }
   claim @contest.is_within(@guesses.shortest, @guesses.longest)
+  claim @hops_lost <= @long_break_hops
   claim @hits.shortest == @guesses.shortest and @hits.longest == @guesses.longest
 
 // Whether it counts from the latest beat that could have been heard, which takes three hops or so.
@@ -43,12 +55,16 @@ pub spec fn Forecast.lands_on(self, hits: EvenHits) -> Bool {
   4 * hits.ticks_from_hit(@period - Int(@since_beat)) <= hits.period and hits.divide(@period)
 }
 
-// Whether the player's beats last had this period, and under twenty hits are at half of its speed.
-pub spec fn Rhythm.is_half_time(self, period: Int, hits: EvenHits) -> Bool {
+// Whether the player's beats last had this period, and the hits are at half of its speed.
+pub spec fn Rhythm.is_halved(self, period: Int, hits: EvenHits) -> Bool {
   @announced is some(last)
     and 25 * (period - last).abs() <= last
     and 25 * (2 * period - hits.period).abs() <= hits.period
-    and hits.gaps + 1 < 20
+}
+
+// Whether such hits are a passage, and not yet taken for a song of their own.
+pub spec fn Rhythm.is_half_time(self, period: Int, hits: EvenHits) -> Bool {
+  @is_halved(period, hits) and hits.gaps + 1 < 20 and @hops_lost < @long_break_hops
 }
 
 pub fn Rhythm.new(config: Config) -> Rhythm {
@@ -57,6 +73,7 @@ pub fn Rhythm.new(config: Config) -> Rhythm {
     guesses: Guesses.new(config),
     hits: Hits.new(config),
     contest: Contest.new(config.takeover_hops()),
+    long_break_hops: config.hops_in(long_break_ms),
   }
 }
 
@@ -81,6 +98,13 @@ pub fn Rhythm.follow(edit self, onset: Onset) -> Forecast? {
     if hits.come_first { 25 * forecast.period >= 24 * hits.period }
   }
 
+  // So could beats that begin again after a long break.
+  claim if result is some(forecast)
+      and @hops_lost >= @long_break_hops
+      and @hits.even() is some(hits) {
+    if hits.come_first or hits.gaps >= 2 { not @is_halved(forecast.period, hits) }
+  }
+
   @forecast = proof_only(none)
   @history.push(onset.strength)
   @guesses.learn(@history)
@@ -99,7 +123,15 @@ pub fn Rhythm.follow(edit self, onset: Onset) -> Forecast? {
 }
 
 // Call this after each hop in which the player has a pulse.
-pub fn Rhythm.mark_announced(edit self) { @announced = @contest.tempo }
+pub fn Rhythm.mark_announced(edit self) {
+  @announced = @contest.tempo
+  @hops_lost = 0
+}
+
+// Call this after each of the other hops.
+pub fn Rhythm.mark_lost(edit self) {
+  if @hops_lost < @long_break_hops { @hops_lost += 1 }
+}
 
 fn Rhythm.is_announced(self, period: Period) -> Bool {
   @announced is some(announced) and is_same_tempo(announced, period)
@@ -107,7 +139,12 @@ fn Rhythm.is_announced(self, period: Period) -> Bool {
 
 fn Rhythm.choose_tempo(edit self, even: EvenHits?) {
   if @announced is not none {
-    @contest.observe(@guesses.leader(@contest.tempo, guess => @suits(guess, even)))
+    are_few = even is some(hits) and hits.gaps < ousting_gaps
+    leader = @guesses.leader(@contest.tempo, guess => {
+      @suits(guess, even) or (are_few and @is_announced(guess))
+    })
+
+    @contest.observe(leader)
     return
   }
 
@@ -130,6 +167,12 @@ fn Rhythm.suits(self, period: Period, even: EvenHits?) -> Bool {
   if is_same_tempo(hits.period, period) { return true }
 
   is_announced = @is_announced(period)
+  is_halved = is_announced and is_same_tempo(hits.period, 2 * period)
+
+  // This can't wait until the hits are sure, since finding the old tempo would end the break.
+  is_long_break = @hops_lost >= @long_break_hops
+  if is_halved and is_long_break and (hits.come_first or hits.gaps >= 2) { return false }
+
   if hits.are_sure() {
     // Beats may skip hits in a double-time passage, or if some hits stand out from the rest.
     if hits.carry(period) {
@@ -137,7 +180,7 @@ fn Rhythm.suits(self, period: Period, even: EvenHits?) -> Bool {
     }
 
     // Only a half-time passage has beats between its hits.
-    return is_announced and is_same_tempo(hits.period, 2 * period) and hits.gaps < passage_gaps
+    return is_halved and hits.gaps < passage_gaps
   }
 
   // A few long gaps may only be a sparse bar. They cast doubt on a faster tempo if they're all that

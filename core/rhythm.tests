@@ -48,3 +48,17 @@ test "a few even hits only hold back a faster tempo that the beats haven't had" 
   rhythm.announced = faster
   expect rhythm.suits(faster, hits)
 }
+
+// At the second rate, a hop is a little under 10 ms.
+test "hits stop being a half-time passage when the pulse has been lost for just 10 s" {
+  (sample_rate, hops) = each((8000, 1000), (22_050, 1003))
+  var rhythm = Rhythm.new(Config.new(Settings.new(sample_rate, 1)))
+  period = 50 * ticks_per_hop
+  rhythm.announced = period
+  (gaps, come_first) = each((1, true), (2, false), (6, false))
+  hits = EvenHits { period: 2 * period, gaps, come_first, hops_since_last: 0 }
+  for _ in 0..hops - 1 { rhythm.mark_lost() }
+  expect rhythm.suits(period, hits)
+  rhythm.mark_lost()
+  expect not rhythm.suits(period, hits)
+}

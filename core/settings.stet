@@ -116,12 +116,18 @@ pub fn Config.min_beat_gap(self) -> Int {
   (60 * @sample_rate).ceil_div(@fastest_bpm)
 }
 
-// Returns the fewest hops that last at least the takeover time.
-pub fn Config.takeover_hops(self) -> Size {
-  claim result * @hop_frames() * 1000 >= @takeover_ms * @sample_rate
-  claim (result - 1) * @hop_frames() * 1000 < @takeover_ms * @sample_rate
+// Returns the fewest hops that last at least this long.
+pub fn Config.hops_in(self, time: Milliseconds) -> Size {
+  claim result * @hop_frames() * 1000 >= time * @sample_rate
+  claim (result - 1) * @hop_frames() * 1000 < time * @sample_rate
 
-  @frames_in(@takeover_ms).ceil_div(@hop_frames())
+  @frames_in(time).ceil_div(@hop_frames())
+}
+
+pub fn Config.takeover_hops(self) -> Size {
+  claim result == @hops_in(@takeover_ms)
+
+  @hops_in(@takeover_ms)
 }
 
 // Returns the samples in the fewest frames that last at least the silence time.
