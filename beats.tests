@@ -383,6 +383,11 @@ test "any pulse at half the last tempo has no beats between its hits from the tw
   })
 }
 
+test "beats that were announced past a passage's twentieth hit are taken back" {
+  (bpm, takeover_ms) = each((60, 0), (90, 4500))
+  expect_passage_ends(:click, bpm, 0, 0.0, Settings { ..mono, takeover_ms, lead_ms: 2000 })
+}
+
 test "a fast count-in doesn't double a slow pulse past its twentieth hit" {
   var song = song_of(clicks, 120.0, 2.0)
   song.play(clicks, 60.0, 30.0)
