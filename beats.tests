@@ -1,6 +1,6 @@
 import ./core/announcer { Beat, Lost }
 import ./core/music { Song, Wave, cd_rate, clicks, frames, metronome, pulse_in_band, rate, rock }
-import ./core/settings { Bpm }
+import ./core/settings { Bpm, LeadMs }
 
 const mono = Settings.new(rate, 1)
 
@@ -374,13 +374,12 @@ test "any pulse at half the last tempo has no beats between its hits from the tw
   bpm: HalfBpm,
   rest: Percent,
   drifts: Bool,
+  lead_ms: LeadMs,
   takeover_ms: ShortTakeover,
 ) {
   set_time_limit(120s)
-  expect_passage_ends(sound, bpm, rest, if drifts { 0.3 } else { 0.0 }, Settings {
-    ..mono,
-    takeover_ms,
-  })
+  drift = if drifts { 0.3 } else { 0.0 }
+  expect_passage_ends(sound, bpm, rest, drift, Settings { ..mono, lead_ms, takeover_ms })
 }
 
 test "beats that were announced past a passage's twentieth hit are taken back" {
