@@ -55,6 +55,8 @@
   back in step. A beat within a quarter of a gap of a hit isn't between hits.
 - A half-time passage is an even pulse at half the tempo that the beats last had, even if the pulse
   was lost in between for under 10 s. Those count from the `Lost` to the next `Found`.
+- If the slower tempo takes over when beats between the hits may have been announced past the
+  twentieth, the pulse is lost for 10 ms, to make those void.
 - After a longer break, the old tempo isn't found while three or more even hits are at half its speed,
   or two that come after a pause. It still competes until the sixth, so a song that comes back with a
   sparse bar is found at its first hit in between. Once it's found, it can drop to half time again.

@@ -355,7 +355,7 @@ fn expect_passage_ends(sound: Sound, bpm: Bpm, rest: Percent, drift: F64, settin
   var song = song_of(metronome, F64(2 * bpm), 6.0)
   song.silence(0.3 * F64(rest) / F64(bpm))
   change = song.beats.size
-  hit_count = 26 + (settings.takeover_ms + settings.lead_ms) * bpm / 50_000
+  hit_count = 34 + (settings.takeover_ms + settings.lead_ms) * bpm / 50_000
   for hit in 0..hit_count {
     song.play_beat(sound.pattern, hit, F64(bpm) + drift * F64(min(hit, 19)))
   }
@@ -380,6 +380,10 @@ test "any pulse at half the last tempo has no beats between its hits from the tw
   set_time_limit(120s)
   drift = if drifts { 0.3 } else { 0.0 }
   expect_passage_ends(sound, bpm, rest, drift, Settings { ..mono, lead_ms, takeover_ms })
+}
+
+test "a slow pulse takes over even if its drift made it start its wait again" {
+  expect_passage_ends(:snare, 97, 0, 0.3, Settings { ..mono, takeover_ms: 9101, lead_ms: 0 })
 }
 
 test "beats that were announced past a passage's twentieth hit are taken back" {

@@ -36,6 +36,7 @@ pub type Rhythm {
   // How many hops ago the pulse was lost, counting no further than a long break.
   pub readonly hops_lost: Size = 0,
   pub readonly long_break_hops: Size,
+  lead_hops: Size,
   beat_age: Age? = none,
   // What `follow` last returned.
   pub readonly forecast: ProofOnly<Forecast?> = proof_only(none),
@@ -74,6 +75,7 @@ pub fn Rhythm.new(config: Config) -> Rhythm {
     hits: Hits.new(config),
     contest: Contest.new(config.takeover_hops()),
     long_break_hops: config.hops_in(long_break_ms),
+    lead_hops: config.hops_in(config.lead_ms),
   }
 }
 
@@ -117,6 +119,7 @@ pub fn Rhythm.follow(edit self, onset: Onset) -> Forecast? {
 
   since_beat = u16(age + smoothing_delay_hops * ticks_per_hop + onset_delay)
   if not @suits(period, even) or is_out_of_step(period, since_beat, even) { return none }
+  if @strands_beats(period, even) { return none }
   forecast = Forecast { period, since_beat, confidence: @confidence(period) }
   @forecast = proof_only(forecast)
   forecast
@@ -193,6 +196,17 @@ fn Rhythm.suits(self, period: Period, even: EvenHits?) -> Bool {
 fn is_out_of_step(period: Period, since_beat: u16, even: EvenHits?) -> Bool {
   hits = even else return false
   hits.are_sure() and hits.carry(period) and hits.are_either_side_of(i32(period - Int(since_beat)))
+}
+
+// Whether this period has just taken over from a half-time passage, whose beats may have been
+// announced past its end. Only losing the pulse takes those back, so it's lost for one hop.
+fn Rhythm.strands_beats(self, period: Period, even: EvenHits?) -> Bool {
+  hits = even else return false
+  last = @announced else return false
+  if @hops_lost > 0 or is_same_tempo(last, period) or hits.carry(last) { return false }
+
+  to_end = (passage_gaps - hits.gaps) * hits.period - hits.hops_since_last * ticks_per_hop
+  to_end + hits.period / 4 < @lead_hops * ticks_per_hop
 }
 
 // The guess's score is steady but slow to fall, so the last few seconds have to agree with it.
