@@ -90,6 +90,9 @@ constructor throw `std::invalid_argument`.
   If they're slower than is allowed, they may be followed at double speed. Loud background noise can
   pass for hits in between, as can a note that's cut off over other sound, and then double speed is
   a guess again.
+- Repeats of one pitch at one level need a rest of 80 ms between them, to be sure of being found in
+  time. A 440 Hz tone at 120 BPM is still in time with 70 ms, is found after 6 to 8 s with 60 or
+  50 ms, and is never found with 40 ms.
 - A song that drops to half time after its pulse was found resists flipping, and keeps its beats
   between the hits. So does a next song at half its tempo, unless a seek or a silence comes first.
   **A half-time passage ends at its twentieth even hit,** which leaves room for eight bars. The pulse

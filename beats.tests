@@ -182,12 +182,12 @@ test "any even pulse at an allowed tempo has a beat on each hit, and none betwee
   expect_even_pulse_followed(sound, bpm, opening, settings)
 }
 
-// Returns 16 beats of a note that's held for this share of each, and then cut off.
-fn held_notes(wave: Wave, pitch_hz: F64, bpm: Bpm, percent: Percent) -> Song {
+// Returns beats of a note that's held for this share of each, and then cut off.
+fn held_notes(wave: Wave, pitch_hz: F64, bpm: Bpm, percent: Percent, count: Size = 16) -> Song {
   var note = Song {}, song = Song {}
   note.hold(wave, pitch_hz, 0.6 * F64(percent) / F64(bpm))
   note.samples.grow_to(frames(60.0 / F64(bpm)), 0.0)
-  for _ in 0..16 {
+  for _ in 0..count {
     song.beats.push(song.samples.size)
     song.samples.extend(note.samples)
   }
@@ -213,6 +213,25 @@ test "slow notes have a beat on each and none between, whatever their wave, pitc
   set_time_limit(120s)
   song = held_notes(wave, F64(pitch), bpm, percent)
   expect expect_followed(events_in(song), song, F64(bpm)) <= song.beats[8]
+}
+
+test "a note that's repeated after a rest of 70 ms is found in time" {
+  song = held_notes(:sine, 440.0, 120, 86, count: 60)
+  expect expect_followed(events_in(song), song, 120.0) <= frames(3.5)
+}
+
+type BriskBpm = Int where 90 <= it <= 195
+
+test "brisk repeats of one pitch are found in time, if they rest for 80 ms" (
+  wave: Wave,
+  pitch: Pitch,
+  bpm: BriskBpm,
+) {
+  set_time_limit(120s)
+  song = held_notes(wave, F64(pitch), bpm, 100 - (2 * bpm).ceil_div(15))
+  expect notices_in(events_in(song)) is [:found(found)]
+    and found.bpm.is_near(F64(bpm), 0.04 * F64(bpm))
+    and found.position <= frames(3.5)
 }
 
 test "an even pulse has a beat on each hit, however much warning is asked for" {
