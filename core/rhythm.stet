@@ -206,7 +206,7 @@ fn Rhythm.strands_beats(self, period: Period, even: EvenHits?) -> Bool {
   if @hops_lost > 0 or is_same_tempo(last, period) or hits.carry(last) { return false }
 
   to_end = (passage_gaps - hits.gaps) * hits.period - hits.hops_since_last * ticks_per_hop
-  to_end + hits.period / 4 < @lead_hops * ticks_per_hop
+  (to_end + hits.period / 4) / ticks_per_hop < @lead_hops
 }
 
 // The guess's score is steady but slow to fall, so the last few seconds have to agree with it.

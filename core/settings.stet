@@ -124,8 +124,10 @@ pub fn Config.hops_in(self, time: Milliseconds) -> Size {
   @frames_in(time).ceil_div(@hop_frames())
 }
 
+// Returns the fewest hops that last at least the takeover time.
 pub fn Config.takeover_hops(self) -> Size {
-  claim result == @hops_in(@takeover_ms)
+  claim result * @hop_frames() * 1000 >= @takeover_ms * @sample_rate
+  claim (result - 1) * @hop_frames() * 1000 < @takeover_ms * @sample_rate
 
   @hops_in(@takeover_ms)
 }
