@@ -1,19 +1,11 @@
 # Notes
 
 ## Open questions
-- **Should a faint sound between slow hits count as a hit?** It does now, so from 60 to about 70 BPM
-  the beats can be at double speed. That happens with a rumble at -30 dB or louder, and with the click
-  of a low note that's cut off while other sound goes on. Ignoring what's much weaker than the hits
-  would ignore soft hi-hats too, and halve some songs of 120 to 140 BPM.
-- **Should a chord that throbs have a pulse?** A close chord whose root is under about 85 Hz swells
-  several times a second, and can be given beats with a confidence of up to about 0.6. Hearing
-  through that would also mask the sixteenths of fast songs, so it's left.
-- **Should a pulse below 40 BPM be found with the default `silence_ms`?** Its gaps can be longer than
-  1.5 s, and each is then a sustained silence. Rule 4 wins, so there are no beats. A player that
-  allows such tempos has to set `silence_ms` above its slowest beat.
-- **May fast music that opens like a slow pulse be found later?** Music of 90 BPM or more is to be
-  found with no extra wait. But if it has only played every other beat so far, nothing tells it from
-  an even pulse. Rule 8 wins, so it waits for the first hit in between, or is found at the slow tempo.
+- **Should a rest start a half-time passage afresh?** It does now, since the hits are no longer even.
+  So a calm song that leaves out a note every few bars can stay at double speed. And if a hit is left
+  out or added while the slower tempo waits to take over, the old one can be found again, even past
+  the twentieth hit or a long break, and a new passage begins. Counting through rests would also end
+  the passages of half-time music that only plays on some of its beats.
 
 ## Rules that must always hold
 1. From one seek to the next, beats come in order, and never closer together than the fastest
@@ -54,15 +46,15 @@
   if they'd fall between hits, the pulse is lost until the new tempo has taken over or the beats are
   back in step. A beat within a quarter of a gap of a hit isn't between hits.
 - A half-time passage is an even pulse at half the tempo that the beats last had, even if the pulse
-  was lost in between for under 10 s. Those count from the `Lost` to the next `Found`.
-- If the slower tempo takes over when beats between the hits may have been announced past the
-  twentieth, the pulse is lost for 10 ms, to make those void.
-- After a longer break, the old tempo isn't found while three or more even hits are at half its speed,
-  or two that come after a pause. It still competes until the sixth, so a song that comes back with a
-  sparse bar is found at its first hit in between. Once it's found, it can drop to half time again.
+  was lost in between for under 10 s. That time runs from the `Lost` to the next `Found`.
 - A passage's hits count toward its twentieth for as long as each seven in a row are even, so it may
-  drift. A hit in between, or one that's left out, starts the count again. If the slower tempo hasn't
-  taken over by then, the old one may be found again, even after the twentieth.
+  drift. The hit that brings the fast tempo back counts too, if it's in step with them.
+- If the slower tempo takes over when beats between the hits may have been announced past the
+  twentieth, the pulse is lost for 10 ms, to make those void. No other takeover makes beats void.
+- After 10 s with no pulse, the old tempo isn't found while three or more even hits are at half its
+  speed, or two that come after a pause. That can also hold up a pulse that's up to 2 BPM too slow,
+  since a few gaps can't be timed well. The old tempo still competes until the sixth hit. Once it's
+  found, it can drop to half time again.
 - A guess within 4% of the current tempo isn't a rival. The tempo glides toward it.
 - Losing the pulse for want of a rhythm keeps the tempo, so a different one still has to wait its turn.
 - The pulse is found at a confidence of 0.25, and lost below 0.12.

@@ -86,10 +86,14 @@ constructor throw `std::invalid_argument`.
 ## What to expect
 - A clear beat is found about 3.5 s after the start or a seek, and a faint one can take 10 s or more.
 - Evenly spaced hits with nothing between them are followed at their own tempo, if it's allowed. Below
-  about 70 BPM it usually waits for the seventh hit, to be sure. Below 40 BPM, raise `silence_ms` too.
-  If they're slower than is allowed, they may be followed at double speed. Loud background noise can
-  pass for hits in between, as can a note that's cut off over other sound, and then double speed is
-  a guess again.
+  about 70 BPM it usually waits for the seventh hit, to be sure. If they're slower than is allowed,
+  they may be followed at double speed.
+- Below 40 BPM, set `silence_ms` above the slowest beat. By default each gap is a sustained silence,
+  and there are no beats.
+- A faint sound between slow hits counts as a hit, so from 60 to about 70 BPM the beats can be at
+  double speed. A rumble at -30 dB is enough, and so is a low note that's cut off over other sound.
+- Fast music that opens by playing only every other beat is just like a slow pulse. It waits for its
+  first hit in between, or is found at the slow tempo. The same goes after 10 s with no pulse.
 - Repeats of one pitch at one level need a rest of 80 ms between them, to be sure of being found in
   time. A 440 Hz tone at 120 BPM is still in time with 70 ms, is found after 6 to 8 s with 60 or
   50 ms, and is never found with 40 ms.
@@ -97,11 +101,13 @@ constructor throw `std::invalid_argument`.
   between the hits. So does a next song at half its tempo, unless a seek or a silence comes first.
   **A half-time passage ends at its twentieth even hit,** which leaves room for eight bars. The pulse
   is then lost until the slower tempo has led for `takeover_ms`. There's no such limit if something
-  is played between the hits, or if they're slower than is allowed.
+  is played between the hits, or if they're slower than is allowed. A hit that's left out starts the
+  count again.
 - **Once the pulse has been lost for 10 s, nothing is a half-time passage of the old tempo.** Even
   hits at half of it get no beats until their own tempo has led for `takeover_ms`.
 - If the rhythm stops but the sound goes on, confidence falls, and the pulse is lost within about 3 s.
-  But a held chord in the deep bass throbs, and that can pass for a pulse.
+  But a close chord whose root is under about 85 Hz throbs, and that can pass for a pulse, with a
+  confidence of up to about 0.6.
 - The longer `lead_ms` is, the further off a beat can be while the tempo drifts.
 - After a sudden change of tempo, the pulse is usually lost, and found at the new one 7 to 9 s later.
   If the new one is an even pulse, the old beats stop falling between its hits at the seventh.
@@ -145,9 +151,9 @@ These hold for all samples, settings and block sizes.
 **Even pulses**
 - While the last seven hits are evenly spaced at an allowed tempo, and the next isn't overdue, a
   beat that's announced is near where a hit is expected. That's within a quarter of a gap, plus 25 ms
-  and 5% of how far ahead the beat is, so it says nothing once `lead_ms` is about four gaps. The one
-  exception is a half-time passage, where the last beats had twice the hits' tempo, and fewer than
-  twenty hits have been counted.
+  and 5% of how far ahead the beat is, so it says nothing once `lead_ms` is about four gaps, as 2,000
+  is from 120 BPM up. The one exception is a half-time passage, where the last beats had twice the
+  hits' tempo, and fewer than twenty hits have been counted.
 - Once the pulse has been lost for 10 s, the old tempo isn't found while the last three or more hits
   are even, and at an allowed tempo that's half of it.
 - The first `Found` is at most about 4% faster than even hits at an allowed tempo, if they're all
@@ -171,7 +177,10 @@ These hold for all samples, settings and block sizes.
   have none.
 - That its beats land on the music's (within 15 ms, on the tests' drum patterns).
 - That an even pulse is found at its own tempo, and in time, with a beat on each hit and none between.
-  That's tried on drawn tempos, sounds, openings and changes of tempo.
+  That's tried on drawn tempos, sounds, openings, breaks and changes of tempo.
+- That a `Lost` makes void any beats that were announced past the end of a half-time passage, and
+  that shorter passages keep their beats.
+- That no allowed `lead_ms` puts beats between the hits of a pulse that speeds up by 1 BPM a second.
 - The confidence, the handicap on half and double speed, and that a rival does take over.
 - That the first `Found` doesn't wait for `takeover_ms`.
 - That block sizes make no difference, and that a seek's position only shifts the events after it.
