@@ -1,25 +1,24 @@
 # Notes
 
 ## Open questions
-- **Should a rest start a half-time passage afresh?** It does now, since the hits are no longer even.
-  So a calm song that leaves out a note every few bars can stay at double speed. And if a hit is left
-  out or added while the slower tempo waits to take over, the old one can be found again, even past
-  the twentieth hit or a long break, and a new passage begins. Counting through rests would also end
-  the passages of half-time music that only plays on some of its beats.
+None.
 
 ## Rules that must always hold
 1. From one seek to the next, beats come in order, and never closer together than the fastest
    allowed tempo.
 2. I hear of a beat before it happens, with the warning that I asked for, and not much earlier.
 3. Once beats have begun, the tempo doesn't jump, even to half or double speed, until a rival has
-   led for the set time, however long the pulse has been lost.
+   led for the set time, however long the pulse has been lost, and whatever hints I give or withdraw.
 4. Sustained silence stops the beats.
-5. After a seek, nothing that was heard before it has any effect.
+5. After a seek, nothing that was heard or hinted before it has any effect.
 6. "Found" and "lost" take turns, and beats only come between a "found" and the next "lost".
 7. Whatever the samples are, the library doesn't crash, hang or allocate in the player's audio thread.
 8. An even pulse at an allowed tempo, with nothing between its hits, never gets a beat between them,
    unless it's a half-time passage of a faster song, and that ends at its twentieth hit.
 9. The tempo that I'm told is an allowed one, and it's the one that the beats are placed by.
+10. A hint never makes beats that the sound doesn't bear out. Whatever it is, silence, hiss and a held
+    note get no pulse, and rule 8 holds.
+11. If I never give a hint, I get exactly the events that I did before there were hints.
 
 ## Other rules
 - A sample that's NaN or infinite is heard as silence, and one beyond ±4 is clipped. Neither is reported.
@@ -63,3 +62,16 @@
 - Beats carry on through a silence that's shorter than `silence_ms`, unless their confidence runs out.
 - A seek only gives a `Lost` if there was a pulse, and its position is where the seek went.
 - A position past 2^62, or a `takeover_ms` or `silence_ms` of 2^31 or more, is refused.
+
+## Other rules, with a hint
+- A hint can be given, replaced or withdrawn between any two pushes. That gives no event, and what
+  was already heard still counts. One that isn't an allowed tempo is refused, and changes nothing.
+- It lasts through lost pulses and sustained silences, until a seek.
+- It may be 3% off. The tempo that's reported is the one that's heard.
+- After the start, a seek or a sustained silence, an even pulse at its tempo is found within 100 ms
+  of the fourth hit, and clear drums usually by their sixth beat.
+- It settles whether music is followed at half or double speed. An even pulse at double the hint gets
+  a beat on every other hit, and one that's slower than the hint gets its own tempo.
+- It neither starts a half-time passage nor makes one last longer.
+- If the sound doesn't bear it out, the real tempo is found at most 1 s later than with no hint.
+- Once beats have begun, it only helps its tempo to lead.

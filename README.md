@@ -101,8 +101,10 @@ constructor throw `std::invalid_argument`.
   between the hits. So does a next song at half its tempo, unless a seek or a silence comes first.
   **A half-time passage ends at its twentieth even hit,** which leaves room for eight bars. The pulse
   is then lost until the slower tempo has led for `takeover_ms`. There's no such limit if something
-  is played between the hits, or if they're slower than is allowed. A hit that's left out starts the
-  count again.
+  is played between the hits, or if they're slower than is allowed. **A hit that's left out or added
+  starts the count again,** so a calm song with a rest every few bars can stay at double speed. If that
+  happens while the slower tempo waits, the old one can come back for another passage, even after a
+  long break.
 - **Once the pulse has been lost for 10 s, nothing is a half-time passage of the old tempo.** Even
   hits at half of it get no beats until their own tempo has led for `takeover_ms`.
 - If the rhythm stops but the sound goes on, confidence falls, and the pulse is lost within about 3 s.
