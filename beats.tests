@@ -857,3 +857,38 @@ test "any stream's events keep the rules" (passages: Passages, fastest_bpm: Bpm,
     if passage is :silence { expect not has_pulse }
   }
 }
+
+// Mixes every event's position, tempo and confidence into one number.
+fn fingerprint(events: [Event]) -> Int {
+  var mixed = 0
+  for event in events {
+    (position, measures) = match event {
+      :found(found) => (found.position, found.bpm)
+      :beat(beat) => (beat.position, beat.bpm + beat.confidence)
+      :lost(lost) => (lost.position, 0.0)
+    }
+
+    mixed = (31 * mixed + position + (1000.0 * measures).to_int_clamped()) % 1_000_000_007
+  }
+
+  mixed
+}
+
+// The numbers are from the last version that had no hints.
+test "with no hint, the events are what they were before there were hints" {
+  (pattern, bpm, wanted) = each(
+    (clicks, 60.0, 344612431),
+    (clicks, 198.0, 707722339),
+    (rock, 84.0, 703867134),
+    ("khhkshkhhhkhshhh", 105.0, 203603763),
+    ("k.hs.hk.ks.h", 170.0, 817524488),
+  )
+
+  var song = song_of(pattern, bpm, 12.0)
+  song.play("s.s.", bpm, 24.0)
+  song.add_shapeless(:random_notes, 12.0)
+  song.play(rock, 0.8 * bpm, 10.0)
+  song.silence(2.0)
+  song.play(pattern, bpm, 8.0)
+  expect fingerprint(events_in(song)) == wanted
+}
