@@ -27,6 +27,9 @@ pub data Heard {
 // The position is negative, or would pass `max_position`.
 pub type BadPosition = out_of_range
 
+// The hint isn't a number from `slowest_bpm` to `fastest_bpm`.
+pub type BadHint = out_of_range
+
 // Follows one stream. It owns no memory besides its own struct.
 pub type Predictor {
   config: Config,
@@ -36,6 +39,8 @@ pub type Predictor {
   silence: Silence,
   rhythm: Rhythm,
   announcer: Announcer,
+  // The period that the player expects. It's kept out of the rhythm, which a silence forgets.
+  hinted: Period? = none,
 } where samples_in_hop < config.hop_samples()
   claim @rhythm.contest.takeover_hops == @config.takeover_hops()
   claim @rhythm.long_break_hops == @config.hops_in(10_000)
@@ -53,7 +58,7 @@ export fn Predictor.new(settings: Settings) -> Predictor fails BadSetting {
     result.config.settings() == settings and result.position() == 0
   }
 
-  claim if succeeds { not result.announcer.has_pulse }
+  claim if succeeds { not result.announcer.has_pulse and result.hinted is none }
 
   Predictor.starting_at(Config.new(settings), 0)
 }
@@ -98,7 +103,7 @@ spec fn is_near_hit(config: Config, now: Int, hits: EvenHits, position: Int) -> 
 export fn Predictor.listen(edit self, samples: [F32]) -> Heard fails BadPosition {
   claim never allocates
   claim terminates
-  claim @config == old @config
+  claim @config == old @config and @hinted == old @hinted
   claim fails == (old @hop_start + @config.hop_frames() > max_position)
   claim if fails { identical(self, old self) }
   claim if succeeds {
@@ -247,8 +252,32 @@ export fn Predictor.listen(edit self, samples: [F32]) -> Heard fails BadPosition
   Heard { used, event }
 }
 
-// Forgets all that was heard, and takes the next sample to begin the frame at `position`. Beats
-// that were announced and are still to come are void. If there was a pulse, it returns its loss.
+// Says what tempo to expect, to within 3%, in place of any earlier hint. The sound still decides.
+// A hint lasts until it's withdrawn, or until a seek.
+export fn Predictor.hint(edit self, bpm: F64) fails BadHint {
+  claim never allocates
+  claim terminates
+  claim succeeds == (F64(@config.slowest_bpm) <= bpm <= F64(@config.fastest_bpm))
+  claim if fails { identical(self, old self) }
+  claim if succeeds {
+    identical(self, Predictor { ..old self, hinted: (old @config).period_of_hint(bpm) })
+  }
+
+  @hinted = @config.period_of_hint(bpm) else fail :out_of_range
+}
+
+// Takes back the hint, if there is one.
+export fn Predictor.withdraw_hint(edit self) {
+  claim never allocates
+  claim terminates
+  claim identical(self, Predictor { ..old self, hinted: none })
+
+  @hinted = none
+}
+
+// Forgets all that was heard and any hint, and takes the next sample to begin the frame at
+// `position`. Beats that were announced and are still to come are void. If there was a pulse, it
+// returns its loss.
 export fn Predictor.seek(edit self, position: Int) -> Event? fails BadPosition {
   claim never allocates
   claim terminates

@@ -892,3 +892,28 @@ test "with no hint, the events are what they were before there were hints" {
   song.play(pattern, bpm, 8.0)
   expect fingerprint(events_in(song)) == wanted
 }
+
+fn hinted_events(song: Song, bpm: F64, settings: Settings = mono) -> List<Event> {
+  var predictor = Predictor.new(settings)
+  predictor.hint(bpm)
+  predictor.push(song.samples)
+}
+
+test "a hint replaces the last one, unless it isn't an allowed tempo" {
+  var predictor = Predictor.new(mono)
+  for bpm in [60.0, 200.0, 120.0] { predictor.hint(bpm) }
+  for bpm in [0.0, 59.9, 200.1, 0.0 / 0.0, F64.infinity()] {
+    expect predictor.hint(bpm) fails :out_of_range
+  }
+
+  song = song_of(clicks, 120.0, 30.0)
+  expect predictor.push(song.samples) == hinted_events(song, 120.0)
+}
+
+test "a hint that's withdrawn or cleared by a seek has no effect" {
+  var predictor = Predictor.new(mono)
+  predictor.hint(120.0)
+  if each(true, false) { predictor.withdraw_hint() } else { _ = predictor.seek(0) }
+  song = song_of(clicks, 120.0, 6.0)
+  expect predictor.push(song.samples) == events_in(song)
+}

@@ -141,6 +141,12 @@ pub fn Config.silence_samples(self) -> Size {
 
 pub fn Config.period_at(self, bpm: Bpm) -> Period { @ticks_per_minute() / bpm }
 
+// Returns none unless the hint is an allowed tempo, which NaN isn't.
+pub fn Config.period_of_hint(self, bpm: F64) -> Period? {
+  if not (F64(@slowest_bpm) <= bpm <= F64(@fastest_bpm)) { return none }
+  Period.of(try (F64(@ticks_per_minute()) / bpm).to_int())
+}
+
 // Whether this is the period of an allowed tempo, once that's rounded down to whole ticks.
 pub spec fn Config.allows(self, period: Int) -> Bool {
   @period_at(@fastest_bpm) <= period <= @period_at(@slowest_bpm)

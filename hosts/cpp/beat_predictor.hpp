@@ -64,10 +64,21 @@ class Predictor {
     }
   }
 
-  // Forgets all that was heard, and takes the next sample to begin the frame at `position`. If
-  // there was a pulse, it calls `on_event` with its loss. Whether or not it does, drop the beats
-  // that are waiting to be played. Throws std::out_of_range, and changes nothing, if the position
-  // is negative or past 2^62.
+  // Says what tempo to expect, to within 3%, in place of any earlier hint. The sound still decides.
+  // A hint lasts until it's withdrawn, or until a seek. Throws std::invalid_argument, and changes
+  // nothing, if it isn't an allowed tempo.
+  void hint(double bpm) {
+    if (beats_Predictor_hint(&handle_, bpm).kind != beats_NothingOrBadHint_ok) {
+      throw std::invalid_argument("a hint must be a number from slowest_bpm to fastest_bpm");
+    }
+  }
+
+  void withdraw_hint() { beats_Predictor_withdraw_hint(&handle_); }
+
+  // Forgets all that was heard and any hint, and takes the next sample to begin the frame at
+  // `position`. If there was a pulse, it calls `on_event` with its loss. Whether or not it does,
+  // drop the beats that are waiting to be played. Throws std::out_of_range, and changes nothing, if
+  // the position is negative or past 2^62.
   template <class OnEvent>
   void seek(std::int64_t position, OnEvent&& on_event) {
     const beats_EventOrNoneOrBadPosition moved = beats_Predictor_seek(&handle_, position);

@@ -127,7 +127,7 @@ static void sound_without_a_rhythm_loses_the_pulse() {
   EXPECT(8 * 44100 < player.losses[0].position && player.losses[0].position < 12 * 44100);
 }
 
-static void pushing_and_seeking_do_not_allocate() {
+static void pushing_seeking_and_hinting_do_not_allocate() {
   const std::size_t at_start = allocations;
   const std::vector<float> silence(2 * 44100 * 2);
   beats::Predictor predictor(cd);
@@ -138,7 +138,9 @@ static void pushing_and_seeking_do_not_allocate() {
   const auto count = [&](const beats::Event& event) { counts[event.index()]++; };
   for (int bar = 0; bar < 3; bar++) predictor.push(cd_bar.data(), cd_bar.size(), count);
   predictor.seek(0, count);
+  predictor.hint(120);
   for (int bar = 0; bar < 3; bar++) predictor.push(cd_bar.data(), cd_bar.size(), count);
+  predictor.withdraw_hint();
   predictor.push(silence.data(), silence.size(), count);
   EXPECT(allocations == before);
 
@@ -262,6 +264,11 @@ static void mistakes_throw() {
 
   const std::string range = "a position must be from 0 to 2^62";
   Player player(cd);
+  for (double bpm : {0.0, 59.9, 200.1, std::nan(""), HUGE_VAL}) {
+    EXPECT(message_of<std::invalid_argument>([&] { player.predictor.hint(bpm); }) ==
+           "a hint must be a number from slowest_bpm to fastest_bpm");
+  }
+
   EXPECT(message_of<std::out_of_range>([&] { player.predictor.seek(-1, player); }) == range);
   player.predictor.push(nullptr, 0, player);
   EXPECT(player.predictor.position() == 0);
@@ -276,7 +283,7 @@ int main() {
   an_hour_of_music_never_misses_a_beat();
   silence_loses_the_pulse();
   sound_without_a_rhythm_loses_the_pulse();
-  pushing_and_seeking_do_not_allocate();
+  pushing_seeking_and_hinting_do_not_allocate();
   a_seek_starts_again_from_its_position();
   whenever_it_seeks_the_example_goes_on_as_a_new_one_would();
   the_example_pulses_again_when_a_song_is_rewound_from_its_end();
