@@ -1,3 +1,4 @@
+import random
 import ./core/announcer { Beat, Lost }
 import ./core/music { Song, Wave, cd_rate, clicks, frames, metronome, pulse_in_band, rate, rock }
 import ./core/settings { Bpm, LeadMs }
@@ -102,7 +103,12 @@ type Percent = Int where 0 <= it < 100
 type Opening = start | rest(Percent) | seek(Percent) | silence
 
 // Returns the events from the opening on, and the song as the stream has it.
-fn open_with(opening: Opening, take song: Song, settings: Settings) -> (List<Event>, Song) {
+fn open_with(
+  opening: Opening,
+  take song: Song,
+  settings: Settings,
+  hint: F64? = none,
+) -> (List<Event>, Song) {
   var predictor = Predictor.new(settings), start = 0
   beat = song.beats[1]
   match opening {
@@ -122,6 +128,7 @@ fn open_with(opening: Opening, take song: Song, settings: Settings) -> (List<Eve
     }
   }
 
+  if hint is some(bpm) { predictor.hint(bpm) }
   song.beats.retain(position => position >= start)
   (predictor.push(song.samples[start..]), song)
 }
@@ -916,4 +923,121 @@ test "a hint that's withdrawn or cleared by a seek has no effect" {
   if each(true, false) { predictor.withdraw_hint() } else { _ = predictor.seek(0) }
   song = song_of(clicks, 120.0, 6.0)
   expect predictor.push(song.samples) == events_in(song)
+}
+
+test "hinted clicks are found at their fourth, at the tempo that's heard" {
+  song = song_of(clicks, 120.0, 30.0)
+  events = hinted_events(song, each(120.0, 117.5, 116.4, 123.6))
+  expect expect_followed(events, song, 120.0) <= 12_800 and lands_on_beats(events, song, 2.0)
+}
+
+// How far off a hint is, in tenths of a percent.
+type HintError = Int where -30 <= it <= 30
+
+fn hint_for(bpm: F64, error: HintError, settings: Settings = mono) -> F64 {
+  (bpm * (1.0 + F64(error) / 1000.0)).clamp(F64(settings.slowest_bpm), F64(settings.fastest_bpm))
+}
+
+// The gaps of the slowest tempos would be sustained silences by default.
+const any_tempo = Settings { ..mono, slowest_bpm: 30, fastest_bpm: 300, silence_ms: 2100 }
+
+fn pulse_of(sound: Sound, bpm: Bpm) -> Song {
+  var song = Song {}
+  for beat in 0..max(16, bpm / 6) { song.play_beat(sound.pattern, beat, F64(bpm)) }
+  song
+}
+
+test "any even pulse at the hinted tempo is found by 100 ms after its fourth hit" (
+  sound: Sound,
+  bpm: Bpm,
+  error: HintError,
+  opening: Opening,
+) {
+  set_time_limit(120s)
+  hint = hint_for(F64(bpm), error, any_tempo)
+  (events, song) = open_with(opening, pulse_of(sound, bpm), any_tempo, hint)
+  expect notices_in(events) is [:found(found)] and found.position <= song.beats[3] + frames(0.1)
+  expect_beats_on_hits(events, without_dropped_beat(song, events, any_tempo), bpm)
+}
+
+test "a seek that lands just beside a hit doesn't delay or skew a hinted pulse" {
+  opening = Opening.seek(each(0, 2, 4, 6, 8, 12, 84, 88, 92, 96))
+  (events, song) = open_with(opening, pulse_of(:piano, 120), mono, 120.0)
+  expect expect_followed(events, song, 120.0) <= song.beats[3] + frames(0.1)
+}
+
+test "hits that were heard before the hint count toward its fourth" {
+  song = song_of(clicks, 120.0, 6.0)
+  at = each(6000, 12_000, 14_000, 22_000)
+  var predictor = Predictor.new(mono)
+  expect predictor.push(song.samples[..at]).is_empty()
+  predictor.hint(120.0)
+  expect expect_followed(predictor.push(song.samples[at..]), song, 120.0) <= max(12_800, at + 80)
+}
+
+test "a hinted pulse keeps its beats if the hint is withdrawn as soon as it's found" {
+  song = song_of(clicks, 120.0, 10.0)
+  var predictor = Predictor.new(mono)
+  predictor.hint(120.0)
+  early = predictor.push(song.samples[..12_800])
+  predictor.withdraw_hint()
+  expect expect_followed(early + predictor.push(song.samples[12_800..]), song, 120.0) <= 12_800
+}
+
+test "a very fast pulse with a long lead isn't started from four hits" {
+  song = pulse_of(:click, 293)
+  settings = Settings { ..any_tempo, lead_ms: 2000 }
+  expect hinted_events(song, 293.0, settings).first() == events_in(song, settings).first()
+}
+
+test "clicks that don't bear a hint out are found at their own tempo" {
+  (hint, bpm, latest) = each((100.0, 120.0, 36_000), (120.0, 60.0, 56_080))
+  song = song_of(clicks, bpm, 30.0)
+  events = hinted_events(song, hint)
+  expect expect_followed(events, song, bpm) <= latest
+  expect tempos_in(events).all(tempo => tempo.is_near(bpm, 1.0))
+}
+
+test "a minute of silence, a held note or hiss has no pulse with a hint" {
+  var silence = Song {}, note = Song {}, hiss = Song {}
+  silence.silence(60.0)
+  note.hold(:sine, 440.0, 60.0)
+  for edit sample in note.samples { sample /= 3.0 }
+  hiss.hiss(60.0, 0.1)
+  for song in [silence, note, hiss] { expect hinted_events(song, 120.0).is_empty() }
+}
+
+test "whatever the hint, hiss and a held note have no pulse" (hint: Bpm, wave: Wave, pitch: Pitch) {
+  set_time_limit(120s)
+  var song = Song { rng: random.new(u64(pitch)) }
+  song.hiss(5.0, F64(pitch) / 1000.0)
+  song.silence(2.2)
+  song.hold(wave, F64(pitch), 5.0)
+  expect hinted_events(song, F64(hint), any_tempo).is_empty()
+}
+
+// The limit is the one that holds with no hint. The next sound's start falls on a beat.
+test "a hint doesn't keep a pulse going once the rhythm has stopped" {
+  seconds = each(2.0, 4.0, 10.0)
+  var song = song_of(clicks, 120.0, seconds)
+  song.add_shapeless(each(Shapeless.all), 10.0)
+  expect notices_in(hinted_events(song, 120.0)) is [:found(_), :lost(lost)]
+    and lost.position < frames(seconds + 3.5)
+}
+
+test "a hint lasts through a sustained silence, and not through a seek" {
+  var song = song_of(clicks, 120.0, 10.0), predictor = Predictor.new(mono)
+  song.silence(2.0)
+  song.play(clicks, 120.0, 6.0)
+  predictor.hint(120.0)
+  notices = notices_in(predictor.push(song.samples))
+  [:found(_), :lost(lost), :found(found)] = notices else panic("wrong notices")
+  expect lost == Lost { position: 88_080, reason: :silence }
+  expect found.bpm.is_near(120.0, 1.0) and found.position <= 108_800
+
+  _ = predictor.seek(800_000)
+  is_given_again = each(false, true)
+  if is_given_again { predictor.hint(120.0) }
+  some(:found(again)) = predictor.push(song.samples).first() else panic("not found")
+  expect if is_given_again { again.position <= 812_800 } else { again.position == 828_000 }
 }

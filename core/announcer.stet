@@ -33,7 +33,7 @@ pub type LossReason = no_rhythm | silence | seek
 pub type Event = found(Found) | beat(Beat) | lost(Lost)
 
 // These are apart so that a confidence that hovers doesn't make the notices flicker.
-const finding_confidence = 0.25
+pub const finding_confidence = 0.25
 const losing_confidence = 0.12
 
 // A beat is announced once it's within this many hops of the least warning. It's also how far a

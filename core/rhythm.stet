@@ -1,11 +1,13 @@
 // Turns a stream of onsets into a forecast of the beats.
 
 import math
+import ./announcer { finding_confidence }
 import ./contest { Contest, is_fair_change }
 import ./guesses { Guesses, scored_beats }
 import ./history { History, smoothing_delay_hops, variance_floor }
 import ./hits { EvenHits, Hits, passage_gaps }
 import ./onsets { Onset }
+import ./opening { Run, opening_pulse }
 import ./phase { Age, find_beat }
 import ./settings { Config }
 import ./units { Period, is_same_tempo, ticks_per_hop }
@@ -38,6 +40,8 @@ pub type Rhythm {
   pub readonly long_break_hops: Size,
   lead_hops: Size,
   beat_age: Age? = none,
+  // The onsets that bore a hint out and began the beats, until the scores have caught up with them.
+  opening: Run? = none,
   // What `follow` last returned.
   pub readonly forecast: ProofOnly<Forecast?> = proof_only(none),
 }
@@ -81,7 +85,7 @@ pub fn Rhythm.new(config: Config) -> Rhythm {
 
 // Takes a hop's onset. There's no forecast until a tempo has been chosen, and none that would put
 // beats between even hits. So a tempo can fall silent while its rival still waits.
-pub fn Rhythm.follow(edit self, onset: Onset) -> Forecast? {
+pub fn Rhythm.follow(edit self, onset: Onset, hint: Period? = none) -> Forecast? {
   claim @announced == old @announced
   claim if @announced is not none {
     is_fair_change(old @contest, @contest, @contest.takeover_hops)
@@ -112,7 +116,7 @@ pub fn Rhythm.follow(edit self, onset: Onset) -> Forecast? {
   @guesses.learn(@history)
   @hits.hear(onset.hit_strength)
   even = @hits.even()
-  @choose_tempo(even)
+  @choose_tempo(even, hint)
   period = try @contest.tempo
   age = find_beat(@history, period, @beat_age)
   @beat_age = age
@@ -140,10 +144,10 @@ fn Rhythm.is_announced(self, period: Period) -> Bool {
   @announced is some(announced) and is_same_tempo(announced, period)
 }
 
-fn Rhythm.choose_tempo(edit self, even: EvenHits?) {
+fn Rhythm.choose_tempo(edit self, even: EvenHits?, hint: Period?) {
   if @announced is not none {
     are_few = even is some(hits) and hits.gaps < ousting_gaps
-    leader = @guesses.leader(@contest.tempo, guess => {
+    leader = @follow_opening() else @guesses.leader(@contest.tempo, guess => {
       @suits(guess, even) or (are_few and @is_announced(guess))
     })
 
@@ -158,6 +162,36 @@ fn Rhythm.choose_tempo(edit self, even: EvenHits?) {
   if is_sure and @contest.tempo is some(tempo) and not @suits(tempo, even) {
     @contest.overrule(@guesses.leader(none, guess => @suits(guess, even)))
   }
+
+  if hint is some(expected) { @start_early(expected, even) }
+}
+
+// Begins the beats with no wait, if the first few have been heard at the hinted tempo.
+fn Rhythm.start_early(edit self, hint: Period, even: EvenHits?) {
+  run = opening_pulse(@history, hint, even) else return
+
+  // So few beats can put a tempo that's just allowed a little outside.
+  period = @nearest_allowed(run.period)
+  if 3 * (period - run.period).abs() > 2 * ticks_per_hop or not @suits(period, even) { return }
+
+  // They can be timed two hops out, which a long lead could make into a quarter of a very fast
+  // beat.
+  spans_ahead =
+    F64(@lead_hops + period / ticks_per_hop) / F64((run.first - run.latest) / ticks_per_hop)
+  if spans_ahead * F64(2 * ticks_per_hop) > F64(period / 4) { return }
+  @contest.overrule(period)
+  @beat_age = Age.of(run.latest)
+  @opening = run
+}
+
+// Returns the period of the run that began the beats, for as long as that lasts.
+fn Rhythm.follow_opening(edit self) -> Period? {
+  @opening = (try @opening).advance(@history)
+  @nearest_allowed((try @opening).period)
+}
+
+fn Rhythm.nearest_allowed(self, period: Int) -> Period {
+  max(@guesses.shortest, min(period, @guesses.longest))
 }
 
 // Whether beats may have this period, given the even hits that were just heard, if any.
@@ -210,8 +244,10 @@ fn Rhythm.strands_beats(self, period: Period, even: EvenHits?) -> Bool {
 }
 
 // The guess's score is steady but slow to fall, so the last few seconds have to agree with it.
+// Neither may yet show a run that began the beats, which is just enough to find the pulse.
 fn Rhythm.confidence(self, period: Period) -> Confidence {
   fit = min(@guesses.score(period), recent_fit(@history, period))
+  if @opening is not none and fit < finding_confidence { return finding_confidence }
   if fit >= 1.0 { 1.0 } else if fit > 0.0 { fit } else { 0.0 }
 }
 

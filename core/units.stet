@@ -19,6 +19,14 @@ pub fn is_same_tempo(period: Int, other: Int) -> Bool {
   25 * (other - period).abs() <= period
 }
 
+// Returns how far a period may be from its hint. A hint may be 3% off, and a few beats can only be
+// timed to about a hop.
+pub fn hint_reach(hint: Period) -> Size { hint / 32 + ticks_per_hop }
+
+pub fn is_near_hint(hint: Period, period: Size) -> Bool {
+  (period - hint).abs() <= hint_reach(hint)
+}
+
 // Reads between the entries of a series that has one for each hop.
 pub fn value_at(series: [F64], ticks: Size) -> F64 {
   require ticks / ticks_per_hop + 1 < series.size
