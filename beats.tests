@@ -1041,3 +1041,64 @@ test "a hint lasts through a sustained silence, and not through a seek" {
   some(:found(again)) = predictor.push(song.samples).first() else panic("not found")
   expect if is_given_again { again.position <= 812_800 } else { again.position == 828_000 }
 }
+
+// Returns clicks that are this many frames apart, at these two levels by turns. The louder are its
+// beats.
+fn clicks_by_turns(gap: Size, first: F32, second: F32, seconds: F64) -> Song {
+  var song = Song {}
+  song.silence(seconds)
+  for click in 0..song.samples.size.ceil_div(gap) {
+    level = if click % 2 == 0 { first } else { second }
+    song.samples[click * gap] = level
+    if level == max(first, second) { song.beats.push(click * gap) }
+  }
+
+  song
+}
+
+test "hinted clicks that begin with a soft offbeat are found by the sixth loud one, and on it" {
+  song = clicks_by_turns(2000, each(0.1, 0.3), 0.5, 30.0)
+  expect expect_followed(hinted_events(song, 120.0), song, 120.0) <= 22_800
+}
+
+table Drums  | pattern: Str {
+  eighths    | rock
+  sixteenths | "khhhshhhkhhhshhh"
+  shuffle    | "k.hs.hk.hs.h"
+  house      | "khkhkhkh"
+}
+
+// A seek can make the light sounds before the next beat seem loud, which costs a beat or two.
+test "hinted drums are found on the beat, and nine times in ten by their sixth" {
+  set_time_limit(120s)
+  drums = each(Drums.all)
+  var tries = 0, prompt = 0
+  for bpm in 102..=160 by 9 {
+    played = song_of(drums.pattern, F64(bpm), 7.0)
+    for percent in 0..100 by 13 {
+      hint = hint_for(F64(bpm), if percent % 2 == 0 { 30 } else { -30 })
+      (events, song) = open_with(:seek(percent), played, mono, hint)
+      [:found(found)] = notices_in(events) else panic("wrong notices")
+      expect_beats_on_hits(events, song, bpm)
+      tries += 1
+      prompt += Int(found.position <= song.beats[5] + frames(0.1))
+    }
+  }
+
+  expect 10 * prompt >= 9 * tries
+}
+
+test "random notes have no pulse with a hint" {
+  var song = Song {}
+  song.add_shapeless(:random_notes, 20.0)
+  for bpm in 60..=200 by 7 { expect hinted_events(song, F64(bpm)).is_empty() }
+}
+
+test "a hinted pulse over a chord is found by its fourth hit, though the chord began louder" {
+  var song = song_of(metronome, 120.0, 8.0), chord = Song {}
+  song.delay(frames(0.25))
+  chord.chord(8.25, [110.0, 220.0, 330.0, 1320.0, 3300.0])
+  level = each(F32(0.2), F32(0.35), F32(0.5))
+  for at, edit sample in song.samples { sample += level * chord.samples[at] }
+  expect expect_followed(hinted_events(song, 120.0), song, 120.0) <= song.beats[3] + frames(0.1)
+}

@@ -1,17 +1,37 @@
 // Looks for a song's first few beats at the hinted tempo, before the guesses have heard enough.
 
+import arrays
 import ./history { History, history_hops, smoothing_delay_hops }
 import ./hits { EvenHits }
-import ./units { Period, hint_reach, is_near_hint, is_same_tempo, peak_offset, ticks_per_hop }
+import ./phase { Age }
+import ./units {
+  Period, hint_reach, is_near_hint, is_same_tempo, peak_offset, ticks_per_hop, value_at,
+}
 
 // A time that fits in the history.
 type Ticks = Int where 0 < it < history_hops * ticks_per_hop
 
+// Onsets that fall on a few beats by chance are given away by the others in this many beats.
+const compared_beats = 8
+
+// The time between two onsets. The longest is well over the longest period.
+type Gap = Int where 0 < it <= history_hops / (compared_beats + 1) * ticks_per_hop
+
 // Onsets that are about a period apart, with the ages of the first and the latest.
-pub data Run { period: Ticks, first: Ticks, latest: Ticks }
+pub data Run { period: Gap, first: Ticks, latest: Gap }
 
 // A weaker onset in the history is a flutter in the background.
 const least_onset = 0.05
+
+// Weaker beats are too faint to place from so few, since the end of a note can be as strong.
+const clear_beat = 0.2
+
+// A beat is at least this strong compared to the others. If not, the run is likely a simple ratio
+// of the real tempo, and falls on beats and offbeats by turns.
+const least_share = 0.6
+
+// Five beats repeat about this well if a few stray onsets came before or between them.
+const least_repetition = 0.5
 
 // An onset may be this far from where the others say it should be.
 const leeway = 3 * ticks_per_hop
@@ -26,13 +46,51 @@ pub fn opening_pulse(history: History, hint: Period, even: EvenHits?) -> Run? {
   // Only three need have been noticed, since the sound that a seek lands in can hide the first.
   if not hits.come_first or hits.gaps < 2 { return none }
   hit_age = (hits.hops_since_last - smoothing_delay_hops) * ticks_per_hop
-  run = try trace(history, hint, try onset_near(history, hit_age, leeway), 3)
+  run = try run_back_from(history, hint, try onset_near(history, hit_age, leeway), 3)
   if is_same_tempo(hits.period, run.period) { run } else { none }
 }
 
+// Returns the run of five beats at the hinted tempo, if they stand out from what's between them.
+pub fn opening_beats(history: History, hint: Period) -> Run? {
+  // The strongest four say where the beats fall, since an offbeat may be the first to reach five.
+  var best: Run? = none, typical = clear_beat
+  for age in ticks_per_hop..=hint + hint_reach(hint) by ticks_per_hop {
+    latest = onset_near(history, age, 0) else continue
+    run = run_back_from(history, hint, latest, 3) else continue
+    mean = run.strengths(history).sum() / 4.0
+    if mean > typical { (best, typical) = (run, mean) }
+  }
+
+  four = try best
+  if four.strengths(history).any(strength => strength < least_share * typical) { return none }
+  five = try run_back_from(history, hint, four.latest, 4)
+  if repetition(history, five.period, typical) >= least_repetition { five } else { none }
+}
+
+// Returns the strengths of the latest four onsets.
+fn Run.strengths(self, history: History) -> [F64; 4] {
+  arrays.map([0, 1, 2, 3], beat => value_at(history.strengths, @latest + beat * @period))
+}
+
+// Returns about 1 if the onsets of the last few beats repeat those of a beat earlier. None counts
+// as stronger than the ceiling, or the start of the sound would outweigh all the rest.
+fn repetition(history: History, period: Gap, ceiling: F64) -> F64 {
+  lag = (period + ticks_per_hop / 2) / ticks_per_hop
+  var product = 0.0, later_power = 0.0, earlier_power = 0.0
+  for age in 0..compared_beats * lag {
+    later = min(history.strengths[age], ceiling)
+    earlier = min(history.strengths[age + lag], ceiling)
+    product += later * earlier
+    later_power += later * later
+    earlier_power += earlier * earlier
+  }
+
+  product / (later_power * earlier_power).sqrt()
+}
+
 // Follows this many gaps back from the latest onset, and returns their run if it's near the hint.
-fn trace(history: History, hint: Period, latest: Ticks, gaps: u8) -> Run? {
-  var run = Run { period: hint, first: latest, latest }
+fn run_back_from(history: History, hint: Period, latest: Ticks, gaps: u8) -> Run? {
+  var run = Run { period: hint, first: latest, latest: try Gap.of(latest) }
   for gap in 1..=Int(gaps) {
     expected = run.first + run.period
     reach = if gap == 1 { hint_reach(hint) + leeway } else { leeway }
@@ -41,7 +99,7 @@ fn trace(history: History, hint: Period, latest: Ticks, gaps: u8) -> Run? {
     // The oldest may be where a seek landed, just beside a hit, so it has less say.
     nudged = onset.clamp(expected - ticks_per_hop, expected + ticks_per_hop)
     first = try Ticks.of(if gap == gaps { nudged } else { onset })
-    run = Run { period: try Ticks.of((first - latest) / gap), first, latest }
+    run = Run { ..run, period: try Gap.of((first - latest) / gap), first }
   }
 
   if is_near_hint(hint, run.period) { run } else { none }
@@ -65,15 +123,23 @@ fn onset_near(history: History, age: Int, reach: Size) -> Ticks? {
   Ticks.of(try best)
 }
 
+// Returns the age of the latest beat, which may be too young to have joined the run. A comb over so
+// few beats could be drawn to the start of the sound instead.
+pub fn Run.beat_age(self, period: Period) -> Age {
+  claim ticks_per_hop <= result < period + ticks_per_hop
+
+  ticks_per_hop + (@latest - ticks_per_hop).floor_mod(period)
+}
+
 // Returns the run as it is a hop later, until an onset is missing or the scores have caught up.
 pub fn Run.advance(self, history: History) -> Run? {
   first = try Ticks.of(@first + ticks_per_hop)
-  latest = try Ticks.of(@latest + ticks_per_hop)
+  latest = try Gap.of(@latest + ticks_per_hop)
   if first > 4 * @period + catch_up { return none }
 
   // The next onset is looked for once even a late one would have peaked.
   if latest - @period <= leeway + ticks_per_hop { return Run { ..self, first, latest } }
   next = try onset_near(history, latest - @period, leeway)
   gaps = max((first - next + @period / 2) / @period, 1)
-  Run { period: try Ticks.of((first - next) / gaps), first, latest: next }
+  Run { period: try Gap.of((first - next) / gaps), first, latest: try Gap.of(next) }
 }

@@ -11,7 +11,7 @@ fn after(gaps: [Int]) -> History {
   history
 }
 
-fn run_after(gaps: [Int]) -> Run? { trace(after(gaps), hint, 2 * ticks_per_hop, 3) }
+fn run_after(gaps: [Int]) -> Run? { run_back_from(after(gaps), hint, 2 * ticks_per_hop, 3) }
 
 test "a run has the period that's heard, if that's near the hint" {
   gap = each(44..57)

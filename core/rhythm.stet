@@ -7,7 +7,7 @@ import ./guesses { Guesses, scored_beats }
 import ./history { History, smoothing_delay_hops, variance_floor }
 import ./hits { EvenHits, Hits, passage_gaps }
 import ./onsets { Onset }
-import ./opening { Run, opening_pulse }
+import ./opening { Run, opening_beats, opening_pulse }
 import ./phase { Age, find_beat }
 import ./settings { Config }
 import ./units { Period, is_same_tempo, ticks_per_hop }
@@ -118,7 +118,7 @@ pub fn Rhythm.follow(edit self, onset: Onset, hint: Period? = none) -> Forecast?
   even = @hits.even()
   @choose_tempo(even, hint)
   period = try @contest.tempo
-  age = find_beat(@history, period, @beat_age)
+  age = @opening?.beat_age(period) else find_beat(@history, period, @beat_age)
   @beat_age = age
 
   since_beat = u16(age + smoothing_delay_hops * ticks_per_hop + onset_delay)
@@ -168,7 +168,7 @@ fn Rhythm.choose_tempo(edit self, even: EvenHits?, hint: Period?) {
 
 // Begins the beats with no wait, if the first few have been heard at the hinted tempo.
 fn Rhythm.start_early(edit self, hint: Period, even: EvenHits?) {
-  run = opening_pulse(@history, hint, even) else return
+  run = (opening_pulse(@history, hint, even) else opening_beats(@history, hint)) else return
 
   // So few beats can put a tempo that's just allowed a little outside.
   period = @nearest_allowed(run.period)
@@ -180,7 +180,6 @@ fn Rhythm.start_early(edit self, hint: Period, even: EvenHits?) {
     F64(@lead_hops + period / ticks_per_hop) / F64((run.first - run.latest) / ticks_per_hop)
   if spans_ahead * F64(2 * ticks_per_hop) > F64(period / 4) { return }
   @contest.overrule(period)
-  @beat_age = Age.of(run.latest)
   @opening = run
 }
 
