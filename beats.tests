@@ -1102,3 +1102,151 @@ test "a hinted pulse over a chord is found by its fourth hit, though the chord b
   for at, edit sample in song.samples { sample += level * chord.samples[at] }
   expect expect_followed(hinted_events(song, 120.0), song, 120.0) <= song.beats[3] + frames(0.1)
 }
+
+test "a hint settles whether clicks are followed at half or double speed" {
+  (soft, hint, unhinted) = each((F32(0.3), 80.0, 160.0), (F32(0.05), 160.0, 80.0))
+  var song = clicks_by_turns(3000, 0.5, soft, 40.0)
+  expect tempos_in(events_in(song)).all(bpm => bpm.is_near(unhinted, 1.0))
+
+  if hint == 160.0 { song.beats = clicks_by_turns(3000, 0.5, 0.5, 40.0).beats }
+  events = hinted_events(song, hint)
+  _ = expect_followed(events, song, hint)
+  expect tempos_in(events).all(bpm => bpm.is_near(hint, 1.0))
+}
+
+// Expects one "found", and then a beat on every other one of the song's.
+fn expect_every_other(events: [Event], take song: Song, bpm: Bpm) {
+  expect notices_in(events) is [:found(found)] and found.bpm.is_near(F64(bpm), 0.04 * F64(bpm))
+  first = beats_in(events)[0].position
+  start = song.beats.find_min_by(hit => (hit - first).abs()) else panic("no hits")
+  song.beats = song.beats[start..].chunks(2).map(pair => pair[0])
+  expect_beats_on_hits(events, song, bpm)
+}
+
+test "equal clicks at double the hint have a beat on every other one" {
+  song = clicks_by_turns(3000, 0.5, 0.5, 40.0)
+  events = hinted_events(song, 80.0)
+  expect_every_other(events, song, 80)
+  expect tempos_in(events).all(bpm => bpm.is_near(80.0, 1.0))
+}
+
+type HalvedBpm = Int where 30 <= it <= 100
+
+test "any even pulse at double the hint has a beat on every other hit" (
+  sound: Sound,
+  bpm: HalvedBpm,
+  error: HintError,
+  opening: Opening,
+) {
+  set_time_limit(120s)
+  hint = hint_for(F64(bpm), error, any_tempo)
+  (events, song) = open_with(opening, pulse_of(sound, 2 * bpm), any_tempo, hint)
+  expect_every_other(events, song, bpm)
+}
+
+test "a hint settles the speed of drums, for good" {
+  (pattern, bpm, times) = each(
+    ("khhhshhhkhhhshhh", 66.0, 1.0),
+    ("khhkshkhhhkhshhh", 70.0, 1.0),
+    (rock, 128.0, 0.5),
+    (rock, 96.0, 2.0),
+  )
+
+  events = hinted_events(song_of(pattern, bpm, 20.0), 1.02 * times * bpm)
+  expect notices_in(events) is [:found(_)]
+  expect tempos_in(events).all(tempo => tempo.is_near(times * bpm, 0.01 * times * bpm))
+}
+
+test "whatever the hint, an even pulse has no beats between its hits, and isn't found much later" (
+  sound: Sound,
+  bpm: Bpm,
+  ratio: Ratio,
+  is_slower: Bool,
+  error: HintError,
+  opening: Opening,
+) {
+  set_time_limit(120s)
+  times = if is_slower { 1.0 / ratio.times } else { ratio.times }
+  hint = hint_for(times * F64(bpm), error, any_tempo)
+  played = pulse_of(sound, bpm)
+  (events, song) = open_with(opening, played, any_tempo, hint)
+  expect_none_between(beats_in(events), song.beats)
+
+  // A hint of about half the pulse's tempo is borne out.
+  if hint.is_near(F64(bpm) / 2.0, 0.05 * F64(bpm)) { return }
+  some(:found(unhinted)) = open_with(opening, played, any_tempo).0.first() else panic("not found")
+  expect notices_in(events) is [:found(found)]
+    and found.bpm.is_near(F64(bpm), 0.04 * F64(bpm))
+    and found.position <= unhinted.position + frames(1.0)
+}
+
+test "drums that don't bear a hint out have the events that they would without it" {
+  song = song_of(each(Drums.all).pattern, 124.0, 10.0)
+  expect hinted_events(song, each(70.0, 82.7, 93.0, 110.0, 140.0, 165.3, 186.0)) == events_in(song)
+}
+
+// Plays the song with no hint up to a frame, and returns all its events.
+fn events_hinted_from(start: Size, song: Song, bpm: F64, settings: Settings = mono) -> List<Event> {
+  var predictor = Predictor.new(settings)
+  before = predictor.push(song.samples[..start])
+  predictor.hint(bpm)
+  before + predictor.push(song.samples[start..])
+}
+
+test "a tempo that's hinted during a song waits for the takeover time, and lands on the loud clicks" {
+  (first, second) = each((F32(0.5), F32(0.3)), (F32(0.3), F32(0.5)))
+  song = clicks_by_turns(3000, first, second, 40.0)
+  events = events_hinted_from(160_000, song, 80.0)
+  expect notices_in(events) is [:found(found)] and found.bpm.is_near(160.0, 1.0)
+  expect 184_000 + frames(0.1) <= first_beat_at(80.0, events)
+  expect tempos_in(beats_after(events, 207_999)).all(bpm => bpm.is_near(80.0, 1.0))
+  expect lands_on_beats(events, song, 26.0)
+}
+
+test "giving the same hint again changes nothing" {
+  song = clicks_by_turns(3000, 0.5, 0.3, 40.0)
+  var predictor = Predictor.new(mono), events = predictor.push(song.samples[..160_000])
+  for block in song.samples[160_000..].chunks(512) {
+    predictor.hint(80.0)
+    events.append(predictor.push(block))
+  }
+
+  expect events == events_hinted_from(160_000, song, 80.0)
+}
+
+test "a hint that's withdrawn while its tempo waits leaves the old one" {
+  song = clicks_by_turns(3000, 0.5, 0.3, 40.0)
+  var predictor = Predictor.new(mono), events = predictor.push(song.samples[..160_000])
+  predictor.hint(80.0)
+  events.append(predictor.push(song.samples[160_000..168_000]))
+  predictor.withdraw_hint()
+  events.append(predictor.push(song.samples[168_000..]))
+  expect notices_in(events) is [:found(_)] and tempos_in(events).all(bpm => bpm.is_near(160.0, 1.0))
+}
+
+test "a hint doesn't make a half-time passage last longer" {
+  bpm = each(120.0, 160.0, 200.0)
+  var song = song_of(clicks, bpm, 8.0)
+  song.add_shapeless(:hiss, each(0.0, 4.0))
+  song.play(clicks, bpm / 2.0, 30.0)
+  settings = Settings { ..mono, takeover_ms: each(0, 3000) }
+  expect first_beat_at(bpm / 2.0, events_hinted_from(frames(6.0), song, bpm, settings))
+    <= first_beat_at(bpm / 2.0, events_in(song, settings))
+}
+
+test "a hint doesn't start a half-time passage when the sounds between slow beats stop" {
+  var song = song_of(rock, 72.0, 10.0)
+  change = song.samples.size
+  expect first_beat_at(144.0, events_hinted_from(frames(5.0), song, 144.0)) < change
+  song.play(metronome, 72.0, 16.0)
+  events = events_hinted_from(change + frames(each(0.0, 2.0, 4.0)), song, 144.0)
+  expect notices_in(events) is [:found(_)] and tempos_in(events).all(bpm => bpm.is_near(72.0, 1.0))
+}
+
+test "a hint that's left from the last song doesn't hold up the next one's tempo" {
+  (pattern, bpm) = each((rock, 140.0), (rock, 104.0), ("k.hs.hk.hs.h", 80.0))
+  var song = song_of(rock, 160.0, 10.0)
+  song.play(pattern, bpm, 16.0)
+  expect first_beat_at(bpm, hinted_events(song, 160.0))
+    <= first_beat_at(bpm, events_in(song)) + frames(1.0)
+}

@@ -34,7 +34,7 @@ pub type Event = found(Found) | beat(Beat) | lost(Lost)
 
 // These are apart so that a confidence that hovers doesn't make the notices flicker.
 pub const finding_confidence = 0.25
-const losing_confidence = 0.12
+pub const losing_confidence = 0.12
 
 // A beat is announced once it's within this many hops of the least warning. It's also how far a
 // beat may be put off to give that warning or to keep its distance, before it's dropped instead.

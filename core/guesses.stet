@@ -2,7 +2,9 @@
 
 import ./history { History, fade, variance_floor }
 import ./settings { Config }
-import ./units { Period, is_same_tempo, max_period, peak_offset, ticks_per_hop, value_at }
+import ./units {
+  Period, is_near_hint, is_same_tempo, max_period, peak_offset, ticks_per_hop, value_at,
+}
 
 // A guess is scored at lags of up to this many of its beats.
 pub const scored_beats = 4
@@ -30,6 +32,9 @@ const favorite_period = 50 * ticks_per_hop
 // speed, which fit nearly any music that it does.
 const reigning_bonus = 1.15
 const octave_handicap = 0.85
+
+// A hinted tempo may fit this much worse than the leader, and still be preferred.
+const close_share = 0.85
 
 pub type Guesses {
   pub readonly shortest: Period,
@@ -103,6 +108,27 @@ pub fn Guesses.leader(self, reigning: Period?, may_lead: fn(Period) -> Bool) -> 
   }
 
   @refine(try best)
+}
+
+// Returns the best of the guesses near a hint that score more than their neighbors, however little.
+pub fn Guesses.best_near(self, hint: Period) -> Period? {
+  claim if result is some(period) { @shortest <= period <= @longest }
+
+  var best: Period? = none, best_score = 0.0
+  for period in @shortest..=@longest by guess_step {
+    if not is_near_hint(hint, period) { continue }
+    score = @score(period)
+    is_peak = score >= max(@score(period - guess_step), @score(period + guess_step))
+    if is_peak and score > best_score { (best, best_score) = (period, score) }
+  }
+
+  @refine(try best)
+}
+
+// Whether the onsets bear one period out nearly as well as another, whichever people would rather
+// tap.
+pub fn Guesses.is_close_to(self, period: Period, other: Period) -> Bool {
+  @score(period) * @bar_bonus(period) >= close_share * @score(other) * @bar_bonus(other)
 }
 
 // Finds the best period between this guess and its neighbors, and within the allowed tempos.

@@ -126,6 +126,9 @@ fn Hits.allowed_period(self, hits: [Hit]) -> Period? {
 
 pub fn EvenHits.are_sure(self) -> Bool { @gaps >= sure_gaps }
 
+// Whether beats with this period would land on every other hit.
+pub fn EvenHits.are_double(self, period: Period) -> Bool { is_same_tempo(2 * @period, period) }
+
 // Whether beats with this period would all land on these hits.
 pub fn EvenHits.carry(self, period: Period) -> Bool {
   claim result == @divide(period)

@@ -1,7 +1,7 @@
 // Turns a stream of onsets into a forecast of the beats.
 
 import math
-import ./announcer { finding_confidence }
+import ./announcer { finding_confidence, losing_confidence }
 import ./contest { Contest, is_fair_change }
 import ./guesses { Guesses, scored_beats }
 import ./history { History, smoothing_delay_hops, variance_floor }
@@ -10,7 +10,7 @@ import ./onsets { Onset }
 import ./opening { Run, opening_beats, opening_pulse }
 import ./phase { Age, find_beat }
 import ./settings { Config }
-import ./units { Period, is_same_tempo, ticks_per_hop }
+import ./units { Period, is_near_hint, is_same_tempo, ticks_per_hop }
 
 pub type Confidence = F64 where 0.0 <= it <= 1.0
 
@@ -122,9 +122,18 @@ pub fn Rhythm.follow(edit self, onset: Onset, hint: Period? = none) -> Forecast?
   @beat_age = age
 
   since_beat = u16(age + smoothing_delay_hops * ticks_per_hop + onset_delay)
-  if not @suits(period, even) or is_out_of_step(period, since_beat, even) { return none }
+  if not @suits(period, even, hint) or is_out_of_step(period, since_beat, even) { return none }
   if @strands_beats(period, even) { return none }
-  forecast = Forecast { period, since_beat, confidence: @confidence(period) }
+
+  // The scores may not yet show the run that began the beats, which is enough to find the pulse.
+  scored = @confidence(period)
+  is_raised = @opening is not none and scored < finding_confidence
+  forecast = Forecast {
+    period,
+    since_beat,
+    confidence: if is_raised { finding_confidence } else { scored },
+  }
+
   @forecast = proof_only(forecast)
   forecast
 }
@@ -148,10 +157,23 @@ fn Rhythm.choose_tempo(edit self, even: EvenHits?, hint: Period?) {
   if @announced is not none {
     are_few = even is some(hits) and hits.gaps < ousting_gaps
     leader = @follow_opening() else @guesses.leader(@contest.tempo, guess => {
-      @suits(guess, even) or (are_few and @is_announced(guess))
+      @suits(guess, even, hint) or (are_few and @is_announced(guess))
     })
 
-    @contest.observe(leader)
+    favorite = @favorite(leader, hint, even)
+    before = @contest.tempo
+    @contest.observe(favorite else leader)
+    if favorite is not none {
+      @opening = none
+
+      // Half of a faster tempo's beats are offbeats, so they get no head start.
+      if before is some(old_tempo)
+          and @contest.tempo is some(tempo)
+          and not is_same_tempo(old_tempo, tempo) {
+        @beat_age = none
+      }
+    }
+
     return
   }
 
@@ -159,11 +181,56 @@ fn Rhythm.choose_tempo(edit self, even: EvenHits?, hint: Period?) {
   // they hold back has then lost no time if the next hit clears it.
   @contest.observe(@guesses.leader(@contest.tempo, _ => true), has_begun: false)
   is_sure = even is some(hits) and hits.are_sure()
-  if is_sure and @contest.tempo is some(tempo) and not @suits(tempo, even) {
-    @contest.overrule(@guesses.leader(none, guess => @suits(guess, even)))
+  if is_sure and @contest.tempo is some(tempo) and not @suits(tempo, even, hint) {
+    @contest.overrule(@guesses.leader(none, guess => @suits(guess, even, hint)))
   }
 
-  if hint is some(expected) { @start_early(expected, even) }
+  expected = hint else return
+  @settle_first_tempo(expected, even)
+  @start_early(expected, even)
+}
+
+// Puts the hinted tempo in place of the first one. That's only done when it can be found, or is
+// sure to be soon, so a hint that the sound doesn't bear out costs the contest no time.
+fn Rhythm.settle_first_tempo(edit self, hint: Period, even: EvenHits?) {
+  tempo = @contest.tempo else return
+  period = @preferred_to(tempo, hint, even) else return
+  is_halving =
+    even is some(hits) and (hits.come_first or hits.are_sure()) and hits.are_double(period)
+  if is_halving or @confidence(period) >= finding_confidence {
+    @contest.overrule(period)
+    @beat_age = none
+  }
+}
+
+// Returns the hinted tempo, if it should lead in place of this leader once beats have begun.
+fn Rhythm.favorite(self, leader: Period?, hint: Period?, even: EvenHits?) -> Period? {
+  period = try @preferred_to(try leader, try hint, even)
+  has_pulse = @is_announced(period) and @hops_lost == 0
+  needed = if has_pulse { losing_confidence } else { finding_confidence }
+  if @confidence(period) >= needed { period } else { none }
+}
+
+// Returns the hinted tempo as it's heard, if the music could be followed at it in place of another.
+fn Rhythm.preferred_to(self, other: Period, hint: Period, even: EvenHits?) -> Period? {
+  period = try @guesses.best_near(hint)
+  if is_same_tempo(other, period) or not @suits(period, even, hint) { return none }
+  if is_same_tempo(2 * other, period) { return period }
+
+  // The scores remember for too long to tell when the music drops to a slower pulse.
+  if even is some(hits)
+      and hits.gaps >= 2
+      and not is_same_tempo(hits.period, period)
+      and hits.period > period {
+    return none
+  }
+
+  if not is_heard_lately(@history, period) { return none }
+  if is_same_tempo(other, 2 * period) or @guesses.is_close_to(period, other) {
+    period
+  } else {
+    none
+  }
 }
 
 // Begins the beats with no wait, if the first few have been heard at the hinted tempo.
@@ -172,7 +239,9 @@ fn Rhythm.start_early(edit self, hint: Period, even: EvenHits?) {
 
   // So few beats can put a tempo that's just allowed a little outside.
   period = @nearest_allowed(run.period)
-  if 3 * (period - run.period).abs() > 2 * ticks_per_hop or not @suits(period, even) { return }
+  if 3 * (period - run.period).abs() > 2 * ticks_per_hop or not @suits(period, even, hint) {
+    return
+  }
 
   // They can be timed two hops out, which a long lead could make into a quarter of a very fast
   // beat.
@@ -194,7 +263,7 @@ fn Rhythm.nearest_allowed(self, period: Int) -> Period {
 }
 
 // Whether beats may have this period, given the even hits that were just heard, if any.
-fn Rhythm.suits(self, period: Period, even: EvenHits?) -> Bool {
+fn Rhythm.suits(self, period: Period, even: EvenHits?, hint: Period? = none) -> Bool {
   claim if result and even is some(sure) and sure.gaps >= 6 {
     sure.divide(period) or @is_half_time(period, sure)
   }
@@ -210,9 +279,12 @@ fn Rhythm.suits(self, period: Period, even: EvenHits?) -> Bool {
   if is_halved and is_long_break and (hits.come_first or hits.gaps >= 2) { return false }
 
   if hits.are_sure() {
-    // Beats may skip hits in a double-time passage, or if some hits stand out from the rest.
+    // Beats may skip hits in a double-time passage, at half their speed if that's hinted, or if
+    // some hits stand out from the rest.
     if hits.carry(period) {
-      return is_announced or @guesses.is_accented(hits.period, period)
+      is_hinted =
+        hint is some(expected) and is_near_hint(expected, period) and hits.are_double(period)
+      return is_announced or is_hinted or @guesses.is_accented(hits.period, period)
     }
 
     // Only a half-time passage has beats between its hits.
@@ -243,10 +315,8 @@ fn Rhythm.strands_beats(self, period: Period, even: EvenHits?) -> Bool {
 }
 
 // The guess's score is steady but slow to fall, so the last few seconds have to agree with it.
-// Neither may yet show a run that began the beats, which is just enough to find the pulse.
 fn Rhythm.confidence(self, period: Period) -> Confidence {
   fit = min(@guesses.score(period), recent_fit(@history, period))
-  if @opening is not none and fit < finding_confidence { return finding_confidence }
   if fit >= 1.0 { 1.0 } else if fit > 0.0 { fit } else { 0.0 }
 }
 
@@ -266,6 +336,17 @@ fn recent_fit(history: History, period: Period) -> F64 {
   }
 
   total / F64(scored_beats)
+}
+
+// Faint sounds between the beats make double speed fit about this well.
+const faint_fit = 0.05
+
+// Whether some onsets in the last four beats have come just one beat apart.
+fn is_heard_lately(history: History, period: Period) -> Bool {
+  lag = (period + ticks_per_hop / 2) / ticks_per_hop
+  recent = history.strengths[..4 * lag]
+  earlier = history.strengths[lag..5 * lag]
+  covariance(recent, earlier) >= faint_fit * (covariance(recent, recent) + variance_floor)
 }
 
 // The means are taken out, since every strength is a little negative for a while after a rhythm
