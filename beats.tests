@@ -1250,3 +1250,12 @@ test "a hint that's left from the last song doesn't hold up the next one's tempo
   expect first_beat_at(bpm, hinted_events(song, 160.0))
     <= first_beat_at(bpm, events_in(song)) + frames(1.0)
 }
+
+test "a hint that's only borne out for part of each bar doesn't leave a new song without beats" {
+  var song = song_of(rock, 120.0, 8.0)
+  song.play("s.s.s.ss", 75.0, 24.0)
+  settings = Settings { ..mono, fastest_bpm: 160 }
+  events = events_hinted_from(frames(8.0), song, 150.0, settings)
+  expect notices_in(events) is [:found(_), :lost(_), :found(found)]
+    and found.position <= frames(8.0 + 12.0)
+}

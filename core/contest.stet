@@ -70,6 +70,8 @@ pub fn Contest.observe(edit self, leader: Period?, has_begun: Bool = true) {
   if rival.hops_led >= wait { @tempo = rival.period } else { @rival = rival }
 }
 
+pub fn Contest.has_rival(self) -> Bool { @rival is not none }
+
 // Replaces the tempo with no wait, which is only fair if no beats have had it.
 pub fn Contest.overrule(edit self, tempo: Period?) {
   @tempo = tempo

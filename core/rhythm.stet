@@ -28,6 +28,17 @@ const long_break_ms = 10_000
 // sound of the break often hides the first hit.
 const ousting_gaps = 5
 
+// A hint's say in the contest. If its tempo loses the lead while it waits to take over, the hint
+// forfeits that until no rival is waiting. Otherwise two could take turns, and neither take over.
+type Say = free | waiting | forfeited
+
+table next_say(say: Say, has_rival: Bool, is_hinted: Bool) -> Say {
+  _     | false | _     => :free
+  _     | true  | true  => :waiting
+  :free | true  | false => :free
+  _     | true  | false => :forfeited
+}
+
 pub type Rhythm {
   history: History,
   pub readonly guesses: Guesses,
@@ -42,6 +53,7 @@ pub type Rhythm {
   beat_age: Age? = none,
   // The onsets that bore a hint out and began the beats, until the scores have caught up with them.
   opening: Run? = none,
+  say: Say = :free,
   // What `follow` last returned.
   pub readonly forecast: ProofOnly<Forecast?> = proof_only(none),
 }
@@ -160,20 +172,7 @@ fn Rhythm.choose_tempo(edit self, even: EvenHits?, hint: Period?) {
       @suits(guess, even, hint) or (are_few and @is_announced(guess))
     })
 
-    favorite = @favorite(leader, hint, even)
-    before = @contest.tempo
-    @contest.observe(favorite else leader)
-    if favorite is not none {
-      @opening = none
-
-      // Half of a faster tempo's beats are offbeats, so they get no head start.
-      if before is some(old_tempo)
-          and @contest.tempo is some(tempo)
-          and not is_same_tempo(old_tempo, tempo) {
-        @beat_age = none
-      }
-    }
-
+    @observe_with_hint(leader, hint, even)
     return
   }
 
@@ -199,6 +198,24 @@ fn Rhythm.settle_first_tempo(edit self, hint: Period, even: EvenHits?) {
     even is some(hits) and (hits.come_first or hits.are_sure()) and hits.are_double(period)
   if is_halving or @confidence(period) >= finding_confidence {
     @contest.overrule(period)
+    @beat_age = none
+  }
+}
+
+// Once beats have begun, the hinted tempo leads in place of a leader that it's preferred to.
+fn Rhythm.observe_with_hint(edit self, leader: Period?, hint: Period?, even: EvenHits?) {
+  favorite = if @say == :forfeited { none } else { @favorite(leader, hint, even) }
+  chosen = favorite else leader
+  before = @contest.tempo
+  @contest.observe(chosen)
+
+  is_hinted = hint is some(expected) and chosen is some(period) and is_near_hint(expected, period)
+  @say = next_say(@say, hint is not none and @contest.has_rival(), is_hinted)
+  if favorite is none { return }
+  @opening = none
+
+  // Half of a faster tempo's beats are offbeats, so they get no head start.
+  if before is some(last) and @contest.tempo is some(tempo) and not is_same_tempo(last, tempo) {
     @beat_age = none
   }
 }
