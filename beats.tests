@@ -1016,6 +1016,13 @@ test "whatever the hint, hiss and a held note have no pulse" (hint: Bpm, wave: W
   expect hinted_events(song, F64(hint), any_tempo).is_empty()
 }
 
+test "a rumble has no pulse, even if it happens to flutter at the hinted tempo" {
+  (seed, hint) = each((35, 120.0), (48, 150.0), (628, 110.0), (1447, 140.0), (1912, 180.0))
+  var song = Song { rng: random.new(u64(seed)) }
+  song.rumble(5.0)
+  expect hinted_events(song, hint).is_empty()
+}
+
 // The limit is the one that holds with no hint. The next sound's start falls on a beat.
 test "a hint doesn't keep a pulse going once the rhythm has stopped" {
   seconds = each(2.0, 4.0, 10.0)

@@ -30,6 +30,15 @@ pub fn Song.hiss(edit self, seconds: F64, level: F64) {
   for _ in 0..frames(seconds) { @samples.push(F32(level * @noise())) }
 }
 
+// Adds noise that's mostly below 100 Hz, whose level flutters much more than hiss's does.
+pub fn Song.rumble(edit self, seconds: F64) {
+  var sample = 0.0
+  for _ in 0..frames(seconds) {
+    sample = 0.99 * sample + 0.02 * @noise()
+    @samples.push(F32(sample))
+  }
+}
+
 pub fn Song.chord(edit self, seconds: F64, pitches_hz: [F64]) {
   for at in 0..frames(seconds) {
     @samples.push(F32(pitches_hz.sum(hz => 0.2 * (tau * hz * F64(at) / F64(rate)).sin())))

@@ -23,6 +23,9 @@ pub data Run { period: Gap, first: Ticks, latest: Gap }
 // A weaker onset in the history is a flutter in the background.
 const least_onset = 0.05
 
+// The flutter of deep noise makes hits that can be even by chance, but they're weaker than this.
+const clear_hit = 0.15
+
 // Weaker beats are too faint to place from so few, since the end of a note can be as strong.
 const clear_beat = 0.2
 
@@ -47,7 +50,8 @@ pub fn opening_pulse(history: History, hint: Period, even: EvenHits?) -> Run? {
   if not hits.come_first or hits.gaps < 2 { return none }
   hit_age = (hits.hops_since_last - smoothing_delay_hops) * ticks_per_hop
   run = try run_back_from(history, hint, try onset_near(history, hit_age, leeway), 3)
-  if is_same_tempo(hits.period, run.period) { run } else { none }
+  weakest = try run.strengths(history)[..3].min()
+  if weakest >= clear_hit and is_same_tempo(hits.period, run.period) { run } else { none }
 }
 
 // Returns the run of five beats at the hinted tempo, if they stand out from what's between them.
