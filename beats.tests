@@ -1110,6 +1110,13 @@ test "a hinted pulse over a chord is found by its fourth hit, though the chord b
   expect expect_followed(hinted_events(song, 120.0), song, 120.0) <= song.beats[3] + frames(0.1)
 }
 
+test "a hinted pulse is found by its fourth hit after the faint hiss that a track opens with" {
+  var song = Song { rng: random.new(u64(each(0..8))) }
+  song.hiss(2.7, 0.002)
+  song.play(metronome, 120.0, 6.0)
+  expect expect_followed(hinted_events(song, 120.0), song, 120.0) <= song.beats[3] + frames(0.1)
+}
+
 test "a hint settles whether clicks are followed at half or double speed" {
   (soft, hint, unhinted) = each((F32(0.3), 80.0, 160.0), (F32(0.05), 160.0, 80.0))
   var song = clicks_by_turns(3000, 0.5, soft, 40.0)

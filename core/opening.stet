@@ -33,7 +33,7 @@ const clear_beat = 0.2
 // of the real tempo, and falls on beats and offbeats by turns.
 const least_share = 0.6
 
-// Five beats repeat about this well if a few stray onsets came before or between them.
+// The first beats repeat about this well if a few stray onsets came before or between them.
 const least_repetition = 0.5
 
 // An onset may be this far from where the others say it should be.
@@ -42,16 +42,19 @@ const leeway = 3 * ticks_per_hop
 // The scores have caught up with a run by this long after its fifth onset.
 const catch_up = 400 * ticks_per_hop
 
-// Returns the run of four even hits at the hinted tempo, if they're all that's been heard.
+// Returns the run of four even hits at the hinted tempo, if little else has been heard.
 pub fn opening_pulse(history: History, hint: Period, even: EvenHits?) -> Run? {
   hits = try even
 
   // Only three need have been noticed, since the sound that a seek lands in can hide the first.
-  if not hits.come_first or hits.gaps < 2 { return none }
+  needed_gaps = if hits.come_first { 2 } else { 3 }
+  if hits.gaps < needed_gaps { return none }
   hit_age = (hits.hops_since_last - smoothing_delay_hops) * ticks_per_hop
   run = try run_back_from(history, hint, try onset_near(history, hit_age, leeway), 3)
   weakest = try run.strengths(history)[..3].min()
-  if weakest >= clear_hit and is_same_tempo(hits.period, run.period) { run } else { none }
+  if weakest < clear_hit or not is_same_tempo(hits.period, run.period) { return none }
+  stands_out = hits.come_first or repetition(history, run.period, weakest) >= least_repetition
+  if stands_out { run } else { none }
 }
 
 // Returns the run of five beats at the hinted tempo, if they stand out from what's between them.
