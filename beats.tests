@@ -1171,6 +1171,12 @@ test "a hint settles the speed of drums, for good" {
   expect tempos_in(events).all(tempo => tempo.is_near(times * bpm, 0.01 * times * bpm))
 }
 
+test "slow, busy drums begin at the hinted speed, wherever a seek lands" {
+  (pattern, bpm) = each(("khhkshkhhhkhshhh", 80.0), ("k.h.s.hkh.k.s.h.", 72.0), (rock, 61.0))
+  (events, _) = open_with(:seek(each(0..20) * 5), song_of(pattern, bpm, 8.0), mono, bpm)
+  expect notices_in(events) is [:found(found)] and found.bpm.is_near(bpm, 1.0)
+}
+
 test "whatever the hint, an even pulse has no beats between its hits, and isn't found much later" (
   sound: Sound,
   bpm: Bpm,

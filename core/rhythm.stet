@@ -194,8 +194,9 @@ fn Rhythm.choose_tempo(edit self, even: EvenHits?, hint: Period?) {
 fn Rhythm.settle_first_tempo(edit self, hint: Period, even: EvenHits?) {
   tempo = @contest.tempo else return
   period = @preferred_to(tempo, hint, even) else return
-  is_halving =
-    even is some(hits) and (hits.come_first or hits.are_sure()) and hits.are_double(period)
+
+  // Half speed takes longer to score, but is borne out by whatever bears the full speed out.
+  is_halving = is_near_hint(hint, 2 * tempo) and @confidence(tempo) >= finding_confidence
   if is_halving or @confidence(period) >= finding_confidence {
     @contest.overrule(period)
     @beat_age = none
