@@ -72,6 +72,7 @@ None.
   of the fourth hit, and clear drums usually by their sixth beat.
 - It settles whether music is followed at half or double speed. An even pulse at double the hint gets
   a beat on every other hit, and one that's slower than the hint gets its own tempo.
-- It neither starts a half-time passage nor makes one last longer.
+- It neither starts a half-time passage nor makes one last longer. After a quick start, it takes two
+  more beats before there can be one. Until then, the third even hit at half speed loses the pulse.
 - If the sound doesn't bear it out, the real tempo is found at most 1 s later than with no hint.
 - Once beats have begun, it only helps its tempo to lead.

@@ -1263,6 +1263,24 @@ test "a hint doesn't start a half-time passage when the sounds between slow beat
   expect notices_in(events) is [:found(_)] and tempos_in(events).all(bpm => bpm.is_near(72.0, 1.0))
 }
 
+test "a hinted count-in doesn't make a half-time passage of the slow pulse after it" {
+  bpm = each(60.0, 89.0, 98.0)
+  var song = Song {}
+  for beat in 0..each(3, 4) { song.play_beat(clicks, beat, 2.0 * bpm) }
+  change = song.beats.size
+  song.play(clicks, bpm, 16.0)
+  beats = standing_beats(hinted_events(song, 2.0 * bpm))
+  expect_none_between(beats, song.beats[change + 2..])
+  expect beats.last() is some(beat) and beat.bpm.is_near(bpm, 1.0)
+}
+
+test "hinted clicks that drop to half time keep their beat" {
+  var song = song_of(clicks, 120.0, each(3.0, 4.0, 10.0))
+  song.play("c.c.", 120.0, 16.0)
+  song.play(clicks, 120.0, 4.0)
+  expect expect_followed(hinted_events(song, 120.0), song, 120.0) <= 12_800
+}
+
 test "a hint that's left from the last song doesn't hold up the next one's tempo" {
   (pattern, bpm) = each((rock, 140.0), (rock, 104.0), ("k.hs.hk.hs.h", 80.0))
   var song = song_of(rock, 160.0, 10.0)

@@ -28,6 +28,10 @@ const long_break_ms = 10_000
 // sound of the break often hides the first hit.
 const ousting_gaps = 5
 
+// A tempo that a hint began early is on trial until it's been heard lately for this many half
+// beats. That takes two more of its beats, since each is heard lately for four.
+const trial_half_beats = 11
+
 // A hint's say in the contest. If its tempo loses the lead while it waits to take over, the hint
 // forfeits that until no rival is waiting. Otherwise two could take turns, and neither take over.
 type Say = free | waiting | forfeited
@@ -53,6 +57,9 @@ pub type Rhythm {
   beat_age: Age? = none,
   // The onsets that bore a hint out and began the beats, until the scores have caught up with them.
   opening: Run? = none,
+  // Until these have run out, the tempo may only have been a count-in, and has no half-time
+  // passage.
+  trial_hops: Size = 0,
   say: Say = :free,
   // What `follow` last returned.
   pub readonly forecast: ProofOnly<Forecast?> = proof_only(none),
@@ -130,6 +137,7 @@ pub fn Rhythm.follow(edit self, onset: Onset, hint: Period? = none) -> Forecast?
   even = @hits.even()
   @choose_tempo(even, hint)
   period = try @contest.tempo
+  if @trial_hops > 0 and is_heard_lately(@history, period) { @trial_hops -= 1 }
   age = @opening?.beat_age(period) else find_beat(@history, period, @beat_age)
   @beat_age = age
 
@@ -175,6 +183,10 @@ fn Rhythm.choose_tempo(edit self, even: EvenHits?, hint: Period?) {
     @observe_with_hint(leader, hint, even)
     return
   }
+
+  // An early start that gave no pulse is forgotten.
+  @opening = none
+  @trial_hops = 0
 
   // Until beats begin, every guess takes part, and the hits only judge the winner. A tempo that
   // they hold back has then lost no time if the next hit clears it.
@@ -268,6 +280,7 @@ fn Rhythm.start_early(edit self, hint: Period, even: EvenHits?) {
   if spans_ahead * F64(2 * ticks_per_hop) > F64(period / 4) { return }
   @contest.overrule(period)
   @opening = run
+  @trial_hops = trial_half_beats * period / (2 * ticks_per_hop)
 }
 
 // Returns the period of the run that began the beats, for as long as that lasts.
@@ -293,8 +306,8 @@ fn Rhythm.suits(self, period: Period, even: EvenHits?, hint: Period? = none) -> 
   is_halved = is_announced and is_same_tempo(hits.period, 2 * period)
 
   // This can't wait until the hits are sure, since finding the old tempo would end the break.
-  is_long_break = @hops_lost >= @long_break_hops
-  if is_halved and is_long_break and (hits.come_first or hits.gaps >= 2) { return false }
+  has_no_passage = @hops_lost >= @long_break_hops or @trial_hops > 0
+  if is_halved and has_no_passage and (hits.come_first or hits.gaps >= 2) { return false }
 
   if hits.are_sure() {
     // Beats may skip hits in a double-time passage, at half their speed if that's hinted, or if
