@@ -17,7 +17,8 @@ The demo plays itself a drum loop, with a seek and a silence, and begins:
        4.39 s  beat at 4.503 s, confidence 0.85
 
 To try a song, decode it to raw 32-bit floats, and give the sample rate and the number of channels:
-`dist/demo 44100 2 < song.f32`. `sh test/hosts.sh` builds and runs the C++ tests.
+`dist/demo 44100 2 < song.f32`. To hint at its tempo, add that: `dist/demo 44100 2 117.5 < song.f32`.
+`sh test/hosts.sh` builds and runs the C++ tests.
 
 ## Use it
 Put hosts/cpp and dist/c on the include path, and link with dist/c/libbeats.a.

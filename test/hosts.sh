@@ -30,9 +30,19 @@ END
 for _ in 1 2 3 4 5 6 7 8 9 10; do
   printf '\000\000\000\077'
   head -c 15996 /dev/zero
-done | dist/demo 8000 1 > dist/clicks.txt
+done > dist/clicks.f32
+dist/demo 8000 1 < dist/clicks.f32 > dist/clicks.txt
 grep -q 'found the pulse, 120 BPM' dist/clicks.txt
 grep -q 'beat at 4\.50' dist/clicks.txt
+
+dist/demo 8000 1 117.5 < dist/clicks.f32 > dist/hinted.txt
+grep -q ' 1\.5. s  found the pulse, 120 BPM' dist/hinted.txt
+grep -q 'beat at 2\.00' dist/hinted.txt
+
+for hint in 59.9 200.1 nan inf fast 120x ''; do
+  if dist/demo 8000 1 "$hint" < /dev/null 2> dist/error.txt; then exit 1; fi
+  grep -q 'a hint must be a number from slowest_bpm to fastest_bpm' dist/error.txt
+done
 
 if dist/demo 44100 0 < /dev/null 2> dist/error.txt; then exit 1; fi
 grep -q 'channels must be from 1 to 32' dist/error.txt

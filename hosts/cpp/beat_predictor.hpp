@@ -40,6 +40,8 @@ inline Settings default_settings(std::int64_t sample_rate, std::int64_t channels
 // Follows one stream. Use it from one thread at a time. It doesn't allocate, except to throw.
 class Predictor {
  public:
+  static constexpr const char* hint_rule = "a hint must be a number from slowest_bpm to fastest_bpm";
+
   // Throws std::invalid_argument if a setting is out of range.
   explicit Predictor(const Settings& settings) {
     const beats_PredictorOrBadSetting made = beats_Predictor_new(&settings);
@@ -69,7 +71,7 @@ class Predictor {
   // nothing, if it isn't an allowed tempo.
   void hint(double bpm) {
     if (beats_Predictor_hint(&handle_, bpm).kind != beats_NothingOrBadHint_ok) {
-      throw std::invalid_argument("a hint must be a number from slowest_bpm to fastest_bpm");
+      throw std::invalid_argument(hint_rule);
     }
   }
 

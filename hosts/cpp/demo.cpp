@@ -1,11 +1,12 @@
 // A stand-in for the player, which prints what the predictor says.
 //
-//   demo                    plays a drum loop, with a seek and a silence
-//   demo RATE CHANNELS      reads raw 32-bit float samples from standard input
+//   demo                      plays a drum loop, with a seek and a silence
+//   demo RATE CHANNELS [BPM]  reads raw 32-bit float samples from standard input, with BPM as a hint
 #include <charconv>
 #include <cstdio>
 #include <cstring>
 #include <exception>
+#include <optional>
 
 #include "beat_predictor.hpp"
 #include "drums.hpp"
@@ -16,6 +17,8 @@ class Player {
       : sample_rate_(sample_rate), predictor_(beats::default_settings(sample_rate, channels)) {}
 
   void play(const float* samples, std::size_t count) { predictor_.push(samples, count, *this); }
+
+  void hint(double bpm) { predictor_.hint(bpm); }
 
   // A real player would also drop all the beats that it has queued, even if no Lost comes.
   void seek(std::int64_t frame) { predictor_.seek(frame, *this); }
@@ -60,8 +63,10 @@ static void play_drum_loop() {
   player.play(silence.data(), silence.size());
 }
 
-static void play_standard_input(std::int64_t sample_rate, std::int64_t channels) {
+static void play_standard_input(std::int64_t sample_rate, std::int64_t channels,
+                                std::optional<double> hint) {
   Player player(sample_rate, channels);
+  if (hint) player.hint(*hint);
   float block[2048];
   while (const std::size_t count = std::fread(block, sizeof(float), std::size(block), stdin)) {
     player.play(block, count);
@@ -70,23 +75,25 @@ static void play_standard_input(std::int64_t sample_rate, std::int64_t channels)
   if (std::ferror(stdin)) throw std::runtime_error("can't read standard input");
 }
 
-static std::int64_t parse_number(const char* text) {
-  std::int64_t number = 0;
+template <class Number>
+static Number parse(const char* text, const char* rule) {
+  Number number = 0;
   const char* end = text + std::strlen(text);
   const std::from_chars_result parsed = std::from_chars(text, end, number);
-  if (parsed.ec != std::errc() || parsed.ptr != end) {
-    throw std::invalid_argument("RATE and CHANNELS must be whole numbers");
-  }
+  if (parsed.ec != std::errc() || parsed.ptr != end) throw std::invalid_argument(rule);
   return number;
 }
 
 int main(int argc, char** argv) try {
   if (argc == 1) {
     play_drum_loop();
-  } else if (argc == 3) {
-    play_standard_input(parse_number(argv[1]), parse_number(argv[2]));
+  } else if (argc == 3 || argc == 4) {
+    const char* whole = "RATE and CHANNELS must be whole numbers";
+    std::optional<double> hint;
+    if (argc == 4) hint = parse<double>(argv[3], beats::Predictor::hint_rule);
+    play_standard_input(parse<std::int64_t>(argv[1], whole), parse<std::int64_t>(argv[2], whole), hint);
   } else {
-    std::fputs("usage: demo [RATE CHANNELS < samples.f32]\n", stderr);
+    std::fputs("usage: demo [RATE CHANNELS [BPM] < samples.f32]\n", stderr);
     return 2;
   }
   return 0;
