@@ -37,10 +37,35 @@ class Artwork {
   void on_seek(std::int64_t frame) {
     predictor_.seek(frame, *this);
     coming_.clear();
+    bpm_ = 0;
+  }
+
+  // Call this as a song starts, with its tag's tempo. A tag may be missing (0) or out of range.
+  void hint(double bpm) {
+    bpm_ = bpm;
+    if (settings_.slowest_bpm <= bpm && bpm <= settings_.fastest_bpm) predictor_.hint(bpm);
+  }
+
+  // A seek clears the hint, so this hands back the last tempo that was reported.
+  void on_seek_within_song(std::int64_t frame) {
+    const double last_bpm = bpm_;
+    on_seek(frame);
+    hint(last_bpm);
+  }
+
+  // Call this between the samples of two songs that have no gap. A seek to where the stream already
+  // is forgets the old tempo, and keeps the old song's waiting beats. Positions go on counting.
+  void on_next_song(double tag_bpm) {
+    predictor_.seek(predictor_.position(), *this);
+    hint(tag_bpm);
   }
 
   void operator()(const beats::Event& event) {
-    if (auto* beat = std::get_if<beats::Beat>(&event)) coming_.push_back(*beat);
+    if (auto* found = std::get_if<beats::Found>(&event)) bpm_ = found->bpm;
+    if (auto* beat = std::get_if<beats::Beat>(&event)) {
+      coming_.push_back(*beat);
+      bpm_ = beat->bpm;
+    }
     if (auto* lost = std::get_if<beats::Lost>(&event)) {
       while (!coming_.empty() && coming_.back().position > lost->position) coming_.pop_back();
     }
@@ -56,8 +81,10 @@ class Artwork {
   }
 
  private:
-  beats::Predictor predictor_{beats::default_settings(44100, 2)};
+  const beats::Settings settings_ = beats::default_settings(44100, 2);
+  beats::Predictor predictor_{settings_};
   std::deque<beats::Beat> coming_;
+  double bpm_ = 0;
 };
 ```
 
@@ -83,6 +110,13 @@ constructor throw `std::invalid_argument`.
 | `lead_ms` | 100 | 0 to 2,000 | The least warning of a beat, counted from the last sample pushed |
 | `takeover_ms` | 3,000 | from 0 | How long a rival tempo has to lead |
 | `silence_ms` | 1,500 | from 1 | How long a silence (below -60 dB) has to last to stop the beats |
+
+## Tempo hints
+If you know the tempo to within 3%, call `hint(bpm)` between any two pushes. It replaces any earlier
+hint, and sound that was already heard still counts. It lasts through lost pulses and silences, until
+`withdraw_hint()` or a seek, so **give it after the seek.** One that isn't a number from `slowest_bpm`
+to `fastest_bpm` throws `std::invalid_argument`, and changes nothing. A tempo that was reported is
+always accepted. The sound still decides where the beats fall, and what tempo is reported.
 
 ## What to expect
 - A clear beat is found about 3.5 s after the start or a seek, and a faint one can take 10 s or more.

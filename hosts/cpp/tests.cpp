@@ -211,6 +211,36 @@ static void whenever_it_seeks_the_example_goes_on_as_a_new_one_would() {
   }
 }
 
+static void the_example_hands_the_tempo_back_after_seeks_within_a_song() {
+  const std::vector<float> song = bars_and_silence(3, 0);
+  Artwork artwork;
+  artwork.on_seek_within_song(0);  // There's no tempo to hand back yet.
+  EXPECT(pulses_of(artwork, song, 0, 0).at(0) >= 4 * 44100);
+
+  artwork.on_seek_within_song(30 * 44100);
+  artwork.on_seek_within_song(60 * 44100);
+  EXPECT(pulses_of(artwork, song, 60 * 44100, 0).at(0) < 63 * 44100);
+}
+
+static void the_example_starts_the_next_song_with_its_own_hint() {
+  const std::int64_t change = 6 * 44100, beat = 44100 * 60 / 140;
+  const std::vector<float> bar = drum_bar(44100, 2, beat);
+  std::vector<float> next;
+  for (int i = 0; i < 4; i++) next.insert(next.end(), bar.begin(), bar.end());
+
+  for (double tag : {140.0, 0.0, 999.0}) {
+    Artwork artwork;
+    artwork.hint(120);
+    pulses_of(artwork, bars_and_silence(3, 0), 0, 44100);
+    artwork.on_next_song(tag);
+    EXPECT(artwork.pulse(change - 1) > 0);  // The old song's last beat was still waiting.
+
+    const std::vector<std::int64_t> pulses = pulses_of(artwork, next, change, 0);
+    EXPECT((pulses.at(0) < change + 6 * beat) == (tag == 140));
+    for (std::int64_t pulse : pulses) EXPECT((pulse - change) % beat <= 44100 / 50);
+  }
+}
+
 static void it_recovers_from_garbage() {
   std::mt19937 random(1);
   std::vector<float> garbage(2 * 44100 * 2);
@@ -287,6 +317,8 @@ int main() {
   a_seek_starts_again_from_its_position();
   whenever_it_seeks_the_example_goes_on_as_a_new_one_would();
   the_example_pulses_again_when_a_song_is_rewound_from_its_end();
+  the_example_hands_the_tempo_back_after_seeks_within_a_song();
+  the_example_starts_the_next_song_with_its_own_hint();
   it_recovers_from_garbage();
   predictors_on_different_threads_agree();
   mistakes_throw();
