@@ -217,6 +217,8 @@ fn Rhythm.settle_first_tempo(edit self, hint: Period, even: EvenHits?) {
 
 // Once beats have begun, the hinted tempo leads in place of a leader that it's preferred to.
 fn Rhythm.observe_with_hint(edit self, leader: Period?, hint: Period?, even: EvenHits?) {
+  proved require if leader is some(period) { @guesses.shortest <= period <= @guesses.longest }
+
   favorite = if @say == :forfeited { none } else { @favorite(leader, hint, even) }
   chosen = favorite else leader
   before = @contest.tempo
