@@ -245,7 +245,9 @@ export fn Predictor.listen(edit self, samples: [F32]) -> Heard fails BadPosition
     return Heard { used, event: @announcer.lose(hop_end, :silence) }
   }
 
-  forecast = @rhythm.follow(onset, @hinted)
+  // Onsets don't depend on volume, so a hint could find a pulse in a silence that isn't yet
+  // sustained.
+  forecast = @rhythm.follow(onset, if @silence.is_unbroken { none } else { @hinted })
   event = @announcer.announce(@config, hop_end, forecast)
   proof any_beat_is_near_hit(@config, hop_end, forecast, @rhythm.hits.even(), event)
   if @announcer.has_pulse { @rhythm.mark_announced() } else { @rhythm.mark_lost() }

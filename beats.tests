@@ -1007,6 +1007,11 @@ test "a minute of silence, a held note or hiss has no pulse with a hint" {
   for song in [silence, note, hiss] { expect hinted_events(song, 120.0).is_empty() }
 }
 
+test "ticks that are faint enough to be silence have no pulse with a hint" {
+  song = clicks_by_turns(2400, 0.0009, 0.0009, 6.0)
+  expect hinted_events(song, 200.0).is_empty()
+}
+
 test "whatever the hint, hiss and a held note have no pulse" (hint: Bpm, wave: Wave, pitch: Pitch) {
   set_time_limit(120s)
   var song = Song { rng: random.new(u64(pitch)) }

@@ -16,10 +16,13 @@ pub type Silence {
   pub readonly needed: Size,
   // How many the stream ends with, counting no further than `needed`.
   run: Size = 0,
+  // Whether every sample so far has been silent.
+  pub readonly is_unbroken: Bool = true,
   pub readonly heard: ProofOnly<List<F32>> = proof_only([]),
 }
   claim @run <= @needed and ends_in_silence(@heard, @run)
   claim if @run < min(@needed, @heard.size) { not is_silent(@heard[@heard.size - 1 - @run]) }
+  claim @is_unbroken == ends_in_silence(@heard, @heard.size)
 
 // Whether the last `count` samples are all silent.
 pub spec fn ends_in_silence(samples: [F32], count: Int) -> Bool {
@@ -32,7 +35,9 @@ pub fn Silence.new(config: Config) -> Silence { Silence { needed: config.silence
 pub fn Silence.hear(edit self, samples: [F32]) {
   claim identical(@heard, old @heard + samples) and @needed == old @needed
 
-  run = match samples.find_last_where(is_audible) {
+  last_sound = samples.find_last_where(is_audible)
+  if last_sound is not none { @is_unbroken = false }
+  run = match last_sound {
     some(at) => samples.size - 1 - at
     none => @run + samples.size
   }
