@@ -1302,3 +1302,41 @@ test "a hint that's only borne out for part of each bar doesn't leave a new song
   expect notices_in(events) is [:found(_), :lost(_), :found(found)]
     and found.position <= frames(8.0 + 12.0)
 }
+
+// A hint, or its withdrawal, and how much is played after it, in percent of 5 s.
+data HintStep { ratio: Ratio?, is_slower: Bool, length: Percent }
+type HintSteps = List<HintStep> where it.size <= 8
+
+// This sees only what a player would. The clicks never change, so only a hint can move the tempo.
+test "however hints come and go, beats stay on the clicks, and their tempo waits to jump" (
+  steps: HintSteps,
+) {
+  set_time_limit(120s)
+  song = clicks_by_turns(3000, 0.5, 0.5, 50.0)
+  var predictor = Predictor.new(mono), events = predictor.push(song.samples[..frames(4.0)])
+  for step in steps {
+    if step.ratio is some(ratio) {
+      predictor.hint(
+        hint_for(if step.is_slower { 160.0 / ratio.times } else { 80.0 * ratio.times }, 0)
+      )
+    } else {
+      predictor.withdraw_hint()
+    }
+
+    start = predictor.position()
+    events.append(predictor.push(song.samples[start..start + frames(0.05) * step.length]))
+  }
+
+  beats = beats_in(events)
+  expect notices_in(events) is [:found(_)]
+  expect_none_between(beats, song.beats)
+
+  // The last beat at the old tempo was announced before the jump, and the first at the new after
+  // it.
+  var settled = frames(4.0)
+  for at in 1..beats.size {
+    if beats[at].bpm.is_near(beats[at - 1].bpm, 1.0) { continue }
+    expect beats[at].position - settled >= frames(3.0)
+    settled = beats[at - 1].position
+  }
+}
