@@ -1,7 +1,9 @@
 # Notes
 
 ## Open questions
-None.
+- If a hint had a slow song followed at double speed, and the sounds between its beats then stop, is
+  that a half-time passage? For now it is, since the beats had that tempo and the sound bore it out.
+  So beats fall between the hits up to the twentieth, where with no hint there would be none.
 
 ## Rules that must always hold
 1. From one seek to the next, beats come in order, and never closer together than the fastest
@@ -70,9 +72,13 @@ None.
 - It may be 3% off. The tempo that's reported is the one that's heard.
 - After the start, a seek or a sustained silence, an even pulse at its tempo is found within 100 ms
   of the fourth hit, and clear drums usually by their sixth beat.
+- Rule 10 comes before a quick start. So there's none for hits as faint as the flutter of noise, or for
+  a very fast pulse with a long lead, and a hint isn't used until some sample isn't silent.
+- After a quick start, the confidence is at least 0.25 until a beat is missed, for up to about 4 s.
 - It settles whether music is followed at half or double speed. An even pulse at double the hint gets
   a beat on every other hit, and one that's slower than the hint gets its own tempo.
 - It neither starts a half-time passage nor makes one last longer. After a quick start, it takes two
   more beats before there can be one. Until then, the third even hit at half speed loses the pulse.
 - If the sound doesn't bear it out, the real tempo is found at most 1 s later than with no hint.
-- Once beats have begun, it only helps its tempo to lead.
+- Once beats have begun, it only helps its tempo to lead. If that loses the lead to another rival while
+  it waits, it gets no more help while that rival waits.

@@ -118,8 +118,36 @@ hint, and sound that was already heard still counts. It lasts through lost pulse
 to `fastest_bpm` throws `std::invalid_argument`, and changes nothing. A tempo that was reported is
 always accepted. The sound still decides where the beats fall, and what tempo is reported.
 
+This was measured on 1,500 synthesized stretches of 12 s, in 15 styles. Half were from a song's start
+and half after a seek, and each hint was up to 3% off. Eight styles were clear drums, with a strong
+hit on each beat and lighter sounds between. Seven were syncopated or sparse. A beat counts as on the
+music's if it's within 30 ms.
+
+| | Clear drums | With a hint | Syncopated or sparse | With a hint |
+|-|-:|-:|-:|-:|
+| Median time to find the pulse | 3.5 s | 2.3 s | 3.5 s | 3.5 s |
+| Found at their tempo by the sixth beat | 9% | 99% | 0% | 16% |
+| The music's beats that were caught | 69% | 79% | 58% | 60% |
+| Announced beats that were on the music's | 93.6% | 99.7% | 80% | 88% |
+| Ended at the wrong speed | 9% | 0% | 14% | 0% |
+
+- **A quick start.** After the start, a seek or a sustained silence, an even pulse at the hinted tempo
+  is found within 100 ms of its fourth hit. So few hits can put the first tempo up to 2% out. Music
+  with a weak or missing beat takes about as long as with no hint, and so do hits that barely rise
+  over other sound. So does a pulse past about 225 BPM if `lead_ms` is near 2,000.
+- **Half or double.** The hint settles it, though double speed needs some sound halfway between the
+  beats, and can take 10 s or more if that's faint. An even pulse at double the hint has a beat on
+  every other hit, though past 300 hits a minute long notes can blur. One that's slower than the hint
+  has its own tempo.
+- **A wrong hint** costs at most 1 s, if the sound doesn't bear it out. **Busy music may bear out a
+  simple ratio,** such as 2/3, 4/3 or 3 times its tempo, and can then stay there for as long as the
+  hint does. That happened with 5 of about 10,000 hints that were drawn at random.
+- **During a song,** a hint only helps its tempo to lead, and that waits for `takeover_ms`. It doesn't
+  keep a pulse going, or start or lengthen a half-time passage.
+
 ## What to expect
-- A clear beat is found about 3.5 s after the start or a seek, and a faint one can take 10 s or more.
+- With no hint, a clear beat is found about 3.5 s after the start or a seek, and a faint one can take
+  10 s or more.
 - Evenly spaced hits with nothing between them are followed at their own tempo, if it's allowed. Below
   about 70 BPM it usually waits for the seventh hit, to be sure. If they're slower than is allowed,
   they may be followed at double speed.
@@ -149,8 +177,8 @@ always accepted. The sound still decides where the beats fall, and what tempo is
 - After a sudden change of tempo, the pulse is usually lost, and found at the new one 7 to 9 s later.
   If the new one is an even pulse, the old beats stop falling between its hits at the seventh.
 - A slow song with busy cymbals may be followed at double speed, and a very fast one with strong
-  accents at half. Narrow the allowed tempos to settle that. Heavy syncopation can put the beats on
-  the offbeats, or now and then at 4/3 of the tempo.
+  accents at half. Give a hint or narrow the allowed tempos to settle that. Heavy syncopation can put
+  the beats on the offbeats, or now and then at 4/3 of the tempo.
 - An hour of CD audio took about 10 s of one core. A Predictor is 32 KB, and has no other memory.
 
 **It has only been tried on synthesized music.** Listen to it on real songs before you ship.
@@ -167,7 +195,7 @@ always accepted. The sound still decides where the beats fall, and what tempo is
 | announcer | Turns the forecast into events that are in order, spaced and early enough |
 
 ## What's proved
-These hold for all samples, settings and block sizes.
+These hold for all samples, settings, hints and block sizes.
 
 **Events**
 - From one seek to the next, beats are strictly increasing, and never closer than the fastest allowed tempo.
@@ -205,9 +233,15 @@ These hold for all samples, settings and block sizes.
 - After a seek, the predictor is identical to a new one with the same settings, but for its position.
   Dropping the beats that it announced before is up to the player.
 
+**Hints**
+- A hint is accepted just when it's from `slowest_bpm` to `fastest_bpm`, and a refused one changes nothing.
+- Giving or withdrawing one changes nothing but the hint that's kept. So it forgets no sound, can't
+  make the tempo jump, and does nothing more if it's repeated.
+- Taking samples never changes the hint, and a seek clears it. What a hint does for the beats is only tested.
+
 **Safety**
 - Settings are accepted just when they're in range, and so is the position of a seek.
-- Taking samples and seeking both end, and neither panics or allocates.
+- Taking samples, seeking, and giving or withdrawing a hint all end, and none panics or allocates.
 
 ## What's only tested
 - That it finds a pulse at all, in any one of the four frequency bands, and that noise and a held note
@@ -220,5 +254,9 @@ These hold for all samples, settings and block sizes.
 - That no allowed `lead_ms` puts beats between the hits of a pulse that speeds up by 1 BPM a second.
 - The confidence, the handicap on half and double speed, and that a rival does take over.
 - That the first `Found` doesn't wait for `takeover_ms`.
+- That a hint gives a quick start and settles half or double speed, and that a wrong one costs at most 1 s.
+- That no hint finds a pulse in noise, a held note or a silence that isn't yet sustained, keeps a pulse
+  going, or starts a half-time passage.
+- That with no hint, the events are just what they were before there were hints.
 - That block sizes make no difference, and that a seek's position only shifts the events after it.
 - The C++ wrapper, including that it doesn't allocate, the demo, and the example above.
