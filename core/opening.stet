@@ -1,6 +1,5 @@
 // Looks for a song's first few beats at the hinted tempo, before the guesses have heard enough.
 
-import arrays
 import ./history { History, history_hops, smoothing_delay_hops }
 import ./hits { EvenHits }
 import ./phase { Age }
@@ -76,7 +75,12 @@ pub fn opening_beats(history: History, hint: Period) -> Run? {
 
 // Returns the strengths of the latest four onsets.
 fn Run.strengths(self, history: History) -> [F64; 4] {
-  arrays.map([0, 1, 2, 3], beat => value_at(history.strengths, @latest + beat * @period))
+  var strengths = [0.0; 4]
+  for beat in 0..4 {
+    strengths[beat] = value_at(history.strengths, @latest + beat * @period)
+  }
+
+  strengths
 }
 
 // Returns about 1 if the onsets of the last few beats repeat those of a beat earlier. None counts
