@@ -134,7 +134,7 @@ music's if it's within 30 ms.
 - **A quick start.** After the start, a seek or a sustained silence, an even pulse at the hinted tempo
   is found within 100 ms of its fourth hit. So few hits can put the first tempo up to 2% out. Music
   with a weak or missing beat takes about as long as with no hint, and so do hits that barely rise
-  over other sound. So does a pulse past about 225 BPM if `lead_ms` is near 2,000.
+  over other sound. So does a pulse past about 240 BPM if `lead_ms` is near 2,000.
 - **Half or double.** The hint settles it, though double speed needs some sound halfway between the
   beats, and can take 10 s or more if that's faint. An even pulse at double the hint has a beat on
   every other hit, though past 300 hits a minute long notes can blur. One that's slower than the hint
