@@ -1,14 +1,12 @@
 # Notes
 
 ## Open questions
-- If a hint had a slow song followed at double speed, and the sounds between its beats then stop, is
-  that a half-time passage? For now it is, since the beats had that tempo and the sound bore it out.
-  So beats fall between the hits up to the twentieth, where with no hint there would be none.
+None.
 
 ## Rules that must always hold
 1. From one seek to the next, beats come in order, and never closer together than the fastest
    allowed tempo.
-2. I hear of a beat before it happens, with the warning that I asked for, and not much earlier.
+2. I hear of a beat before it happens, with the warning that I last asked for, and not much earlier.
 3. Once beats have begun, the tempo doesn't jump, even to half or double speed, until a rival has
    led for the set time, however long the pulse has been lost, and whatever hints I give or withdraw.
 4. Sustained silence stops the beats.
@@ -21,6 +19,8 @@
 10. A hint never makes beats that the sound doesn't bear out. Whatever it is, silence, hiss and a held
     note get no pulse, and rule 8 holds.
 11. If I never give a hint, I get exactly the events that I did before there were hints.
+12. Changing the warning forgets nothing that was heard or hinted.
+13. If I never change the warning, I get exactly the events that I did before it could be changed.
 
 ## Other rules
 - A sample that's NaN or infinite is heard as silence, and one beyond ±4 is clipped. Neither is reported.
@@ -82,3 +82,10 @@
 - If the sound doesn't bear it out, the real tempo is found at most 1 s later than with no hint.
 - Once beats have begun, it only helps its tempo to lead. If that loses the lead to another rival while
   it waits, it gets no more help while that rival waits.
+
+## Other rules, when the warning changes
+- `lead_ms` can be changed between any two pushes, and every beat that's announced afterwards has the
+  new warning. That gives no event. A value outside 0 to 2,000 is refused, and changes nothing.
+- It lasts through lost pulses, sustained silences and seeks.
+- A beat that's already too near for a longer warning is put off or dropped, like any other. One that
+  was announced before a change to a shorter warning stands, and isn't announced again.

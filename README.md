@@ -144,6 +144,9 @@ music's if it's within 30 ms.
   hint does. That happened with 5 of about 10,000 hints that were drawn at random.
 - **During a song,** a hint only helps its tempo to lead, and that waits for `takeover_ms`. It doesn't
   keep a pulse going, or start or lengthen a half-time passage.
+- **If a hint has a slow song followed at double speed,** and the sounds between its beats then stop,
+  that's a half-time passage, since the beats had that tempo and the sound bore it out. So beats fall
+  between the hits up to the twentieth, where with no hint there would be none.
 
 ## What to expect
 - With no hint, a clear beat is found about 3.5 s after the start or a seek, and a faint one can take
