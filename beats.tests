@@ -1340,3 +1340,23 @@ test "however hints come and go, beats stay on the clicks, and their tempo waits
     settled = beats[at - 1].position
   }
 }
+
+// The numbers are from the last version whose warning couldn't be changed. The streams have the
+// two things that depend on it, which are a quick start and a takeover near a passage's end.
+test "with no change of warning, the events are what they were before it could be changed" {
+  (bpm, lead_ms, takeover_ms, wanted) = each(
+    (120.0, 0, 0, 24847488),
+    (120.0, 2000, 0, 960488041),
+    (180.0, 700, 4500, 776412576),
+    (180.0, 2000, 4500, 9278317),
+    (290.0, 1000, 3000, 90324792),
+    (290.0, 2000, 3000, 49371213),
+  )
+
+  var song = song_of(clicks, bpm, 6.0)
+  song.play(clicks, bpm / 2.0, 26.0)
+  song.silence(2.5)
+  song.play(rock, bpm, 8.0)
+  settings = Settings { ..any_tempo, lead_ms, takeover_ms }
+  expect fingerprint(hinted_events(song, bpm, settings)) == wanted
+}
