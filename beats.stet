@@ -13,7 +13,7 @@ import ./core/contest { is_fair_change }
 import ./core/hits { EvenHits }
 import ./core/onsets { Onsets }
 import ./core/rhythm { Forecast, Rhythm }
-import ./core/settings { BadSetting, Config, HopFrames, Settings }
+import ./core/settings { BadSetting, Config, HopFrames, LeadMs, Settings }
 import ./core/silence { Silence, ends_in_silence }
 import ./core/units { Period, ticks_per_hop }
 
@@ -247,11 +247,27 @@ export fn Predictor.listen(edit self, samples: [F32]) -> Heard fails BadPosition
 
   // Onsets don't depend on volume, so a hint could find a pulse in a silence that isn't yet
   // sustained.
-  forecast = @rhythm.follow(onset, if @silence.is_unbroken { none } else { @hinted })
+  hint = if @silence.is_unbroken { none } else { @hinted }
+  lead_hops = @config.hops_in(@config.lead_ms)
+  forecast = @rhythm.follow(onset, lead_hops, hint)
   event = @announcer.announce(@config, hop_end, forecast)
   proof any_beat_is_near_hit(@config, hop_end, forecast, @rhythm.hits.even(), event)
   if @announcer.has_pulse { @rhythm.mark_announced() } else { @rhythm.mark_lost() }
   Heard { used, event }
+}
+
+// Changes the least warning of each beat that's announced from now on. Nothing starts over, and the
+// beats that were already announced stand.
+export fn Predictor.set_lead_ms(edit self, lead_ms: Int) fails BadSetting {
+  claim never allocates
+  claim terminates
+  claim if 0 <= lead_ms <= 2000 { succeeds } else { fails :lead }
+  claim if fails { identical(self, old self) }
+  claim if succeeds {
+    identical(self, Predictor { ..old self, config: Config { ..old @config, lead_ms } })
+  }
+
+  @config.lead_ms = LeadMs.of(lead_ms) else fail :lead
 }
 
 // Says what tempo to expect, to within 3%, in place of any earlier hint. The sound still decides.

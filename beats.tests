@@ -1360,3 +1360,120 @@ test "with no change of warning, the events are what they were before it could b
   settings = Settings { ..any_tempo, lead_ms, takeover_ms }
   expect fingerprint(hinted_events(song, bpm, settings)) == wanted
 }
+
+// Plays the song, and gives each of these leads at its frame. Expects every beat to have the
+// warning that was last asked for, and up to 41 ms more.
+fn Predictor.play_with_leads(edit self, song: Song, changes: [(Int, Int)]) -> List<Event> {
+  var events = List<Event>(), at = 0, lead_ms = @config.lead_ms
+  for (end, next_lead_ms) in changes {
+    events.append(@push_with_warning(song.samples[at..end], lead_ms))
+    @set_lead_ms(next_lead_ms)
+    (at, lead_ms) = (end, next_lead_ms)
+  }
+
+  events + @push_with_warning(song.samples[at..], lead_ms)
+}
+
+fn Predictor.push_with_warning(edit self, samples: [F32], lead_ms: Int) -> List<Event> {
+  var events = List<Event>(), at = 0
+  while at < samples.size {
+    heard = @listen(samples[at..])
+    at += heard.used
+    event = heard.event else continue
+    events.push(event)
+    if event is :beat(beat) {
+      expect 0 <= beat.position - @position() - lead_ms * rate / 1000 <= frames(0.041)
+    }
+  }
+
+  events
+}
+
+fn events_with_leads(
+  song: Song,
+  changes: [(Int, Int)],
+  settings: Settings = mono,
+  hint: F64? = none,
+) -> List<Event> {
+  var predictor = Predictor.new(settings)
+  if hint is some(bpm) { predictor.hint(bpm) }
+  predictor.play_with_leads(song, changes)
+}
+
+test "a longer or shorter warning takes effect at once, and the pulse carries on" {
+  (lead_ms, later_ms) = each((100, 300), (300, 0))
+  song = song_of(clicks, 120.0, 30.0)
+  events = events_with_leads(song, [(80_400, later_ms)], Settings { ..mono, lead_ms })
+  expect expect_followed(events, song, 120.0) == 28_000 and lands_on_beats(events, song, 4.0)
+}
+
+test "a warning that's changed before the pulse is found is as good as a setting" {
+  song = song_of(clicks, 120.0, 30.0)
+  expect events_with_leads(song, [(each(0, 8000), 2000)])
+    == events_in(song, Settings { ..mono, lead_ms: 2000 })
+}
+
+test "giving the warning that's in use changes nothing" {
+  song = song_of(clicks, 120.0, 30.0)
+  changes = List.filled_by(song.samples.size / 512, block => (512 * (block + 1), 100))
+  expect events_with_leads(song, changes) == events_in(song)
+}
+
+test "a warning that's out of range is refused, and changes nothing" {
+  song = song_of(clicks, 120.0, 30.0)
+  var predictor = Predictor.new(mono), events = predictor.push(song.samples[..80_400])
+  predictor.set_lead_ms(300)
+  for lead_ms in [-1, 2001] { expect predictor.set_lead_ms(lead_ms) fails :lead }
+  events.append(predictor.push(song.samples[80_400..]))
+  expect events == events_with_leads(song, [(80_400, 300)])
+}
+
+test "a new warning lasts through a sustained silence and a seek" {
+  var song = song_of(clicks, 120.0, 10.0), predictor = Predictor.new(mono)
+  song.silence(2.0)
+  song.play(clicks, 120.0, 10.0)
+  events = predictor.play_with_leads(song, [(40_400, 300)])
+  [:found(_), :lost(lost), :found(found)] = notices_in(events) else panic("wrong notices")
+  expect lost == Lost { position: 88_080, reason: :silence } and found.position == 124_000
+  expect lands_on_beats(events, song, 16.0)
+  expect predictor.seek(800_000) == :lost(Lost { position: 800_000, reason: :seek })
+
+  var next = song_of(clicks, 120.0, 10.0)
+  later = predictor.push_with_warning(next.samples, 300)
+  next.delay(800_000)
+  expect expect_followed(later, next, 120.0) == 828_000
+}
+
+test "a change of warning keeps the hint, and the hits toward its quick start" {
+  song = song_of(clicks, 120.0, 30.0)
+  events = events_with_leads(song, [(6000, 300)], hint: 120.0)
+  expect expect_followed(events, song, 120.0) <= 12_800 and lands_on_beats(events, song, 2.0)
+}
+
+test "a change of warning neither shortens nor restarts a rival's wait" {
+  song = clicks_by_turns(3000, 0.5, 0.3, 40.0)
+  var predictor = Predictor.new(mono), events = predictor.push(song.samples[..160_000])
+  predictor.hint(80.0)
+  events.append(predictor.push(song.samples[160_000..171_400]))
+  predictor.set_lead_ms(200)
+  events.append(predictor.push(song.samples[171_400..184_000]))
+  expect tempos_in(events).all(bpm => bpm.is_near(160.0, 1.0))
+
+  events.append(predictor.push(song.samples[184_000..]))
+  expect notices_in(events) is [:found(_)] and lands_on_beats(events, song, 24.0)
+  expect tempos_in(beats_after(events, 192_000 - frames(0.016))).all(bpm => bpm.is_near(80.0, 1.0))
+}
+
+test "a longer warning skips just the beats that are too near, and a shorter one repeats none" {
+  var song = song_of(clicks, 120.0, 30.0)
+  events = events_with_leads(song, [(80_400, 2000), (160_400, 0)])
+  song.beats.retain(click => not (80_400 < click < 96_400))
+  expect expect_followed(events, song, 120.0) == 28_000
+}
+
+test "a quick start goes by the warning that's in use, and not the first one" {
+  (lead_ms, later_ms) = each((0, 2000), (2000, 0))
+  song = pulse_of(:click, 293)
+  expect events_with_leads(song, [(2000, later_ms)], Settings { ..any_tempo, lead_ms }, 293.0)
+    == hinted_events(song, 293.0, Settings { ..any_tempo, lead_ms: later_ms })
+}

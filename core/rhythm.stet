@@ -53,7 +53,6 @@ pub type Rhythm {
   // How many hops ago the pulse was lost, counting no further than a long break.
   pub readonly hops_lost: Size = 0,
   pub readonly long_break_hops: Size,
-  lead_hops: Size,
   beat_age: Age? = none,
   // The onsets that bore a hint out and began the beats, until the scores have caught up with them.
   opening: Run? = none,
@@ -98,13 +97,12 @@ pub fn Rhythm.new(config: Config) -> Rhythm {
     hits: Hits.new(config),
     contest: Contest.new(config.takeover_hops()),
     long_break_hops: config.hops_in(long_break_ms),
-    lead_hops: config.hops_in(config.lead_ms),
   }
 }
 
 // Takes a hop's onset. There's no forecast until a tempo has been chosen, and none that would put
 // beats between even hits. So a tempo can fall silent while its rival still waits.
-pub fn Rhythm.follow(edit self, onset: Onset, hint: Period? = none) -> Forecast? {
+pub fn Rhythm.follow(edit self, onset: Onset, lead_hops: Size, hint: Period? = none) -> Forecast? {
   claim @announced == old @announced
   claim if @announced is not none {
     is_fair_change(old @contest, @contest, @contest.takeover_hops)
@@ -135,7 +133,7 @@ pub fn Rhythm.follow(edit self, onset: Onset, hint: Period? = none) -> Forecast?
   @guesses.learn(@history)
   @hits.hear(onset.hit_strength)
   even = @hits.even()
-  @choose_tempo(even, hint)
+  @choose_tempo(even, hint, lead_hops)
   period = try @contest.tempo
   if @trial_hops > 0 and is_heard_lately(@history, period) { @trial_hops -= 1 }
   age = @opening?.beat_age(period) else find_beat(@history, period, @beat_age)
@@ -143,7 +141,7 @@ pub fn Rhythm.follow(edit self, onset: Onset, hint: Period? = none) -> Forecast?
 
   since_beat = u16(age + smoothing_delay_hops * ticks_per_hop + onset_delay)
   if not @suits(period, even, hint) or is_out_of_step(period, since_beat, even) { return none }
-  if @strands_beats(period, even) { return none }
+  if @strands_beats(period, even, lead_hops) { return none }
 
   // The scores may not yet show the run that began the beats, which is enough to find the pulse.
   scored = @confidence(period)
@@ -173,7 +171,7 @@ fn Rhythm.is_announced(self, period: Period) -> Bool {
   @announced is some(announced) and is_same_tempo(announced, period)
 }
 
-fn Rhythm.choose_tempo(edit self, even: EvenHits?, hint: Period?) {
+fn Rhythm.choose_tempo(edit self, even: EvenHits?, hint: Period?, lead_hops: Size) {
   if @announced is not none {
     are_few = even is some(hits) and hits.gaps < ousting_gaps
     leader = @follow_opening() else @guesses.leader(@contest.tempo, guess => {
@@ -198,7 +196,7 @@ fn Rhythm.choose_tempo(edit self, even: EvenHits?, hint: Period?) {
 
   expected = hint else return
   @settle_first_tempo(expected, even)
-  @start_early(expected, even)
+  @start_early(expected, even, lead_hops)
 }
 
 // Puts the hinted tempo in place of the first one. That's only done when it can be found, or is
@@ -266,7 +264,7 @@ fn Rhythm.preferred_to(self, other: Period, hint: Period, even: EvenHits?) -> Pe
 }
 
 // Begins the beats with no wait, if the first few have been heard at the hinted tempo.
-fn Rhythm.start_early(edit self, hint: Period, even: EvenHits?) {
+fn Rhythm.start_early(edit self, hint: Period, even: EvenHits?, lead_hops: Size) {
   run = (opening_pulse(@history, hint, even) else opening_beats(@history, hint)) else return
 
   // So few beats can put a tempo that's just allowed a little outside.
@@ -278,7 +276,7 @@ fn Rhythm.start_early(edit self, hint: Period, even: EvenHits?) {
   // They can be timed two hops out, which a long lead could make into a quarter of a very fast
   // beat.
   spans_ahead =
-    F64(@lead_hops + period / ticks_per_hop) / F64((run.first - run.latest) / ticks_per_hop)
+    F64(lead_hops + period / ticks_per_hop) / F64((run.first - run.latest) / ticks_per_hop)
   if spans_ahead * F64(2 * ticks_per_hop) > F64(period / 4) { return }
   @contest.overrule(period)
   @opening = run
@@ -338,13 +336,13 @@ fn is_out_of_step(period: Period, since_beat: u16, even: EvenHits?) -> Bool {
 
 // Whether this period has just taken over from a half-time passage, whose beats may have been
 // announced past its end. Only losing the pulse takes those back, so it's lost for one hop.
-fn Rhythm.strands_beats(self, period: Period, even: EvenHits?) -> Bool {
+fn Rhythm.strands_beats(self, period: Period, even: EvenHits?, lead_hops: Size) -> Bool {
   hits = even else return false
   last = @announced else return false
   if @hops_lost > 0 or is_same_tempo(last, period) or hits.carry(last) { return false }
 
   to_end = (passage_gaps - hits.gaps) * hits.period - hits.hops_since_last * ticks_per_hop
-  (to_end + hits.period / 4) / ticks_per_hop < @lead_hops
+  (to_end + hits.period / 4) / ticks_per_hop < lead_hops
 }
 
 // The guess's score is steady but slow to fall, so the last few seconds have to agree with it.

@@ -66,6 +66,14 @@ class Predictor {
     }
   }
 
+  // Changes the least warning of each beat that's announced from now on. Nothing starts over, and
+  // the beats that were already announced stand. Throws std::invalid_argument, and changes nothing,
+  // if it isn't from 0 to 2,000.
+  void set_lead_ms(std::int64_t lead_ms) {
+    const beats_NothingOrBadSetting set = beats_Predictor_set_lead_ms(&handle_, lead_ms);
+    if (set.kind != beats_NothingOrBadSetting_ok) throw std::invalid_argument(rule(set.failed));
+  }
+
   // Says what tempo to expect, to within 3%, in place of any earlier hint. The sound still decides.
   // A hint lasts until it's withdrawn, or until a seek. Throws std::invalid_argument, and changes
   // nothing, if it isn't an allowed tempo.

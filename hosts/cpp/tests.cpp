@@ -39,7 +39,9 @@ struct Player {
     if (auto* found = std::get_if<beats::Found>(&event)) finds.push_back(*found);
     if (auto* lost = std::get_if<beats::Lost>(&event)) losses.push_back(*lost);
     if (auto* beat = std::get_if<beats::Beat>(&event)) {
-      EXPECT((beat->position - predictor.position()) * 1000 >= settings.lead_ms * settings.sample_rate);
+      const std::int64_t warning = beat->position - predictor.position();
+      EXPECT(warning * 1000 >= settings.lead_ms * settings.sample_rate);
+      EXPECT(warning * 1000 <= (settings.lead_ms + 41) * settings.sample_rate);
       EXPECT(settings.slowest_bpm <= beat->bpm && beat->bpm <= settings.fastest_bpm);
       EXPECT(0.12 <= beat->confidence && beat->confidence <= 1);
       positions.push_back(beat->position);
@@ -52,6 +54,11 @@ struct Player {
         predictor.push(&samples[at], std::min(block, samples.size() - at), *this);
       }
     }
+  }
+
+  void set_lead_ms(std::int64_t lead_ms) {
+    predictor.set_lead_ms(lead_ms);
+    settings.lead_ms = lead_ms;
   }
 
   // Expects each beat from the first that was announced until now, to within 10 ms.
@@ -127,7 +134,7 @@ static void sound_without_a_rhythm_loses_the_pulse() {
   EXPECT(8 * 44100 < player.losses[0].position && player.losses[0].position < 12 * 44100);
 }
 
-static void pushing_seeking_and_hinting_do_not_allocate() {
+static void a_running_predictor_does_not_allocate() {
   const std::size_t at_start = allocations;
   const std::vector<float> silence(2 * 44100 * 2);
   beats::Predictor predictor(cd);
@@ -141,6 +148,7 @@ static void pushing_seeking_and_hinting_do_not_allocate() {
   predictor.hint(120);
   for (int bar = 0; bar < 3; bar++) predictor.push(cd_bar.data(), cd_bar.size(), count);
   predictor.withdraw_hint();
+  predictor.set_lead_ms(300);
   predictor.push(silence.data(), silence.size(), count);
   EXPECT(allocations == before);
 
@@ -282,6 +290,21 @@ static std::string refusal_of(std::int64_t beats::Settings::*setting, std::int64
   return message_of<std::invalid_argument>([&] { Player player(settings); });
 }
 
+static void the_warning_can_change_while_a_song_plays() {
+  Player player(cd);
+  player.play(cd_bar, 4);
+  for (std::int64_t lead_ms : {300, 0, 450}) {
+    player.set_lead_ms(lead_ms);
+    for (std::int64_t refused : {-1, 2001}) {
+      EXPECT(message_of<std::invalid_argument>([&] { player.set_lead_ms(refused); }) ==
+             "lead_ms must be from 0 to 2000");
+    }
+    player.play(cd_bar, 2);
+  }
+  EXPECT(player.finds.size() == 1 && player.losses.empty());
+  player.expect_every_beat(22050);
+}
+
 static void mistakes_throw() {
   using beats::Settings;
   EXPECT(refusal_of(&Settings::sample_rate, 7999) == "sample_rate must be from 8000 to 768000");
@@ -313,7 +336,8 @@ int main() {
   an_hour_of_music_never_misses_a_beat();
   silence_loses_the_pulse();
   sound_without_a_rhythm_loses_the_pulse();
-  pushing_seeking_and_hinting_do_not_allocate();
+  a_running_predictor_does_not_allocate();
+  the_warning_can_change_while_a_song_plays();
   a_seek_starts_again_from_its_position();
   whenever_it_seeks_the_example_goes_on_as_a_new_one_would();
   the_example_pulses_again_when_a_song_is_rewound_from_its_end();
