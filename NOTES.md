@@ -51,7 +51,8 @@ None.
 - A passage's hits count toward its twentieth for as long as each seven in a row are even, so it may
   drift. The hit that brings the fast tempo back counts too, if it's in step with them.
 - If the slower tempo takes over when beats between the hits may have been announced past the
-  twentieth, the pulse is lost for 10 ms, to make those void. No other takeover makes beats void.
+  twentieth, the pulse is lost for 10 ms, to make those void. That goes by the warning that they
+  were announced with, even if it's been changed since. No other takeover makes beats void.
 - After 10 s with no pulse, the old tempo isn't found while three or more even hits are at half its
   speed, or two that come after a pause. That can also hold up a pulse that's up to 2 BPM too slow,
   since a few gaps can't be timed well. The old tempo still competes until the sixth hit. Once it's

@@ -252,7 +252,7 @@ export fn Predictor.listen(edit self, samples: [F32]) -> Heard fails BadPosition
   forecast = @rhythm.follow(onset, lead_hops, hint)
   event = @announcer.announce(@config, hop_end, forecast)
   proof any_beat_is_near_hit(@config, hop_end, forecast, @rhythm.hits.even(), event)
-  if @announcer.has_pulse { @rhythm.mark_announced() } else { @rhythm.mark_lost() }
+  if @announcer.has_pulse { @rhythm.mark_announced(lead_hops) } else { @rhythm.mark_lost() }
   Heard { used, event }
 }
 

@@ -1477,3 +1477,41 @@ test "a quick start goes by the warning that's in use, and not the first one" {
   expect events_with_leads(song, [(2000, later_ms)], Settings { ..any_tempo, lead_ms }, 293.0)
     == hinted_events(song, 293.0, Settings { ..any_tempo, lead_ms: later_ms })
 }
+
+// Returns 6 s of clicks at 120 BPM, and then 30 at half that, whose twentieth is at frame 200,000.
+fn long_passage() -> Song {
+  var song = song_of(clicks, 120.0, 6.0)
+  song.play(clicks, 60.0, 30.0)
+  song
+}
+
+test "beats past a passage's twentieth hit are taken back, though the warning is now shorter" {
+  song = long_passage()
+  settings = Settings { ..mono, lead_ms: 2000, takeover_ms: 0 }
+  events = events_with_leads(song, [(each(189_000, 194_000, 200_000), 0)], settings)
+  expect_none_between(standing_beats(events), song.beats[12 + 19..])
+}
+
+test "a takeover takes no beats back for a long warning that's passed, or that hasn't been used" {
+  (lead_ms, at, later_ms) = each((2000, 160_000, 0), (0, 200_000, 2000))
+  settings = Settings { ..mono, lead_ms, takeover_ms: 0 }
+  events = events_with_leads(long_passage(), [(at, later_ms)], settings)
+  expect notices_in(events) is [:found(_)]
+  expect beats_in(events).last() is some(beat) and beat.bpm.is_near(60.0, 1.0)
+}
+
+type LeadChanges = List<(Percent, LeadMs)> where it.size <= 4
+
+test "however the warning changes near a passage's end, no beat stands between the hits after it" (
+  lead_ms: LeadMs,
+  steps: LeadChanges,
+  is_prompt: Bool,
+) {
+  set_time_limit(120s)
+  song = long_passage()
+  changes = steps.map(((percent, later_ms)) => (180_000 + 300 * percent, Int(later_ms))).sorted()
+  settings = Settings { ..mono, lead_ms, takeover_ms: if is_prompt { 0 } else { 500 } }
+  beats = standing_beats(events_with_leads(song, changes, settings))
+  expect_none_between(beats, song.beats[12 + 19..])
+  expect beats.last() is some(beat) and beat.bpm.is_near(60.0, 1.0)
+}

@@ -53,6 +53,9 @@ pub type Rhythm {
   // How many hops ago the pulse was lost, counting no further than a long break.
   pub readonly hops_lost: Size = 0,
   pub readonly long_break_hops: Size,
+  // The lead that would cover the beats that may still stand. It only shrinks as they go by, so it
+  // can be longer than the one in use.
+  standing_lead_hops: Size = 0,
   beat_age: Age? = none,
   // The onsets that bore a hint out and began the beats, until the scores have caught up with them.
   opening: Run? = none,
@@ -141,7 +144,7 @@ pub fn Rhythm.follow(edit self, onset: Onset, lead_hops: Size, hint: Period? = n
 
   since_beat = u16(age + smoothing_delay_hops * ticks_per_hop + onset_delay)
   if not @suits(period, even, hint) or is_out_of_step(period, since_beat, even) { return none }
-  if @strands_beats(period, even, lead_hops) { return none }
+  if @strands_beats(period, even) { return none }
 
   // The scores may not yet show the run that began the beats, which is enough to find the pulse.
   scored = @confidence(period)
@@ -157,14 +160,16 @@ pub fn Rhythm.follow(edit self, onset: Onset, lead_hops: Size, hint: Period? = n
 }
 
 // Call this after each hop in which the player has a pulse.
-pub fn Rhythm.mark_announced(edit self) {
+pub fn Rhythm.mark_announced(edit self, lead_hops: Size) {
   @announced = @contest.tempo
   @hops_lost = 0
+  @standing_lead_hops = max(@standing_lead_hops - 1, lead_hops)
 }
 
 // Call this after each of the other hops.
 pub fn Rhythm.mark_lost(edit self) {
   if @hops_lost < @long_break_hops { @hops_lost += 1 }
+  @standing_lead_hops = 0
 }
 
 fn Rhythm.is_announced(self, period: Period) -> Bool {
@@ -336,13 +341,13 @@ fn is_out_of_step(period: Period, since_beat: u16, even: EvenHits?) -> Bool {
 
 // Whether this period has just taken over from a half-time passage, whose beats may have been
 // announced past its end. Only losing the pulse takes those back, so it's lost for one hop.
-fn Rhythm.strands_beats(self, period: Period, even: EvenHits?, lead_hops: Size) -> Bool {
+fn Rhythm.strands_beats(self, period: Period, even: EvenHits?) -> Bool {
   hits = even else return false
   last = @announced else return false
   if @hops_lost > 0 or is_same_tempo(last, period) or hits.carry(last) { return false }
 
   to_end = (passage_gaps - hits.gaps) * hits.period - hits.hops_since_last * ticks_per_hop
-  (to_end + hits.period / 4) / ticks_per_hop < lead_hops
+  (to_end + hits.period / 4) / ticks_per_hop < @standing_lead_hops
 }
 
 // The guess's score is steady but slow to fall, so the last few seconds have to agree with it.
