@@ -182,6 +182,19 @@ export fn Predictor.listen(edit self, samples: [F32]) -> Heard fails BadPosition
     }
   }
 
+  // They're only held back for a longer warning than the one that they began with.
+  claim if @hop_start != old @hop_start and @rhythm.forecast is some(used) and used.is_held_back {
+    @config.hops_in(@config.lead_ms) > @rhythm.first_lead_hops
+  }
+
+  claim if not (old self).has_begun() and @has_begun() {
+    @rhythm.first_lead_hops == @config.hops_in(@config.lead_ms)
+  }
+
+  claim if (old self).has_begun() and @has_begun() {
+    @rhythm.first_lead_hops == old @rhythm.first_lead_hops
+  }
+
   // No beat falls between even hits, unless they're a half-time passage.
   claim if succeeds
       and result.event is some(:beat(beat))

@@ -1515,3 +1515,48 @@ test "however the warning changes near a passage's end, no beat stands between t
   expect_none_between(beats, song.beats[12 + 19..])
   expect beats.last() is some(beat) and beat.bpm.is_near(60.0, 1.0)
 }
+
+// Plays a hinted pulse from this far into its first beat, with no lead until it's found and then
+// the longest. Expects the pulse to carry on, and to lose no more than 1 s of the beats that it
+// could still announce.
+fn expect_quick_start_bears_long_lead(sound: Sound, bpm: Bpm, percent: Percent) {
+  var song = pulse_of(sound, bpm), predictor = Predictor.new(Settings { ..any_tempo, lead_ms: 0 })
+  var at = song.beats[1] * percent / 100, events = List<Event>()
+  _ = predictor.seek(at)
+  predictor.hint(F64(bpm))
+  while events.is_empty() {
+    events = predictor.push(song.samples[at..at + 80])
+    at += 80
+  }
+
+  predictor.set_lead_ms(2000)
+  later = predictor.push_with_warning(song.samples[at..], 2000)
+  expect notices_in(later).is_empty()
+  expect_none_between(beats_in(later), song.beats)
+  expect beats_in(later).first() is some(beat)
+    and beat.position <= at + frames(2.0 + 1.0) + song.beats[1]
+}
+
+test "a long warning just after a very fast quick start puts no beats between the hits" {
+  (sound, bpm, percent) =
+    each((Sound.snare, 282, 6), (Sound.piano, 297, 84), (Sound.piano, 300, 92))
+  expect_quick_start_bears_long_lead(sound, Bpm(bpm), Percent(percent))
+}
+
+test "any quick start carries on through a change to the longest warning" (
+  sound: Sound,
+  bpm: Bpm,
+  percent: Percent,
+) {
+  set_time_limit(120s)
+  expect_quick_start_bears_long_lead(sound, bpm, percent)
+}
+
+test "a long warning just after a quick start holds back no beats at an ordinary tempo" {
+  bpm = each(120.0, 200.0)
+  song = song_of(clicks, bpm, 10.0)
+  at = song.beats[3] + frames(0.1)
+  events = events_with_leads(song, [(at, 2000)], hint: bpm)
+  expect notices_in(events) is [:found(found)] and found.position <= at
+  expect lands_on_beats(events, song, F64(at) / F64(rate) + 2.0, put_off: 0.02)
+}

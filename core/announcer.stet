@@ -82,7 +82,8 @@ pub spec fn is_on_forecast(config: Config, now: Int, latest: Forecast?, event: E
 }
 
 // Whether the forecast has a beat at `position` that has the least warning or up to two hops more,
-// and isn't too close to the last one. Time moves by one hop, so no beat can slip past that span.
+// and isn't too close to the last one or held back. Time moves by one hop, so no beat can slip past
+// that span.
 pub spec fn Announcer.owes(
   self,
   config: Config,
@@ -91,6 +92,7 @@ pub spec fn Announcer.owes(
   position: Int,
 ) -> Bool {
   forecast = latest else return false
+  if forecast.is_held_back { return false }
   spare = position - now - config.frames_in(config.lead_ms)
   if not (0 <= spare <= 2 * config.hop_frames()) { return false }
   if frames_past_beat(config, now, forecast, position) != 0 { return false }
@@ -155,6 +157,7 @@ pub fn Announcer.announce(edit self, config: Config, now: Position, latest: Fore
     return :found(Found { position: now, bpm })
   }
 
+  if forecast.is_held_back { return none }
   position = try @due_beat(config, now, forecast)
   @last_beat = position
   :beat(Beat { position, bpm, confidence: forecast.confidence })

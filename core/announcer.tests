@@ -54,3 +54,9 @@ test "it takes more confidence to find the pulse than to keep it" {
     == :lost(Lost { position: 240, reason: :no_rhythm })
   expect announcer.announce(config, 320, forecast(50, 4, 0.1)) is none
 }
+
+test "a forecast that's held back keeps the pulse, and gives no beat" {
+  var announcer = Announcer { has_pulse: true }
+  expect announcer.announce(config, 0, Forecast { ..forecast(50, 40), is_held_back: true }) is none
+  expect announcer.announce(config, 0, forecast(50, 40)) is some(:beat(_))
+}

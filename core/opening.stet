@@ -142,6 +142,15 @@ pub fn Run.beat_age(self, period: Period) -> Age {
   ticks_per_hop + (@latest - ticks_per_hop).floor_mod(period)
 }
 
+// Whether beats that are announced with this lead could be a quarter of a beat out, as very fast
+// ones can with a long lead. The run can be timed two hops out, and their period may be `lag` ticks
+// further out.
+pub fn Run.is_too_short_for(self, period: Period, lead_hops: Size, lag: u16) -> Bool {
+  span = @first - @latest
+  spans_ahead = F64(lead_hops + period / ticks_per_hop) / F64(span / ticks_per_hop)
+  spans_ahead * F64(2 * ticks_per_hop + lag * span / period) > F64(period / 4)
+}
+
 // Returns the run as it is a hop later, until an onset is missing or the scores have caught up.
 pub fn Run.advance(self, history: History) -> Run? {
   first = try Ticks.of(@first + ticks_per_hop)

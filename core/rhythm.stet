@@ -15,7 +15,13 @@ import ./units { Period, is_near_hint, is_same_tempo, ticks_per_hop }
 pub type Confidence = F64 where 0.0 <= it <= 1.0
 
 // Beats are expected every `period`, and one of them was `since_beat` ticks before the hop's end.
-pub data Forecast { period: Period, since_beat: u16, confidence: Confidence }
+pub data Forecast {
+  period: Period,
+  since_beat: u16,
+  confidence: Confidence,
+  // There's a pulse, but it can't yet be trusted as far ahead as the lead, so it gives no beats.
+  is_held_back: Bool = false,
+}
 
 // An onset is found at the end of its hop, which is on average this long after it began.
 const onset_delay = ticks_per_hop * 3 / 4
@@ -59,6 +65,8 @@ pub type Rhythm {
   beat_age: Age? = none,
   // The onsets that bore a hint out and began the beats, until the scores have caught up with them.
   opening: Run? = none,
+  // The lead that the beats began with.
+  pub readonly first_lead_hops: Size = 0,
   // Until these have run out, the tempo may only have been a count-in, and has no half-time
   // passage.
   trial_hops: Size = 0,
@@ -115,6 +123,8 @@ pub fn Rhythm.follow(edit self, onset: Onset, lead_hops: Size, hint: Period? = n
   claim @contest.leaders.size == old @contest.leaders.size + 1
   claim if result is some(forecast) { @contest.tempo == forecast.period and forecast.is_recent() }
   claim identical(@forecast, result)
+  claim @first_lead_hops == if @announced is none { lead_hops } else { old @first_lead_hops }
+  claim if result is some(forecast) and forecast.is_held_back { lead_hops > @first_lead_hops }
   claim if result is some(forecast) and @hits.even() is some(hits) and hits.gaps >= 6 {
     forecast.lands_on(hits) or @is_half_time(forecast.period, hits)
   }
@@ -153,6 +163,7 @@ pub fn Rhythm.follow(edit self, onset: Onset, lead_hops: Size, hint: Period? = n
     period,
     since_beat,
     confidence: if is_raised { finding_confidence } else { scored },
+    is_held_back: @outreaches_opening(period, lead_hops),
   }
 
   @forecast = proof_only(forecast)
@@ -190,6 +201,7 @@ fn Rhythm.choose_tempo(edit self, even: EvenHits?, hint: Period?, lead_hops: Siz
   // An early start that gave no pulse is forgotten.
   @opening = none
   @trial_hops = 0
+  @first_lead_hops = lead_hops
 
   // Until beats begin, every guess takes part, and the hits only judge the winner. A tempo that
   // they hold back has then lost no time if the next hit clears it.
@@ -278,14 +290,20 @@ fn Rhythm.start_early(edit self, hint: Period, even: EvenHits?, lead_hops: Size)
     return
   }
 
-  // They can be timed two hops out, which a long lead could make into a quarter of a very fast
-  // beat.
-  spans_ahead =
-    F64(lead_hops + period / ticks_per_hop) / F64((run.first - run.latest) / ticks_per_hop)
-  if spans_ahead * F64(2 * ticks_per_hop) > F64(period / 4) { return }
+  if run.is_too_short_for(period, lead_hops, lag: 0) { return }
   @contest.overrule(period)
   @opening = run
   @trial_hops = trial_half_beats * period / (2 * ticks_per_hop)
+}
+
+// Whether the lead has grown since an early start, to one that its few onsets can't support yet.
+fn Rhythm.outreaches_opening(self, period: Period, lead_hops: Size) -> Bool {
+  if lead_hops <= @first_lead_hops { return false }
+  run = @opening else return false
+
+  // The tempo only glides toward the run's, so it may not yet have gained from the latest onset.
+  lag = u16((period - @nearest_allowed(run.period)).abs())
+  run.is_too_short_for(period, lead_hops, lag)
 }
 
 // Returns the period of the run that began the beats, for as long as that lasts.
