@@ -1560,3 +1560,28 @@ test "a long warning just after a quick start holds back no beats at an ordinary
   expect notices_in(events) is [:found(found)] and found.position <= at
   expect lands_on_beats(events, song, F64(at) / F64(rate) + 2.0, put_off: 0.02)
 }
+
+type DefaultBpm = Int where 60 <= it <= 200
+
+// This sees only what a player would. Each beat's warning is checked as it's announced.
+test "however the warning changes, a pulse is found as ever, and no hit has two beats" (
+  sound: Sound,
+  bpm: DefaultBpm,
+  steps: LeadChanges,
+  is_hinted: Bool,
+) {
+  set_time_limit(120s)
+  song = pulse_of(sound, bpm)
+  changes = steps
+    .map(((percent, lead_ms)) => (song.samples.size * percent / 100, Int(lead_ms)))
+    .sorted_by(change => change.0)
+  hint = if is_hinted { F64(bpm) } else { none }
+  events = events_with_leads(song, changes, mono, hint)
+  expect notices_in(events) == notices_in(events_with_leads(song, [], mono, hint))
+
+  beats = beats_in(events)
+  expect_none_between(beats, song.beats)
+  for at in 1..beats.size {
+    expect beats[at].position - beats[at - 1].position > song.beats[1] / 2
+  }
+}
