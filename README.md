@@ -60,6 +60,9 @@ class Artwork {
     hint(tag_bpm);
   }
 
+  // Call this when the artwork or the listener's output changes. Waiting beats are still good.
+  void set_warning(std::int64_t lead_ms) { predictor_.set_lead_ms(lead_ms); }
+
   void operator()(const beats::Event& event) {
     if (auto* found = std::get_if<beats::Found>(&event)) bpm_ = found->bpm;
     if (auto* beat = std::get_if<beats::Beat>(&event)) {
@@ -99,8 +102,8 @@ seek,** since a seek only gives a `Lost` if there's a pulse to lose.
 | `Beat` | position, bpm, confidence from 0 to 1 | A beat is coming at that position. |
 | `Lost` | position, reason (`no_rhythm`, `silence` or `seek`) | Drop the beats after that position, and settle down. |
 
-To change a setting, edit what `default_settings` returns. One that's out of range makes the
-constructor throw `std::invalid_argument`.
+To choose a setting, edit what `default_settings` returns. One that's out of range makes the
+constructor throw `std::invalid_argument`. Only `lead_ms` can be changed afterwards.
 
 | Setting | Default | Range | What it is |
 |-|-|-|-|
@@ -110,6 +113,21 @@ constructor throw `std::invalid_argument`.
 | `lead_ms` | 100 | 0 to 2,000 | The least warning of a beat, counted from the last sample pushed |
 | `takeover_ms` | 3,000 | from 0 | How long a rival tempo has to lead |
 | `silence_ms` | 1,500 | from 1 | How long a silence (below -60 dB) has to last to stop the beats |
+
+## Changing the warning
+Call `set_lead_ms(lead_ms)` between any two pushes. Every beat that's announced afterwards has the new
+warning. The call gives no event and doesn't allocate, and the pulse, its tempo, a rival's wait and any
+hint all carry on. The new value lasts through lost pulses, silences and seeks. One that isn't from 0
+to 2,000 throws `std::invalid_argument`, as the constructor does, and changes nothing.
+
+- **Keep the beats that are waiting.** They stand until a `Lost` or a seek makes them void, as ever.
+- **A longer warning skips the beats that are already too near for it,** unless they were announced
+  before the change. Going from 100 to 300 leaves 200 ms with no beats, which costs one at most, and
+  going to 2,000 leaves 1.9 s. A beat that's short by up to 20 ms is put off instead.
+- **A shorter warning skips and repeats nothing.** Beats go on from the last one that was announced, so
+  there may be no event for up to 2 s longer. That's so even if a `Lost` has since made that one void.
+- **Just after a hint's quick start, past about 230 BPM,** a change to a warning near 2,000 can skip up
+  to about 1 s more. The first few hits can't place a beat so far ahead, so it waits for more.
 
 ## Tempo hints
 If you know the tempo to within 3%, call `hint(bpm)` between any two pushes. It replaces any earlier
@@ -198,11 +216,12 @@ music's if it's within 30 ms.
 | announcer | Turns the forecast into events that are in order, spaced and early enough |
 
 ## What's proved
-These hold for all samples, settings, hints and block sizes.
+These hold for all samples, settings, hints, changes of warning and block sizes.
 
 **Events**
 - From one seek to the next, beats are strictly increasing, and never closer than the fastest allowed tempo.
-- A beat is ahead of the samples taken so far by at least `lead_ms`, and by at most 41 ms more.
+- A beat is ahead of the samples taken so far by at least the `lead_ms` that's in use when it's
+  announced, and by at most 41 ms more.
 - `Found` and `Lost` take turns, and beats only come between them. Both have the stream's position,
   and a `Lost` blames a silence or a seek just when there was one.
 
@@ -210,8 +229,10 @@ These hold for all samples, settings, hints and block sizes.
 - A `Found` or a `Beat` reports the tempo that's in use, which is from `slowest_bpm` to `fastest_bpm`.
 - A beat is a whole number of beats at that tempo (to within 0.1%) after the last one that was heard,
   or up to 20 ms later. While there's a pulse, such a beat is announced when it's due, unless it's
-  too close to the one before. Where the last beat was heard is worked out again every 10 ms, and
-  that's only tested. So it isn't proved that one announced beat follows another by just one beat.
+  too close to the one before, or is held back. Beats are only held back if the warning is longer
+  than it was at the first `Found`. That it's only for a moment after a quick start is only tested.
+  Where the last beat was heard is worked out again every 10 ms, and that's only tested too. So it
+  isn't proved that one announced beat follows another by just one beat.
 - From the first `Found` on, the tempo moves by at most 0.05% in each 10 ms, unless it goes to a
   rival that has led (to within 4%) for all of `takeover_ms`. A seek or a sustained silence forgets
   the tempo, and starts that again. Which guess leads is only tested.
@@ -242,9 +263,16 @@ These hold for all samples, settings, hints and block sizes.
   make the tempo jump, and does nothing more if it's repeated.
 - Taking samples never changes the hint, and a seek clears it. What a hint does for the beats is only tested.
 
+**Changing the warning**
+- A new `lead_ms` is accepted just when it's from 0 to 2,000, and a refused one changes nothing.
+- It changes nothing but that setting. So it forgets nothing that was heard or hinted, and giving the
+  value that's in use does nothing.
+- Taking samples, seeking and hinting never change it.
+
 **Safety**
 - Settings are accepted just when they're in range, and so is the position of a seek.
-- Taking samples, seeking, and giving or withdrawing a hint all end, and none panics or allocates.
+- Taking samples, seeking, changing the warning, and giving or withdrawing a hint all end, and none
+  panics or allocates.
 
 ## What's only tested
 - That it finds a pulse at all, in any one of the four frequency bands, and that noise and a held note
@@ -252,8 +280,8 @@ These hold for all samples, settings, hints and block sizes.
 - That its beats land on the music's (within 15 ms, on the tests' drum patterns).
 - That an even pulse is found at its own tempo, and in time, with a beat on each hit and none between.
   That's tried on drawn tempos, sounds, openings, breaks and changes of tempo.
-- That a `Lost` makes void any beats that were announced past the end of a half-time passage, and
-  that shorter passages keep their beats.
+- That a `Lost` makes void any beats that were announced past the end of a half-time passage, even if
+  the warning has changed since, and that shorter passages keep their beats.
 - That no allowed `lead_ms` puts beats between the hits of a pulse that speeds up by 1 BPM a second.
 - The confidence, the handicap on half and double speed, and that a rival does take over.
 - That the first `Found` doesn't wait for `takeover_ms`.
@@ -261,5 +289,8 @@ These hold for all samples, settings, hints and block sizes.
 - That no hint finds a pulse in noise, a held note or a silence that isn't yet sustained, keeps a pulse
   going, or starts a half-time passage.
 - That with no hint, the events are just what they were before there were hints.
+- That with no change of warning, the events are just what they were before it could be changed.
+- That a change of warning doesn't lose a steady pulse, repeat a beat, or put beats between the hits
+  of an even pulse, even just after a quick start.
 - That block sizes make no difference, and that a seek's position only shifts the events after it.
 - The C++ wrapper, including that it doesn't allocate, the demo, and the example above.

@@ -249,6 +249,18 @@ static void the_example_starts_the_next_song_with_its_own_hint() {
   }
 }
 
+static void the_example_keeps_pulsing_when_its_warning_changes() {
+  const std::vector<float> song = bars_and_silence(3, 0);
+  Artwork artwork;
+  std::int64_t start = 0;
+  pulses_of(artwork, song, start, 0);
+  for (std::int64_t lead_ms : {300, 0}) {
+    artwork.set_warning(lead_ms);
+    start += 6 * 44100;
+    EXPECT(pulses_of(artwork, song, start, 0).size() == 12);
+  }
+}
+
 static void it_recovers_from_garbage() {
   std::mt19937 random(1);
   std::vector<float> garbage(2 * 44100 * 2);
@@ -343,6 +355,7 @@ int main() {
   the_example_pulses_again_when_a_song_is_rewound_from_its_end();
   the_example_hands_the_tempo_back_after_seeks_within_a_song();
   the_example_starts_the_next_song_with_its_own_hint();
+  the_example_keeps_pulsing_when_its_warning_changes();
   it_recovers_from_garbage();
   predictors_on_different_threads_agree();
   mistakes_throw();
