@@ -1517,8 +1517,8 @@ test "however the warning changes near a passage's end, no beat stands between t
 }
 
 // Plays a hinted pulse from this far into its first beat, with no lead until it's found and then
-// the longest. Expects the pulse to carry on, and to lose no more than 1 s of the beats that it
-// could still announce.
+// the longest. Expects the notices that it has with no change, and to lose no more than 1 s of the
+// beats that it could still announce.
 fn expect_quick_start_bears_long_lead(sound: Sound, bpm: Bpm, percent: Percent) {
   var song = pulse_of(sound, bpm), predictor = Predictor.new(Settings { ..any_tempo, lead_ms: 0 })
   var at = song.beats[1] * percent / 100, events = List<Event>()
@@ -1529,9 +1529,10 @@ fn expect_quick_start_bears_long_lead(sound: Sound, bpm: Bpm, percent: Percent) 
     at += 80
   }
 
+  var unchanged = copy predictor
   predictor.set_lead_ms(2000)
   later = predictor.push_with_warning(song.samples[at..], 2000)
-  expect notices_in(later).is_empty()
+  expect notices_in(later) == notices_in(unchanged.push(song.samples[at..]))
   expect_none_between(beats_in(later), song.beats)
   expect beats_in(later).first() is some(beat)
     and beat.position <= at + frames(2.0 + 1.0) + song.beats[1]
@@ -1541,6 +1542,12 @@ test "a long warning just after a very fast quick start puts no beats between th
   (sound, bpm, percent) =
     each((Sound.snare, 282, 6), (Sound.piano, 297, 84), (Sound.piano, 300, 92))
   expect_quick_start_bears_long_lead(sound, Bpm(bpm), Percent(percent))
+}
+
+// A seek into the tail of so slow a hit loses the pulse for a moment, even with no change.
+test "a long warning just after a very slow quick start adds no notices" {
+  (sound, bpm) = each((Sound.snare, 34), (Sound.snare, 35), (Sound.kick_and_snare, 36))
+  expect_quick_start_bears_long_lead(sound, Bpm(bpm), 5)
 }
 
 test "any quick start carries on through a change to the longest warning" (
