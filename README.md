@@ -110,7 +110,7 @@ constructor throw `std::invalid_argument`. Only `lead_ms` can be changed afterwa
 | `sample_rate` | | 8,000 to 768,000 | Frames a second |
 | `channels` | | 1 to 32 | |
 | `slowest_bpm`, `fastest_bpm` | 60, 200 | 30 to 300 | The allowed tempos |
-| `lead_ms` | 100 | 0 to 2,000 | The least warning of a beat, counted from the last sample pushed |
+| `lead_ms` | 100 | 0 to 2,000 | The least warning of a beat, counted from `position()` as it's announced |
 | `takeover_ms` | 3,000 | from 0 | How long a rival tempo has to lead |
 | `silence_ms` | 1,500 | from 1 | How long a silence (below -60 dB) has to last to stop the beats |
 
@@ -220,36 +220,39 @@ These hold for all samples, settings, hints, changes of warning and block sizes.
 
 **Events**
 - From one seek to the next, beats are strictly increasing, and never closer than the fastest allowed tempo.
-- A beat is ahead of the samples taken so far by at least the `lead_ms` that's in use when it's
-  announced, and by at most 41 ms more.
+- When a beat is announced, it's ahead of `position()` by at least `lead_ms`, and by at most 41 ms more.
+  That can be partway through a block, so by the time `push` returns, it may be up to a block nearer.
 - `Found` and `Lost` take turns, and beats only come between them. Both have the stream's position,
   and a `Lost` blames a silence or a seek just when there was one.
 
 **Tempo**
 - A `Found` or a `Beat` reports the tempo that's in use, which is from `slowest_bpm` to `fastest_bpm`.
 - A beat is a whole number of beats at that tempo (to within 0.1%) after the last one that was heard,
-  or up to 20 ms later. While there's a pulse, such a beat is announced when it's due, unless it's
-  too close to the one before, or is held back. Beats are only held back if the warning is longer
-  than it was at the first `Found`. That it's only for a moment after a quick start is only tested.
-  Where the last beat was heard is worked out again every 10 ms, and that's only tested too. So it
-  isn't proved that one announced beat follows another by just one beat.
-- From the first `Found` on, the tempo moves by at most 0.05% in each 10 ms, unless it goes to a
-  rival that has led (to within 4%) for all of `takeover_ms`. A seek or a sustained silence forgets
-  the tempo, and starts that again. Which guess leads is only tested.
+  or up to 20 ms later. Working out where that was heard is only tested, and it's done again every
+  10 ms. So it's only tested that beats keep coming after a `Found`, and come evenly.
+- While there's a pulse, a beat that's due is announced, unless it's too close to the one before, or
+  the warning is longer than it was at the first `Found`. That a longer warning only holds beats back
+  for a moment, after a quick start, is only tested.
+- From the first `Found` on, the tempo only jumps to a rival that has led (to within 4%) for all of
+  `takeover_ms`. Otherwise it moves in steps of at most 0.05%. A seek or a sustained silence forgets
+  the tempo, and starts that again. Which guess leads is only tested, and so is taking just one step
+  in each 10 ms when blocks are shorter than that.
 
 **Even pulses**
-- While the last seven hits are evenly spaced at an allowed tempo, and the next isn't overdue, a
-  beat that's announced is near where a hit is expected. That's within a quarter of a gap, plus 25 ms
-  and 5% of how far ahead the beat is, so it says nothing once `lead_ms` is about four gaps, as 2,000
-  is from 120 BPM up. The one exception is a half-time passage, where the last beats had twice the
-  hits' tempo, and fewer than twenty hits have been counted.
+
+These are about the hits as the library noticed them. Noticing and counting them is only tested. So is
+judging whether fewer than seven are even, and whether they're all that's been heard.
+- While the last seven hits are evenly spaced at an allowed tempo, and the next isn't overdue, each new
+  beat is near where a hit is expected. That doesn't cover beats that were announced before then.
+- "Near" is within a quarter of a gap, plus 25 ms and 5% of how far ahead the beat is. So **a long
+  warning can still put beats between hits.** With a `lead_ms` of 2,000, it says nothing from 120 BPM up.
+- The exception is when the last beats had twice the hits' tempo, until the twentieth hit. That's meant
+  for a half-time passage, but **it isn't proved that the music was ever that fast.** A slow pulse
+  that was found at double speed by mistake is excepted too.
 - Once the pulse has been lost for 10 s, the old tempo isn't found while the last three or more hits
   are even, and at an allowed tempo that's half of it.
 - The first `Found` is at most about 4% faster than even hits at an allowed tempo, if they're all
-  that's been heard.
-- These are about the hits as they were noticed. Noticing them in the sound is only tested. So are
-  counting them past the seventh, judging fewer than seven, and telling whether they're all that's
-  been heard.
+  that's been heard. One hit that's out of time can be enough for this not to apply.
 
 **Silence and seeking**
 - While the last `silence_ms` of samples are all silent, there's no beat and no `Found`. If that's so
@@ -272,7 +275,7 @@ These hold for all samples, settings, hints, changes of warning and block sizes.
 **Safety**
 - Settings are accepted just when they're in range, and so is the position of a seek.
 - Taking samples, seeking, changing the warning, and giving or withdrawing a hint all end, and none
-  panics or allocates.
+  panics or allocates. But the C++ wrapper throws when a value is refused, and throwing allocates.
 
 ## What's only tested
 - That it finds a pulse at all, in any one of the four frequency bands, and that noise and a held note
