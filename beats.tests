@@ -1,3 +1,4 @@
+import math { tau }
 import random
 import ./core/announcer { Beat, Lost }
 import ./core/music { Song, Wave, cd_rate, clicks, frames, metronome, pulse_in_band, rate, rock }
@@ -1591,4 +1592,64 @@ test "however the warning changes, a pulse is found as ever, and no hit has two 
   for at in 1..beats.size {
     expect beats[at].position - beats[at - 1].position > song.beats[1] / 2
   }
+}
+
+fn silent_song(frame_count: Size) -> Song { Song { samples: List.filled(frame_count, F32(0.0)) } }
+
+// Returns every so many frames, from the start up to the end.
+fn spaced(start: Size, gap: Size, end: Size) -> List<Int> {
+  List.filled_by((end - start).ceil_div(gap), at => start + at * gap)
+}
+
+fn Song.add_clicks(edit self, positions: [Int], level: F32 = 0.5) {
+  for position in positions { @samples[position] = level }
+}
+
+test "beats that start on soft offbeats move to the loud clicks" {
+  var song = silent_song(480_000)
+  song.beats = spaced(64_000, 4000, 480_000)
+  song.add_clicks(spaced(2000, 4000, 480_000), 0.3)
+  song.add_clicks(copy song.beats)
+  events = if each(false, true) { hinted_events(song, 120.0) } else { events_in(song) }
+  expect notices_in(events) is [:found(_)] and lands_on_beats(events, song, 19.5)
+}
+
+test "beats move back to the loud clicks after a pause of half a beat" {
+  var song = clicks_by_turns(2000, 0.5, 0.3, 60.0)
+  song.samples = song.samples[..160_000] + List.filled(2000, F32(0.0)) + song.samples[160_000..]
+  song.beats = spaced(162_000, 4000, song.samples.size)
+  expect lands_on_beats(events_in(song), song, 31.75)
+}
+
+test "beats that start on offbeat notes move to the kicks" {
+  dying = List.filled_by(cd_rate / 2, at => F64(at) / F64(cd_rate))
+  note = dying.map(t => F32(0.25 * (tau * 330.0 * t).sin() * (-20.0 * t).exp()))
+  kick = dying.map(t => F32(0.7 * (tau * 60.0 * t).sin() * (-20.0 * t).exp()))
+  var samples = List.filled(60 * cd_rate, F32(0.0))
+  for at, edit sample in samples {
+    if at >= cd_rate / 4 { sample += note[(at - cd_rate / 4) % note.size] }
+    if at >= 20 * cd_rate { sample += kick[at % kick.size] }
+  }
+
+  var predictor = Predictor.new(Settings.new(cd_rate, 1))
+  tolerance = cd_rate * 15 / 1000
+  beats = standing_beats(predictor.push(samples))
+    .filter(beat => 32 * cd_rate - tolerance <= beat.position < samples.size - tolerance)
+  kicks = spaced(32 * cd_rate, cd_rate / 2, samples.size)
+  expect beats.size == kicks.size
+  for at, beat in beats { expect (beat.position - kicks[at]).abs() <= tolerance }
+}
+
+test "one bar of loud offbeats, or equal ones for good, move nothing" {
+  var song = silent_song(480_000)
+  song.beats = spaced(0, 4000, 480_000)
+  song.add_clicks(copy song.beats)
+  if each(true, false) {
+    song.add_clicks(spaced(2000, 4000, 480_000), 0.3)
+    song.add_clicks(spaced(162_000, 4000, 174_001), 0.8)
+  } else {
+    song.add_clicks(spaced(162_000, 4000, 480_000))
+  }
+
+  _ = expect_followed(events_in(song), song, 120.0)
 }
