@@ -1653,3 +1653,70 @@ test "one bar of loud offbeats, or equal ones for good, move nothing" {
 
   _ = expect_followed(events_in(song), song, 120.0)
 }
+
+// Twice these tempos isn't allowed, so the beats have to choose between the hits and the offbeats.
+type UndoubledBpm = Int where 105 <= it <= 195
+type LouderPercent = Int where 150 <= it <= 800
+type IntroBeats = Int where 2 <= it <= 24
+
+// Plays a beat of two hits at these levels, and returns where the second is.
+fn Song.play_pair(edit self, sound: Sound, bpm: Bpm, first: F32, second: F32) -> Int {
+  letter = sound.pattern[@beats.size % 4]
+  @beats.push(@samples.size)
+  var start = 0
+  for level in [first, second] {
+    start = @samples.size
+    @hit(letter, 30.0 / F64(bpm))
+    for edit sample in @samples[start..] { sample *= level }
+  }
+
+  start
+}
+
+test "wherever the beats began, they're on the louder hits from the twenty-fourth" (
+  sound: Sound,
+  bpm: UndoubledBpm,
+  percent: LouderPercent,
+  intro: IntroBeats,
+  was_reversed: Bool,
+  lead_ms: LeadMs,
+  is_hinted: Bool,
+) {
+  set_time_limit(120s)
+  soft = 100.0 / F32(percent)
+  var song = Song {}
+  for _ in 0..intro {
+    (first, second) = if was_reversed { (F32(1.0), soft) } else { (soft, F32(0.0)) }
+    _ = song.play_pair(sound, bpm, first, second)
+  }
+
+  loud = List.filled_by(32, _ => song.play_pair(sound, bpm, soft, 1.0))
+  song.beats = loud[23..]
+  settings = Settings { ..mono, lead_ms }
+  events = if is_hinted {
+    hinted_events(song, F64(bpm), settings)
+  } else {
+    events_in(song, settings)
+  }
+
+  expect lands_on_beats(events, song, 0.0, put_off: 0.02)
+}
+
+test "no bar of offbeats is loud enough to move the beats, among softer or equal ones" (
+  sound: Sound,
+  bpm: UndoubledBpm,
+  percent: LouderPercent,
+  others: Percent,
+) {
+  set_time_limit(120s)
+  level = 100.0 / F32(percent)
+  var song = Song {}
+  for beat in 0..56 {
+    usual = if beat < 16 { 0.0 } else { level * F32(others + 1) / 100.0 }
+    _ = song.play_pair(sound, bpm, level, if 32 <= beat < 36 { 1.0 } else { usual })
+  }
+
+  beats = beats_in(events_in(song))
+  expect beats.size > 30
+  expect_none_between(beats, song.beats)
+}
