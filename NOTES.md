@@ -18,9 +18,9 @@ None.
 9. The tempo that I'm told is an allowed one, and it's the one that the beats are placed by.
 10. A hint never makes beats that the sound doesn't bear out. Whatever it is, silence, hiss and a held
     note get no pulse, and rule 8 holds.
-11. If I never give a hint, I get exactly the events that I did before there were hints.
-12. Changing the warning forgets nothing that was heard or hinted.
-13. If I never change the warning, I get exactly the events that I did before it could be changed.
+11. Changing the warning forgets nothing that was heard or hinted.
+12. If the hits halfway between the beats are steadily half as loud again, the beats are on them by
+    the twenty-fourth. Equal hits, or one bar of loud offbeats, don't move the beats.
 
 ## Other rules
 - A sample that's NaN or infinite is heard as silence, and one beyond ±4 is clipped. Neither is reported.
@@ -37,6 +37,8 @@ None.
   200 BPM may be found at half speed.
 - If every other hit of an even pulse is under about half as strong, it's taken to be played between
   the beats, so half speed is still a guess.
+- Offbeats are steadily louder if they add 1.7 times the beat's power (2.3 dB) in ten of twelve beats,
+  while there's a pulse. They may be a tenth of a beat from halfway. Moving onto them gives no notice.
 - Seven hits make an even pulse, if their gaps agree to within 4% and 30 ms. Sounds within 80 ms are
   one hit. A pulse counts as allowed if it's up to 6 ms a beat too slow, or 4 ms too fast.
 - The click of a note that's cut off isn't a hit, if the whole sound then falls by 20 dB. So a hit

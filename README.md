@@ -197,9 +197,15 @@ music's if it's within 30 ms.
 - The longer `lead_ms` is, the further off a beat can be while the tempo drifts.
 - After a sudden change of tempo, the pulse is usually lost, and found at the new one 7 to 9 s later.
   If the new one is an even pulse, the old beats stop falling between its hits at the seventh.
+- **Where the beat lies is a guess, and the louder hits win.** If those halfway between the beats are
+  steadily half as loud again, the beats are on them by the twenty-fourth. So music whose offbeats are
+  meant to be the louder is followed on its offbeats. Equal hits, or one bar of loud offbeats, move
+  nothing. But among hits that are about as loud, the beats go to those that are much more sudden, and
+  with notes that ring on into each other that can be chance.
 - A slow song with busy cymbals may be followed at double speed, and a very fast one with strong
   accents at half. Give a hint or narrow the allowed tempos to settle that. Heavy syncopation can put
-  the beats on the offbeats, or now and then at 4/3 of the tempo.
+  the beats on the offbeats, or now and then at 4/3 of the tempo. From about 175 BPM, offbeats that are
+  nearly as loud as the beats can put them at 2/3 of it.
 - An hour of CD audio took about 10 s of one core. A Predictor is 32 KB, and has no other memory.
 
 **It has only been tried on synthesized music.** Listen to it on real songs before you ship.
@@ -212,6 +218,7 @@ music's if it's within 30 ms.
 | hits | Notices an even pulse with nothing between its hits, which rules out the guesses that don't suit it |
 | contest | Lets the leading guess take over once it has led for long enough |
 | phase, rhythm | Find where the beats fall, and how confident to be |
+| accents | Moves the beats onto offbeats that are steadily louder, and keeps them off the rest |
 | silence | Notices a sustained silence |
 | announcer | Turns the forecast into events that are in order, spaced and early enough |
 
@@ -291,8 +298,8 @@ judging whether fewer than seven are even, and whether they're all that's been h
 - That a hint gives a quick start and settles half or double speed, and that a wrong one costs at most 1 s.
 - That no hint finds a pulse in noise, a held note or a silence that isn't yet sustained, keeps a pulse
   going, or starts a half-time passage.
-- That with no hint, the events are just what they were before there were hints.
-- That with no change of warning, the events are just what they were before it could be changed.
+- That beats move onto louder offbeats in time, and not for equal ones or for one loud bar.
+- That the events of eleven long streams that were followed rightly stay just as they were.
 - That a change of warning doesn't lose a steady pulse, repeat a beat, or put beats between the hits
   of an even pulse, even just after a quick start.
 - That block sizes make no difference, and that a seek's position only shifts the events after it.

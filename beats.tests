@@ -883,7 +883,7 @@ fn fingerprint(events: [Event]) -> Int {
 }
 
 // The numbers are from the last version that had no hints.
-test "with no hint, the events are what they were before there were hints" {
+test "these streams with no hint keep their events" {
   (pattern, bpm, wanted) = each(
     (clicks, 60.0, 344612431),
     (clicks, 198.0, 707722339),
@@ -1134,12 +1134,19 @@ test "a hint settles whether clicks are followed at half or double speed" {
   expect tempos_in(events).all(bpm => bpm.is_near(hint, 1.0))
 }
 
-// Expects one "found", and then a beat on every other one of the song's.
-fn expect_every_other(events: [Event], take song: Song, bpm: Bpm) {
+// Expects one "found", and then a beat on every other one of the song's. If some are louder, the
+// beats may move onto those once, after ten or so.
+fn expect_every_other(events: [Event], take song: Song, bpm: Bpm, may_move: Bool = false) {
   expect notices_in(events) is [:found(found)] and found.bpm.is_near(F64(bpm), 0.04 * F64(bpm))
-  first = beats_in(events)[0].position
-  start = song.beats.find_min_by(hit => (hit - first).abs()) else panic("no hits")
-  song.beats = song.beats[start..].chunks(2).map(pair => pair[0])
+  gap = song.beats[1] - song.beats[0]
+  hits = beats_in(events).map(beat => (beat.position - song.beats[0] + gap / 2) / gap)
+  var wanted = spaced(hits[0], 2, song.beats.size)
+  if may_move and hits.find_where(hit => (hit - hits[0]) % 2 == 1) is some(moved) {
+    expect moved >= 9 and hits[moved] - hits[moved - 1] <= 3
+    wanted = wanted[..moved] + spaced(hits[moved], 2, song.beats.size)
+  }
+
+  song.beats = wanted.map(hit => song.beats[hit])
   expect_beats_on_hits(events, song, bpm)
 }
 
@@ -1161,7 +1168,7 @@ test "any even pulse at double the hint has a beat on every other hit" (
   set_time_limit(120s)
   hint = hint_for(F64(bpm), error, any_tempo)
   (events, song) = open_with(opening, pulse_of(sound, 2 * bpm), any_tempo, hint)
-  expect_every_other(events, song, bpm)
+  expect_every_other(events, song, bpm, may_move: sound == :kick_and_snare)
 }
 
 test "a hint settles the speed of drums, for good" {
@@ -1344,7 +1351,7 @@ test "however hints come and go, beats stay on the clicks, and their tempo waits
 
 // The numbers are from the last version whose warning couldn't be changed. The streams have the
 // two things that depend on it, which are a quick start and a takeover near a passage's end.
-test "with no change of warning, the events are what they were before it could be changed" {
+test "these hinted streams keep their events, with a short or a long warning" {
   (bpm, lead_ms, takeover_ms, wanted) = each(
     (120.0, 0, 0, 24847488),
     (120.0, 2000, 0, 960488041),
@@ -1659,6 +1666,10 @@ type UndoubledBpm = Int where 105 <= it <= 195
 type LouderPercent = Int where 150 <= it <= 800
 type IntroBeats = Int where 2 <= it <= 24
 
+// Very fast hits can be followed on every third, and then none of them is halfway between two
+// beats.
+fn with_offbeats_at(bpm: UndoubledBpm) -> Settings { Settings { ..mono, slowest_bpm: 3 * bpm / 4 } }
+
 // Plays a beat of two hits at these levels, and returns where the second is.
 fn Song.play_pair(edit self, sound: Sound, bpm: Bpm, first: F32, second: F32) -> Int {
   letter = sound.pattern[@beats.size % 4]
@@ -1692,7 +1703,7 @@ test "wherever the beats began, they're on the louder hits from the twenty-fourt
 
   loud = List.filled_by(32, _ => song.play_pair(sound, bpm, soft, 1.0))
   song.beats = loud[23..]
-  settings = Settings { ..mono, lead_ms }
+  settings = Settings { ..with_offbeats_at(bpm), lead_ms }
   events = if is_hinted {
     hinted_events(song, F64(bpm), settings)
   } else {
@@ -1716,7 +1727,7 @@ test "no bar of offbeats is loud enough to move the beats, among softer or equal
     _ = song.play_pair(sound, bpm, level, if 32 <= beat < 36 { 1.0 } else { usual })
   }
 
-  beats = beats_in(events_in(song))
+  beats = beats_in(events_in(song, with_offbeats_at(bpm)))
   expect beats.size > 30
   expect_none_between(beats, song.beats)
 }

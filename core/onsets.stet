@@ -40,6 +40,8 @@ pub data Onset {
   // The same, but without the click of a note that's cut off. An onset that leaves the whole sound
   // no louder could be one, so here it comes a hop late, and only if the sound has gone on.
   hit_strength: F64,
+  // The power that it added to the bands that rose. Unlike a strength, it grows with the volume.
+  power: F64,
 }
 
 // A two-pole Butterworth filter in state-variable form, which is stable at any sample rate.
@@ -93,13 +95,14 @@ fn Meter.end_hop(edit self) -> (F64, F64) {
 
 type Band { meter: Meter = Meter {}, peak: F64 = inaudible }
 
-// Ends the hop, and returns how much of a rise its level is.
-fn Band.rise(edit self, overall_peak: F64) -> F64 {
+// Ends the hop, and returns how much of a rise its level is, and the power that the rise added.
+fn Band.rise(edit self, overall_peak: F64) -> (F64, F64) {
   (before, level) = @meter.end_hop()
   @peak = follow_peak(@peak, level)
 
   floor = own_floor * @peak + shared_floor * overall_peak
-  max(((level + floor) / (before + floor)).ln() - least_rise, 0.0)
+  rise = ((level + floor) / (before + floor)).ln() - least_rise
+  if rise > 0.0 { (rise, level * level - before * before) } else { (0.0, 0.0) }
 }
 
 fn follow_peak(peak: F64, level: F64) -> F64 { max(max(peak * peak_decay, level), inaudible) }
@@ -174,15 +177,20 @@ pub fn Onsets.end_hop(edit self) -> Onset {
   (before, level) = @whole.end_hop()
   @peak = follow_peak(@peak, level)
 
-  var strength = 0.0
-  for band in 0..band_count { strength += band_weights[band] * @bands[band].rise(@peak) }
+  var strength = 0.0, power = 0.0
+  for band in 0..band_count {
+    (rise, added) = @bands[band].rise(@peak)
+    strength += band_weights[band] * rise
+    power += added
+  }
+
   @settle_filters()
 
   has_stopped = @whole.power(slices_per_hop / 2).sqrt() < stopped_share * before
   cleared = if has_stopped { 0.0 } else { @doubted }
   is_louder = level > (1.0 + least_rise) * before
   @doubted = if is_louder { 0.0 } else { strength }
-  Onset { strength, hit_strength: if is_louder { max(strength, cleared) } else { cleared } }
+  Onset { strength, hit_strength: if is_louder { max(strength, cleared) } else { cleared }, power }
 }
 
 // A filter that's left to ring down reaches subnormal numbers, which are very slow to compute with.

@@ -26,6 +26,11 @@ test "the beats only move to offbeats that are much stronger" {
   expect hops_ago(beats_and_offbeats(1.0, 2.0), 9 * ticks_per_hop) == 35
 }
 
+test "beats that are held don't move to the offbeats" {
+  age = find_beat(beats_and_offbeats(1.0, 2.0), period, 9 * ticks_per_hop, is_held: true)
+  expect (age + ticks_per_hop / 2) / ticks_per_hop == 10
+}
+
 test "a beat that's shared by two hops is placed between them" {
   var history = History.new()
   for hop in 0..=1010 + smoothing_delay_hops {

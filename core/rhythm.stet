@@ -1,6 +1,7 @@
 // Turns a stream of onsets into a forecast of the beats.
 
 import math
+import ./accents { Accents }
 import ./announcer { finding_confidence, losing_confidence }
 import ./contest { Contest, is_fair_change }
 import ./guesses { Guesses, scored_beats }
@@ -8,7 +9,7 @@ import ./history { History, smoothing_delay_hops, variance_floor }
 import ./hits { EvenHits, Hits, passage_gaps }
 import ./onsets { Onset }
 import ./opening { Run, opening_beats, opening_pulse }
-import ./phase { Age, find_beat }
+import ./phase { Age, find_beat, is_in_step, offbeat_of }
 import ./settings { Config }
 import ./units { Period, is_near_hint, is_same_tempo, ticks_per_hop }
 
@@ -63,6 +64,7 @@ pub type Rhythm {
   // can be longer than the one in use.
   standing_lead_hops: Size = 0,
   beat_age: Age? = none,
+  accents: Accents,
   // The onsets that bore a hint out and began the beats, until the scores have caught up with them.
   opening: Run? = none,
   // The lead that the beats began with.
@@ -108,6 +110,7 @@ pub fn Rhythm.new(config: Config) -> Rhythm {
     hits: Hits.new(config),
     contest: Contest.new(config.takeover_hops()),
     long_break_hops: config.hops_in(long_break_ms),
+    accents: Accents.new(),
   }
 }
 
@@ -149,8 +152,7 @@ pub fn Rhythm.follow(edit self, onset: Onset, lead_hops: Size, hint: Period? = n
   @choose_tempo(even, hint, lead_hops)
   period = try @contest.tempo
   if @trial_hops > 0 and is_heard_lately(@history, period) { @trial_hops -= 1 }
-  age = @opening?.beat_age(period) else find_beat(@history, period, @beat_age)
-  @beat_age = age
+  age = @place_beats(period, onset.power)
 
   since_beat = u16(age + smoothing_delay_hops * ticks_per_hop + onset_delay)
   if not @suits(period, even, hint) or is_out_of_step(period, since_beat, even) { return none }
@@ -185,6 +187,27 @@ pub fn Rhythm.mark_lost(edit self) {
 
 fn Rhythm.is_announced(self, period: Period) -> Bool {
   @announced is some(announced) and is_same_tempo(announced, period)
+}
+
+fn Rhythm.has_pulse_at(self, period: Period) -> Bool { @is_announced(period) and @hops_lost == 0 }
+
+// Returns the age of the latest beat, given the power of this hop's onset.
+fn Rhythm.place_beats(edit self, period: Period, power: F64) -> Age {
+  claim ticks_per_hop / 2 <= result < period + 3 * ticks_per_hop / 2
+
+  if not @has_pulse_at(period) { @accents = Accents.new() }
+  if @beat_age is some(previous) and @accents.favor_offbeats() {
+    @accents.swap_sides()
+    @beat_age = offbeat_of(previous, period)
+    @opening = none
+  }
+
+  age = @opening?.beat_age(period)
+    else find_beat(@history, period, @beat_age, @accents.hold_beats())
+  if not is_in_step(age, @beat_age, period) { @accents = Accents.new() }
+  @accents.hear(power, period, age)
+  @beat_age = age
+  age
 }
 
 fn Rhythm.choose_tempo(edit self, even: EvenHits?, hint: Period?, lead_hops: Size) {
@@ -253,8 +276,7 @@ fn Rhythm.observe_with_hint(edit self, leader: Period?, hint: Period?, even: Eve
 // Returns the hinted tempo, if it should lead in place of this leader once beats have begun.
 fn Rhythm.favorite(self, leader: Period?, hint: Period?, even: EvenHits?) -> Period? {
   period = try @preferred_to(try leader, try hint, even)
-  has_pulse = @is_announced(period) and @hops_lost == 0
-  needed = if has_pulse { losing_confidence } else { finding_confidence }
+  needed = if @has_pulse_at(period) { losing_confidence } else { finding_confidence }
   if @confidence(period) >= needed { period } else { none }
 }
 

@@ -5,7 +5,7 @@ fn Rhythm.clicks(edit self, hops: Int, strength: F64 = 2.0) -> Forecast? {
   var forecast: Forecast? = none
   for hop in 0..hops {
     heard = if hop % 50 == 0 { strength } else { 0.0 }
-    forecast = @follow(Onset { strength: heard, hit_strength: heard }, lead_hops: 10)
+    forecast = @follow(Onset { strength: heard, hit_strength: heard, power: heard }, lead_hops: 10)
   }
 
   forecast
