@@ -1731,3 +1731,30 @@ test "no bar of offbeats is loud enough to move the beats, among softer or equal
   expect beats.size > 30
   expect_none_between(beats, song.beats)
 }
+
+// Adds a soft held note to the whole song, so that a rest isn't a sustained silence.
+fn Song.add_hum(edit self) {
+  for at, edit sample in @samples {
+    sample += F32(0.01 * (tau * 440.0 * F64(at) / F64(rate)).sin())
+  }
+}
+
+test "slow clicks with a rest or a late one near the start are found at their own tempo" {
+  has_rests = each(true, false)
+  var song = silent_song(if has_rests { 960_000 } else { 320_000 })
+  song.beats = spaced(0, 8000, song.samples.size)
+  if has_rests {
+    song.add_clicks(song.beats.filter(click => click % 64_000 != 32_000))
+    song.add_hum()
+  } else {
+    song.add_clicks(song.beats.map(click => if click == 32_000 { 32_320 } else { click }))
+  }
+
+  expect expect_followed(events_in(song), song, 60.0) <= 112_000
+}
+
+test "a slow count-in isn't found at double speed in the silence after it" {
+  var song = silent_song(80_000)
+  song.add_clicks([0, 6400, 12_800, 19_200])
+  expect tempos_in(events_in(song)).all(bpm => bpm.is_near(75.0, 1.0))
+}
