@@ -1758,3 +1758,61 @@ test "a slow count-in isn't found at double speed in the silence after it" {
   song.add_clicks([0, 6400, 12_800, 19_200])
   expect tempos_in(events_in(song)).all(bpm => bpm.is_near(75.0, 1.0))
 }
+
+// What can happen to one hit of a pulse. A late one leaves the rest in time, and a longer or
+// shorter gap moves them too. Each is measured in percent of a beat.
+type Slip = rest | late(Percent) | longer(Percent) | shorter(Percent)
+type SlipAt = Int where 1 <= it <= 8
+
+fn pulse_with_slip(sound: Sound, bpm: Bpm, slip: Slip, at: SlipAt, recurs: Bool) -> Song {
+  var song = Song {}
+  for beat in 0..24 {
+    (before, own) = (beat + 1 - at, beat - at)
+    (precedes, slips) = if recurs {
+      (before % 8 == 0, own % 8 == 0)
+    } else {
+      (before == 0, own == 0)
+    }
+
+    percent = match slip {
+      :late(more) if precedes => 100 + more * 4 / 5
+      :late(more) if slips and beat > 0 => 100 - more * 4 / 5
+      :longer(more) if precedes => 100 + more
+      :shorter(less) if precedes => 100 - less * 4 / 5
+      else => 100
+    }
+
+    is_rest = slips and slip is :rest
+    if not is_rest { song.beats.push(song.samples.size) }
+    song.hit(if is_rest { '.' } else { sound.pattern[beat % 4] }, 0.6 * F64(percent) / F64(bpm))
+  }
+
+  song
+}
+
+// This sees only what a player would, and goes by when the hits were really played.
+test "a slow pulse only gets a faster tempo if two of its hits have come one such beat apart" (
+  sound: Sound,
+  bpm: SlowBpm,
+  slip: Slip,
+  at: SlipAt,
+  recurs: Bool,
+  is_hinted: Bool,
+) {
+  set_time_limit(120s)
+  song = pulse_with_slip(sound, bpm, slip, at, recurs)
+  settings = Settings { ..mono, silence_ms: 4000 }
+  events = if is_hinted {
+    hinted_events(song, F64(2 * bpm), settings)
+  } else {
+    events_in(song, settings)
+  }
+
+  for tempo in tempos_in(events).filter(tempo => tempo > 1.8 * F64(bpm)) {
+    beat = frames(60.0 / tempo)
+    expect song.beats.any(hit => song.beats.any(next => (next - hit - beat).abs() <= frames(0.05)))
+  }
+
+  // The other hits are in time, so they have a pulse to be found.
+  if slip is :rest or not recurs { expect beats_in(events).size > 3 }
+}
