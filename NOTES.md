@@ -21,6 +21,8 @@ None.
 11. Changing the warning forgets nothing that was heard or hinted.
 12. If the hits halfway between the beats are steadily half as loud again, the beats are on them by
     the twenty-fourth. Equal hits, or one bar of loud offbeats, don't move the beats.
+13. Beats only begin at double the speed of slow hits once two sounds have come one such beat apart,
+    or if the hits are slower than is allowed.
 
 ## Other rules
 - A sample that's NaN or infinite is heard as silence, and one beyond ±4 is clipped. Neither is reported.
@@ -45,6 +47,10 @@ None.
   that leaves the whole sound no louder is counted 10 ms late.
 - Fewer even hits hold back a new, faster tempo if they're all that's been heard, apart from one
   upbeat. So do three, if no onsets have come one beat of that tempo apart.
+- Hits are slow for a tempo if half of their last eight gaps are at least 1.75 of its beats. They're
+  slower than is allowed if over three quarters of those are. The two sounds that clear the tempo have
+  to be among those hits, or heard lately, and one beat apart to within 30 ms. The first sound after the
+  start or a pause isn't one of them. That holds for a rival too, but not for the beats' last tempo.
 - When an even pulse follows other music, the old beats may go on until its seventh hit. From then on,
   if they'd fall between hits, the pulse is lost until the new tempo has taken over or the beats are
   back in step. A beat within a quarter of a gap of a hit isn't between hits.

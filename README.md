@@ -172,6 +172,10 @@ music's if it's within 30 ms.
 - Evenly spaced hits with nothing between them are followed at their own tempo, if it's allowed. Below
   about 70 BPM it usually waits for the seventh hit, to be sure. If they're slower than is allowed,
   they may be followed at double speed.
+- A rest or a late hit doesn't double a slow pulse. Beats only begin at double the speed of slow hits
+  once two sounds have come one such beat apart. So a sparse song that never plays two is followed at
+  half speed, even with a hint. Loosely timed hits within about 2 BPM of `slowest_bpm` can be taken for
+  either allowed or too slow.
 - Below 40 BPM, set `silence_ms` above the slowest beat. By default each gap is a sustained silence,
   and there are no beats.
 - A faint sound between slow hits counts as a hit, so from 60 to about 70 BPM the beats can be at
@@ -215,7 +219,7 @@ music's if it's within 30 ms.
 |-|-|
 | onsets | Measures sudden rises of energy in four frequency bands |
 | history, guesses | Score each allowed tempo by how well the rises repeat at it, with a handicap for half and double the current speed |
-| hits | Notices an even pulse with nothing between its hits, which rules out the guesses that don't suit it |
+| hits | Notices an even pulse with nothing between its hits, or hits that are slow, and rules out the guesses that don't suit them |
 | contest | Lets the leading guess take over once it has led for long enough |
 | phase, rhythm | Find where the beats fall, and how confident to be |
 | accents | Moves the beats onto offbeats that are steadily louder, and keeps them off the rest |
@@ -290,6 +294,7 @@ judging whether fewer than seven are even, and whether they're all that's been h
 - That its beats land on the music's (within 15 ms, on the tests' drum patterns).
 - That an even pulse is found at its own tempo, and in time, with a beat on each hit and none between.
   That's tried on drawn tempos, sounds, openings, breaks and changes of tempo.
+- That a rest, or a hit that's out of time, doesn't have a slow pulse found at double speed.
 - That a `Lost` makes void any beats that were announced past the end of a half-time passage, even if
   the warning has changed since, and that shorter passages keep their beats.
 - That no allowed `lead_ms` puts beats between the hits of a pulse that speeds up by 1 BPM a second.

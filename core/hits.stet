@@ -1,4 +1,5 @@
-// Notices when the latest hits are evenly spaced, with nothing between them.
+// Notices when the latest hits are evenly spaced with nothing between them, or too slow for a
+// tempo.
 
 import ./settings { Config }
 import ./units { Period, is_same_tempo, max_period, ticks_per_hop }
@@ -122,6 +123,44 @@ fn Hits.allowed_period(self, hits: [Hit]) -> Period? {
   is_too_slow = (hops - timing_hops) * ticks_per_hop > hits.size * @longest
   if is_too_fast or is_too_slow { return none }
   max(@shortest, min(hops * ticks_per_hop / hits.size, @longest))
+}
+
+// Returns how many of the latest gaps have come since the start or a pause.
+fn Hits.gap_count(self) -> Size {
+  claim result <= @latest.size
+
+  @latest.find_where(hit => hit.gap_before == pause_hops) else @latest.size
+}
+
+// Whether there have been enough hits to be sure of, even or not.
+pub fn Hits.are_enough(self) -> Bool { @gap_count() >= sure_gaps }
+
+// Whether beats with this period would be twice as fast as most of the latest hits or more, though
+// no two have come one beat apart. It isn't so if those hits are slower than is allowed.
+pub fn Hits.are_too_slow_for(self, period: Period) -> Bool {
+  gaps = @latest[..@gap_count()]
+  slow = gaps.count(hit => 4 * hit.gap_before * ticks_per_hop >= 7 * period)
+  too_slow = gaps.count(hit => (hit.gap_before - 1) * ticks_per_hop >= @longest)
+
+  // Rests and loose timing can make most of an allowed pulse's gaps too long.
+  is_allowed = too_slow < slow and 4 * too_slow <= 3 * slow
+  2 * slow >= gaps.size and is_allowed and not @have_two_apart(period)
+}
+
+// Whether two of the latest hits are this far apart. The first after a pause doesn't count, since
+// it can be only the sound that a seek landed in.
+fn Hits.have_two_apart(self, period: Period) -> Bool {
+  count = @gap_count()
+  gaps = if count < @latest.size { count - 1 } else { count }
+  for newer in 0..gaps {
+    var hops = 0
+    for older in newer..gaps {
+      hops += @latest[older].gap_before
+      if (hops * ticks_per_hop - period).abs() <= timing_hops * ticks_per_hop { return true }
+    }
+  }
+
+  false
 }
 
 pub fn EvenHits.are_sure(self) -> Bool { @gaps >= sure_gaps }

@@ -229,14 +229,26 @@ fn Rhythm.choose_tempo(edit self, even: EvenHits?, hint: Period?, lead_hops: Siz
   // Until beats begin, every guess takes part, and the hits only judge the winner. A tempo that
   // they hold back has then lost no time if the next hit clears it.
   @contest.observe(@guesses.leader(@contest.tempo, _ => true), has_begun: false)
-  is_sure = even is some(hits) and hits.are_sure()
-  if is_sure and @contest.tempo is some(tempo) and not @suits(tempo, even, hint) {
+  if @contest.tempo is some(tempo) and @rules_out(tempo, even, hint) {
     @contest.overrule(@guesses.leader(none, guess => @suits(guess, even, hint)))
   }
 
   expected = hint else return
   @settle_first_tempo(expected, even)
   @start_early(expected, even, lead_hops)
+}
+
+// Whether enough hits have been heard to be sure that this period doesn't suit them.
+fn Rhythm.rules_out(self, period: Period, even: EvenHits?, hint: Period?) -> Bool {
+  if even is some(hits) and hits.are_sure() { return not @suits(period, even, hint) }
+  @hits.are_enough() and @is_unplayed(period)
+}
+
+// Whether nothing has been played at this period, and the hits are much slower. A sound that's too
+// faint to be a hit still counts, if the onsets bear it out.
+fn Rhythm.is_unplayed(self, period: Period) -> Bool {
+  @hits.are_too_slow_for(period)
+    and not (@guesses.has_heard(period) and is_heard_lately(@history, period))
 }
 
 // Puts the hinted tempo in place of the first one. That's only done when it can be found, or is
@@ -338,16 +350,18 @@ fn Rhythm.nearest_allowed(self, period: Int) -> Period {
   max(@guesses.shortest, min(period, @guesses.longest))
 }
 
-// Whether beats may have this period, given the even hits that were just heard, if any.
+// Whether beats may have this period, given the latest hits, and those of them that are even.
 fn Rhythm.suits(self, period: Period, even: EvenHits?, hint: Period? = none) -> Bool {
   claim if result and even is some(sure) and sure.gaps >= 6 {
     sure.divide(period) or @is_half_time(period, sure)
   }
 
+  is_announced = @is_announced(period)
+  if not is_announced and @is_unplayed(period) { return false }
+
   hits = even else return true
   if is_same_tempo(hits.period, period) { return true }
 
-  is_announced = @is_announced(period)
   is_halved = is_announced and is_same_tempo(hits.period, 2 * period)
 
   // This can't wait until the hits are sure, since finding the old tempo would end the break.
