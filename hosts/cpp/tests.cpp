@@ -249,6 +249,36 @@ static void the_example_starts_the_next_song_with_its_own_hint() {
   }
 }
 
+static std::vector<float> cd_clicks(std::int64_t bpm, std::int64_t seconds) {
+  std::vector<float> samples(2 * 44100 * seconds);
+  for (std::size_t at = 0; at < samples.size(); at += 2 * (44100 * 60 / bpm)) {
+    samples[at] = samples[at + 1] = 0.5f;
+  }
+  return samples;
+}
+
+static void the_example_drops_the_last_hint_for_a_song_with_no_allowed_tag() {
+  for (double tag : {0.0, 250.0}) {
+    std::vector<float> first = cd_clicks(75, 20);
+    first.resize(2 * 44100 * 23);
+    Artwork artwork;
+    artwork.hint(75);
+    pulses_of(artwork, first, 0, 0);
+    artwork.hint(tag);
+    EXPECT(pulses_of(artwork, cd_clicks(150, 60), 23 * 44100, 0).size() >= 140);
+  }
+}
+
+static void the_example_keeps_the_tag_when_a_half_time_intro_is_skipped() {
+  for (auto [tag, intro_bpm] : {std::pair(150, 75), std::pair(0, 150)}) {
+    Artwork artwork;
+    artwork.hint(tag);
+    pulses_of(artwork, cd_clicks(intro_bpm, 8), 0, 0);
+    artwork.on_seek_within_song(2646000);
+    EXPECT(pulses_of(artwork, cd_clicks(150, 60), 2646000, 0).size() >= 145);
+  }
+}
+
 static void the_example_keeps_pulsing_when_its_warning_changes() {
   const std::vector<float> song = bars_and_silence(3, 0);
   Artwork artwork;
@@ -355,6 +385,8 @@ int main() {
   the_example_pulses_again_when_a_song_is_rewound_from_its_end();
   the_example_hands_the_tempo_back_after_seeks_within_a_song();
   the_example_starts_the_next_song_with_its_own_hint();
+  the_example_drops_the_last_hint_for_a_song_with_no_allowed_tag();
+  the_example_keeps_the_tag_when_a_half_time_intro_is_skipped();
   the_example_keeps_pulsing_when_its_warning_changes();
   it_recovers_from_garbage();
   predictors_on_different_threads_agree();
