@@ -279,6 +279,59 @@ static void the_example_keeps_the_tag_when_a_half_time_intro_is_skipped() {
   }
 }
 
+// Draws what a listener does, and compares the example with a new predictor that has the right hint.
+static void whatever_came_before_the_example_hints_a_song_by_its_own_tag_or_tempo() {
+  const double tags[] = {0, 75, 100, 150, 250, std::nan("")};
+  const std::int64_t tempos[] = {75, 100, 150};
+  std::mt19937 random(1);
+  Artwork artwork;
+  std::int64_t start = 0;
+  double tag = 0, reported = 0;
+  for (int step = 0; step < 300; step++) {
+    const unsigned action = random() % 5;
+    if (action < 3) {
+      tag = tags[random() % std::size(tags)];
+      reported = 0;
+    }
+
+    if (action == 0) {  // The next song comes after a sustained silence.
+      pulses_of(artwork, bars_and_silence(0, 2 * 44100), start, 0);
+      start += 2 * 44100;
+      artwork.hint(tag);
+    } else if (action == 1) {
+      artwork.on_next_song(tag);
+      artwork.pulse(beats_max_position);  // The old song's waiting beats aren't compared.
+    } else if (action == 2) {
+      artwork.on_seek(start = 0);
+      artwork.hint(tag);
+    } else {
+      artwork.on_seek_within_song(start = random() % 1000000);
+    }
+
+    Player player(cd);
+    player.predictor.seek(start, player);
+    const double hint = 60 <= tag && tag <= 200 ? tag : reported;
+    if (hint != 0) player.predictor.hint(hint);
+
+    // One second is too short for any tempo to be reported.
+    const std::int64_t seconds = random() % 4 == 0 ? 1 : 6;
+    const std::vector<float> sound = cd_clicks(tempos[random() % std::size(tempos)], seconds);
+    std::vector<std::int64_t> wanted;
+    player.predictor.push(sound.data(), sound.size(), [&](const beats::Event& event) {
+      if (auto* found = std::get_if<beats::Found>(&event)) reported = found->bpm;
+      if (auto* beat = std::get_if<beats::Beat>(&event)) {
+        reported = beat->bpm;
+        if (beat->position <= start + seconds * 44100) wanted.push_back(beat->position);
+      }
+    });
+
+    const std::vector<std::int64_t> pulses = pulses_of(artwork, sound, start, 0);
+    EXPECT(pulses.size() == wanted.size());
+    for (std::size_t at = 0; at < pulses.size(); at++) EXPECT(std::abs(pulses[at] - wanted[at]) < 441);
+    start += seconds * 44100;
+  }
+}
+
 static void the_example_keeps_pulsing_when_its_warning_changes() {
   const std::vector<float> song = bars_and_silence(3, 0);
   Artwork artwork;
@@ -385,6 +438,7 @@ int main() {
   the_example_pulses_again_when_a_song_is_rewound_from_its_end();
   the_example_hands_the_tempo_back_after_seeks_within_a_song();
   the_example_starts_the_next_song_with_its_own_hint();
+  whatever_came_before_the_example_hints_a_song_by_its_own_tag_or_tempo();
   the_example_drops_the_last_hint_for_a_song_with_no_allowed_tag();
   the_example_keeps_the_tag_when_a_half_time_intro_is_skipped();
   the_example_keeps_pulsing_when_its_warning_changes();
