@@ -33,28 +33,30 @@ class Artwork {
   // Samples are interleaved floats from -1 to 1, in blocks of any size.
   void on_decoded(const float* samples, std::size_t count) { predictor_.push(samples, count, *this); }
 
-  // Beats can still be waiting to be played after the pulse was lost, and then no Lost voids them.
+  // Call this for a jump to another song, and then `hint`. Beats can still be waiting to be played
+  // after the pulse was lost, and then no Lost voids them.
   void on_seek(std::int64_t frame) {
     predictor_.seek(frame, *this);
     coming_.clear();
-    bpm_ = 0;
+    hint(0);
   }
 
   // Call this as a song starts, with its tag's tempo. A tag may be missing (0) or out of range.
-  void hint(double bpm) {
-    bpm_ = bpm;
-    if (settings_.slowest_bpm <= bpm && bpm <= settings_.fastest_bpm) predictor_.hint(bpm);
+  void hint(double tag_bpm) {
+    tag_bpm_ = settings_.slowest_bpm <= tag_bpm && tag_bpm <= settings_.fastest_bpm ? tag_bpm : 0;
+    reported_bpm_ = 0;
+    give_hint();
   }
 
-  // A seek clears the hint, so this hands back the last tempo that was reported.
+  // A seek clears the hint, so this gives it again.
   void on_seek_within_song(std::int64_t frame) {
-    const double last_bpm = bpm_;
-    on_seek(frame);
-    hint(last_bpm);
+    predictor_.seek(frame, *this);
+    coming_.clear();
+    give_hint();
   }
 
-  // Call this between the samples of two songs that have no gap. A seek to where the stream already
-  // is forgets the old tempo, and keeps the old song's waiting beats. Positions go on counting.
+  // Call this between the samples of two songs, with or without a gap. A seek to where the stream
+  // already is forgets the old tempo, and keeps the old song's waiting beats. Positions go on counting.
   void on_next_song(double tag_bpm) {
     predictor_.seek(predictor_.position(), *this);
     hint(tag_bpm);
@@ -64,10 +66,10 @@ class Artwork {
   void set_warning(std::int64_t lead_ms) { predictor_.set_lead_ms(lead_ms); }
 
   void operator()(const beats::Event& event) {
-    if (auto* found = std::get_if<beats::Found>(&event)) bpm_ = found->bpm;
+    if (auto* found = std::get_if<beats::Found>(&event)) reported_bpm_ = found->bpm;
     if (auto* beat = std::get_if<beats::Beat>(&event)) {
       coming_.push_back(*beat);
-      bpm_ = beat->bpm;
+      reported_bpm_ = beat->bpm;
     }
     if (auto* lost = std::get_if<beats::Lost>(&event)) {
       while (!coming_.empty() && coming_.back().position > lost->position) coming_.pop_back();
@@ -84,12 +86,21 @@ class Artwork {
   }
 
  private:
+  void give_hint() {
+    const double bpm = tag_bpm_ != 0 ? tag_bpm_ : reported_bpm_;
+    if (bpm != 0) predictor_.hint(bpm); else predictor_.withdraw_hint();
+  }
+
   const beats::Settings settings_ = beats::default_settings(44100, 2);
   beats::Predictor predictor_{settings_};
   std::deque<beats::Beat> coming_;
-  double bpm_ = 0;
+  double tag_bpm_ = 0, reported_bpm_ = 0;  // Each is 0 if this song has none.
 };
 ```
+
+A song's hint is its own tag, if that's an allowed tempo, and any other song starts with none. A seek
+within such a song hands back the tempo that was last reported for it. **That can be wrong:** a seek
+out of a half-time intro leaves the rest of the song at half speed.
 
 A position counts frames (one sample for each channel) from the start of the song. Events come on
 the thread that pushes. A Predictor, like this Artwork, is for one thread at a time, so if you draw
