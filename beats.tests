@@ -1816,3 +1816,27 @@ test "a slow pulse only gets a faster tempo if two of its hits have come one suc
   // The other hits are in time, so they have a pulse to be found.
   if slip is :rest or not recurs { expect beats_in(events).size > 3 }
 }
+
+// Returns clicks whose gap changes at frame 120,000. Its beats are the clicks from there on.
+fn clicks_that_change(old_gap: Size, gap: Size) -> Song {
+  var song = silent_song(320_001)
+  song.beats = spaced(120_000, gap, 320_001)
+  song.add_clicks(spaced(0, old_gap, 120_000) + song.beats)
+  song
+}
+
+test "with a long warning, no beat stands between the clicks after a small change of tempo" {
+  (lead_ms, old_gap, gap) = each((2000, 2500, 2400), (1200, 2500, 2400), (2000, 3000, 3120))
+  song = clicks_that_change(old_gap, gap)
+  beats = standing_beats(events_in(song, Settings { ..mono, lead_ms }))
+  expect_none_between(beats, song.beats[6..])
+
+  bpm = 60.0 * F64(rate) / F64(gap)
+  expect beats.any(beat => 120_000 < beat.position <= 200_000 and beat.bpm.is_near(bpm, 1.0))
+  expect beats.count(beat => beat.position > 200_000) >= 120_000 / gap
+}
+
+test "with a short warning, a small change of tempo doesn't lose the pulse" {
+  (old_gap, gap) = each((2500, 2400), (3000, 3120))
+  expect notices_in(events_in(clicks_that_change(old_gap, gap))) is [:found(_)]
+}
