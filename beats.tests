@@ -1840,3 +1840,31 @@ test "with a short warning, a small change of tempo doesn't lose the pulse" {
   (old_gap, gap) = each((2500, 2400), (3000, 3120))
   expect notices_in(events_in(clicks_that_change(old_gap, gap))) is [:found(_)]
 }
+
+// A change of tempo, in tenths of a percent.
+type Nudge = Int where -80 <= it <= 80
+
+// This sees only what a player would, and goes by when the hits were really played.
+test "whatever the warning, no beat stands between even hits from the seventh on" (
+  sound: Sound,
+  bpm: Bpm,
+  nudge: Nudge,
+  rest: Percent,
+  lead_ms: LeadMs,
+  later_ms: LeadMs?,
+  takeover_ms: ShortTakeover,
+) {
+  set_time_limit(120s)
+  old_bpm = (F64(bpm) * (1.0 + F64(nudge) / 1000.0)).clamp(30.0, 300.0)
+  var song = Song {}
+  for beat in 0..max(12, bpm / 8) { song.play_beat(sound.pattern, beat, old_bpm) }
+  song.silence(0.6 * F64(rest) / F64(bpm))
+  change = song.beats.size
+  for beat in 0..max(12, bpm / 6) { song.play_beat(sound.pattern, beat, F64(bpm)) }
+
+  // The warning may change just before the seventh hit, when beats have been announced past it.
+  settings = Settings { ..any_tempo, lead_ms, takeover_ms, silence_ms: 4100 }
+  events = events_with_leads(song, [(song.beats[change + 5], later_ms else lead_ms)], settings)
+  expect events.first() is some(:found(_))
+  expect_none_between(standing_beats(events), song.beats[change + 6..])
+}
