@@ -14,7 +14,8 @@ None.
 6. "Found" and "lost" take turns, and beats only come between a "found" and the next "lost".
 7. Whatever the samples are, the library doesn't crash, hang or allocate in the player's audio thread.
 8. An even pulse at an allowed tempo, with nothing between its hits, never gets a beat between them,
-   unless it's a half-time passage of a faster song, and that ends at its twentieth hit.
+   unless it's a half-time passage of a faster song, and that ends at its twentieth hit. That's so with
+   every allowed warning. A beat that a "lost" makes void doesn't count.
 9. The tempo that I'm told is an allowed one, and it's the one that the beats are placed by.
 10. A hint never makes beats that the sound doesn't bear out. Whatever it is, silence, hiss and a held
     note get no pulse, and rule 8 holds.
@@ -54,13 +55,16 @@ None.
 - When an even pulse follows other music, the old beats may go on until its seventh hit. From then on,
   if they'd fall between hits, the pulse is lost until the new tempo has taken over or the beats are
   back in step. A beat within a quarter of a gap of a hit isn't between hits.
+- A beat that was announced earlier is judged when the hit before it comes. If it's between hits, or
+  within 20 ms of that, the pulse is lost, which makes all the waiting beats void. It's found again
+  once a new beat would be in step, and that can be 10 ms later.
 - A half-time passage is an even pulse at half the tempo that the beats last had, even if the pulse
   was lost in between for under 10 s. That time runs from the `Lost` to the next `Found`.
 - A passage's hits count toward its twentieth for as long as each seven in a row are even, so it may
   drift. The hit that brings the fast tempo back counts too, if it's in step with them.
 - If the slower tempo takes over when beats between the hits may have been announced past the
   twentieth, the pulse is lost for 10 ms, to make those void. That goes by the warning that they
-  were announced with, even if it's been changed since. No other takeover makes beats void.
+  were announced with, even if it's been changed since. No other takeover loses the pulse.
 - After 10 s with no pulse, the old tempo isn't found while three or more even hits are at half its
   speed, or two that come after a pause. That can also hold up a pulse that's up to 2 BPM too slow,
   since a few gaps can't be timed well. The old tempo still competes until the sixth hit. Once it's

@@ -211,7 +211,9 @@ music's if it's within 30 ms.
   confidence of up to about 0.6.
 - The longer `lead_ms` is, the further off a beat can be while the tempo drifts.
 - After a sudden change of tempo, the pulse is usually lost, and found at the new one 7 to 9 s later.
-  If the new one is an even pulse, the old beats stop falling between its hits at the seventh.
+  If the new one is an even pulse, the old beats stop falling between its hits at the seventh, whatever
+  the warning. That can take a `Lost`, even for a small change, and it may come only just before a
+  beat that it makes void. With a long warning, the gap until the next beat is then about as long.
 - **Where the beat lies is a guess, and the louder hits win.** If those halfway between the beats are
   steadily half as loud again, the beats are on them by the twenty-fourth. So music whose offbeats are
   meant to be the louder is followed on its offbeats. Equal hits, or one bar of loud offbeats, move
@@ -236,6 +238,7 @@ music's if it's within 30 ms.
 | accents | Moves the beats onto offbeats that are steadily louder, and keeps them off the rest |
 | silence | Notices a sustained silence |
 | announcer | Turns the forecast into events that are in order, spaced and early enough |
+| standing | Remembers the beats that are still to come, and has the pulse lost if one would be between even hits |
 
 ## What's proved
 These hold for all samples, settings, hints, changes of warning and block sizes.
@@ -264,11 +267,12 @@ These hold for all samples, settings, hints, changes of warning and block sizes.
 
 These are about the hits as the library noticed them. Noticing and counting them is only tested. So is
 judging whether fewer than seven are even, and whether they're all that's been heard.
-- While the last seven hits are evenly spaced at an allowed tempo, and the next isn't overdue, each new
-  beat is near where a hit is expected. That doesn't cover beats that were announced before then.
-- "Near" is within a quarter of a gap, plus 25 ms and 5% of how far ahead the beat is. So **a long
-  warning can still put beats between hits.** With a `lead_ms` of 2,000, it says nothing from 120 BPM up.
-- The exception is when the last beats had twice the hits' tempo, until the twentieth hit. That's meant
+- While the last seven hits are evenly spaced at an allowed tempo, and the next isn't overdue, no beat
+  is left standing in the middle half of the gap after the latest. That's so at the end of each 10 ms,
+  whenever the beat was announced, and with whatever warning.
+- Each new beat is then also near where a hit is expected. "Near" is within a quarter of a gap, plus
+  25 ms and 5% of how far ahead the beat is, so with a long warning that says little.
+- The exception is when the beats have twice the hits' tempo, until the twentieth hit. That's meant
   for a half-time passage, but **it isn't proved that the music was ever that fast.** A slow pulse
   that was found at double speed by mistake is excepted too.
 - Once the pulse has been lost for 10 s, the old tempo isn't found while the last three or more hits
@@ -306,6 +310,7 @@ judging whether fewer than seven are even, and whether they're all that's been h
 - That an even pulse is found at its own tempo, and in time, with a beat on each hit and none between.
   That's tried on drawn tempos, sounds, openings, breaks and changes of tempo.
 - That a rest, or a hit that's out of time, doesn't have a slow pulse found at double speed.
+- That no beat stands between the hits as they were really played, from the seventh on, with any warning.
 - That a `Lost` makes void any beats that were announced past the end of a half-time passage, even if
   the warning has changed since, and that shorter passages keep their beats.
 - That no allowed `lead_ms` puts beats between the hits of a pulse that speeds up by 1 BPM a second.

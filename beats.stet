@@ -15,6 +15,7 @@ import ./core/onsets { Onsets }
 import ./core/rhythm { Forecast, Rhythm }
 import ./core/settings { BadSetting, Config, HopFrames, LeadMs, Settings }
 import ./core/silence { Silence, ends_in_silence }
+import ./core/standing { Placed, Standing, is_in_gap, most_standing }
 import ./core/units { Period, ticks_per_hop }
 
 // What came of one call of `listen`.
@@ -39,6 +40,7 @@ pub type Predictor {
   silence: Silence,
   rhythm: Rhythm,
   announcer: Announcer,
+  standing: Standing,
   // The period that the player expects. It's kept out of the rhythm, which a silence forgets.
   hinted: Period? = none,
 } where samples_in_hop < config.hop_samples()
@@ -50,6 +52,12 @@ pub type Predictor {
   claim if @announcer.has_pulse { @has_begun() }
   claim if @announcer.has_pulse { @rhythm.announced == @rhythm.contest.tempo }
   claim @silence.needed == @config.silence_samples()
+  claim @announcer.has_pulse == @rhythm.has_pulse()
+  claim @announcer.has_pulse or @standing.beats.all(beat => beat is none)
+  claim @standing.trails(@announcer.last_beat, @config.sample_rate)
+  claim if @announcer.last_beat is some(last) {
+    (last - @hop_start) * 1000 <= 2041 * @config.sample_rate
+  }
 
 // Returns a predictor for a stream that starts at frame 0.
 export fn Predictor.new(settings: Settings) -> Predictor fails BadSetting {
@@ -71,6 +79,7 @@ fn Predictor.starting_at(config: Config, position: Position) -> Predictor {
     silence: Silence.new(config),
     rhythm: Rhythm.new(config),
     announcer: Announcer.new(),
+    standing: Standing.new(),
   }
 }
 
@@ -205,6 +214,33 @@ export fn Predictor.listen(edit self, samples: [F32]) -> Heard fails BadPosition
     }
   }
 
+  // Each beat is remembered until it has come, or has been made void.
+  claim if succeeds and result.event is some(:beat(beat)) {
+    @rhythm.contest.tempo is some(period)
+      and @standing.beats[0] == Placed { position: beat.position, period }
+  }
+
+  claim every age in 0..most_standing {
+    if @announcer.has_pulse
+        and old @standing.beats[age] is some(beat)
+        and beat.position >= @hop_start {
+      @standing.beats.has(beat)
+    }
+  }
+
+  // None is left standing in the gap after the seventh even hit or a later one, whatever its
+  // warning.
+  claim every age in 0..most_standing {
+    if @hop_start != old @hop_start
+        and @standing.beats[age] is some(beat)
+        and @rhythm.hits.even() is some(hits)
+        and @rhythm.contest.tempo is some(period) {
+      hits.gaps < 6
+        or not is_in_gap(@config, @hop_start, hits, beat.position)
+        or (hits.gaps + 1 < 20 and (hits.are_half_of(period) or hits.are_half_of(beat.period)))
+    }
+  }
+
   // A tempo only counts as one that the beats had if the player had a pulse at it.
   claim @announcer.has_pulse
     or @rhythm.announced is none
@@ -255,17 +291,36 @@ export fn Predictor.listen(edit self, samples: [F32]) -> Heard fails BadPosition
     // as loud as it was.
     @onsets = Onsets.new(@config)
     @rhythm = Rhythm.new(@config)
+    @standing = Standing.new()
     return Heard { used, event: @announcer.lose(hop_end, :silence) }
   }
 
   // Onsets don't depend on volume, so a hint could find a pulse in a silence that isn't yet
   // sustained.
   hint = if @silence.is_unbroken { none } else { @hinted }
-  lead_hops = @config.hops_in(@config.lead_ms)
+  lead_hops = u8(@config.hops_in(@config.lead_ms))
   forecast = @rhythm.follow(onset, lead_hops, hint)
-  event = @announcer.announce(@config, hop_end, forecast)
+  var announcer = @announcer
+  var event = announcer.announce(@config, hop_end, forecast)
   proof any_beat_is_near_hit(@config, hop_end, forecast, @rhythm.hits.even(), event)
-  if @announcer.has_pulse { @rhythm.mark_announced(lead_hops) } else { @rhythm.mark_lost() }
+  if event is some(:beat(beat)) and forecast is some(placing) {
+    @standing.add(Placed { position: beat.position, period: placing.period })
+  }
+
+  // Only losing the pulse takes a beat back. If that's the one just placed, it's never announced.
+  if @rhythm.binding_hits() is some(hits) and @standing.has_stray(@config, hop_end, hits) {
+    event = @announcer.lose(hop_end, :no_rhythm)
+  } else {
+    @announcer = announcer
+  }
+
+  if @announcer.has_pulse {
+    @rhythm.mark_announced(lead_hops)
+  } else {
+    @rhythm.mark_lost()
+    @standing = Standing.new()
+  }
+
   Heard { used, event }
 }
 

@@ -168,6 +168,11 @@ pub fn EvenHits.are_sure(self) -> Bool { @gaps >= sure_gaps }
 // Whether beats with this period would land on every other hit.
 pub fn EvenHits.are_double(self, period: Period) -> Bool { is_same_tempo(2 * @period, period) }
 
+// Whether these hits could be a half-time passage of beats with this period.
+pub fn EvenHits.are_passage_of(self, period: Period) -> Bool {
+  is_same_tempo(@period, 2 * period) and @gaps < passage_gaps
+}
+
 // Whether beats with this period would all land on these hits.
 pub fn EvenHits.carry(self, period: Period) -> Bool {
   claim result == @divide(period)
@@ -184,10 +189,24 @@ pub fn EvenHits.are_either_side_of(self, ticks_ahead: i32) -> Bool {
   min(after_hit, @period - after_hit) > @period / 4
 }
 
+// Whether that could be so, given that a hit is noticed a little late, and a gap is measured
+// roughly.
+pub fn EvenHits.could_miss(self, ticks_ahead: Int) -> Bool {
+  require 0 <= ticks_ahead < 1 << 62
+
+  after_hit = (@hops_since_last * ticks_per_hop + ticks_ahead) % @period
+  @period / 4 - blur_hops * ticks_per_hop < after_hit < @period - @period / 4 + ticks_per_hop / 2
+}
+
 // Returns how far the time that's this many ticks from now is from the nearest hit, if they go on.
 pub spec fn EvenHits.ticks_from_hit(self, ticks_ahead: Int) -> Int {
   after_hit = (@hops_since_last * ticks_per_hop + ticks_ahead).floor_mod(@period)
   min(after_hit, @period - after_hit)
+}
+
+// Whether these hits are at half the speed of this period, to within 4%.
+pub spec fn EvenHits.are_half_of(self, period: Int) -> Bool {
+  25 * (2 * period - @period).abs() <= @period
 }
 
 // Whether this period is a whole number of gaps, to within 4%.

@@ -93,9 +93,7 @@ pub spec fn Forecast.lands_on(self, hits: EvenHits) -> Bool {
 
 // Whether the player's beats last had this period, and the hits are at half of its speed.
 pub spec fn Rhythm.is_halved(self, period: Int, hits: EvenHits) -> Bool {
-  @announced is some(last)
-    and 25 * (period - last).abs() <= last
-    and 25 * (2 * period - hits.period).abs() <= hits.period
+  @announced is some(last) and 25 * (period - last).abs() <= last and hits.are_half_of(period)
 }
 
 // Whether such hits are a passage, and not yet taken for a song of their own.
@@ -116,7 +114,7 @@ pub fn Rhythm.new(config: Config) -> Rhythm {
 
 // Takes a hop's onset. There's no forecast until a tempo has been chosen, and none that would put
 // beats between even hits. So a tempo can fall silent while its rival still waits.
-pub fn Rhythm.follow(edit self, onset: Onset, lead_hops: Size, hint: Period? = none) -> Forecast? {
+pub fn Rhythm.follow(edit self, onset: Onset, lead_hops: u8, hint: Period? = none) -> Forecast? {
   claim @announced == old @announced
   claim if @announced is not none {
     is_fair_change(old @contest, @contest, @contest.takeover_hops)
@@ -157,6 +155,7 @@ pub fn Rhythm.follow(edit self, onset: Onset, lead_hops: Size, hint: Period? = n
   since_beat = u16(age + smoothing_delay_hops * ticks_per_hop + onset_delay)
   if not @suits(period, even, hint) or is_out_of_step(period, since_beat, even) { return none }
   if @strands_beats(period, even) { return none }
+  if not @has_pulse() and would_begin_astray(period, since_beat, even, lead_hops) { return none }
 
   // The scores may not yet show the run that began the beats, which is enough to find the pulse.
   scored = @confidence(period)
@@ -189,7 +188,17 @@ fn Rhythm.is_announced(self, period: Period) -> Bool {
   @announced is some(announced) and is_same_tempo(announced, period)
 }
 
-fn Rhythm.has_pulse_at(self, period: Period) -> Bool { @is_announced(period) and @hops_lost == 0 }
+// Whether the player had a pulse after the last hop.
+pub fn Rhythm.has_pulse(self) -> Bool { @announced is not none and @hops_lost == 0 }
+
+fn Rhythm.has_pulse_at(self, period: Period) -> Bool { @has_pulse() and @is_announced(period) }
+
+// Returns the even hits that no beat may stand between, if there are any.
+pub fn Rhythm.binding_hits(self) -> EvenHits? {
+  hits = try @hits.even()
+  is_passage = @contest.tempo is some(period) and hits.are_passage_of(period)
+  if hits.are_sure() and not is_passage { hits } else { none }
+}
 
 // Returns the age of the latest beat, given the power of this hop's onset.
 fn Rhythm.place_beats(edit self, period: Period, power: F64) -> Age {
@@ -378,7 +387,7 @@ fn Rhythm.suits(self, period: Period, even: EvenHits?, hint: Period? = none) -> 
     }
 
     // Only a half-time passage has beats between its hits.
-    return is_halved and hits.gaps < passage_gaps
+    return is_announced and hits.are_passage_of(period)
   }
 
   // A few long gaps may only be a sparse bar. They cast doubt on a faster tempo if they're all that
@@ -391,6 +400,14 @@ fn Rhythm.suits(self, period: Period, even: EvenHits?, hint: Period? = none) -> 
 fn is_out_of_step(period: Period, since_beat: u16, even: EvenHits?) -> Bool {
   hits = even else return false
   hits.are_sure() and hits.carry(period) and hits.are_either_side_of(i32(period - Int(since_beat)))
+}
+
+// Whether the first beat with this lead could be between even hits, and so be taken back.
+fn would_begin_astray(period: Period, since_beat: u16, even: EvenHits?, lead_hops: u8) -> Bool {
+  hits = even else return false
+  lead = Int(lead_hops) * ticks_per_hop
+  ahead = lead + (-Int(since_beat) - lead).floor_mod(period)
+  hits.are_sure() and hits.carry(period) and hits.could_miss(ahead)
 }
 
 // Whether this period has just taken over from a half-time passage, whose beats may have been
