@@ -1868,3 +1868,18 @@ test "whatever the warning, no beat stands between even hits from the seventh on
   expect events.first() is some(:found(_))
   expect_none_between(standing_beats(events), song.beats[change + 6..])
 }
+
+test "a pulse isn't found again in the held note after fast clicks" {
+  var song = silent_song(160_000)
+  song.add_clicks(spaced(0, 2400, 160_000))
+  song.hold(:sine, 440.0, 15.0)
+  for edit sample in song.samples[160_000..] { sample /= 3.0 }
+  events = events_in(song, Settings { ..mono, lead_ms: each(100, 200) })
+  expect notices_in(events) is [:found(_), :lost(lost)] and lost.position <= 184_000
+}
+
+test "five clicks aren't found in the silence after them" {
+  var song = silent_song(80_001)
+  song.add_clicks(spaced(0, 4000, 16_001))
+  expect events_in(song).is_empty()
+}
