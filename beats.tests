@@ -1883,3 +1883,43 @@ test "five clicks aren't found in the silence after them" {
   song.add_clicks(spaced(0, 4000, 16_001))
   expect events_in(song).is_empty()
 }
+
+// What's heard once the hits have stopped. A note may be cut off, after some percent of 3 s.
+type Ending = silence | hiss(Percent) | note(Wave, Pitch) | cut_note(Wave, Pitch, Percent)
+type HitCount = Int where 2 <= it <= 40
+
+// This sees only what a player would. The hint comes as the hits stop, or up to 3 s later.
+test "however a rhythm ends, no pulse is found more than two of its beats later" (
+  sound: Sound,
+  bpm: Bpm,
+  count: HitCount,
+  ending: Ending,
+  hint_delay: Percent?,
+) {
+  set_time_limit(120s)
+  var song = Song { rng: random.new(u64(bpm)) }
+  for beat in 0..min(count, bpm / 5) { song.play_beat(sound.pattern, beat, F64(bpm)) }
+  end = song.samples.size
+  match ending {
+    :silence => {}
+    :hiss(percent) => song.hiss(7.0, 0.003 * F64(percent))
+    :note(wave, pitch) => song.hold(wave, F64(pitch), 7.0)
+    :cut_note(wave, pitch, percent) => song.hold(wave, F64(pitch), 0.03 * F64(percent))
+  }
+
+  song.samples.grow_to(end + frames(7.0), 0.0)
+  settings = Settings { ..any_tempo, silence_ms: 8000 }
+  events = if hint_delay is some(percent) {
+    events_hinted_from(end + frames(0.03) * percent, song, F64(bpm), settings)
+  } else {
+    events_in(song, settings)
+  }
+
+  // The start of another sound is played too.
+  last_played = if ending is :silence { song.beats[song.beats.size - 1] } else { end }
+  for event in events {
+    if event is :found(found) {
+      expect found.position - last_played <= frames(120.0 / found.bpm)
+    }
+  }
+}
