@@ -24,6 +24,8 @@ None.
     the twenty-fourth. Equal hits, or one bar of loud offbeats, don't move the beats.
 13. Beats only begin at double the speed of slow hits once two sounds have come one such beat apart,
     or if the hits are slower than is allowed.
+14. A pulse is never found when nothing has been played for more than two of its beats. A note that's
+    only being held isn't being played.
 
 ## Other rules
 - A sample that's NaN or infinite is heard as silence, and one beyond ±4 is clipped. Neither is reported.
@@ -71,6 +73,8 @@ None.
   found, it can drop to half time again.
 - A guess within 4% of the current tempo isn't a rival. The tempo glides toward it.
 - Losing the pulse for want of a rhythm keeps the tempo, so a different one still has to wait its turn.
+- The start of a note or of hiss is played, and a note's end isn't. Nor are rises that are under about
+  a third as strong as those of the last few seconds, since hiss flutters that much.
 - The pulse is found at a confidence of 0.25, and lost below 0.12.
 - A beat that would be too close to the last one, or would have too little warning, is put off by up
   to 20 ms. If that isn't enough, it's dropped.

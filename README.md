@@ -209,6 +209,9 @@ music's if it's within 30 ms.
 - If the rhythm stops but the sound goes on, confidence falls, and the pulse is lost within about 3 s.
   But a close chord whose root is under about 85 Hz throbs, and that can pass for a pulse, with a
   confidence of up to about 0.6.
+- A pulse is never found when nothing has been played for more than two of its beats. Rises that are
+  far fainter than the last few seconds' don't count, so after a sudden drop of 20 dB or more, it can
+  take a few seconds longer to come back. Hiss that's about as loud as the hits were can still count.
 - The longer `lead_ms` is, the further off a beat can be while the tempo drifts.
 - After a sudden change of tempo, the pulse is usually lost, and found at the new one 7 to 9 s later.
   If the new one is an even pulse, the old beats stop falling between its hits at the seventh, whatever
@@ -236,6 +239,7 @@ music's if it's within 30 ms.
 | contest | Lets the leading guess take over once it has led for long enough |
 | phase, rhythm | Find where the beats fall, and how confident to be |
 | accents | Moves the beats onto offbeats that are steadily louder, and keeps them off the rest |
+| activity | Notices whether anything is still being played, which it takes to find a pulse |
 | silence | Notices a sustained silence |
 | announcer | Turns the forecast into events that are in order, spaced and early enough |
 | standing | Remembers the beats that are still to come, and has the pulse lost if one would be between even hits |
@@ -306,6 +310,7 @@ judging whether fewer than seven are even, and whether they're all that's been h
 ## What's only tested
 - That it finds a pulse at all, in any one of the four frequency bands, and that noise and a held note
   have none.
+- That no pulse is found more than two beats after the rhythm has stopped.
 - That its beats land on the music's (within 15 ms, on the tests' drum patterns).
 - That an even pulse is found at its own tempo, and in time, with a beat on each hit and none between.
   That's tried on drawn tempos, sounds, openings, breaks and changes of tempo.

@@ -2,6 +2,7 @@
 
 import math
 import ./accents { Accents }
+import ./activity { Activity }
 import ./announcer { finding_confidence, losing_confidence }
 import ./contest { Contest, is_fair_change }
 import ./guesses { Guesses, scored_beats }
@@ -54,6 +55,7 @@ pub type Rhythm {
   history: History,
   pub readonly guesses: Guesses,
   pub readonly hits: Hits,
+  activity: Activity,
   pub readonly contest: Contest,
   // The tempo that the player was last given, once beats have begun.
   pub readonly announced: Period? = none,
@@ -106,6 +108,7 @@ pub fn Rhythm.new(config: Config) -> Rhythm {
     history: History.new(),
     guesses: Guesses.new(config),
     hits: Hits.new(config),
+    activity: Activity.new(),
     contest: Contest.new(config.takeover_hops()),
     long_break_hops: config.hops_in(long_break_ms),
     accents: Accents.new(),
@@ -146,6 +149,7 @@ pub fn Rhythm.follow(edit self, onset: Onset, lead_hops: u8, hint: Period? = non
   @history.push(onset.strength)
   @guesses.learn(@history)
   @hits.hear(onset.hit_strength)
+  @activity.hear(onset.hit_strength)
   even = @hits.even()
   @choose_tempo(even, hint, lead_hops)
   period = try @contest.tempo
@@ -155,7 +159,10 @@ pub fn Rhythm.follow(edit self, onset: Onset, lead_hops: u8, hint: Period? = non
   since_beat = u16(age + smoothing_delay_hops * ticks_per_hop + onset_delay)
   if not @suits(period, even, hint) or is_out_of_step(period, since_beat, even) { return none }
   if @strands_beats(period, even) { return none }
-  if not @has_pulse() and would_begin_astray(period, since_beat, even, lead_hops) { return none }
+  if not @has_pulse() {
+    if not @activity.is_playing(period) { return none }
+    if would_begin_astray(period, since_beat, even, lead_hops) { return none }
+  }
 
   // The scores may not yet show the run that began the beats, which is enough to find the pulse.
   scored = @confidence(period)

@@ -27,6 +27,7 @@ test "a steady click gives a confident forecast of its period and its latest bea
 test "confidence is gone three seconds after the clicks stop" {
   var rhythm = Rhythm.new(Config.new(Settings.new(8000, 1)))
   _ = rhythm.clicks(1000)
+  rhythm.mark_announced(10)
   fading = rhythm.clicks(150, strength: 0.0) else panic("no forecast")
   expect 0.3 < fading.confidence < 0.7
   gone = rhythm.clicks(150, strength: 0.0) else panic("no forecast")
