@@ -107,4 +107,5 @@ None.
 - A beat that's already too near for a longer warning is put off or dropped, like any other. One that
   was announced before a change to a shorter warning stands, and isn't announced again.
 - Rule 10 comes before a longer warning. If that would have ruled out a quick start that's just been
-  made, the pulse carries on, but has no beats until enough hits have been heard to place them.
+  made, the pulse carries on, but has no beats until enough hits have been heard to place them,
+  which is never more than 3 s after that start.

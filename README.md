@@ -259,9 +259,8 @@ These hold for all samples, settings, hints, changes of warning and block sizes.
 - A beat is a whole number of beats at that tempo (to within 0.1%) after the last one that was heard,
   or up to 20 ms later. Working out where that was heard is only tested, and it's done again every
   10 ms. So it's only tested that beats keep coming after a `Found`, and come evenly.
-- While there's a pulse, a beat that's due is announced, unless it's too close to the one before, or
-  the warning is longer than it was at the first `Found`. That a longer warning only holds beats back
-  for a moment, after a quick start, is only tested.
+- While there's a pulse, a beat that's due is announced, unless it's too close to the one before. The
+  one exception is the first 3 s after a hint's quick start, if the warning has been made longer since.
 - From the first `Found` on, the tempo only jumps to a rival that has led (to within 4%) for all of
   `takeover_ms`. Otherwise it moves in steps of at most 0.05%. A seek or a sustained silence forgets
   the tempo, and starts that again. Which guess leads is only tested, and so is taking just one step

@@ -52,6 +52,7 @@ pub type Predictor {
   claim if @announcer.has_pulse { @has_begun() }
   claim if @announcer.has_pulse { @rhythm.announced == @rhythm.contest.tempo }
   claim @silence.needed == @config.silence_samples()
+  claim @rhythm.opening_came_first()
   claim @announcer.has_pulse == @rhythm.has_pulse()
   claim @announcer.has_pulse or @standing.beats.all(beat => beat is none)
   claim @standing.trails(@announcer.last_beat, @config.sample_rate)
@@ -191,17 +192,19 @@ export fn Predictor.listen(edit self, samples: [F32]) -> Heard fails BadPosition
     }
   }
 
-  // They're only held back for a longer warning than the one that they began with.
+  // They're only held back within 3 s of a hint's quick start, for a longer warning than it had.
   claim if @hop_start != old @hop_start and @rhythm.forecast is some(used) and used.is_held_back {
-    @config.hops_in(@config.lead_ms) > @rhythm.first_lead_hops
+    @rhythm.has_just_started_early() and @config.hops_in(@config.lead_ms) > @rhythm.first_lead_hops
   }
 
   claim if not (old self).has_begun() and @has_begun() {
     @rhythm.first_lead_hops == @config.hops_in(@config.lead_ms)
+      and (@rhythm.early_start is none or (@hinted is not none and @rhythm.starts_early_now()))
   }
 
   claim if (old self).has_begun() and @has_begun() {
     @rhythm.first_lead_hops == old @rhythm.first_lead_hops
+      and identical(@rhythm.early_start, old @rhythm.early_start)
   }
 
   // No beat falls between even hits, unless they're a half-time passage.

@@ -40,6 +40,9 @@ const ousting_gaps = 5
 // beats. That takes two more of its beats, since each is heard lately for four.
 const trial_half_beats = 11
 
+// A longer lead holds beats back for no more than this many hops from an early start's first onset.
+const longest_hold_hops = 300
+
 // A hint's say in the contest. If its tempo loses the lead while it waits to take over, the hint
 // forfeits that until no rival is waiting. Otherwise two could take turns, and neither take over.
 type Say = free | waiting | forfeited
@@ -50,6 +53,8 @@ table next_say(say: Say, has_rival: Bool, is_hinted: Bool) -> Say {
   :free | true  | false => :free
   _     | true  | false => :forfeited
 }
+
+pub spec data HopCount { hops: Int }
 
 pub type Rhythm {
   history: History,
@@ -69,6 +74,8 @@ pub type Rhythm {
   accents: Accents,
   // The onsets that bore a hint out and began the beats, until the scores have caught up with them.
   opening: Run? = none,
+  // How many hops the contest had seen, if a hint began the beats early.
+  pub readonly early_start: ProofOnly<HopCount?> = proof_only(none),
   // The lead that the beats began with.
   pub readonly first_lead_hops: Size = 0,
   // Until these have run out, the tempo may only have been a count-in, and has no half-time
@@ -103,6 +110,22 @@ pub spec fn Rhythm.is_half_time(self, period: Int, hits: EvenHits) -> Bool {
   @is_halved(period, hits) and hits.gaps + 1 < 20 and @hops_lost < @long_break_hops
 }
 
+// Whether the run that began the beats is at least as old as they are.
+pub spec fn Rhythm.opening_came_first(self) -> Bool {
+  run = @opening else return true
+  @early_start is some(start) and (@contest.leaders.size - start.hops) * ticks_per_hop < run.first
+}
+
+// Whether a hint began the beats early in the latest hop.
+pub spec fn Rhythm.starts_early_now(self) -> Bool {
+  @early_start is some(start) and start.hops == @contest.leaders.size
+}
+
+// Whether a hint began the beats early, less than 3 s ago.
+pub spec fn Rhythm.has_just_started_early(self) -> Bool {
+  @early_start is some(start) and @contest.leaders.size - start.hops < 300
+}
+
 pub fn Rhythm.new(config: Config) -> Rhythm {
   Rhythm {
     history: History.new(),
@@ -128,7 +151,17 @@ pub fn Rhythm.follow(edit self, onset: Onset, lead_hops: u8, hint: Period? = non
   claim if result is some(forecast) { @contest.tempo == forecast.period and forecast.is_recent() }
   claim identical(@forecast, result)
   claim @first_lead_hops == if @announced is none { lead_hops } else { old @first_lead_hops }
-  claim if result is some(forecast) and forecast.is_held_back { lead_hops > @first_lead_hops }
+  claim if @announced is none {
+    @early_start is none or (hint is not none and @starts_early_now())
+  } else {
+    identical(@early_start, old @early_start)
+  }
+
+  claim if (old self).opening_came_first() { @opening_came_first() }
+  claim if result is some(forecast) and forecast.is_held_back and @opening_came_first() {
+    lead_hops > @first_lead_hops and @has_just_started_early()
+  }
+
   claim if result is some(forecast) and @hits.even() is some(hits) and hits.gaps >= 6 {
     forecast.lands_on(hits) or @is_half_time(forecast.period, hits)
   }
@@ -239,6 +272,7 @@ fn Rhythm.choose_tempo(edit self, even: EvenHits?, hint: Period?, lead_hops: Siz
 
   // An early start that gave no pulse is forgotten.
   @opening = none
+  @early_start = proof_only(none)
   @trial_hops = 0
   @first_lead_hops = lead_hops
 
@@ -343,6 +377,7 @@ fn Rhythm.start_early(edit self, hint: Period, even: EvenHits?, lead_hops: Size)
   if run.is_too_short_for(period, lead_hops, lag: 0) { return }
   @contest.overrule(period)
   @opening = run
+  @early_start = proof_only(HopCount { hops: @contest.leaders.size })
   @trial_hops = trial_half_beats * period / (2 * ticks_per_hop)
 }
 
@@ -350,6 +385,7 @@ fn Rhythm.start_early(edit self, hint: Period, even: EvenHits?, lead_hops: Size)
 fn Rhythm.outreaches_opening(self, period: Period, lead_hops: Size) -> Bool {
   if lead_hops <= @first_lead_hops { return false }
   run = @opening else return false
+  if run.first > longest_hold_hops * ticks_per_hop { return false }
 
   // The tempo only glides toward the run's, so it may not yet have gained from the latest onset.
   lag = u16((period - @nearest_allowed(run.period)).abs())
