@@ -184,9 +184,9 @@ music's if it's within 30 ms.
   about 70 BPM it usually waits for the seventh hit, to be sure. If they're slower than is allowed,
   they may be followed at double speed.
 - A rest or a late hit doesn't double a slow pulse. Beats only begin at double the speed of slow hits
-  once two sounds have come one such beat apart. So a sparse song that never plays two is followed at
-  half speed, even with a hint. Loosely timed hits within about 2 BPM of `slowest_bpm` can be taken for
-  either allowed or too slow.
+  once two sounds have come one such beat apart, or if the hits are slower than is allowed. So a sparse
+  song that never plays two may be followed at half speed, even with a hint. Loosely timed hits within
+  about 2 BPM of `slowest_bpm` can be taken for either allowed or too slow.
 - Below 40 BPM, set `silence_ms` above the slowest beat. By default each gap is a sustained silence,
   and there are no beats.
 - A faint sound between slow hits counts as a hit, so from 60 to about 70 BPM the beats can be at
@@ -204,19 +204,22 @@ music's if it's within 30 ms.
   starts the count again,** so a calm song with a rest every few bars can stay at double speed. If that
   happens while the slower tempo waits, the old one can come back for another passage, even after a
   long break.
+- A double-time passage has no end. Clicks at 180 BPM after a song at 90 keep a beat on every other one.
 - **Once the pulse has been lost for 10 s, nothing is a half-time passage of the old tempo.** Even
   hits at half of it get no beats until their own tempo has led for `takeover_ms`.
 - If the rhythm stops but the sound goes on, confidence falls, and the pulse is lost within about 3 s.
   But a close chord whose root is under about 85 Hz throbs, and that can pass for a pulse, with a
-  confidence of up to about 0.6.
+  confidence of up to about 0.6. A held note on two detuned voices throbs too, and can get a pulse.
 - A pulse is never found when nothing has been played for more than two of its beats. Rises that are
   far fainter than the last few seconds' don't count, so after a sudden drop of 20 dB or more, it can
   take a few seconds longer to come back. Hiss that's about as loud as the hits were can still count.
-- The longer `lead_ms` is, the further off a beat can be while the tempo drifts.
+- The longer `lead_ms` is, the further off a beat can be while the tempo drifts. A pulse that speeds
+  up briskly, by 2 BPM a second, can have no beats for long, or misplaced ones with a long warning.
 - After a sudden change of tempo, the pulse is usually lost, and found at the new one 7 to 9 s later.
   If the new one is an even pulse, the old beats stop falling between its hits at the seventh, whatever
   the warning. That can take a `Lost`, even for a small change, and it may come only just before a
   beat that it makes void. With a long warning, the gap until the next beat is then about as long.
+- The notices can flicker at a change of tempo, with several of `Lost` and `Found` in a second.
 - **Where the beat lies is a guess, and the louder hits win.** If those halfway between the beats are
   steadily half as loud again, the beats are on them by the twenty-fourth. So music whose offbeats are
   meant to be the louder is followed on its offbeats. Equal hits, or one bar of loud offbeats, move
@@ -226,7 +229,11 @@ music's if it's within 30 ms.
   accents at half. Give a hint or narrow the allowed tempos to settle that. Heavy syncopation can put
   the beats on the offbeats, or now and then at 4/3 of the tempo. From about 175 BPM, offbeats that are
   nearly as loud as the beats can put them at 2/3 of it.
-- An hour of CD audio took about 10 s of one core. A Predictor is 32 KB, and has no other memory.
+- A song outside a narrow range of tempos can be followed at two thirds of its speed, with half its
+  beats between the hits. With 100 to 140 allowed, clicks at 150 BPM are followed at 100.
+- A song at just `fastest_bpm` misses a beat now and then, since beats can't come any closer to catch
+  up. So leave some room.
+- An hour of CD audio took about 10 s of one core. A Predictor is 36 KB, and has no other memory.
 
 **It has only been tried on synthesized music.** Listen to it on real songs before you ship.
 
@@ -281,7 +288,7 @@ judging whether fewer than seven are even, and whether they're all that's been h
 - Once the pulse has been lost for 10 s, the old tempo isn't found while the last three or more hits
   are even, and at an allowed tempo that's half of it.
 - The first `Found` is at most about 4% faster than even hits at an allowed tempo, if they're all
-  that's been heard. One hit that's out of time can be enough for this not to apply.
+  that's been heard. If one of them is out of time or left out, that's only tested.
 
 **Silence and seeking**
 - While the last `silence_ms` of samples are all silent, there's no beat and no `Found`. If that's so

@@ -117,3 +117,7 @@ songs at a range's ends. The stream and the clicks below are as in the first rev
   pulse, and README.md only warns of chords under about 85 Hz. I saw it from 220 to 880 Hz.
 - **A pulse can be found after the sound has stopped.** Five clicks at 120 BPM end at frame 16,000, and give
   `Found` at 28,000 and `Lost` at 28,080, with no beat. Over faint hiss, three beats follow that `Found`.
+
+## Since then
+The seven bugs of both reviews are fixed, and so is the pulse that was found after the sound had stopped.
+The owner settled the other questions as they stand, and README.md gives them as limits.

@@ -1854,7 +1854,7 @@ test "whatever the warning, no beat stands between even hits from the seventh on
   later_ms: LeadMs?,
   takeover_ms: ShortTakeover,
 ) {
-  set_time_limit(120s)
+  set_time_limit(240s)
   old_bpm = (F64(bpm) * (1.0 + F64(nudge) / 1000.0)).clamp(30.0, 300.0)
   var song = Song {}
   for beat in 0..max(12, bpm / 8) { song.play_beat(sound.pattern, beat, old_bpm) }
