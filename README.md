@@ -186,7 +186,8 @@ music's if it's within 30 ms.
 - A rest or a late hit doesn't double a slow pulse. Beats only begin at double the speed of slow hits
   once two sounds have come one such beat apart, or if the hits are slower than is allowed. So a sparse
   song that never plays two may be followed at half speed, even with a hint. Loosely timed hits within
-  about 2 BPM of `slowest_bpm` can be taken for either allowed or too slow.
+  about 2 BPM of `slowest_bpm` can be taken for either allowed or too slow. None of this holds back the
+  tempo that the beats last had, until a seek or a sustained silence.
 - Below 40 BPM, set `silence_ms` above the slowest beat. By default each gap is a sustained silence,
   and there are no beats.
 - A faint sound between slow hits counts as a hit, so from 60 to about 70 BPM the beats can be at

@@ -17,7 +17,7 @@ const louder_power = 1.7
 // An onset comes about this long before it has an age in the history, which is smoothed.
 const onset_advance = 3 * ticks_per_hop / 2
 
-// The power that came within a tenth of a beat of a beat, and of the offbeat after it.
+// The power of a beat's hit, and of the offbeat's after it. Each may be a tenth of a beat out.
 type Pair { beat: F64 = 0.0, offbeat: F64 = 0.0 }
 
 pub type Accents {

@@ -189,8 +189,8 @@ pub fn EvenHits.are_either_side_of(self, ticks_ahead: i32) -> Bool {
   min(after_hit, @period - after_hit) > @period / 4
 }
 
-// Whether that could be so, given that a hit is noticed a little late, and a gap is measured
-// roughly.
+// Whether the time that's this many ticks from now could be more than a quarter of a gap from any
+// hit, given that a hit is noticed a little late, and a gap is measured roughly.
 pub fn EvenHits.could_miss(self, ticks_ahead: Int) -> Bool {
   require 0 <= ticks_ahead < 1 << 62
 
