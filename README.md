@@ -143,9 +143,10 @@ to 2,000 throws `std::invalid_argument`, as the constructor does, and changes no
 ## Tempo hints
 If you know the tempo to within 3%, call `hint(bpm)` between any two pushes. It replaces any earlier
 hint, and sound that was already heard still counts. It lasts through lost pulses and silences, until
-`withdraw_hint()` or a seek, so **give it after the seek.** One that isn't a number from `slowest_bpm`
-to `fastest_bpm` throws `std::invalid_argument`, and changes nothing. A tempo that was reported is
-always accepted. The sound still decides where the beats fall, and what tempo is reported.
+`withdraw_hint()` or a seek, so **give it after the seek.** Giving or withdrawing a hint has no event.
+One that isn't a number from `slowest_bpm` to `fastest_bpm` throws `std::invalid_argument`, and changes
+nothing. A tempo that was reported is always accepted. The sound still decides where the beats fall,
+and what tempo is reported.
 
 This was measured on 1,500 synthesized stretches of 12 s, in 15 styles. Half were from a song's start
 and half after a seek, and each hint was up to 3% off. Eight styles were clear drums, with a strong
