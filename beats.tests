@@ -3,24 +3,7 @@ import random
 import ./core/announcer { Beat, Lost }
 import ./core/music { Song, Wave, cd_rate, clicks, frames, metronome, pulse_in_band, rate, rock }
 import ./core/settings { Bpm, LeadMs }
-
-const mono = Settings.new(rate, 1)
-
-fn Predictor.push(edit self, samples: [F32]) -> List<Event> {
-  var events = List<Event>(), at = 0
-  while at < samples.size {
-    heard = @listen(samples[at..])
-    at += heard.used
-    if heard.event is some(event) { events.push(event) }
-  }
-
-  events
-}
-
-fn events_in(song: Song, settings: Settings = mono) -> List<Event> {
-  var predictor = Predictor.new(settings)
-  predictor.push(song.samples)
-}
+import ./tests/helpers/player { Change, Player, any_tempo, events_in, mono }
 
 fn beats_in(events: [Event]) -> List<Beat> {
   events.filter_map(event => if event is :beat(beat) { beat } else { none })
@@ -110,28 +93,28 @@ fn open_with(
   settings: Settings,
   hint: F64? = none,
 ) -> (List<Event>, Song) {
-  var predictor = Predictor.new(settings), start = 0
+  var player = Player.new(settings), start = 0
   beat = song.beats[1]
   match opening {
     :start => {}
     :rest(percent) => song.delay(beat * percent / 100)
     :seek(percent) => {
-      _ = predictor.push(song_of(rock, 120.0, 4.0).samples)
+      _ = player.play(song_of(rock, 120.0, 4.0))
       start = beat * percent / 100
-      _ = predictor.seek(start)
+      _ = player.predictor.seek(start)
     }
     :silence => {
       var earlier = song_of(rock, 120.0, 4.0)
       earlier.silence(F64(settings.silence_ms) / 1000.0)
-      _ = predictor.push(earlier.samples)
-      start = predictor.position()
+      _ = player.play(earlier)
+      start = player.predictor.position()
       song.delay(start)
     }
   }
 
-  if hint is some(bpm) { predictor.hint(bpm) }
+  if hint is some(bpm) { player.change(:hint(bpm)) }
   song.beats.retain(position => position >= start)
-  (predictor.push(song.samples[start..]), song)
+  (player.push(song.samples[start..]), song)
 }
 
 fn expect_even_pulse_followed(sound: Sound, bpm: Bpm, opening: Opening, settings: Settings) {
@@ -271,13 +254,13 @@ test "no warning that's accepted puts beats between the hits of a pulse that spe
   first_bpm: OldBpm,
 ) {
   set_time_limit(120s)
-  var predictor = Predictor.new(Settings { ..mono, lead_ms }) catch :lead { return }
+  var player = Player.new(Settings { ..mono, lead_ms }) catch :lead { return }
   var song = Song {}
   while song.samples.size < frames(20.0) {
     song.play_beat(clicks, 0, F64(first_bpm) + F64(song.samples.size) / F64(rate))
   }
 
-  beats = beats_in(predictor.push(song.samples))
+  beats = beats_in(player.play(song))
   expect beats.size > 10
   expect_none_between(beats, song.beats)
 }
@@ -316,13 +299,13 @@ test "a fast pulse is found in time even if half speed takes the lead late" {
 }
 
 test "slow clicks are found at their own tempo after a seek from fast ones" {
-  var predictor = Predictor.new(mono)
+  var player = Player.new()
   fast = song_of(clicks, 120.0, 10.0)
-  expect expect_followed(predictor.push(fast.samples), fast, 120.0) <= frames(3.5)
-  expect predictor.seek(800_000) == :lost(Lost { position: 800_000, reason: :seek })
+  expect expect_followed(player.play(fast), fast, 120.0) <= frames(3.5)
+  expect player.predictor.seek(800_000) == :lost(Lost { position: 800_000, reason: :seek })
 
   var slow = song_of(clicks, 60.0, 60.0)
-  events = predictor.push(slow.samples)
+  events = player.play(slow)
   slow.delay(800_000)
   expect expect_followed(events, slow, 60.0) <= 864_000
 }
@@ -523,10 +506,10 @@ test "it makes no difference how the samples are cut into blocks" {
   var stereo = List<F32>()
   for sample in song.samples { stereo.extend([sample, sample / 2.0]) }
 
-  var whole = Predictor.new(Settings.new(rate, 2)), cut = copy whole, events = List<Event>()
+  var whole = Player.new(Settings.new(rate, 2)), cut = copy whole, events = List<Event>()
   for block in stereo.chunks(each(1, 159, 161, 4097)) { events.append(cut.push(block)) }
   expect events.size > 2 and events == whole.push(stereo)
-  expect cut.position() == song.samples.size
+  expect cut.predictor.position() == song.samples.size
 }
 
 test "an empty block changes nothing" {
@@ -555,7 +538,7 @@ test "a sustained silence stops the beats, and the next song is found afresh" {
 // A hop is 220 frames at this rate, so the silence time isn't a whole number of them.
 test "a silence stops the beats if it lasts 10 ms past the set time, and not if it's short of it" {
   (silent_frames, stops) = each((4409, false), (4410 + 220, true))
-  var predictor = Predictor.new(Settings { sample_rate: 22_050, channels: 2, silence_ms: 200 })
+  var player = Player.new(Settings { sample_rate: 22_050, channels: 2, silence_ms: 200 })
 
   // Clicks over a hum that's just audible, in one channel only.
   var samples = List<F32>()
@@ -565,7 +548,7 @@ test "a silence stops the beats if it lasts 10 ms past the set time, and not if 
 
   samples.grow_by(2 * silent_frames, 0.0)
   samples.grow_by(2 * 220, 0.001)
-  notices = notices_in(predictor.push(samples))
+  notices = notices_in(player.push(samples))
   if stops {
     expect notices is [:found(_), :lost(lost)] and lost.reason == :silence
   } else {
@@ -595,15 +578,15 @@ test "a stream that's silent from the start has no events" {
 }
 
 test "after a seek, the beats are those of a new predictor, counted from the new position" {
-  var predictor = Predictor.new(mono)
-  _ = predictor.push(song_of(rock, 100.0, 7.0).samples + [0.5, 0.5, 0.5])
+  var player = Player.new()
+  _ = player.push(song_of(rock, 100.0, 7.0).samples + [0.5, 0.5, 0.5])
   position = each(0, 12_345, 1 << 50)
-  expect predictor.seek(position) == :lost(Lost { position, reason: :seek })
-  expect predictor.position() == position
+  expect player.predictor.seek(position) == :lost(Lost { position, reason: :seek })
+  expect player.predictor.position() == position
 
   song = song_of(rock, 140.0, 7.0)
   fresh = beats_in(events_in(song)).map(beat => Beat { ..beat, position: beat.position + position })
-  expect fresh.size > 5 and beats_in(predictor.push(song.samples)) == fresh
+  expect fresh.size > 5 and beats_in(player.play(song)) == fresh
 }
 
 test "a seek without a pulse has no notice" {
@@ -612,11 +595,11 @@ test "a seek without a pulse has no notice" {
 }
 
 test "a seek in the middle of a frame begins a whole one" {
-  var predictor = Predictor.new(Settings.new(rate, 2))
-  _ = predictor.push([0.5])
-  _ = predictor.seek(100)
-  _ = predictor.push([0.5])
-  expect predictor.position() == 100
+  var player = Player.new(Settings.new(rate, 2))
+  _ = player.push([0.5])
+  _ = player.predictor.seek(100)
+  _ = player.push([0.5])
+  expect player.predictor.position() == 100
 }
 
 test "a position that's out of range is refused" {
@@ -751,8 +734,8 @@ test "beats are found under hiss and a held chord" {
 }
 
 test "a pulse that's in just one frequency band is followed" {
-  var predictor = Predictor.new(Settings.new(cd_rate, 1))
-  events = predictor.push(pulse_in_band(each(0..4), 10))
+  var player = Player.new(Settings.new(cd_rate, 1))
+  events = player.push(pulse_in_band(each(0..4), 10))
   expect notices_in(events) is [:found(found)] and found.bpm.is_near(120.0, 1.0)
   beats = beats_in(events).last_items(6)
   expect beats.size == 6
@@ -901,34 +884,28 @@ test "these streams with no hint keep their events" {
   expect fingerprint(events_in(song)) == wanted
 }
 
-fn hinted_events(song: Song, bpm: F64, settings: Settings = mono) -> List<Event> {
-  var predictor = Predictor.new(settings)
-  predictor.hint(bpm)
-  predictor.push(song.samples)
-}
-
 test "a hint replaces the last one, unless it isn't an allowed tempo" {
-  var predictor = Predictor.new(mono)
-  for bpm in [60.0, 200.0, 120.0] { predictor.hint(bpm) }
+  var player = Player.new()
+  for bpm in [60.0, 200.0, 120.0] { player.change(:hint(bpm)) }
   for bpm in [0.0, 59.9, 200.1, 0.0 / 0.0, F64.infinity()] {
-    expect predictor.hint(bpm) fails :out_of_range
+    expect player.change(:hint(bpm)) fails :out_of_range
   }
 
   song = song_of(clicks, 120.0, 30.0)
-  expect predictor.push(song.samples) == hinted_events(song, 120.0)
+  expect player.play(song) == events_in(song, hint: 120.0)
 }
 
 test "a hint that's withdrawn or cleared by a seek has no effect" {
-  var predictor = Predictor.new(mono)
-  predictor.hint(120.0)
-  if each(true, false) { predictor.withdraw_hint() } else { _ = predictor.seek(0) }
+  var player = Player.new()
+  player.change(:hint(120.0))
+  if each(true, false) { player.change(:withdraw_hint) } else { _ = player.predictor.seek(0) }
   song = song_of(clicks, 120.0, 6.0)
-  expect predictor.push(song.samples) == events_in(song)
+  expect player.play(song) == events_in(song)
 }
 
 test "hinted clicks are found at their fourth, at the tempo that's heard" {
   song = song_of(clicks, 120.0, 30.0)
-  events = hinted_events(song, each(120.0, 117.5, 116.4, 123.6))
+  events = events_in(song, hint: each(120.0, 117.5, 116.4, 123.6))
   expect expect_followed(events, song, 120.0) <= 12_800 and lands_on_beats(events, song, 2.0)
 }
 
@@ -938,9 +915,6 @@ type HintError = Int where -30 <= it <= 30
 fn hint_for(bpm: F64, error: HintError, settings: Settings = mono) -> F64 {
   (bpm * (1.0 + F64(error) / 1000.0)).clamp(F64(settings.slowest_bpm), F64(settings.fastest_bpm))
 }
-
-// The gaps of the slowest tempos would be sustained silences by default.
-const any_tempo = Settings { ..mono, slowest_bpm: 30, fastest_bpm: 300, silence_ms: 2100 }
 
 fn pulse_of(sound: Sound, bpm: Bpm) -> Song {
   var song = Song {}
@@ -970,31 +944,28 @@ test "a seek that lands just beside a hit doesn't delay or skew a hinted pulse" 
 test "hits that were heard before the hint count toward its fourth" {
   song = song_of(clicks, 120.0, 6.0)
   at = each(6000, 12_000, 14_000, 22_000)
-  var predictor = Predictor.new(mono)
-  expect predictor.push(song.samples[..at]).is_empty()
-  predictor.hint(120.0)
-  expect expect_followed(predictor.push(song.samples[at..]), song, 120.0) <= max(12_800, at + 80)
+  var player = Player.new()
+  expect player.push(song.samples[..at]).is_empty()
+  player.change(:hint(120.0))
+  expect expect_followed(player.push(song.samples[at..]), song, 120.0) <= max(12_800, at + 80)
 }
 
 test "a hinted pulse keeps its beats if the hint is withdrawn as soon as it's found" {
   song = song_of(clicks, 120.0, 10.0)
-  var predictor = Predictor.new(mono)
-  predictor.hint(120.0)
-  early = predictor.push(song.samples[..12_800])
-  predictor.withdraw_hint()
-  expect expect_followed(early + predictor.push(song.samples[12_800..]), song, 120.0) <= 12_800
+  events = events_in(song, hint: 120.0, changes: [(12_800, :withdraw_hint)])
+  expect expect_followed(events, song, 120.0) <= 12_800
 }
 
 test "a very fast pulse with a long lead isn't started from four hits" {
   song = pulse_of(:click, 293)
   settings = Settings { ..any_tempo, lead_ms: 2000 }
-  expect hinted_events(song, 293.0, settings).first() == events_in(song, settings).first()
+  expect events_in(song, settings, hint: 293.0).first() == events_in(song, settings).first()
 }
 
 test "clicks that don't bear a hint out are found at their own tempo" {
   (hint, bpm, latest) = each((100.0, 120.0, 36_000), (120.0, 60.0, 56_080))
   song = song_of(clicks, bpm, 30.0)
-  events = hinted_events(song, hint)
+  events = events_in(song, mono, hint)
   expect expect_followed(events, song, bpm) <= latest
   expect tempos_in(events).all(tempo => tempo.is_near(bpm, 1.0))
 }
@@ -1005,12 +976,12 @@ test "a minute of silence, a held note or hiss has no pulse with a hint" {
   note.hold(:sine, 440.0, 60.0)
   for edit sample in note.samples { sample /= 3.0 }
   hiss.hiss(60.0, 0.1)
-  for song in [silence, note, hiss] { expect hinted_events(song, 120.0).is_empty() }
+  for song in [silence, note, hiss] { expect events_in(song, hint: 120.0).is_empty() }
 }
 
 test "ticks that are faint enough to be silence have no pulse with a hint" {
   song = clicks_by_turns(2400, 0.0009, 0.0009, 6.0)
-  expect hinted_events(song, 200.0).is_empty()
+  expect events_in(song, hint: 200.0).is_empty()
 }
 
 test "whatever the hint, hiss and a held note have no pulse" (hint: Bpm, wave: Wave, pitch: Pitch) {
@@ -1019,14 +990,14 @@ test "whatever the hint, hiss and a held note have no pulse" (hint: Bpm, wave: W
   song.hiss(5.0, F64(pitch) / 1000.0)
   song.silence(2.2)
   song.hold(wave, F64(pitch), 5.0)
-  expect hinted_events(song, F64(hint), any_tempo).is_empty()
+  expect events_in(song, any_tempo, hint: F64(hint)).is_empty()
 }
 
 test "a rumble has no pulse, even if it happens to flutter at the hinted tempo" {
   (seed, hint) = each((35, 120.0), (48, 150.0), (628, 110.0), (1447, 140.0), (1912, 180.0))
   var song = Song { rng: random.new(u64(seed)) }
   song.rumble(5.0)
-  expect hinted_events(song, hint).is_empty()
+  expect events_in(song, mono, hint).is_empty()
 }
 
 // The limit is the one that holds with no hint. The next sound's start falls on a beat.
@@ -1034,24 +1005,24 @@ test "a hint doesn't keep a pulse going once the rhythm has stopped" {
   seconds = each(2.0, 4.0, 10.0)
   var song = song_of(clicks, 120.0, seconds)
   song.add_shapeless(each(Shapeless.all), 10.0)
-  expect notices_in(hinted_events(song, 120.0)) is [:found(_), :lost(lost)]
+  expect notices_in(events_in(song, hint: 120.0)) is [:found(_), :lost(lost)]
     and lost.position < frames(seconds + 3.5)
 }
 
 test "a hint lasts through a sustained silence, and not through a seek" {
-  var song = song_of(clicks, 120.0, 10.0), predictor = Predictor.new(mono)
+  var song = song_of(clicks, 120.0, 10.0), player = Player.new()
   song.silence(2.0)
   song.play(clicks, 120.0, 6.0)
-  predictor.hint(120.0)
-  notices = notices_in(predictor.push(song.samples))
+  player.change(:hint(120.0))
+  notices = notices_in(player.play(song))
   [:found(_), :lost(lost), :found(found)] = notices else panic("wrong notices")
   expect lost == Lost { position: 88_080, reason: :silence }
   expect found.bpm.is_near(120.0, 1.0) and found.position <= 108_800
 
-  _ = predictor.seek(800_000)
+  _ = player.predictor.seek(800_000)
   is_given_again = each(false, true)
-  if is_given_again { predictor.hint(120.0) }
-  some(:found(again)) = predictor.push(song.samples).first() else panic("not found")
+  if is_given_again { player.change(:hint(120.0)) }
+  some(:found(again)) = player.play(song).first() else panic("not found")
   expect if is_given_again { again.position <= 812_800 } else { again.position == 828_000 }
 }
 
@@ -1071,7 +1042,7 @@ fn clicks_by_turns(gap: Size, first: F32, second: F32, seconds: F64) -> Song {
 
 test "hinted clicks that begin with a soft offbeat are found by the sixth loud one, and on it" {
   song = clicks_by_turns(2000, each(0.1, 0.3), 0.5, 30.0)
-  expect expect_followed(hinted_events(song, 120.0), song, 120.0) <= 22_800
+  expect expect_followed(events_in(song, hint: 120.0), song, 120.0) <= 22_800
 }
 
 table Drums  | pattern: Str {
@@ -1104,7 +1075,7 @@ test "hinted drums are found on the beat, and nine times in ten by their sixth" 
 test "random notes have no pulse with a hint" {
   var song = Song {}
   song.add_shapeless(:random_notes, 20.0)
-  for bpm in 60..=200 by 7 { expect hinted_events(song, F64(bpm)).is_empty() }
+  for bpm in 60..=200 by 7 { expect events_in(song, hint: F64(bpm)).is_empty() }
 }
 
 test "a hinted pulse over a chord is found by its fourth hit, though the chord began louder" {
@@ -1113,14 +1084,14 @@ test "a hinted pulse over a chord is found by its fourth hit, though the chord b
   chord.chord(8.25, [110.0, 220.0, 330.0, 1320.0, 3300.0])
   level = each(F32(0.2), F32(0.35), F32(0.5))
   for at, edit sample in song.samples { sample += level * chord.samples[at] }
-  expect expect_followed(hinted_events(song, 120.0), song, 120.0) <= song.beats[3] + frames(0.1)
+  expect expect_followed(events_in(song, hint: 120.0), song, 120.0) <= song.beats[3] + frames(0.1)
 }
 
 test "a hinted pulse is found by its fourth hit after the faint hiss that a track opens with" {
   var song = Song { rng: random.new(u64(each(0..8))) }
   song.hiss(2.7, 0.002)
   song.play(metronome, 120.0, 6.0)
-  expect expect_followed(hinted_events(song, 120.0), song, 120.0) <= song.beats[3] + frames(0.1)
+  expect expect_followed(events_in(song, hint: 120.0), song, 120.0) <= song.beats[3] + frames(0.1)
 }
 
 test "a hint settles whether clicks are followed at half or double speed" {
@@ -1129,7 +1100,7 @@ test "a hint settles whether clicks are followed at half or double speed" {
   expect tempos_in(events_in(song)).all(bpm => bpm.is_near(unhinted, 1.0))
 
   if hint == 160.0 { song.beats = clicks_by_turns(3000, 0.5, 0.5, 40.0).beats }
-  events = hinted_events(song, hint)
+  events = events_in(song, mono, hint)
   _ = expect_followed(events, song, hint)
   expect tempos_in(events).all(bpm => bpm.is_near(hint, 1.0))
 }
@@ -1152,7 +1123,7 @@ fn expect_every_other(events: [Event], take song: Song, bpm: Bpm, may_move: Bool
 
 test "equal clicks at double the hint have a beat on every other one" {
   song = clicks_by_turns(3000, 0.5, 0.5, 40.0)
-  events = hinted_events(song, 80.0)
+  events = events_in(song, hint: 80.0)
   expect_every_other(events, song, 80)
   expect tempos_in(events).all(bpm => bpm.is_near(80.0, 1.0))
 }
@@ -1179,7 +1150,7 @@ test "a hint settles the speed of drums, for good" {
     (rock, 96.0, 2.0),
   )
 
-  events = hinted_events(song_of(pattern, bpm, 20.0), 1.02 * times * bpm)
+  events = events_in(song_of(pattern, bpm, 20.0), hint: 1.02 * times * bpm)
   expect notices_in(events) is [:found(_)]
   expect tempos_in(events).all(tempo => tempo.is_near(times * bpm, 0.01 * times * bpm))
 }
@@ -1215,21 +1186,14 @@ test "whatever the hint, an even pulse has no beats between its hits, and isn't 
 
 test "drums that don't bear a hint out have the events that they would without it" {
   song = song_of(each(Drums.all).pattern, 124.0, 10.0)
-  expect hinted_events(song, each(70.0, 82.7, 93.0, 110.0, 140.0, 165.3, 186.0)) == events_in(song)
-}
-
-// Plays the song with no hint up to a frame, and returns all its events.
-fn events_hinted_from(start: Size, song: Song, bpm: F64, settings: Settings = mono) -> List<Event> {
-  var predictor = Predictor.new(settings)
-  before = predictor.push(song.samples[..start])
-  predictor.hint(bpm)
-  before + predictor.push(song.samples[start..])
+  expect events_in(song, hint: each(70.0, 82.7, 93.0, 110.0, 140.0, 165.3, 186.0))
+    == events_in(song)
 }
 
 test "a tempo that's hinted during a song waits for the takeover time, and lands on the loud clicks" {
   (first, second) = each((F32(0.5), F32(0.3)), (F32(0.3), F32(0.5)))
   song = clicks_by_turns(3000, first, second, 40.0)
-  events = events_hinted_from(160_000, song, 80.0)
+  events = events_in(song, changes: [(160_000, :hint(80.0))])
   expect notices_in(events) is [:found(found)] and found.bpm.is_near(160.0, 1.0)
   expect 184_000 + frames(0.1) <= first_beat_at(80.0, events)
   expect tempos_in(beats_after(events, 207_999)).all(bpm => bpm.is_near(80.0, 1.0))
@@ -1238,22 +1202,18 @@ test "a tempo that's hinted during a song waits for the takeover time, and lands
 
 test "giving the same hint again changes nothing" {
   song = clicks_by_turns(3000, 0.5, 0.3, 40.0)
-  var predictor = Predictor.new(mono), events = predictor.push(song.samples[..160_000])
+  var player = Player.new(), events = player.push(song.samples[..160_000])
   for block in song.samples[160_000..].chunks(512) {
-    predictor.hint(80.0)
-    events.append(predictor.push(block))
+    player.change(:hint(80.0))
+    events.append(player.push(block))
   }
 
-  expect events == events_hinted_from(160_000, song, 80.0)
+  expect events == events_in(song, changes: [(160_000, :hint(80.0))])
 }
 
 test "a hint that's withdrawn while its tempo waits leaves the old one" {
   song = clicks_by_turns(3000, 0.5, 0.3, 40.0)
-  var predictor = Predictor.new(mono), events = predictor.push(song.samples[..160_000])
-  predictor.hint(80.0)
-  events.append(predictor.push(song.samples[160_000..168_000]))
-  predictor.withdraw_hint()
-  events.append(predictor.push(song.samples[168_000..]))
+  events = events_in(song, changes: [(160_000, :hint(80.0)), (168_000, :withdraw_hint)])
   expect notices_in(events) is [:found(_)] and tempos_in(events).all(bpm => bpm.is_near(160.0, 1.0))
 }
 
@@ -1263,16 +1223,16 @@ test "a hint doesn't make a half-time passage last longer" {
   song.add_shapeless(:hiss, each(0.0, 4.0))
   song.play(clicks, bpm / 2.0, 30.0)
   settings = Settings { ..mono, takeover_ms: each(0, 3000) }
-  expect first_beat_at(bpm / 2.0, events_hinted_from(frames(6.0), song, bpm, settings))
+  expect first_beat_at(bpm / 2.0, events_in(song, settings, changes: [(frames(6.0), :hint(bpm))]))
     <= first_beat_at(bpm / 2.0, events_in(song, settings))
 }
 
 test "a hint doesn't start a half-time passage when the sounds between slow beats stop" {
   var song = song_of(rock, 72.0, 10.0)
   change = song.samples.size
-  expect first_beat_at(144.0, events_hinted_from(frames(5.0), song, 144.0)) < change
+  expect first_beat_at(144.0, events_in(song, changes: [(frames(5.0), :hint(144.0))])) < change
   song.play(metronome, 72.0, 16.0)
-  events = events_hinted_from(change + frames(each(0.0, 2.0, 4.0)), song, 144.0)
+  events = events_in(song, changes: [(change + frames(each(0.0, 2.0, 4.0)), :hint(144.0))])
   expect notices_in(events) is [:found(_)] and tempos_in(events).all(bpm => bpm.is_near(72.0, 1.0))
 }
 
@@ -1282,7 +1242,7 @@ test "a hinted count-in doesn't make a half-time passage of the slow pulse after
   for beat in 0..each(3, 4) { song.play_beat(clicks, beat, 2.0 * bpm) }
   change = song.beats.size
   song.play(clicks, bpm, 16.0)
-  beats = standing_beats(hinted_events(song, 2.0 * bpm))
+  beats = standing_beats(events_in(song, hint: 2.0 * bpm))
   expect_none_between(beats, song.beats[change + 2..])
   expect beats.last() is some(beat) and beat.bpm.is_near(bpm, 1.0)
 }
@@ -1291,14 +1251,14 @@ test "hinted clicks that drop to half time keep their beat" {
   var song = song_of(clicks, 120.0, each(3.0, 4.0, 10.0))
   song.play("c.c.", 120.0, 16.0)
   song.play(clicks, 120.0, 4.0)
-  expect expect_followed(hinted_events(song, 120.0), song, 120.0) <= 12_800
+  expect expect_followed(events_in(song, hint: 120.0), song, 120.0) <= 12_800
 }
 
 test "a hint that's left from the last song doesn't hold up the next one's tempo" {
   (pattern, bpm) = each((rock, 140.0), (rock, 104.0), ("k.hs.hk.hs.h", 80.0))
   var song = song_of(rock, 160.0, 10.0)
   song.play(pattern, bpm, 16.0)
-  expect first_beat_at(bpm, hinted_events(song, 160.0))
+  expect first_beat_at(bpm, events_in(song, hint: 160.0))
     <= first_beat_at(bpm, events_in(song)) + frames(1.0)
 }
 
@@ -1306,7 +1266,7 @@ test "a hint that's only borne out for part of each bar doesn't leave a new song
   var song = song_of(rock, 120.0, 8.0)
   song.play("s.s.s.ss", 75.0, 24.0)
   settings = Settings { ..mono, fastest_bpm: 160 }
-  events = events_hinted_from(frames(8.0), song, 150.0, settings)
+  events = events_in(song, settings, changes: [(frames(8.0), :hint(150.0))])
   expect notices_in(events) is [:found(_), :lost(_), :found(found)]
     and found.position <= frames(8.0 + 12.0)
 }
@@ -1321,18 +1281,17 @@ test "however hints come and go, beats stay on the clicks, and their tempo waits
 ) {
   set_time_limit(120s)
   song = clicks_by_turns(3000, 0.5, 0.5, 50.0)
-  var predictor = Predictor.new(mono), events = predictor.push(song.samples[..frames(4.0)])
+  var player = Player.new(), events = player.push(song.samples[..frames(4.0)])
   for step in steps {
     if step.ratio is some(ratio) {
-      predictor.hint(
-        hint_for(if step.is_slower { 160.0 / ratio.times } else { 80.0 * ratio.times }, 0)
-      )
+      bpm = if step.is_slower { 160.0 / ratio.times } else { 80.0 * ratio.times }
+      player.change(:hint(hint_for(bpm, 0)))
     } else {
-      predictor.withdraw_hint()
+      player.change(:withdraw_hint)
     }
 
-    start = predictor.position()
-    events.append(predictor.push(song.samples[start..start + frames(0.05) * step.length]))
+    start = player.predictor.position()
+    events.append(player.push(song.samples[start..start + frames(0.05) * step.length]))
   }
 
   beats = beats_in(events)
@@ -1366,115 +1325,76 @@ test "these hinted streams keep their events, with a short or a long warning" {
   song.silence(2.5)
   song.play(rock, bpm, 8.0)
   settings = Settings { ..any_tempo, lead_ms, takeover_ms }
-  expect fingerprint(hinted_events(song, bpm, settings)) == wanted
-}
-
-// Plays the song, and gives each of these leads at its frame. Expects every beat to have the
-// warning that was last asked for, and up to 41 ms more.
-fn Predictor.play_with_leads(edit self, song: Song, changes: [(Int, Int)]) -> List<Event> {
-  var events = List<Event>(), at = 0, lead_ms = @config.lead_ms
-  for (end, next_lead_ms) in changes {
-    events.append(@push_with_warning(song.samples[at..end], lead_ms))
-    @set_lead_ms(next_lead_ms)
-    (at, lead_ms) = (end, next_lead_ms)
-  }
-
-  events + @push_with_warning(song.samples[at..], lead_ms)
-}
-
-fn Predictor.push_with_warning(edit self, samples: [F32], lead_ms: Int) -> List<Event> {
-  var events = List<Event>(), at = 0
-  while at < samples.size {
-    heard = @listen(samples[at..])
-    at += heard.used
-    event = heard.event else continue
-    events.push(event)
-    if event is :beat(beat) {
-      expect 0 <= beat.position - @position() - lead_ms * rate / 1000 <= frames(0.041)
-    }
-  }
-
-  events
-}
-
-fn events_with_leads(
-  song: Song,
-  changes: [(Int, Int)],
-  settings: Settings = mono,
-  hint: F64? = none,
-) -> List<Event> {
-  var predictor = Predictor.new(settings)
-  if hint is some(bpm) { predictor.hint(bpm) }
-  predictor.play_with_leads(song, changes)
+  expect fingerprint(events_in(song, settings, hint: bpm)) == wanted
 }
 
 test "a longer or shorter warning takes effect at once, and the pulse carries on" {
   (lead_ms, later_ms) = each((100, 300), (300, 0))
   song = song_of(clicks, 120.0, 30.0)
-  events = events_with_leads(song, [(80_400, later_ms)], Settings { ..mono, lead_ms })
+  events = events_in(song, Settings { ..mono, lead_ms }, changes: [(80_400, :lead(later_ms))])
   expect expect_followed(events, song, 120.0) == 28_000 and lands_on_beats(events, song, 4.0)
 }
 
 test "a warning that's changed before the pulse is found is as good as a setting" {
   song = song_of(clicks, 120.0, 30.0)
-  expect events_with_leads(song, [(each(0, 8000), 2000)])
+  expect events_in(song, changes: [(each(0, 8000), :lead(2000))])
     == events_in(song, Settings { ..mono, lead_ms: 2000 })
 }
 
 test "giving the warning that's in use changes nothing" {
   song = song_of(clicks, 120.0, 30.0)
-  changes = List.filled_by(song.samples.size / 512, block => (512 * (block + 1), 100))
-  expect events_with_leads(song, changes) == events_in(song)
+  changes = List.filled_by(song.samples.size / 512, block => (512 * (block + 1), Change.lead(100)))
+  expect events_in(song, changes: changes) == events_in(song)
 }
 
 test "a warning that's out of range is refused, and changes nothing" {
   song = song_of(clicks, 120.0, 30.0)
-  var predictor = Predictor.new(mono), events = predictor.push(song.samples[..80_400])
-  predictor.set_lead_ms(300)
-  for lead_ms in [-1, 2001] { expect predictor.set_lead_ms(lead_ms) fails :lead }
-  events.append(predictor.push(song.samples[80_400..]))
-  expect events == events_with_leads(song, [(80_400, 300)])
+  var player = Player.new(), events = player.push(song.samples[..80_400])
+  player.change(:lead(300))
+  for lead_ms in [-1, 2001] { expect player.change(:lead(lead_ms)) fails :lead }
+  events.append(player.push(song.samples[80_400..]))
+  expect events == events_in(song, changes: [(80_400, :lead(300))])
 }
 
 test "a new warning lasts through a sustained silence and a seek" {
-  var song = song_of(clicks, 120.0, 10.0), predictor = Predictor.new(mono)
+  var song = song_of(clicks, 120.0, 10.0), player = Player.new()
   song.silence(2.0)
   song.play(clicks, 120.0, 10.0)
-  events = predictor.play_with_leads(song, [(40_400, 300)])
+  events = player.play(song, [(40_400, :lead(300))])
   [:found(_), :lost(lost), :found(found)] = notices_in(events) else panic("wrong notices")
   expect lost == Lost { position: 88_080, reason: :silence } and found.position == 124_000
   expect lands_on_beats(events, song, 16.0)
-  expect predictor.seek(800_000) == :lost(Lost { position: 800_000, reason: :seek })
+  expect player.predictor.seek(800_000) == :lost(Lost { position: 800_000, reason: :seek })
 
   var next = song_of(clicks, 120.0, 10.0)
-  later = predictor.push_with_warning(next.samples, 300)
+  later = player.play(next)
   next.delay(800_000)
   expect expect_followed(later, next, 120.0) == 828_000
 }
 
 test "a change of warning keeps the hint, and the hits toward its quick start" {
   song = song_of(clicks, 120.0, 30.0)
-  events = events_with_leads(song, [(6000, 300)], hint: 120.0)
+  events = events_in(song, hint: 120.0, changes: [(6000, :lead(300))])
   expect expect_followed(events, song, 120.0) <= 12_800 and lands_on_beats(events, song, 2.0)
 }
 
 test "a change of warning neither shortens nor restarts a rival's wait" {
   song = clicks_by_turns(3000, 0.5, 0.3, 40.0)
-  var predictor = Predictor.new(mono), events = predictor.push(song.samples[..160_000])
-  predictor.hint(80.0)
-  events.append(predictor.push(song.samples[160_000..171_400]))
-  predictor.set_lead_ms(200)
-  events.append(predictor.push(song.samples[171_400..184_000]))
+  var player = Player.new(), events = player.push(song.samples[..160_000])
+  player.change(:hint(80.0))
+  events.append(player.push(song.samples[160_000..171_400]))
+  player.change(:lead(200))
+  events.append(player.push(song.samples[171_400..184_000]))
   expect tempos_in(events).all(bpm => bpm.is_near(160.0, 1.0))
 
-  events.append(predictor.push(song.samples[184_000..]))
+  events.append(player.push(song.samples[184_000..]))
   expect notices_in(events) is [:found(_)] and lands_on_beats(events, song, 24.0)
   expect tempos_in(beats_after(events, 192_000 - frames(0.016))).all(bpm => bpm.is_near(80.0, 1.0))
 }
 
 test "a longer warning skips just the beats that are too near, and a shorter one repeats none" {
   var song = song_of(clicks, 120.0, 30.0)
-  events = events_with_leads(song, [(80_400, 2000), (160_400, 0)])
+  events = events_in(song, changes: [(80_400, :lead(2000)), (160_400, :lead(0))])
   song.beats.retain(click => not (80_400 < click < 96_400))
   expect expect_followed(events, song, 120.0) == 28_000
 }
@@ -1482,8 +1402,9 @@ test "a longer warning skips just the beats that are too near, and a shorter one
 test "a quick start goes by the warning that's in use, and not the first one" {
   (lead_ms, later_ms) = each((0, 2000), (2000, 0))
   song = pulse_of(:click, 293)
-  expect events_with_leads(song, [(2000, later_ms)], Settings { ..any_tempo, lead_ms }, 293.0)
-    == hinted_events(song, 293.0, Settings { ..any_tempo, lead_ms: later_ms })
+  expect events_in(song, Settings { ..any_tempo, lead_ms }, hint: 293.0, changes: [
+    (2000, :lead(later_ms)),
+  ]) == events_in(song, Settings { ..any_tempo, lead_ms: later_ms }, hint: 293.0)
 }
 
 // Returns 6 s of clicks at 120 BPM, and then 30 at half that, whose twentieth is at frame 200,000.
@@ -1496,14 +1417,14 @@ fn long_passage() -> Song {
 test "beats past a passage's twentieth hit are taken back, though the warning is now shorter" {
   song = long_passage()
   settings = Settings { ..mono, lead_ms: 2000, takeover_ms: 0 }
-  events = events_with_leads(song, [(each(189_000, 194_000, 200_000), 0)], settings)
+  events = events_in(song, settings, changes: [(each(189_000, 194_000, 200_000), :lead(0))])
   expect_none_between(standing_beats(events), song.beats[12 + 19..])
 }
 
 test "a takeover takes no beats back for a long warning that's passed, or that hasn't been used" {
   (lead_ms, at, later_ms) = each((2000, 160_000, 0), (0, 200_000, 2000))
   settings = Settings { ..mono, lead_ms, takeover_ms: 0 }
-  events = events_with_leads(long_passage(), [(at, later_ms)], settings)
+  events = events_in(long_passage(), settings, changes: [(at, :lead(later_ms))])
   expect notices_in(events) is [:found(_)]
   expect beats_in(events).last() is some(beat) and beat.bpm.is_near(60.0, 1.0)
 }
@@ -1517,9 +1438,10 @@ test "however the warning changes near a passage's end, no beat stands between t
 ) {
   set_time_limit(120s)
   song = long_passage()
-  changes = steps.map(((percent, later_ms)) => (180_000 + 300 * percent, Int(later_ms))).sorted()
+  changes =
+    steps.sorted().map(((percent, later_ms)) => (180_000 + 300 * percent, Change.lead(later_ms)))
   settings = Settings { ..mono, lead_ms, takeover_ms: if is_prompt { 0 } else { 500 } }
-  beats = standing_beats(events_with_leads(song, changes, settings))
+  beats = standing_beats(events_in(song, settings, changes: changes))
   expect_none_between(beats, song.beats[12 + 19..])
   expect beats.last() is some(beat) and beat.bpm.is_near(60.0, 1.0)
 }
@@ -1528,18 +1450,18 @@ test "however the warning changes near a passage's end, no beat stands between t
 // the longest. Expects the notices that it has with no change, and to lose no more than 1 s of the
 // beats that it could still announce.
 fn expect_quick_start_bears_long_lead(sound: Sound, bpm: Bpm, percent: Percent) {
-  var song = pulse_of(sound, bpm), predictor = Predictor.new(Settings { ..any_tempo, lead_ms: 0 })
+  var song = pulse_of(sound, bpm), player = Player.new(Settings { ..any_tempo, lead_ms: 0 })
   var at = song.beats[1] * percent / 100, events = List<Event>()
-  _ = predictor.seek(at)
-  predictor.hint(F64(bpm))
+  _ = player.predictor.seek(at)
+  player.change(:hint(F64(bpm)))
   while events.is_empty() {
-    events = predictor.push(song.samples[at..at + 80])
+    events = player.push(song.samples[at..at + 80])
     at += 80
   }
 
-  var unchanged = copy predictor
-  predictor.set_lead_ms(2000)
-  later = predictor.push_with_warning(song.samples[at..], 2000)
+  var unchanged = copy player
+  player.change(:lead(2000))
+  later = player.push(song.samples[at..])
   expect notices_in(later) == notices_in(unchanged.push(song.samples[at..]))
   expect_none_between(beats_in(later), song.beats)
   expect beats_in(later).first() is some(beat)
@@ -1571,7 +1493,7 @@ test "a long warning just after a quick start holds back no beats at an ordinary
   bpm = each(120.0, 200.0)
   song = song_of(clicks, bpm, 10.0)
   at = song.beats[3] + frames(0.1)
-  events = events_with_leads(song, [(at, 2000)], hint: bpm)
+  events = events_in(song, hint: bpm, changes: [(at, :lead(2000))])
   expect notices_in(events) is [:found(found)] and found.position <= at
   expect lands_on_beats(events, song, F64(at) / F64(rate) + 2.0, put_off: 0.02)
 }
@@ -1588,11 +1510,11 @@ test "however the warning changes, a pulse is found as ever, and no hit has two 
   set_time_limit(120s)
   song = pulse_of(sound, bpm)
   changes = steps
-    .map(((percent, lead_ms)) => (song.samples.size * percent / 100, Int(lead_ms)))
+    .map(((percent, lead_ms)) => (song.samples.size * percent / 100, Change.lead(lead_ms)))
     .sorted_by(change => change.0)
   hint = if is_hinted { F64(bpm) } else { none }
-  events = events_with_leads(song, changes, mono, hint)
-  expect notices_in(events) == notices_in(events_with_leads(song, [], mono, hint))
+  events = events_in(song, mono, hint, changes)
+  expect notices_in(events) == notices_in(events_in(song, mono, hint))
 
   beats = beats_in(events)
   expect_none_between(beats, song.beats)
@@ -1617,7 +1539,7 @@ test "beats that start on soft offbeats move to the loud clicks" {
   song.beats = spaced(64_000, 4000, 480_000)
   song.add_clicks(spaced(2000, 4000, 480_000), 0.3)
   song.add_clicks(copy song.beats)
-  events = if each(false, true) { hinted_events(song, 120.0) } else { events_in(song) }
+  events = events_in(song, hint: if each(false, true) { 120.0 } else { none })
   expect notices_in(events) is [:found(_)] and lands_on_beats(events, song, 19.5)
 }
 
@@ -1638,9 +1560,9 @@ test "beats that start on offbeat notes move to the kicks" {
     if at >= 20 * cd_rate { sample += kick[at % kick.size] }
   }
 
-  var predictor = Predictor.new(Settings.new(cd_rate, 1))
+  var player = Player.new(Settings.new(cd_rate, 1))
   tolerance = cd_rate * 15 / 1000
-  beats = standing_beats(predictor.push(samples))
+  beats = standing_beats(player.push(samples))
     .filter(beat => 32 * cd_rate - tolerance <= beat.position < samples.size - tolerance)
   kicks = spaced(32 * cd_rate, cd_rate / 2, samples.size)
   expect beats.size == kicks.size
@@ -1704,12 +1626,7 @@ test "wherever the beats began, they're on the louder hits from the twenty-fourt
   loud = List.filled_by(32, _ => song.play_pair(sound, bpm, soft, 1.0))
   song.beats = loud[23..]
   settings = Settings { ..with_offbeats_at(bpm), lead_ms }
-  events = if is_hinted {
-    hinted_events(song, F64(bpm), settings)
-  } else {
-    events_in(song, settings)
-  }
-
+  events = events_in(song, settings, hint: if is_hinted { F64(bpm) } else { none })
   expect lands_on_beats(events, song, 0.0, put_off: 0.02)
 }
 
@@ -1802,12 +1719,7 @@ test "a slow pulse only gets a faster tempo if two of its hits have come one suc
   set_time_limit(120s)
   song = pulse_with_slip(sound, bpm, slip, at, recurs)
   settings = Settings { ..mono, silence_ms: 4000 }
-  events = if is_hinted {
-    hinted_events(song, F64(2 * bpm), settings)
-  } else {
-    events_in(song, settings)
-  }
-
+  events = events_in(song, settings, hint: if is_hinted { F64(2 * bpm) } else { none })
   for tempo in tempos_in(events).filter(tempo => tempo > 1.8 * F64(bpm)) {
     beat = frames(60.0 / tempo)
     expect song.beats.any(hit => song.beats.any(next => (next - hit - beat).abs() <= frames(0.05)))
@@ -1864,7 +1776,8 @@ test "whatever the warning, no beat stands between even hits from the seventh on
 
   // The warning may change just before the seventh hit, when beats have been announced past it.
   settings = Settings { ..any_tempo, lead_ms, takeover_ms, silence_ms: 4100 }
-  events = events_with_leads(song, [(song.beats[change + 5], later_ms else lead_ms)], settings)
+  events =
+    events_in(song, settings, changes: [(song.beats[change + 5], :lead(later_ms else lead_ms))])
   expect events.first() is some(:found(_))
   expect_none_between(standing_beats(events), song.beats[change + 6..])
 }
@@ -1910,7 +1823,7 @@ test "however a rhythm ends, no pulse is found more than two of its beats later"
   song.samples.grow_to(end + frames(7.0), 0.0)
   settings = Settings { ..any_tempo, silence_ms: 8000 }
   events = if hint_delay is some(percent) {
-    events_hinted_from(end + frames(0.03) * percent, song, F64(bpm), settings)
+    events_in(song, settings, changes: [(end + frames(0.03) * percent, :hint(F64(bpm)))])
   } else {
     events_in(song, settings)
   }
