@@ -1,9 +1,18 @@
 import math { tau }
 import random
 import ./core/announcer { Beat, Lost }
-import ./core/music { Song, Wave, cd_rate, clicks, frames, metronome, pulse_in_band, rate, rock }
+import ./core/music {
+  Shapeless, Song, Wave, cd_rate, clicks, frames, metronome, pulse_in_band, rate, rock,
+}
 import ./core/settings { Bpm, LeadMs }
-import ./tests/helpers/player { Change, Player, any_tempo, events_in, mono }
+import ./tests/helpers/player {
+  Arrival, Change, HintError, Player, ShortTakeover, LeadChanges, any_tempo, arrive_by, events_in,
+  hint_for, mono,
+}
+import ./tests/helpers/songs {
+  Drums, ModerateBpm, Percent, Pitch, Ratio, SlowBpm, Sound, clicks_at, clicks_by_turns, pulse_of,
+  song_of, spaced,
+}
 
 fn beats_in(events: [Event]) -> List<Beat> {
   events.filter_map(event => if event is :beat(beat) { beat } else { none })
@@ -21,12 +30,6 @@ fn standing_beats(events: [Event]) -> List<Beat> {
 }
 
 fn notices_in(events: [Event]) -> List<Event> { events.filter(event => event is not :beat(_)) }
-
-fn song_of(pattern: Str, bpm: F64, seconds: F64) -> Song {
-  var song = Song {}
-  song.play(pattern, bpm, seconds)
-  song
-}
 
 // Whether the song's beats from this time on were each announced to within 15 ms, and no others.
 fn lands_on_beats(events: [Event], song: Song, from_seconds: F64, put_off: F64 = 0.0) -> Bool {
@@ -73,54 +76,10 @@ test "slow clicks are found at their own tempo by the ninth" {
   expect expect_followed(events, song, bpm) <= song.beats[8]
 }
 
-table Sound      | pattern: Str {
-  click          | clicks
-  kick_and_snare | "ksks"
-  snare          | metronome
-  piano          | "nnnn"
-}
-
-type Percent = Int where 0 <= it < 100
-
-// How a pulse comes to be heard. A rest and a seek are measured in percent of a beat, and a seek
-// may land in the sound of a hit.
-type Opening = start | rest(Percent) | seek(Percent) | silence
-
-// Returns the events from the opening on, and the song as the stream has it.
-fn open_with(
-  opening: Opening,
-  take song: Song,
-  settings: Settings,
-  hint: F64? = none,
-) -> (List<Event>, Song) {
-  var player = Player.new(settings), start = 0
-  beat = song.beats[1]
-  match opening {
-    :start => {}
-    :rest(percent) => song.delay(beat * percent / 100)
-    :seek(percent) => {
-      _ = player.play(song_of(rock, 120.0, 4.0))
-      start = beat * percent / 100
-      _ = player.predictor.seek(start)
-    }
-    :silence => {
-      var earlier = song_of(rock, 120.0, 4.0)
-      earlier.silence(F64(settings.silence_ms) / 1000.0)
-      _ = player.play(earlier)
-      start = player.predictor.position()
-      song.delay(start)
-    }
-  }
-
-  if hint is some(bpm) { player.change(:hint(bpm)) }
-  song.beats.retain(position => position >= start)
-  (player.push(song.samples[start..]), song)
-}
-
-fn expect_even_pulse_followed(sound: Sound, bpm: Bpm, opening: Opening, settings: Settings) {
+fn expect_even_pulse_followed(sound: Sound, bpm: Bpm, arrival: Arrival, settings: Settings) {
   var played = Song {}
   for beat in 0..max(16, bpm / 5) { played.play_beat(sound.pattern, beat, F64(bpm)) }
-  (events, song) = open_with(opening, played, settings)
+  (events, song) = arrive_by(arrival, played, settings)
 
   // Past 195 BPM, half speed may take the lead from the first guess, and then needs its own second.
   seconds = if bpm > 195 { 4.6 } else { 3.51 }
@@ -157,7 +116,7 @@ test "any even pulse at an allowed tempo has a beat on each hit, and none betwee
   slowest_bpm: Bpm,
   fastest_bpm: Bpm,
   takeover_ms: u16,
-  opening: Opening,
+  arrival: Arrival,
 ) {
   set_time_limit(120s)
 
@@ -170,7 +129,7 @@ test "any even pulse at an allowed tempo has a beat on each hit, and none betwee
     silence_ms: 2100,
   }
 
-  expect_even_pulse_followed(sound, bpm, opening, settings)
+  expect_even_pulse_followed(sound, bpm, arrival, settings)
 }
 
 // Returns beats of a note that's held for this share of each, and then cut off.
@@ -191,8 +150,6 @@ test "slow, low beeps have no beats between them" {
   expect expect_followed(events_in(song), song, 60.0) <= song.beats[8]
 }
 
-type Pitch = Int where 30 <= it <= 1000
-type SlowBpm = Int where 60 <= it <= 90
 type HeldPercent = Int where 5 <= it <= 85
 
 test "slow notes have a beat on each and none between, whatever their wave, pitch and length" (
@@ -251,7 +208,7 @@ type AskedLead = Int where 0 <= it <= 6000
 
 test "no warning that's accepted puts beats between the hits of a pulse that speeds up" (
   lead_ms: AskedLead,
-  first_bpm: OldBpm,
+  first_bpm: ModerateBpm,
 ) {
   set_time_limit(120s)
   var player = Player.new(Settings { ..mono, lead_ms }) catch :lead { return }
@@ -356,7 +313,6 @@ test "slow clicks after fast ones lose the beat at the twentieth, and then take 
 }
 
 type HalfBpm = Int where 60 <= it <= 100
-type ShortTakeover = Int where 0 <= it <= 10_000
 
 // Expects a pulse at half the tempo of the song before it to end up with its own beats. It may
 // speed up by a fraction of a BPM with each hit, but only to the twentieth, since a rival has to
@@ -422,8 +378,7 @@ test "half-time music keeps its beat for good if something is played between its
 // Returns 20 s of clicks at 120 BPM, and then a soft note that's held for this long.
 fn clicks_and_break(seconds: F64) -> Song {
   var song = song_of(clicks, 120.0, 20.0)
-  song.hold(:sine, 440.0, seconds)
-  for edit sample in song.samples[frames(20.0)..] { sample /= 3.0 }
+  song.hold_soft_note(seconds)
   song
 }
 
@@ -559,7 +514,7 @@ test "a silence stops the beats if it lasts 10 ms past the set time, and not if 
 test "a quiet pulse after a loud song and a sustained silence is found by its ninth hit" {
   var quiet = song_of(clicks, 60.0, 20.0)
   for edit sample in quiet.samples { sample /= 20.0 }
-  (events, song) = open_with(:silence, quiet, mono)
+  (events, song) = arrive_by(:silence, quiet, mono)
   expect expect_followed(events, song, 60.0) <= song.beats[8]
 }
 
@@ -660,19 +615,6 @@ test "the old tempo's beats stop between even hits while their tempo waits to ta
   expect_beats_on_hits(beats_after(events, song.beats[change + 8]), song, 150)
 }
 
-// Tempos in a simple ratio share many of their beats, so they're the hardest to tell apart.
-table Ratio    | times: F64 {
-  same         | 1.0
-  double       | 2.0
-  triple       | 3.0
-  three_halves | 1.5
-  two_thirds   | 2.0 / 3.0
-  four_thirds  | 4.0 / 3.0
-  unrelated    | 1.13
-}
-
-type OldBpm = Int where 60 <= it <= 130
-
 fn expect_no_beats_between(old_bpm: Bpm, bpm: F64, rest: Percent, takeover_ms: Int) {
   var song = song_of(metronome, F64(old_bpm), 7.0)
   gap = frames(60.0 / bpm)
@@ -692,7 +634,7 @@ fn expect_no_beats_between(old_bpm: Bpm, bpm: F64, rest: Percent, takeover_ms: I
 }
 
 test "whatever came before, an even pulse has no beats between its hits from the ninth on" (
-  old_bpm: OldBpm,
+  old_bpm: ModerateBpm,
   ratio: Ratio,
   rest: Percent,
   takeover_ms: u16,
@@ -741,17 +683,6 @@ test "a pulse that's in just one frequency band is followed" {
   expect beats.size == 6
   for at, beat in beats {
     expect (beat.position - (15 + at) * cd_rate / 2).abs() <= cd_rate * 15 / 1000
-  }
-}
-
-type Shapeless = hiss | chord | random_notes
-
-fn Song.add_shapeless(edit self, sound: Shapeless, seconds: F64) {
-  end = @samples.size + frames(seconds)
-  match sound {
-    :hiss => @hiss(seconds, 0.3)
-    :chord => @chord(seconds, [130.8, 164.8, 196.0])
-    :random_notes => while @samples.size < end { @hit('n', 0.05 + 0.6 * @rng.float()) }
   }
 }
 
@@ -909,35 +840,22 @@ test "hinted clicks are found at their fourth, at the tempo that's heard" {
   expect expect_followed(events, song, 120.0) <= 12_800 and lands_on_beats(events, song, 2.0)
 }
 
-// How far off a hint is, in tenths of a percent.
-type HintError = Int where -30 <= it <= 30
-
-fn hint_for(bpm: F64, error: HintError, settings: Settings = mono) -> F64 {
-  (bpm * (1.0 + F64(error) / 1000.0)).clamp(F64(settings.slowest_bpm), F64(settings.fastest_bpm))
-}
-
-fn pulse_of(sound: Sound, bpm: Bpm) -> Song {
-  var song = Song {}
-  for beat in 0..max(16, bpm / 6) { song.play_beat(sound.pattern, beat, F64(bpm)) }
-  song
-}
-
 test "any even pulse at the hinted tempo is found by 100 ms after its fourth hit" (
   sound: Sound,
   bpm: Bpm,
   error: HintError,
-  opening: Opening,
+  arrival: Arrival,
 ) {
   set_time_limit(120s)
   hint = hint_for(F64(bpm), error, any_tempo)
-  (events, song) = open_with(opening, pulse_of(sound, bpm), any_tempo, hint)
+  (events, song) = arrive_by(arrival, pulse_of(sound, bpm), any_tempo, hint)
   expect notices_in(events) is [:found(found)] and found.position <= song.beats[3] + frames(0.1)
   expect_beats_on_hits(events, without_dropped_beat(song, events, any_tempo), bpm)
 }
 
 test "a seek that lands just beside a hit doesn't delay or skew a hinted pulse" {
-  opening = Opening.seek(each(0, 2, 4, 6, 8, 12, 84, 88, 92, 96))
-  (events, song) = open_with(opening, pulse_of(:piano, 120), mono, 120.0)
+  arrival = Arrival.seek(each(0, 2, 4, 6, 8, 12, 84, 88, 92, 96))
+  (events, song) = arrive_by(arrival, pulse_of(:piano, 120), mono, 120.0)
   expect expect_followed(events, song, 120.0) <= song.beats[3] + frames(0.1)
 }
 
@@ -973,8 +891,7 @@ test "clicks that don't bear a hint out are found at their own tempo" {
 test "a minute of silence, a held note or hiss has no pulse with a hint" {
   var silence = Song {}, note = Song {}, hiss = Song {}
   silence.silence(60.0)
-  note.hold(:sine, 440.0, 60.0)
-  for edit sample in note.samples { sample /= 3.0 }
+  note.hold_soft_note(60.0)
   hiss.hiss(60.0, 0.1)
   for song in [silence, note, hiss] { expect events_in(song, hint: 120.0).is_empty() }
 }
@@ -1026,30 +943,9 @@ test "a hint lasts through a sustained silence, and not through a seek" {
   expect if is_given_again { again.position <= 812_800 } else { again.position == 828_000 }
 }
 
-// Returns clicks that are this many frames apart, at these two levels by turns. The louder are its
-// beats.
-fn clicks_by_turns(gap: Size, first: F32, second: F32, seconds: F64) -> Song {
-  var song = Song {}
-  song.silence(seconds)
-  for click in 0..song.samples.size.ceil_div(gap) {
-    level = if click % 2 == 0 { first } else { second }
-    song.samples[click * gap] = level
-    if level == max(first, second) { song.beats.push(click * gap) }
-  }
-
-  song
-}
-
 test "hinted clicks that begin with a soft offbeat are found by the sixth loud one, and on it" {
   song = clicks_by_turns(2000, each(0.1, 0.3), 0.5, 30.0)
   expect expect_followed(events_in(song, hint: 120.0), song, 120.0) <= 22_800
-}
-
-table Drums  | pattern: Str {
-  eighths    | rock
-  sixteenths | "khhhshhhkhhhshhh"
-  shuffle    | "k.hs.hk.hs.h"
-  house      | "khkhkhkh"
 }
 
 // A seek can make the light sounds before the next beat seem loud, which costs a beat or two.
@@ -1061,7 +957,7 @@ test "hinted drums are found on the beat, and nine times in ten by their sixth" 
     played = song_of(drums.pattern, F64(bpm), 7.0)
     for percent in 0..100 by 13 {
       hint = hint_for(F64(bpm), if percent % 2 == 0 { 30 } else { -30 })
-      (events, song) = open_with(:seek(percent), played, mono, hint)
+      (events, song) = arrive_by(:seek(percent), played, mono, hint)
       [:found(found)] = notices_in(events) else panic("wrong notices")
       expect_beats_on_hits(events, song, bpm)
       tries += 1
@@ -1134,11 +1030,11 @@ test "any even pulse at double the hint has a beat on every other hit" (
   sound: Sound,
   bpm: HalvedBpm,
   error: HintError,
-  opening: Opening,
+  arrival: Arrival,
 ) {
   set_time_limit(120s)
   hint = hint_for(F64(bpm), error, any_tempo)
-  (events, song) = open_with(opening, pulse_of(sound, 2 * bpm), any_tempo, hint)
+  (events, song) = arrive_by(arrival, pulse_of(sound, 2 * bpm), any_tempo, hint)
   expect_every_other(events, song, bpm, may_move: sound == :kick_and_snare)
 }
 
@@ -1157,7 +1053,7 @@ test "a hint settles the speed of drums, for good" {
 
 test "slow, busy drums begin at the hinted speed, wherever a seek lands" {
   (pattern, bpm) = each(("khhkshkhhhkhshhh", 80.0), ("k.h.s.hkh.k.s.h.", 72.0), (rock, 61.0))
-  (events, _) = open_with(:seek(each(0..20) * 5), song_of(pattern, bpm, 8.0), mono, bpm)
+  (events, _) = arrive_by(:seek(each(0..20) * 5), song_of(pattern, bpm, 8.0), mono, bpm)
   expect notices_in(events) is [:found(found)] and found.bpm.is_near(bpm, 1.0)
 }
 
@@ -1167,18 +1063,18 @@ test "whatever the hint, an even pulse has no beats between its hits, and isn't 
   ratio: Ratio,
   is_slower: Bool,
   error: HintError,
-  opening: Opening,
+  arrival: Arrival,
 ) {
   set_time_limit(120s)
   times = if is_slower { 1.0 / ratio.times } else { ratio.times }
   hint = hint_for(times * F64(bpm), error, any_tempo)
   played = pulse_of(sound, bpm)
-  (events, song) = open_with(opening, played, any_tempo, hint)
+  (events, song) = arrive_by(arrival, played, any_tempo, hint)
   expect_none_between(beats_in(events), song.beats)
 
   // A hint of about half the pulse's tempo is borne out.
   if hint.is_near(F64(bpm) / 2.0, 0.05 * F64(bpm)) { return }
-  some(:found(unhinted)) = open_with(opening, played, any_tempo).0.first() else panic("not found")
+  some(:found(unhinted)) = arrive_by(arrival, played, any_tempo).0.first() else panic("not found")
   expect notices_in(events) is [:found(found)]
     and found.bpm.is_near(F64(bpm), 0.04 * F64(bpm))
     and found.position <= unhinted.position + frames(1.0)
@@ -1429,8 +1325,6 @@ test "a takeover takes no beats back for a long warning that's passed, or that h
   expect beats_in(events).last() is some(beat) and beat.bpm.is_near(60.0, 1.0)
 }
 
-type LeadChanges = List<(Percent, LeadMs)> where it.size <= 4
-
 test "however the warning changes near a passage's end, no beat stands between the hits after it" (
   lead_ms: LeadMs,
   steps: LeadChanges,
@@ -1523,22 +1417,9 @@ test "however the warning changes, a pulse is found as ever, and no hit has two 
   }
 }
 
-fn silent_song(frame_count: Size) -> Song { Song { samples: List.filled(frame_count, F32(0.0)) } }
-
-// Returns every so many frames, from the start up to the end.
-fn spaced(start: Size, gap: Size, end: Size) -> List<Int> {
-  List.filled_by((end - start).ceil_div(gap), at => start + at * gap)
-}
-
-fn Song.add_clicks(edit self, positions: [Int], level: F32 = 0.5) {
-  for position in positions { @samples[position] = level }
-}
-
 test "beats that start on soft offbeats move to the loud clicks" {
-  var song = silent_song(480_000)
-  song.beats = spaced(64_000, 4000, 480_000)
+  var song = clicks_at(spaced(64_000, 4000, 480_000), 480_000)
   song.add_clicks(spaced(2000, 4000, 480_000), 0.3)
-  song.add_clicks(copy song.beats)
   events = events_in(song, hint: if each(false, true) { 120.0 } else { none })
   expect notices_in(events) is [:found(_)] and lands_on_beats(events, song, 19.5)
 }
@@ -1570,9 +1451,7 @@ test "beats that start on offbeat notes move to the kicks" {
 }
 
 test "one bar of loud offbeats, or equal ones for good, move nothing" {
-  var song = silent_song(480_000)
-  song.beats = spaced(0, 4000, 480_000)
-  song.add_clicks(copy song.beats)
+  var song = clicks_at(spaced(0, 4000, 480_000), 480_000)
   if each(true, false) {
     song.add_clicks(spaced(2000, 4000, 480_000), 0.3)
     song.add_clicks(spaced(162_000, 4000, 174_001), 0.8)
@@ -1649,30 +1528,25 @@ test "no bar of offbeats is loud enough to move the beats, among softer or equal
   expect_none_between(beats, song.beats)
 }
 
-// Adds a soft held note to the whole song, so that a rest isn't a sustained silence.
-fn Song.add_hum(edit self) {
-  for at, edit sample in @samples {
-    sample += F32(0.01 * (tau * 440.0 * F64(at) / F64(rate)).sin())
-  }
-}
-
 test "slow clicks with a rest or a late one near the start are found at their own tempo" {
   has_rests = each(true, false)
-  var song = silent_song(if has_rests { 960_000 } else { 320_000 })
-  song.beats = spaced(0, 8000, song.samples.size)
-  if has_rests {
-    song.add_clicks(song.beats.filter(click => click % 64_000 != 32_000))
-    song.add_hum()
+  end = if has_rests { 960_000 } else { 320_000 }
+  beats = spaced(0, 8000, end)
+  played = if has_rests {
+    beats.filter(click => click % 64_000 != 32_000)
   } else {
-    song.add_clicks(song.beats.map(click => if click == 32_000 { 32_320 } else { click }))
+    beats.map(click => if click == 32_000 { 32_320 } else { click })
   }
 
+  var song = Song { ..clicks_at(played, end), beats }
+
+  // Over a hum, a rest isn't a sustained silence.
+  if has_rests { song.add_hum(0.01) }
   expect expect_followed(events_in(song), song, 60.0) <= 112_000
 }
 
 test "a slow count-in isn't found at double speed in the silence after it" {
-  var song = silent_song(80_000)
-  song.add_clicks([0, 6400, 12_800, 19_200])
+  song = clicks_at([0, 6400, 12_800, 19_200], 80_000)
   expect tempos_in(events_in(song)).all(bpm => bpm.is_near(75.0, 1.0))
 }
 
@@ -1731,9 +1605,8 @@ test "a slow pulse only gets a faster tempo if two of its hits have come one suc
 
 // Returns clicks whose gap changes at frame 120,000. Its beats are the clicks from there on.
 fn clicks_that_change(old_gap: Size, gap: Size) -> Song {
-  var song = silent_song(320_001)
-  song.beats = spaced(120_000, gap, 320_001)
-  song.add_clicks(spaced(0, old_gap, 120_000) + song.beats)
+  var song = clicks_at(spaced(120_000, gap, 320_001), 320_001)
+  song.add_clicks(spaced(0, old_gap, 120_000))
   song
 }
 
@@ -1783,17 +1656,14 @@ test "whatever the warning, no beat stands between even hits from the seventh on
 }
 
 test "a pulse isn't found again in the held note after fast clicks" {
-  var song = silent_song(160_000)
-  song.add_clicks(spaced(0, 2400, 160_000))
-  song.hold(:sine, 440.0, 15.0)
-  for edit sample in song.samples[160_000..] { sample /= 3.0 }
+  var song = clicks_at(spaced(0, 2400, 160_000), 160_000)
+  song.hold_soft_note(15.0)
   events = events_in(song, Settings { ..mono, lead_ms: each(100, 200) })
   expect notices_in(events) is [:found(_), :lost(lost)] and lost.position <= 184_000
 }
 
 test "five clicks aren't found in the silence after them" {
-  var song = silent_song(80_001)
-  song.add_clicks(spaced(0, 4000, 16_001))
+  song = clicks_at(spaced(0, 4000, 16_001), 80_001)
   expect events_in(song).is_empty()
 }
 

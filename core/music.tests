@@ -72,6 +72,37 @@ pub fn Song.hold(edit self, wave: Wave, pitch_hz: F64, seconds: F64) {
   }
 }
 
+// Adds a 440 Hz sine at this level to the song, from a frame to its end.
+pub fn Song.add_hum(edit self, level: F64, start: Size = 0) {
+  for at, edit sample in @samples[start..] {
+    sample += F32(level * (tau * 440.0 * F64(at) / F64(rate)).sin())
+  }
+}
+
+// Holds a note that's much softer than a click, but far from silent.
+pub fn Song.hold_soft_note(edit self, seconds: F64) {
+  start = @samples.size
+  @silence(seconds)
+  @add_hum(0.1, start)
+}
+
+// Puts a click, which is one sample, at each of these frames.
+pub fn Song.add_clicks(edit self, positions: [Int], level: F32 = 0.5) {
+  for position in positions { @samples[position] = level }
+}
+
+// Sounds that have no rhythm.
+pub type Shapeless = hiss | chord | random_notes
+
+pub fn Song.add_shapeless(edit self, sound: Shapeless, seconds: F64) {
+  end = @samples.size + frames(seconds)
+  match sound {
+    :hiss => @hiss(seconds, 0.3)
+    :chord => @chord(seconds, [130.8, 164.8, 196.0])
+    :random_notes => while @samples.size < end { @hit('n', 0.05 + 0.6 * @rng.float()) }
+  }
+}
+
 // Plays as many whole beats of the pattern as fit in the time.
 pub fn Song.play(edit self, pattern: Str, bpm: F64, seconds: F64) {
   for beat in 0..frames(seconds) / frames(60.0 / bpm) { @play_beat(pattern, beat, bpm) }
@@ -86,6 +117,7 @@ pub fn Song.play_beat(edit self, pattern: Str, beat: Size, bpm: F64) {
 }
 
 pub fn Song.hit(edit self, letter: u8, seconds: F64) {
+  start = @samples.size
   pitch_hz = 200.0 + 400.0 * @rng.float()
   for at in 0..frames(seconds) {
     t = F64(at) / F64(rate)
@@ -94,12 +126,13 @@ pub fn Song.hit(edit self, letter: u8, seconds: F64) {
       's' => (0.4 * @noise() + 0.3 * (tau * 190.0 * t).sin()) * (-30.0 * t).exp()
       'h' => 0.1 * @noise() * (tau * 3400.0 * t).sin() * (-60.0 * t).exp()
       'n' => 0.3 * (tau * pitch_hz * t).sin() * (-8.0 * t).exp()
-      'c' if at == 0 => 0.5
       else => 0.0
     }
 
     @samples.push(F32(sample))
   }
+
+  if letter == 'c' { @add_clicks([start]) }
 }
 
 fn Song.noise(edit self) -> F64 { 2.0 * @rng.float() - 1.0 }

@@ -2,13 +2,26 @@
 
 import /beats { Predictor }
 import /core/announcer { Event }
-import /core/music { Song, rate }
-import /core/settings { Settings }
+import /core/music { Song, rate, rock }
+import /core/settings { LeadMs, Settings }
+import ./songs { Percent, song_of }
 
 pub const mono = Settings.new(rate, 1)
 
 // The gaps of the slowest tempos would be sustained silences by default.
 pub const any_tempo = Settings { ..mono, slowest_bpm: 30, fastest_bpm: 300, silence_ms: 2100 }
+
+pub type ShortTakeover = Int where 0 <= it <= 10_000
+
+// New warnings, each with how far into some stretch of a song it's asked for.
+pub type LeadChanges = List<(Percent, LeadMs)> where it.size <= 4
+
+// How far off a hint is, in tenths of a percent.
+pub type HintError = Int where -30 <= it <= 30
+
+pub fn hint_for(bpm: F64, error: HintError, settings: Settings = mono) -> F64 {
+  (bpm * (1.0 + F64(error) / 1000.0)).clamp(F64(settings.slowest_bpm), F64(settings.fastest_bpm))
+}
 
 // What a player can do between two pushes, with no event.
 pub type Change = hint(F64) | withdraw_hint | lead(Int)
@@ -78,4 +91,39 @@ pub fn events_in(
   var player = Player.new(settings)
   if hint is some(bpm) { player.change(:hint(bpm)) }
   player.play(song, changes)
+}
+
+// How a song comes to be heard. A rest and a seek are measured in percent of a beat, and a seek
+// may land in the sound of a hit.
+pub type Arrival = start | rest(Percent) | seek(Percent) | silence
+
+// Returns the events from the song's arrival on, and the song as the stream has it.
+pub fn arrive_by(
+  arrival: Arrival,
+  take song: Song,
+  settings: Settings,
+  hint: F64? = none,
+) -> (List<Event>, Song) {
+  var player = Player.new(settings), start = 0
+  beat = song.beats[1]
+  match arrival {
+    :start => {}
+    :rest(percent) => song.delay(beat * percent / 100)
+    :seek(percent) => {
+      _ = player.play(song_of(rock, 120.0, 4.0))
+      start = beat * percent / 100
+      _ = player.predictor.seek(start)
+    }
+    :silence => {
+      var earlier = song_of(rock, 120.0, 4.0)
+      earlier.silence(F64(settings.silence_ms) / 1000.0)
+      _ = player.play(earlier)
+      start = player.predictor.position()
+      song.delay(start)
+    }
+  }
+
+  if hint is some(bpm) { player.change(:hint(bpm)) }
+  song.beats.retain(position => position >= start)
+  (player.push(song.samples[start..]), song)
 }
