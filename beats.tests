@@ -5,6 +5,10 @@ import ./core/music {
   Shapeless, Song, Wave, cd_rate, clicks, frames, metronome, pulse_in_band, rate, rock,
 }
 import ./core/settings { Bpm, LeadMs }
+import ./tests/helpers/events {
+  beats_after, beats_in, expect_beats_on_hits, expect_followed, expect_none_between, first_beat_at,
+  lands_on_beats, notices_in, standing_beats, tempos_in, without_dropped_beat,
+}
 import ./tests/helpers/player {
   Arrival, Change, HintError, Player, ShortTakeover, LeadChanges, any_tempo, arrive_by, events_in,
   hint_for, mono,
@@ -12,35 +16,6 @@ import ./tests/helpers/player {
 import ./tests/helpers/songs {
   Drums, ModerateBpm, Percent, Pitch, Ratio, SlowBpm, Sound, clicks_at, clicks_by_turns, pulse_of,
   song_of, spaced,
-}
-
-fn beats_in(events: [Event]) -> List<Beat> {
-  events.filter_map(event => if event is :beat(beat) { beat } else { none })
-}
-
-// Returns the beats that no "lost" made void.
-fn standing_beats(events: [Event]) -> List<Beat> {
-  var beats = List<Beat>()
-  for event in events {
-    if event is :beat(beat) { beats.push(beat) }
-    if event is :lost(lost) { beats.retain(beat => beat.position <= lost.position) }
-  }
-
-  beats
-}
-
-fn notices_in(events: [Event]) -> List<Event> { events.filter(event => event is not :beat(_)) }
-
-// Whether the song's beats from this time on were each announced to within 15 ms, and no others.
-fn lands_on_beats(events: [Event], song: Song, from_seconds: F64, put_off: F64 = 0.0) -> Bool {
-  tolerance = frames(0.015 + put_off)
-  wanted = song.beats.filter(position => position >= frames(from_seconds))
-  announced = beats_in(events)
-    .map(beat => beat.position)
-    .filter(position => wanted[0] - tolerance <= position < song.samples.size - tolerance)
-
-  announced.size == wanted.size
-    and every at in 0..wanted.size { (announced[at] - wanted[at]).abs() <= tolerance }
 }
 
 test "beats land on a steady rhythm" {
@@ -57,16 +32,6 @@ test "beats are neither early nor late on average, wherever in a hop the hits fa
   gap = song.beats[1]
   errors = beats_in(events_in(song)).map(beat => (beat.position + gap / 2) % gap - gap / 2)
   expect errors.size > 30 and (errors.sum() / errors.size).abs() <= frames(0.002)
-}
-
-// Expects one "found" at this tempo and no "lost", and then a beat on each of the song's and
-// nowhere else. Returns where the pulse was found.
-fn expect_followed(events: [Event], song: Song, bpm: F64) -> Int {
-  [:found(found)] = notices_in(events) else panic("wrong notices")
-  expect found.bpm.is_near(bpm, 1.0)
-  first = beats_in(events).first() else panic("no beats")
-  expect lands_on_beats(events, song, F64(first.position) / F64(rate) - 0.015)
-  found.position
 }
 
 test "slow clicks are found at their own tempo by the ninth" {
@@ -86,28 +51,6 @@ fn expect_even_pulse_followed(sound: Sound, bpm: Bpm, arrival: Arrival, settings
   [:found(found)] = notices_in(events) else panic("wrong notices")
   expect found.position <= if bpm >= 90 { song.beats[0] + frames(seconds) } else { song.beats[8] }
   expect_beats_on_hits(events, without_dropped_beat(song, events, settings), bpm)
-}
-
-// Near the fastest tempo, beats can't catch up after one was put off, so NOTES.md has one dropped.
-fn without_dropped_beat(take song: Song, events: [Event], settings: Settings) -> Song {
-  gap = song.beats[1] - song.beats[0]
-  if gap > frames(60.0 / F64(settings.fastest_bpm) + 0.005) { return song }
-
-  beats = beats_in(events)
-  dropped = song.beats.find_where(hit => {
-    hit > beats[0].position and beats.all(beat => (beat.position - hit).abs() > gap / 2)
-  })
-
-  if dropped is some(at) { _ = song.beats.remove(at) }
-  song
-}
-
-// Expects a beat on each hit from the first beat on, and no others. By NOTES.md, a tempo within 4%
-// is the same one, and a beat that's due just after the "found" may be put off by 20 ms.
-fn expect_beats_on_hits(events: [Event], song: Song, bpm: Bpm) {
-  beats = beats_in(events)
-  expect beats.size > 3 and beats.all(beat => beat.bpm.is_near(F64(bpm), 0.04 * F64(bpm)))
-  expect lands_on_beats(events, song, F64(beats[0].position) / F64(rate) - 0.035, put_off: 0.02)
 }
 
 test "any even pulse at an allowed tempo has a beat on each hit, and none between" (
@@ -194,14 +137,6 @@ test "a warning of 2 s has beats only on the hits, and a longer one is refused" 
   song = song_of(clicks, 120.0, 60.0)
   _ = expect_followed(events_in(song, Settings { ..mono, lead_ms: 2000 }), song, 120.0)
   expect Predictor.new(Settings { ..mono, lead_ms: each(2001, 5000) }) fails :lead
-}
-
-// Expects no beat between two of these hits. One within a quarter of a gap of either isn't.
-fn expect_none_between(beats: [Beat], hits: [Int]) {
-  for at in 1..hits.size {
-    quarter = (hits[at] - hits[at - 1]) / 4
-    expect beats.filter(beat => hits[at - 1] + quarter < beat.position < hits[at] - quarter) == []
-  }
 }
 
 type AskedLead = Int where 0 <= it <= 6000
@@ -433,14 +368,6 @@ test "a song that's faster than is allowed is followed at half speed" {
   expect beats.size > 8 and beats.all(beat => beat.bpm.is_near(75.0, 1.0))
 }
 
-fn tempos_in(events: [Event]) -> List<F64> {
-  events.filter_map(event => match event {
-    :found(found) => found.bpm
-    :beat(beat) => beat.bpm
-    :lost(_) => none
-  })
-}
-
 // A beat at 130 BPM isn't a whole number of ticks.
 test "a song that's just outside the allowed tempos is reported at the limit, and not past it" {
   (slowest_bpm, fastest_bpm, bpm) = each((100, 130, 130.5), (130, 130, 130.0), (130, 160, 129.5))
@@ -601,11 +528,6 @@ test "however a song opens, a takeover time past 1 s doesn't change where its pu
     == events_in(song, Settings { ..mono, takeover_ms: 1000 }).first()
 }
 
-fn first_beat_at(bpm: F64, events: [Event]) -> Int {
-  beat = beats_in(events).first_where(beat => beat.bpm.is_near(bpm, 2.0)) else panic("no such beat")
-  beat.position
-}
-
 test "the old tempo's beats stop between even hits while their tempo waits to take over" {
   var song = song_of(rock, 100.0, 8.0)
   change = song.beats.size
@@ -645,10 +567,6 @@ test "whatever came before, an even pulse has no beats between its hits from the
 
 test "beats stop if even hits move away from them" {
   expect_no_beats_between(60, each(180.0, 240.0), 50, 3000)
-}
-
-fn beats_after(events: [Event], position: Int) -> List<Event> {
-  events.filter(event => event is :beat(beat) and beat.position > position)
 }
 
 test "double-time and half-time passages don't flip the tempo" {
