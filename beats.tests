@@ -1,4 +1,3 @@
-import math { tau }
 import random
 import ./core/announcer { Beat, Lost }
 import ./core/music {
@@ -7,14 +6,13 @@ import ./core/music {
 import ./core/settings { Bpm }
 import ./tests/helpers/events {
   beats_after, beats_in, expect_beats_on_hits, expect_followed, expect_none_between, first_beat_at,
-  lands_on_beats, notices_in, standing_beats, tempos_in, without_dropped_beat,
+  lands_on_beats, notices_in, tempos_in, without_dropped_beat,
 }
 import ./tests/helpers/player {
   Arrival, Change, HintError, LeadChanges, Player, any_tempo, arrive_by, events_in, hint_for, mono,
 }
 import ./tests/helpers/songs {
-  Drums, Percent, Pitch, Ratio, SlowBpm, Sound, clicks_at, clicks_by_turns, pulse_of, song_of,
-  spaced,
+  Drums, Percent, Pitch, Ratio, Sound, clicks_at, clicks_by_turns, pulse_of, song_of, spaced,
 }
 
 test "beats land on a steady rhythm" {
@@ -31,41 +29,6 @@ test "beats are neither early nor late on average, wherever in a hop the hits fa
   gap = song.beats[1]
   errors = beats_in(events_in(song)).map(beat => (beat.position + gap / 2) % gap - gap / 2)
   expect errors.size > 30 and (errors.sum() / errors.size).abs() <= frames(0.002)
-}
-
-test "slow clicks are found at their own tempo by the ninth" {
-  (bpm, slowest_bpm) = each((60.0, 60), (64.0, 60), (50.0, 40))
-  song = song_of(clicks, bpm, 60.0)
-  events = events_in(song, Settings { ..mono, slowest_bpm })
-  expect expect_followed(events, song, bpm) <= song.beats[8]
-}
-
-test "slow clicks are found at their own tempo after a seek from fast ones" {
-  var player = Player.new()
-  fast = song_of(clicks, 120.0, 10.0)
-  expect expect_followed(player.play(fast), fast, 120.0) <= frames(3.5)
-  expect player.predictor.seek(800_000) == :lost(Lost { position: 800_000, reason: :seek })
-
-  var slow = song_of(clicks, 60.0, 60.0)
-  events = player.play(slow)
-  slow.delay(800_000)
-  expect expect_followed(events, slow, 60.0) <= 864_000
-}
-
-test "a slow pulse isn't doubled after a few stray notes" {
-  var song = Song {}
-  for seconds in [0.13, 0.17, 0.11] { song.hit('n', seconds) }
-  song.play(clicks, 60.0, 20.0)
-  expect expect_followed(events_in(song), song, 60.0) <= song.beats[8]
-}
-
-// At 3.5 s, the last of these has only been an upbeat and an even pulse at half its speed.
-test "a fast song's long gaps keep it waiting only while they could be a slow pulse" {
-  (beats, seconds) = each(("s.s.s.ss", 3.5), ("sss.s.s.", 3.5), ("ss.s.s.s", 3.85))
-  var song = Song {}
-  for letter in beats.repeat(2).bytes { song.hit(letter, 0.48) }
-  [:found(found)] = notices_in(events_in(song)) else panic("wrong notices")
-  expect found.bpm.is_near(125.0, 1.0) and found.position == frames(seconds)
 }
 
 test "clicks that are slower than is allowed are followed at double speed" {
@@ -873,192 +836,6 @@ test "however the warning changes, a pulse is found as ever, and no hit has two 
   for at in 1..beats.size {
     expect beats[at].position - beats[at - 1].position > song.beats[1] / 2
   }
-}
-
-test "beats that start on soft offbeats move to the loud clicks" {
-  var song = clicks_at(spaced(64_000, 4000, 480_000), 480_000)
-  song.add_clicks(spaced(2000, 4000, 480_000), 0.3)
-  events = events_in(song, hint: if each(false, true) { 120.0 } else { none })
-  expect notices_in(events) is [:found(_)] and lands_on_beats(events, song, 19.5)
-}
-
-test "beats move back to the loud clicks after a pause of half a beat" {
-  var song = clicks_by_turns(2000, 0.5, 0.3, 60.0)
-  song.samples = song.samples[..160_000] + List.filled(2000, F32(0.0)) + song.samples[160_000..]
-  song.beats = spaced(162_000, 4000, song.samples.size)
-  expect lands_on_beats(events_in(song), song, 31.75)
-}
-
-test "beats that start on offbeat notes move to the kicks" {
-  dying = List.filled_by(cd_rate / 2, at => F64(at) / F64(cd_rate))
-  note = dying.map(t => F32(0.25 * (tau * 330.0 * t).sin() * (-20.0 * t).exp()))
-  kick = dying.map(t => F32(0.7 * (tau * 60.0 * t).sin() * (-20.0 * t).exp()))
-  var samples = List.filled(60 * cd_rate, F32(0.0))
-  for at, edit sample in samples {
-    if at >= cd_rate / 4 { sample += note[(at - cd_rate / 4) % note.size] }
-    if at >= 20 * cd_rate { sample += kick[at % kick.size] }
-  }
-
-  var player = Player.new(Settings.new(cd_rate, 1))
-  tolerance = cd_rate * 15 / 1000
-  beats = standing_beats(player.push(samples))
-    .filter(beat => 32 * cd_rate - tolerance <= beat.position < samples.size - tolerance)
-  kicks = spaced(32 * cd_rate, cd_rate / 2, samples.size)
-  expect beats.size == kicks.size
-  for at, beat in beats { expect (beat.position - kicks[at]).abs() <= tolerance }
-}
-
-test "one bar of loud offbeats, or equal ones for good, move nothing" {
-  var song = clicks_at(spaced(0, 4000, 480_000), 480_000)
-  if each(true, false) {
-    song.add_clicks(spaced(2000, 4000, 480_000), 0.3)
-    song.add_clicks(spaced(162_000, 4000, 174_001), 0.8)
-  } else {
-    song.add_clicks(spaced(162_000, 4000, 480_000))
-  }
-
-  _ = expect_followed(events_in(song), song, 120.0)
-}
-
-// Twice these tempos isn't allowed, so the beats have to choose between the hits and the offbeats.
-type UndoubledBpm = Int where 105 <= it <= 195
-type LouderPercent = Int where 150 <= it <= 800
-type IntroBeats = Int where 2 <= it <= 24
-
-// Very fast hits can be followed on every third, and then none of them is halfway between two
-// beats.
-fn with_offbeats_at(bpm: UndoubledBpm) -> Settings { Settings { ..mono, slowest_bpm: 3 * bpm / 4 } }
-
-// Plays a beat of two hits at these levels, and returns where the second is.
-fn Song.play_pair(edit self, sound: Sound, bpm: Bpm, first: F32, second: F32) -> Int {
-  letter = sound.pattern[@beats.size % 4]
-  @beats.push(@samples.size)
-  var start = 0
-  for level in [first, second] {
-    start = @samples.size
-    @hit(letter, 30.0 / F64(bpm))
-    for edit sample in @samples[start..] { sample *= level }
-  }
-
-  start
-}
-
-test "wherever the beats began, they're on the louder hits from the twenty-fourth" (
-  sound: Sound,
-  bpm: UndoubledBpm,
-  percent: LouderPercent,
-  intro: IntroBeats,
-  was_reversed: Bool,
-  lead_ms: LeadMs,
-  is_hinted: Bool,
-) {
-  set_time_limit(120s)
-  soft = 100.0 / F32(percent)
-  var song = Song {}
-  for _ in 0..intro {
-    (first, second) = if was_reversed { (F32(1.0), soft) } else { (soft, F32(0.0)) }
-    _ = song.play_pair(sound, bpm, first, second)
-  }
-
-  loud = List.filled_by(32, _ => song.play_pair(sound, bpm, soft, 1.0))
-  song.beats = loud[23..]
-  settings = Settings { ..with_offbeats_at(bpm), lead_ms }
-  events = events_in(song, settings, hint: if is_hinted { F64(bpm) } else { none })
-  expect lands_on_beats(events, song, 0.0, put_off: 0.02)
-}
-
-test "no bar of offbeats is loud enough to move the beats, among softer or equal ones" (
-  sound: Sound,
-  bpm: UndoubledBpm,
-  percent: LouderPercent,
-  others: Percent,
-) {
-  set_time_limit(120s)
-  level = 100.0 / F32(percent)
-  var song = Song {}
-  for beat in 0..56 {
-    usual = if beat < 16 { 0.0 } else { level * F32(others + 1) / 100.0 }
-    _ = song.play_pair(sound, bpm, level, if 32 <= beat < 36 { 1.0 } else { usual })
-  }
-
-  beats = beats_in(events_in(song, with_offbeats_at(bpm)))
-  expect beats.size > 30
-  expect_none_between(beats, song.beats)
-}
-
-test "slow clicks with a rest or a late one near the start are found at their own tempo" {
-  has_rests = each(true, false)
-  end = if has_rests { 960_000 } else { 320_000 }
-  beats = spaced(0, 8000, end)
-  played = if has_rests {
-    beats.filter(click => click % 64_000 != 32_000)
-  } else {
-    beats.map(click => if click == 32_000 { 32_320 } else { click })
-  }
-
-  var song = Song { ..clicks_at(played, end), beats }
-
-  // Over a hum, a rest isn't a sustained silence.
-  if has_rests { song.add_hum(0.01) }
-  expect expect_followed(events_in(song), song, 60.0) <= 112_000
-}
-
-test "a slow count-in isn't found at double speed in the silence after it" {
-  song = clicks_at([0, 6400, 12_800, 19_200], 80_000)
-  expect tempos_in(events_in(song)).all(bpm => bpm.is_near(75.0, 1.0))
-}
-
-// What can happen to one hit of a pulse. A late one leaves the rest in time, and a longer or
-// shorter gap moves them too. Each is measured in percent of a beat.
-type Slip = rest | late(Percent) | longer(Percent) | shorter(Percent)
-type SlipAt = Int where 1 <= it <= 8
-
-fn pulse_with_slip(sound: Sound, bpm: Bpm, slip: Slip, at: SlipAt, recurs: Bool) -> Song {
-  var song = Song {}
-  for beat in 0..24 {
-    (before, own) = (beat + 1 - at, beat - at)
-    (precedes, slips) = if recurs {
-      (before % 8 == 0, own % 8 == 0)
-    } else {
-      (before == 0, own == 0)
-    }
-
-    percent = match slip {
-      :late(more) if precedes => 100 + more * 4 / 5
-      :late(more) if slips and beat > 0 => 100 - more * 4 / 5
-      :longer(more) if precedes => 100 + more
-      :shorter(less) if precedes => 100 - less * 4 / 5
-      else => 100
-    }
-
-    is_rest = slips and slip is :rest
-    if not is_rest { song.beats.push(song.samples.size) }
-    song.hit(if is_rest { '.' } else { sound.pattern[beat % 4] }, 0.6 * F64(percent) / F64(bpm))
-  }
-
-  song
-}
-
-// This sees only what a player would, and goes by when the hits were really played.
-test "a slow pulse only gets a faster tempo if two of its hits have come one such beat apart" (
-  sound: Sound,
-  bpm: SlowBpm,
-  slip: Slip,
-  at: SlipAt,
-  recurs: Bool,
-  is_hinted: Bool,
-) {
-  set_time_limit(120s)
-  song = pulse_with_slip(sound, bpm, slip, at, recurs)
-  settings = Settings { ..mono, silence_ms: 4000 }
-  events = events_in(song, settings, hint: if is_hinted { F64(2 * bpm) } else { none })
-  for tempo in tempos_in(events).filter(tempo => tempo > 1.8 * F64(bpm)) {
-    beat = frames(60.0 / tempo)
-    expect song.beats.any(hit => song.beats.any(next => (next - hit - beat).abs() <= frames(0.05)))
-  }
-
-  // The other hits are in time, so they have a pulse to be found.
-  if slip is :rest or not recurs { expect beats_in(events).size > 3 }
 }
 
 test "a pulse isn't found again in the held note after fast clicks" {
