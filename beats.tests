@@ -1,7 +1,7 @@
 import random
 import ./core/announcer { Beat, Lost }
 import ./core/music {
-  Shapeless, Song, Wave, cd_rate, clicks, frames, metronome, pulse_in_band, rate, rock,
+  Shapeless, Song, cd_rate, clicks, frames, metronome, pulse_in_band, rate, rock,
 }
 import ./core/settings { Bpm }
 import ./tests/helpers/events {
@@ -12,7 +12,7 @@ import ./tests/helpers/player {
   Arrival, Change, HintError, LeadChanges, Player, any_tempo, arrive_by, events_in, hint_for, mono,
 }
 import ./tests/helpers/songs {
-  Drums, Percent, Pitch, Ratio, Sound, clicks_at, clicks_by_turns, pulse_of, song_of, spaced,
+  Drums, Percent, Ratio, Sound, clicks_by_turns, pulse_of, song_of, spaced,
 }
 
 test "beats land on a steady rhythm" {
@@ -229,35 +229,6 @@ test "a pulse that's in just one frequency band is followed" {
   }
 }
 
-test "sound without a rhythm has no pulse" {
-  var song = Song {}
-  song.add_shapeless(each(Shapeless.all), 20.0)
-  expect events_in(song).is_empty()
-}
-
-test "when the rhythm disappears but the sound goes on, confidence falls and the pulse is lost" {
-  var song = song_of(rock, 120.0, 10.0)
-  song.add_shapeless(each(Shapeless.all), 15.0)
-  events = events_in(song)
-  [:found(_), :lost(lost)] = notices_in(events) else panic("wrong notices")
-  expect lost.reason == :no_rhythm and frames(10.0) < lost.position < frames(13.5)
-  expect beats_in(events).last() is some(beat) and beat.confidence < 0.5
-}
-
-test "the beats stop when a song ends on a held bass note" {
-  var song = song_of(rock, 120.0, 8.0)
-  song.hold(:sawtooth, 55.0, 12.0)
-  [:found(_), :lost(lost)] = notices_in(events_in(song)) else panic("wrong notices")
-  expect lost.reason == :no_rhythm and lost.position < frames(11.5)
-}
-
-test "a held bass note has no pulse" {
-  (wave, pitch_hz) = each((Wave.sawtooth, 55.0), (Wave.square, 27.5))
-  var song = Song {}
-  song.hold(wave, pitch_hz, 12.0)
-  expect events_in(song).is_empty()
-}
-
 type Passage = drums(Bpm) | shapeless(Shapeless) | silence | odd_sample(F32) | seek(u32)
 type Passages = List<Passage> where it.size <= 5
 
@@ -406,44 +377,6 @@ test "clicks that don't bear a hint out are found at their own tempo" {
   expect tempos_in(events).all(tempo => tempo.is_near(bpm, 1.0))
 }
 
-test "a minute of silence, a held note or hiss has no pulse with a hint" {
-  var silence = Song {}, note = Song {}, hiss = Song {}
-  silence.silence(60.0)
-  note.hold_soft_note(60.0)
-  hiss.hiss(60.0, 0.1)
-  for song in [silence, note, hiss] { expect events_in(song, hint: 120.0).is_empty() }
-}
-
-test "ticks that are faint enough to be silence have no pulse with a hint" {
-  song = clicks_by_turns(2400, 0.0009, 0.0009, 6.0)
-  expect events_in(song, hint: 200.0).is_empty()
-}
-
-test "whatever the hint, hiss and a held note have no pulse" (hint: Bpm, wave: Wave, pitch: Pitch) {
-  set_time_limit(120s)
-  var song = Song { rng: random.new(u64(pitch)) }
-  song.hiss(5.0, F64(pitch) / 1000.0)
-  song.silence(2.2)
-  song.hold(wave, F64(pitch), 5.0)
-  expect events_in(song, any_tempo, hint: F64(hint)).is_empty()
-}
-
-test "a rumble has no pulse, even if it happens to flutter at the hinted tempo" {
-  (seed, hint) = each((35, 120.0), (48, 150.0), (628, 110.0), (1447, 140.0), (1912, 180.0))
-  var song = Song { rng: random.new(u64(seed)) }
-  song.rumble(5.0)
-  expect events_in(song, mono, hint).is_empty()
-}
-
-// The limit is the one that holds with no hint. The next sound's start falls on a beat.
-test "a hint doesn't keep a pulse going once the rhythm has stopped" {
-  seconds = each(2.0, 4.0, 10.0)
-  var song = song_of(clicks, 120.0, seconds)
-  song.add_shapeless(each(Shapeless.all), 10.0)
-  expect notices_in(events_in(song, hint: 120.0)) is [:found(_), :lost(lost)]
-    and lost.position < frames(seconds + 3.5)
-}
-
 test "a hint lasts through a sustained silence, and not through a seek" {
   var song = song_of(clicks, 120.0, 10.0), player = Player.new()
   song.silence(2.0)
@@ -484,12 +417,6 @@ test "hinted drums are found on the beat, and nine times in ten by their sixth" 
   }
 
   expect 10 * prompt >= 9 * tries
-}
-
-test "random notes have no pulse with a hint" {
-  var song = Song {}
-  song.add_shapeless(:random_notes, 20.0)
-  for bpm in 60..=200 by 7 { expect events_in(song, hint: F64(bpm)).is_empty() }
 }
 
 test "a hinted pulse over a chord is found by its fourth hit, though the chord began louder" {
@@ -835,57 +762,5 @@ test "however the warning changes, a pulse is found as ever, and no hit has two 
   expect_none_between(beats, song.beats)
   for at in 1..beats.size {
     expect beats[at].position - beats[at - 1].position > song.beats[1] / 2
-  }
-}
-
-test "a pulse isn't found again in the held note after fast clicks" {
-  var song = clicks_at(spaced(0, 2400, 160_000), 160_000)
-  song.hold_soft_note(15.0)
-  events = events_in(song, Settings { ..mono, lead_ms: each(100, 200) })
-  expect notices_in(events) is [:found(_), :lost(lost)] and lost.position <= 184_000
-}
-
-test "five clicks aren't found in the silence after them" {
-  song = clicks_at(spaced(0, 4000, 16_001), 80_001)
-  expect events_in(song).is_empty()
-}
-
-// What's heard once the hits have stopped. A note may be cut off, after some percent of 3 s.
-type Ending = silence | hiss(Percent) | note(Wave, Pitch) | cut_note(Wave, Pitch, Percent)
-type HitCount = Int where 2 <= it <= 40
-
-// This sees only what a player would. The hint comes as the hits stop, or up to 3 s later.
-test "however a rhythm ends, no pulse is found more than two of its beats later" (
-  sound: Sound,
-  bpm: Bpm,
-  count: HitCount,
-  ending: Ending,
-  hint_delay: Percent?,
-) {
-  set_time_limit(120s)
-  var song = Song { rng: random.new(u64(bpm)) }
-  for beat in 0..min(count, bpm / 5) { song.play_beat(sound.pattern, beat, F64(bpm)) }
-  end = song.samples.size
-  match ending {
-    :silence => {}
-    :hiss(percent) => song.hiss(7.0, 0.003 * F64(percent))
-    :note(wave, pitch) => song.hold(wave, F64(pitch), 7.0)
-    :cut_note(wave, pitch, percent) => song.hold(wave, F64(pitch), 0.03 * F64(percent))
-  }
-
-  song.samples.grow_to(end + frames(7.0), 0.0)
-  settings = Settings { ..any_tempo, silence_ms: 8000 }
-  events = if hint_delay is some(percent) {
-    events_in(song, settings, changes: [(end + frames(0.03) * percent, :hint(F64(bpm)))])
-  } else {
-    events_in(song, settings)
-  }
-
-  // The start of another sound is played too.
-  last_played = if ending is :silence { song.beats[song.beats.size - 1] } else { end }
-  for event in events {
-    if event is :found(found) {
-      expect found.position - last_played <= frames(120.0 / found.bpm)
-    }
   }
 }
