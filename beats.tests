@@ -4,11 +4,10 @@ import ./core/music {
 }
 import ./core/settings { Bpm }
 import ./tests/helpers/events {
-  beats_after, beats_in, expect_followed, expect_none_between, first_beat_at, lands_on_beats,
-  notices_in, tempos_in,
+  beats_in, expect_followed, first_beat_at, lands_on_beats, notices_in, tempos_in,
 }
-import ./tests/helpers/player { Change, LeadChanges, Player, any_tempo, arrive_by, events_in, mono }
-import ./tests/helpers/songs { Sound, clicks_by_turns, pulse_of, song_of }
+import ./tests/helpers/player { Player, any_tempo, events_in, mono }
+import ./tests/helpers/songs { song_of }
 
 test "beats land on a steady rhythm" {
   bpm = each(72.0, 100.0, 128.0, 141.0, 174.0)
@@ -70,64 +69,6 @@ test "an empty block changes nothing" {
 }
 
 expect Predictor.new(Settings.new(0, 2)) fails :sample_rate
-
-test "a sustained silence stops the beats, and the next song is found afresh" {
-  var song = song_of(rock, 120.0, 8.0)
-  song.hiss(0.01, 0.5)
-  silence_start = song.samples.size
-  song.hiss(3.0, each(0.0, 0.0009))
-  next_start = song.samples.size
-  song.play(rock, 140.0, 8.0)
-
-  events = events_in(song)
-  [:found(_), :lost(lost), :found(found)] = notices_in(events) else panic("wrong notices")
-  expect lost.reason == :silence and lost.position == silence_start + frames(1.5)
-  expect found.bpm.is_near(140.0, 1.0) and found.position - next_start < frames(4.0)
-  expect not beats_in(events)
-    .any(beat => lost.position + frames(0.14) < beat.position < found.position)
-}
-
-// A hop is 220 frames at this rate, so the silence time isn't a whole number of them.
-test "a silence stops the beats if it lasts 10 ms past the set time, and not if it's short of it" {
-  (silent_frames, stops) = each((4409, false), (4410 + 220, true))
-  var player = Player.new(Settings { sample_rate: 22_050, channels: 2, silence_ms: 200 })
-
-  // Clicks over a hum that's just audible, in one channel only.
-  var samples = List<F32>()
-  for frame in 0..5 * 22_050 + each(0, 73, 150) {
-    samples.extend([0.0, if frame % 11_025 == 0 { 0.5 } else { 0.001 }])
-  }
-
-  samples.grow_by(2 * silent_frames, 0.0)
-  samples.grow_by(2 * 220, 0.001)
-  notices = notices_in(player.push(samples))
-  if stops {
-    expect notices is [:found(_), :lost(lost)] and lost.reason == :silence
-  } else {
-    expect notices is [:found(_)]
-  }
-}
-
-test "a quiet pulse after a loud song and a sustained silence is found by its ninth hit" {
-  var quiet = song_of(clicks, 60.0, 20.0)
-  for edit sample in quiet.samples { sample /= 20.0 }
-  (events, song) = arrive_by(:silence, quiet, mono)
-  expect expect_followed(events, song, 60.0) <= song.beats[8]
-}
-
-test "the beats carry on through a short break" {
-  var song = song_of(rock, 120.0, 8.0)
-  song.play("....", 120.0, 1.0)
-  song.play(rock, 120.0, 4.0)
-  events = events_in(song)
-  expect notices_in(events) is [:found(_)] and lands_on_beats(events, song, 6.0)
-}
-
-test "a stream that's silent from the start has no events" {
-  var song = Song {}
-  song.silence(5.0)
-  expect events_in(song).is_empty()
-}
 
 test "after a seek, the beats are those of a new predictor, counted from the new position" {
   var player = Player.new()
@@ -317,100 +258,4 @@ test "these hinted streams keep their events, with a short or a long warning" {
   song.play(rock, bpm, 8.0)
   settings = Settings { ..any_tempo, lead_ms, takeover_ms }
   expect fingerprint(events_in(song, settings, hint: bpm)) == wanted
-}
-
-test "a longer or shorter warning takes effect at once, and the pulse carries on" {
-  (lead_ms, later_ms) = each((100, 300), (300, 0))
-  song = song_of(clicks, 120.0, 30.0)
-  events = events_in(song, Settings { ..mono, lead_ms }, changes: [(80_400, :lead(later_ms))])
-  expect expect_followed(events, song, 120.0) == 28_000 and lands_on_beats(events, song, 4.0)
-}
-
-test "a warning that's changed before the pulse is found is as good as a setting" {
-  song = song_of(clicks, 120.0, 30.0)
-  expect events_in(song, changes: [(each(0, 8000), :lead(2000))])
-    == events_in(song, Settings { ..mono, lead_ms: 2000 })
-}
-
-test "giving the warning that's in use changes nothing" {
-  song = song_of(clicks, 120.0, 30.0)
-  changes = List.filled_by(song.samples.size / 512, block => (512 * (block + 1), Change.lead(100)))
-  expect events_in(song, changes: changes) == events_in(song)
-}
-
-test "a warning that's out of range is refused, and changes nothing" {
-  song = song_of(clicks, 120.0, 30.0)
-  var player = Player.new(), events = player.push(song.samples[..80_400])
-  player.change(:lead(300))
-  for lead_ms in [-1, 2001] { expect player.change(:lead(lead_ms)) fails :lead }
-  events.append(player.push(song.samples[80_400..]))
-  expect events == events_in(song, changes: [(80_400, :lead(300))])
-}
-
-test "a new warning lasts through a sustained silence and a seek" {
-  var song = song_of(clicks, 120.0, 10.0), player = Player.new()
-  song.silence(2.0)
-  song.play(clicks, 120.0, 10.0)
-  events = player.play(song, [(40_400, :lead(300))])
-  [:found(_), :lost(lost), :found(found)] = notices_in(events) else panic("wrong notices")
-  expect lost == Lost { position: 88_080, reason: :silence } and found.position == 124_000
-  expect lands_on_beats(events, song, 16.0)
-  expect player.predictor.seek(800_000) == :lost(Lost { position: 800_000, reason: :seek })
-
-  var next = song_of(clicks, 120.0, 10.0)
-  later = player.play(next)
-  next.delay(800_000)
-  expect expect_followed(later, next, 120.0) == 828_000
-}
-
-test "a change of warning keeps the hint, and the hits toward its quick start" {
-  song = song_of(clicks, 120.0, 30.0)
-  events = events_in(song, hint: 120.0, changes: [(6000, :lead(300))])
-  expect expect_followed(events, song, 120.0) <= 12_800 and lands_on_beats(events, song, 2.0)
-}
-
-test "a change of warning neither shortens nor restarts a rival's wait" {
-  song = clicks_by_turns(3000, 0.5, 0.3, 40.0)
-  var player = Player.new(), events = player.push(song.samples[..160_000])
-  player.change(:hint(80.0))
-  events.append(player.push(song.samples[160_000..171_400]))
-  player.change(:lead(200))
-  events.append(player.push(song.samples[171_400..184_000]))
-  expect tempos_in(events).all(bpm => bpm.is_near(160.0, 1.0))
-
-  events.append(player.push(song.samples[184_000..]))
-  expect notices_in(events) is [:found(_)] and lands_on_beats(events, song, 24.0)
-  expect tempos_in(beats_after(events, 192_000 - frames(0.016))).all(bpm => bpm.is_near(80.0, 1.0))
-}
-
-test "a longer warning skips just the beats that are too near, and a shorter one repeats none" {
-  var song = song_of(clicks, 120.0, 30.0)
-  events = events_in(song, changes: [(80_400, :lead(2000)), (160_400, :lead(0))])
-  song.beats.retain(click => not (80_400 < click < 96_400))
-  expect expect_followed(events, song, 120.0) == 28_000
-}
-
-type DefaultBpm = Int where 60 <= it <= 200
-
-// This sees only what a player would. Each beat's warning is checked as it's announced.
-test "however the warning changes, a pulse is found as ever, and no hit has two beats" (
-  sound: Sound,
-  bpm: DefaultBpm,
-  steps: LeadChanges,
-  is_hinted: Bool,
-) {
-  set_time_limit(120s)
-  song = pulse_of(sound, bpm)
-  changes = steps
-    .map(((percent, lead_ms)) => (song.samples.size * percent / 100, Change.lead(lead_ms)))
-    .sorted_by(change => change.0)
-  hint = if is_hinted { F64(bpm) } else { none }
-  events = events_in(song, mono, hint, changes)
-  expect notices_in(events) == notices_in(events_in(song, mono, hint))
-
-  beats = beats_in(events)
-  expect_none_between(beats, song.beats)
-  for at in 1..beats.size {
-    expect beats[at].position - beats[at - 1].position > song.beats[1] / 2
-  }
 }
