@@ -40,6 +40,13 @@ test "beats that start on soft offbeats move to the loud clicks" {
   expect notices_in(events) is [:found(_)] and lands_on_beats(events, song, 19.5)
 }
 
+test "beats move to loud clicks that aren't quite halfway between the soft ones" {
+  var song = clicks_at(spaced(64_000, 4000, 480_000), 480_000)
+  song.add_clicks(spaced(each(1800, 2200), 4000, 480_000), 0.3)
+  events = events_in(song)
+  expect notices_in(events) is [:found(_)] and lands_on_beats(events, song, 20.0)
+}
+
 test "beats move back to the loud clicks after a pause of half a beat" {
   var song = clicks_by_turns(2000, 0.5, 0.3, 60.0)
   song.samples = song.samples[..160_000] + List.filled(2000, F32(0.0)) + song.samples[160_000..]

@@ -9,7 +9,7 @@ import ./helpers/events {
   without_dropped_beat,
 }
 import ./helpers/player {
-  Arrival, HintError, Player, any_tempo, arrive_by, events_in, hint_for, mono,
+  Arrival, Change, HintError, Player, any_tempo, arrive_by, events_in, hint_for, mono,
 }
 import ./helpers/songs { Drums, Percent, Sound, clicks_by_turns, pulse_of, song_of }
 
@@ -127,9 +127,9 @@ test "a very fast pulse with a long lead isn't started from four hits" {
 test "a quick start goes by the warning that's in use, and not the first one" {
   (lead_ms, later_ms) = each((0, 2000), (2000, 0))
   song = pulse_of(:click, 293)
-  expect events_in(song, Settings { ..any_tempo, lead_ms }, hint: 293.0, changes: [
-    (2000, :lead(later_ms)),
-  ]) == events_in(song, Settings { ..any_tempo, lead_ms: later_ms }, hint: 293.0)
+  changes = [(2000, Change.lead(later_ms))]
+  expect events_in(song, Settings { ..any_tempo, lead_ms }, hint: 293.0, changes: changes)
+    == events_in(song, Settings { ..any_tempo, lead_ms: later_ms }, hint: 293.0)
 }
 
 test "a long warning just after a very fast quick start puts no beats between the hits" {

@@ -1,6 +1,6 @@
 // A sustained silence stops the beats, and a shorter one doesn't.
 
-import /core/music { Song, clicks, frames, rock }
+import /core/music { Song, clicks, frames, rate, rock }
 import /core/settings { Settings }
 import ./helpers/events { beats_in, expect_followed, lands_on_beats, notices_in }
 import ./helpers/player { Player, arrive_by, events_in, mono }
@@ -48,6 +48,16 @@ test "a quiet pulse after a loud song and a sustained silence is found by its ni
   for edit sample in quiet.samples { sample /= 20.0 }
   (events, song) = arrive_by(:silence, quiet, mono)
   expect expect_followed(events, song, 60.0) <= song.beats[8]
+}
+
+test "the gaps of a very slow pulse are sustained silences, unless the set time is longer" {
+  song = song_of(clicks, 32.0, 60.0)
+  settings = Settings { ..mono, slowest_bpm: 30 }
+  expect events_in(song, settings).is_empty()
+
+  events = events_in(song, Settings { ..settings, silence_ms: 2000 })
+  expect expect_followed(events, song, 32.0) <= 120_000
+  expect lands_on_beats(events, song, 135_000.0 / F64(rate))
 }
 
 test "the beats carry on through a short break" {

@@ -1,12 +1,12 @@
 // The tempo is an allowed one, and a rival has to lead for the takeover time.
 
-import /core/music { Song, frames, metronome, rock }
+import /core/music { Song, clicks, frames, metronome, rock }
 import /core/settings { Settings }
 import ./helpers/events {
   beats_in, expect_followed, first_beat_at, lands_on_beats, notices_in, tempos_in,
 }
 import ./helpers/player { events_in, mono }
-import ./helpers/songs { song_of }
+import ./helpers/songs { clicks_at, song_of, spaced }
 
 type CountIn = Int where 2 <= it <= 4
 type SongBpm = Int where 70 <= it <= 180
@@ -33,6 +33,13 @@ test "a song that's just outside the allowed tempos is reported at the limit, an
   expect tempos.size > 5
   for tempo in tempos { expect F64(slowest_bpm) <= tempo <= F64(fastest_bpm) }
   expect tempos.all(tempo => tempo.is_near(130.0, 0.1))
+}
+
+test "clicks that are outside a narrow range can be followed at two thirds of their speed" {
+  settings = Settings { ..mono, slowest_bpm: 100, fastest_bpm: 140 }
+  events = events_in(song_of(clicks, 150.0, 60.0), settings)
+  expect notices_in(events) is [:found(found)] and found.position == 28_000
+  expect beats_in(events).size > 90 and tempos_in(events).all(bpm => bpm.is_near(100.0, 1.0))
 }
 
 // --- Takeovers ---
@@ -68,4 +75,13 @@ test "however a song opens, a takeover time past 1 s doesn't change where its pu
   song.play("khhhshkhhhkhshhh", F64(bpm), 7.0)
   expect events_in(song, Settings { ..mono, takeover_ms: 1000 + Int(extra_ms) }).first()
     == events_in(song, Settings { ..mono, takeover_ms: 1000 }).first()
+}
+
+test "a double-time passage never takes over" {
+  at_90_bpm = List.filled_by(105, click => frames(F64(click) * 60.0 / 90.0))
+  at_180_bpm = List.filled_by(150, click => frames(20.0 + F64(click) * 60.0 / 180.0))
+  var song = clicks_at(at_90_bpm, frames(70.0))
+  song.add_clicks(at_180_bpm)
+  events = events_in(song)
+  expect expect_followed(events, song, 90.0) == 28_000 and lands_on_beats(events, song, 20.0)
 }
