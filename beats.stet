@@ -44,7 +44,7 @@ pub type Predictor {
   // The period that the player expects. It's kept out of the rhythm, which a silence forgets.
   hinted: Period? = none,
 } where samples_in_hop < config.hop_samples()
-  claim @rhythm.contest.takeover_hops == @config.takeover_hops()
+  claim @rhythm.contest.takeover_hops == @config.hops_in(@config.takeover_ms)
   claim @rhythm.long_break_hops == @config.hops_in(10_000)
   claim @rhythm.guesses.shortest == @config.period_at(@config.fastest_bpm)
   claim @rhythm.guesses.longest == @config.period_at(@config.slowest_bpm)
@@ -153,7 +153,12 @@ export fn Predictor.listen(edit self, samples: [F32]) -> Heard fails BadPosition
   // Once beats have begun, the tempo only changes by the contest's rule, until a silence makes us
   // forget it.
   claim if (old self).has_begun() {
-    (@has_begun() and is_fair_change(old @rhythm.contest, @rhythm.contest, @config.takeover_hops()))
+    (@has_begun()
+        and is_fair_change(
+          old @rhythm.contest,
+          @rhythm.contest,
+          @config.hops_in(@config.takeover_ms),
+        ))
       or (@is_in_silence() and @rhythm.contest.tempo is none)
   }
 

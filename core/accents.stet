@@ -17,7 +17,17 @@ const louder_power = 1.7
 // An onset comes about this long before it has an age in the history, which is smoothed.
 const onset_advance = 3 * ticks_per_hop / 2
 
-// The power of a beat's hit, and of the offbeat's after it. Each may be a tenth of a beat out.
+type Part = beat | before_offbeat | offbeat | after_offbeat
+
+// A hit may be a tenth of a beat early or late, so the beat and the offbeat have two tenths each.
+table part_of_beat(tenths_past_beat: Int) -> Part {
+  9 or 0 => :beat
+  1..=3  => :before_offbeat
+  4 or 5 => :offbeat
+  else   => :after_offbeat
+}
+
+// The power of a beat's hit, and of the offbeat's after it.
 type Pair { beat: F64 = 0.0, offbeat: F64 = 0.0 }
 
 pub type Accents {
@@ -30,11 +40,12 @@ pub fn Accents.new() -> Accents { Accents {} }
 
 // Takes the power of a hop's onset, and the age of the latest beat.
 pub fn Accents.hear(edit self, power: F64, period: Period, age: Age) {
-  match 10 * (age + onset_advance) / period % 10 {
-    9 | 0 => @pairs[0].beat += power
-    1..=3 => @awaits_offbeat = true
-    4 | 5 => @pairs[0].offbeat += power
-    else => if @awaits_offbeat { @end_pair() }
+  tenths_past_beat = 10 * (age + onset_advance) / period % 10
+  match part_of_beat(tenths_past_beat) {
+    :beat => @pairs[0].beat += power
+    :before_offbeat => @awaits_offbeat = true
+    :offbeat => @pairs[0].offbeat += power
+    :after_offbeat => if @awaits_offbeat { @end_pair() }
   }
 }
 

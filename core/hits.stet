@@ -32,13 +32,11 @@ type Gap = Int where 0 <= it <= pause_hops
 
 type GapCount = Int where 0 <= it <= passage_gaps
 
-type Hit { gap_before: Gap = pause_hops }
-
 pub type Hits {
   pub readonly shortest: Period,
   pub readonly longest: Period,
-  // The newest comes first.
-  latest: [Hit; sure_gaps + 2] = [Hit {}; sure_gaps + 2],
+  // The gap before each of the latest hits. The newest comes first.
+  gaps: [Gap; sure_gaps + 2] = [pause_hops; sure_gaps + 2],
   since_hit: Gap = pause_hops,
   // How many even gaps there had been when the newest hit came.
   earlier_gaps: GapCount = 0,
@@ -69,8 +67,8 @@ pub fn Hits.hear(edit self, strength: F64) {
   if @since_hit < pause_hops { @since_hit += 1 }
   if @since_hit > hit_hops and strength >= least_strength {
     @earlier_gaps = @even()?.gaps else 0
-    for age in reverse 1..@latest.size { @latest[age] = @latest[age - 1] }
-    @latest[0] = Hit { gap_before: @since_hit }
+    for age in reverse 1..@gaps.size { @gaps[age] = @gaps[age - 1] }
+    @gaps[0] = @since_hit
     @since_hit = 0
   }
 }
@@ -78,13 +76,13 @@ pub fn Hits.hear(edit self, strength: F64) {
 // Whether the last seven hits' gaps agree with the latest to within 4% and 30 ms, and the next hit
 // isn't overdue by more than that.
 spec fn Hits.are_seven_even(self) -> Bool {
-  last = @latest[0].gap_before
+  last = @gaps[0]
   25 * (@since_hit - 3) <= 26 * last
-    and every age in 0..6 { 25 * ((@latest[age].gap_before - last).abs() - 3) <= last }
+    and every age in 0..6 { 25 * ((@gaps[age] - last).abs() - 3) <= last }
 }
 
 // Returns the ticks that the last five gaps add up to.
-spec fn Hits.five_gaps(self) -> Int { ticks_per_hop * @latest[..5].sum(hit => hit.gap_before) }
+spec fn Hits.five_gaps(self) -> Int { ticks_per_hop * @gaps[..5].sum() }
 
 // Returns none if the next hit is overdue, or the latest ones aren't at an allowed tempo.
 pub fn Hits.even(self) -> EvenHits? {
@@ -98,64 +96,65 @@ pub fn Hits.even(self) -> EvenHits? {
     (5 * even.period - @five_gaps()).abs() <= 3 * ticks_per_hop
   }
 
-  last_gap = @latest[0].gap_before
+  last_gap = @gaps[0]
   leeway = timing_hops + last_gap / 25
   if @since_hit > last_gap + leeway { return none }
 
-  uneven = @latest[..sure_gaps].find_where(hit => (hit.gap_before - last_gap).abs() > leeway)
+  uneven = @gaps[..sure_gaps].find_where(gap => (gap - last_gap).abs() > leeway)
   agreeing = uneven else sure_gaps
   gaps = uneven else (@earlier_gaps + 1).clamp(sure_gaps, passage_gaps)
 
   // The oldest gap isn't measured if there are others, since it may only happen to be like them.
-  period = try @allowed_period(@latest[..max(agreeing - 1, 1)])
-  come_first = @latest[agreeing..agreeing + 2].any(hit => hit.gap_before == pause_hops)
+  period = try @allowed_period(@gaps[..max(agreeing - 1, 1)])
+  come_first = @gaps[agreeing..agreeing + 2].any(gap => gap == pause_hops)
   EvenHits { period, gaps, come_first, hops_since_last: @since_hit }
 }
 
-// Returns the mean gap before these hits, if its tempo is allowed. Less is excused at the fast
+// Returns the mean of these gaps, if its tempo is allowed. Less is excused at the fast
 // end, because beats can never come closer than the fastest tempo.
-fn Hits.allowed_period(self, hits: [Hit]) -> Period? {
-  require 1 <= hits.size <= sure_gaps
+fn Hits.allowed_period(self, gaps: [Gap]) -> Period? {
+  require 1 <= gaps.size <= sure_gaps
 
   var hops = 0
-  for hit in hits { hops += hit.gap_before }
-  is_too_fast = (hops + blur_hops) * ticks_per_hop <= hits.size * @shortest
-  is_too_slow = (hops - timing_hops) * ticks_per_hop > hits.size * @longest
+  for gap in gaps { hops += gap }
+  is_too_fast = (hops + blur_hops) * ticks_per_hop <= gaps.size * @shortest
+  is_too_slow = (hops - timing_hops) * ticks_per_hop > gaps.size * @longest
   if is_too_fast or is_too_slow { return none }
-  max(@shortest, min(hops * ticks_per_hop / hits.size, @longest))
+  max(@shortest, min(hops * ticks_per_hop / gaps.size, @longest))
 }
 
 // Returns how many of the latest gaps have come since the start or a pause.
 fn Hits.gap_count(self) -> Size {
-  claim result <= @latest.size
+  claim result <= @gaps.size
 
-  @latest.find_where(hit => hit.gap_before == pause_hops) else @latest.size
+  @gaps.find_where(gap => gap == pause_hops) else @gaps.size
 }
 
 // Whether there have been enough hits to be sure of, even or not.
 pub fn Hits.are_enough(self) -> Bool { @gap_count() >= sure_gaps }
 
-// Whether beats with this period would be twice as fast as most of the latest hits or more, though
-// no two have come one beat apart. It isn't so if those hits are slower than is allowed.
-pub fn Hits.are_too_slow_for(self, period: Period) -> Bool {
-  gaps = @latest[..@gap_count()]
-  slow = gaps.count(hit => 4 * hit.gap_before * ticks_per_hop >= 7 * period)
-  too_slow = gaps.count(hit => (hit.gap_before - 1) * ticks_per_hop >= @longest)
+// Whether beats with this period would double the speed of hits that could have a tempo of their
+// own. That's so if half of the latest gaps are about two beats or more, unless those are slower
+// than is allowed, or two hits have come one beat apart.
+pub fn Hits.are_doubled_by(self, period: Period) -> Bool {
+  gaps = @gaps[..@gap_count()]
+  long = gaps.count(gap => 4 * gap * ticks_per_hop >= 7 * period)
+  out_of_range = gaps.count(gap => (gap - 1) * ticks_per_hop >= @longest)
 
-  // Rests and loose timing can make most of an allowed pulse's gaps too long.
-  is_allowed = too_slow < slow and 4 * too_slow <= 3 * slow
-  2 * slow >= gaps.size and is_allowed and not @have_two_apart(period)
+  // Rests and loose timing can put most of an allowed pulse's gaps out of range.
+  has_own_tempo = out_of_range < long and 4 * out_of_range <= 3 * long
+  2 * long >= gaps.size and has_own_tempo and not @have_two_apart(period)
 }
 
 // Whether two of the latest hits are this far apart. The first after a pause doesn't count, since
 // it can be only the sound that a seek landed in.
 fn Hits.have_two_apart(self, period: Period) -> Bool {
   count = @gap_count()
-  gaps = if count < @latest.size { count - 1 } else { count }
-  for newer in 0..gaps {
+  usable = if count < @gaps.size { count - 1 } else { count }
+  for newer in 0..usable {
     var hops = 0
-    for older in newer..gaps {
-      hops += @latest[older].gap_before
+    for older in newer..usable {
+      hops += @gaps[older]
       if (hops * ticks_per_hop - period).abs() <= timing_hops * ticks_per_hop { return true }
     }
   }

@@ -100,17 +100,17 @@ test "the middle half of a gap has hits on either side" {
 
 test "slow hits are too slow for double their tempo, through a rest or a late one" {
   gaps: List<Int> = each([100, 100, 200], [100, 100, 104], [100, 130, 70, 100], [100, 70, 30, 100])
-  expect after(gaps).are_too_slow_for(50 * ticks_per_hop)
-  expect not after(gaps).are_too_slow_for(100 * ticks_per_hop)
+  expect after(gaps).are_doubled_by(50 * ticks_per_hop)
+  expect not after(gaps).are_doubled_by(100 * ticks_per_hop)
 }
 
 test "two hits that are a beat apart make the rest fast enough, unless one was the very first" {
   period = 50 * ticks_per_hop
-  expect not after(each([100, 50, 100], [100, 20, 32, 100])).are_too_slow_for(period)
-  expect after([50, 100, 100]).are_too_slow_for(period)
+  expect not after(each([100, 50, 100], [100, 20, 32, 100])).are_doubled_by(period)
+  expect after([50, 100, 100]).are_doubled_by(period)
 }
 
 test "syncopation, and hits that are slower than is allowed, aren't too slow for the beats" {
   gaps: List<Int> = each([38, 37, 25, 100, 38, 37], [102, 101, 102], [120, 240, 120])
-  expect not after(gaps).are_too_slow_for(50 * ticks_per_hop)
+  expect not after(gaps).are_doubled_by(50 * ticks_per_hop)
 }

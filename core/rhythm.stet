@@ -132,7 +132,7 @@ pub fn Rhythm.new(config: Config) -> Rhythm {
     guesses: Guesses.new(config),
     hits: Hits.new(config),
     activity: Activity.new(),
-    contest: Contest.new(config.takeover_hops()),
+    contest: Contest.new(config.hops_in(config.takeover_ms)),
     long_break_hops: config.hops_in(long_break_ms),
     accents: Accents.new(),
   }
@@ -297,7 +297,7 @@ fn Rhythm.rules_out(self, period: Period, even: EvenHits?, hint: Period?) -> Boo
 // Whether nothing has been played at this period, and the hits are much slower. A sound that's too
 // faint to be a hit still counts, if the onsets bear it out.
 fn Rhythm.is_unplayed(self, period: Period) -> Bool {
-  @hits.are_too_slow_for(period)
+  @hits.are_doubled_by(period)
     and not (@guesses.has_heard(period) and is_heard_lately(@history, period))
 }
 

@@ -124,14 +124,6 @@ pub fn Config.hops_in(self, time: Milliseconds) -> Size {
   @frames_in(time).ceil_div(@hop_frames())
 }
 
-// Returns the fewest hops that last at least the takeover time.
-pub fn Config.takeover_hops(self) -> Size {
-  claim result * @hop_frames() * 1000 >= @takeover_ms * @sample_rate
-  claim (result - 1) * @hop_frames() * 1000 < @takeover_ms * @sample_rate
-
-  @hops_in(@takeover_ms)
-}
-
 // Returns the samples in the fewest frames that last at least the silence time.
 pub fn Config.silence_samples(self) -> Size {
   claim 0 <= result * 1000 - @silence_ms * @sample_rate * @channels < 1000 * @channels

@@ -5,7 +5,7 @@ test "the defaults come to these sizes for a CD" {
   expect config.hop_frames() == 441
   expect config.frames_in(config.lead_ms) == 4410
   expect config.min_beat_gap() == 13_230
-  expect config.takeover_hops() == 300
+  expect config.hops_in(config.takeover_ms) == 300
   expect config.silence_samples() == 132_300
   expect config.period_at(120) == 50 * ticks_per_hop
   expect config.bpm_at(50 * ticks_per_hop) == 120.0
@@ -15,7 +15,7 @@ test "times that aren't whole frames or hops are rounded up" {
   config = Config.new(Settings { sample_rate: 22_050, channels: 1, fastest_bpm: 199 })
   expect config.frames_in(1) == 23
   expect config.min_beat_gap() == 6649
-  expect config.takeover_hops() == 301
+  expect config.hops_in(config.takeover_ms) == 301
 }
 
 test "the ends of each range are accepted" {
