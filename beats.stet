@@ -12,6 +12,7 @@ import ./core/announcer {
 import ./core/contest { is_fair_change }
 import ./core/hits { EvenHits }
 import ./core/onsets { Onsets }
+import ./core/pulse { Pulse }
 import ./core/rhythm { Forecast, Rhythm }
 import ./core/settings { BadSetting, Config, HopFrames, LeadMs, Settings }
 import ./core/silence { Silence, ends_in_silence }
@@ -45,16 +46,14 @@ pub type Predictor {
   hinted: Period? = none,
 } where samples_in_hop < config.hop_samples()
   claim @rhythm.contest.takeover_hops == @config.hops_in(@config.takeover_ms)
-  claim @rhythm.long_break_hops == @config.hops_in(10_000)
+  claim @announcer.pulse.long_break_hops == @config.hops_in(10_000)
   claim @rhythm.guesses.shortest == @config.period_at(@config.fastest_bpm)
   claim @rhythm.guesses.longest == @config.period_at(@config.slowest_bpm)
   claim if @rhythm.contest.tempo is some(period) { @config.allows(period) }
-  claim if @announcer.has_pulse { @has_begun() }
-  claim if @announcer.has_pulse { @rhythm.announced == @rhythm.contest.tempo }
+  claim if @announcer.pulse.is_on() { @announcer.pulse.last_tempo == @rhythm.contest.tempo }
   claim @silence.needed == @config.silence_samples()
   claim @rhythm.opening_came_first()
-  claim @announcer.has_pulse == @rhythm.has_pulse()
-  claim @announcer.has_pulse or @standing.beats.all(beat => beat is none)
+  claim @announcer.pulse.is_on() or @standing.beats.all(beat => beat is none)
   claim @standing.trails(@announcer.last_beat, @config.sample_rate)
   claim if @announcer.last_beat is some(last) {
     (last - @hop_start) * 1000 <= 2041 * @config.sample_rate
@@ -67,7 +66,7 @@ export fn Predictor.new(settings: Settings) -> Predictor fails BadSetting {
     result.config.settings() == settings and result.position() == 0
   }
 
-  claim if succeeds { not result.announcer.has_pulse and result.hinted is none }
+  claim if succeeds { not result.announcer.pulse.is_on() and result.hinted is none }
 
   Predictor.starting_at(Config.new(settings), 0)
 }
@@ -79,7 +78,7 @@ fn Predictor.starting_at(config: Config, position: Position) -> Predictor {
     onsets: Onsets.new(config),
     silence: Silence.new(config),
     rhythm: Rhythm.new(config),
-    announcer: Announcer.new(),
+    announcer: Announcer.new(config),
     standing: Standing.new(),
   }
 }
@@ -94,7 +93,7 @@ export fn Predictor.position(self) -> Int {
 spec fn Predictor.sample_index(self) -> Int { @hop_start * @config.channels + @samples_in_hop }
 
 // Whether a pulse has been found since the start, the last seek or the last sustained silence.
-spec fn Predictor.has_begun(self) -> Bool { @rhythm.announced is not none }
+spec fn Predictor.has_begun(self) -> Bool { @announcer.pulse.last_tempo is not none }
 
 spec fn Predictor.is_in_silence(self) -> Bool {
   ends_in_silence(@silence.heard, @config.silence_samples())
@@ -142,12 +141,14 @@ export fn Predictor.listen(edit self, samples: [F32]) -> Heard fails BadPosition
 
   claim if succeeds and @is_in_silence() {
     result.event is none | some(:lost(_))
-      and (@hop_start == old @hop_start or not @announcer.has_pulse)
+      and (@hop_start == old @hop_start or not @announcer.pulse.is_on())
   }
 
   // What comes after that is heard as a new predictor would hear it.
   claim if succeeds and @is_in_silence() and @hop_start != old @hop_start {
-    identical(@onsets, Onsets.new(@config)) and identical(@rhythm, Rhythm.new(@config))
+    identical(@onsets, Onsets.new(@config))
+      and identical(@rhythm, Rhythm.new(@config))
+      and @announcer.pulse == Pulse.new(@config)
   }
 
   // Once beats have begun, the tempo only changes by the contest's rule, until a silence makes us
@@ -188,9 +189,9 @@ export fn Predictor.listen(edit self, samples: [F32]) -> Heard fails BadPosition
     is_on_forecast(@config, @position(), @rhythm.forecast, result.event)
   }
 
-  claim if succeeds and @hop_start != old @hop_start and @announcer.has_pulse {
+  claim if succeeds and @hop_start != old @hop_start and @announcer.pulse.is_on() {
     @rhythm.forecast is not none and every position: Int {
-      if old @announcer.has_pulse
+      if (old @announcer.pulse).is_on()
           and (old @announcer).owes(@config, @position(), @rhythm.forecast, position) {
         result.event is some(:beat(beat)) and beat.position == position
       }
@@ -218,7 +219,7 @@ export fn Predictor.listen(edit self, samples: [F32]) -> Heard fails BadPosition
       and @rhythm.contest.tempo is some(period) {
     if @rhythm.hits.even() is some(hits) and hits.gaps >= 6 {
       is_near_hit(@config, @position(), hits, beat.position)
-        or (old @rhythm).is_half_time(period, hits)
+        or (old @announcer.pulse).is_half_time(period, hits)
     }
   }
 
@@ -229,7 +230,7 @@ export fn Predictor.listen(edit self, samples: [F32]) -> Heard fails BadPosition
   }
 
   claim every age in 0..most_standing {
-    if @announcer.has_pulse
+    if @announcer.pulse.is_on()
         and old @standing.beats[age] is some(beat)
         and beat.position >= @hop_start {
       @standing.beats.has(beat)
@@ -250,27 +251,27 @@ export fn Predictor.listen(edit self, samples: [F32]) -> Heard fails BadPosition
   }
 
   // A tempo only counts as one that the beats had if the player had a pulse at it.
-  claim @announcer.has_pulse
-    or @rhythm.announced is none
-    or @rhythm.announced == old @rhythm.announced
+  claim @announcer.pulse.is_on()
+    or @announcer.pulse.last_tempo is none
+    or @announcer.pulse.last_tempo == old @announcer.pulse.last_tempo
 
   // A break is timed from the loss of the pulse, a hop at a time.
   claim @is_in_silence()
-    or @rhythm.hops_lost
+    or @announcer.pulse.hops_lost
       == if @hop_start == old @hop_start {
-        old @rhythm.hops_lost
-      } else if @announcer.has_pulse {
+        old @announcer.pulse.hops_lost
+      } else if @announcer.pulse.is_on() {
         0
       } else {
-        min(old @rhythm.hops_lost + 1, @config.hops_in(10_000))
+        min(old @announcer.pulse.hops_lost + 1, @config.hops_in(10_000))
       }
 
   // After 10 s of that, the old tempo isn't found again from even hits at half its speed.
   claim if succeeds
       and result.event is some(:found(_))
-      and old @rhythm.hops_lost >= @config.hops_in(10_000) {
+      and old @announcer.pulse.hops_lost >= @config.hops_in(10_000) {
     if @rhythm.hits.even() is some(hits) and (hits.come_first or hits.gaps >= 2) {
-      @rhythm.contest.tempo is some(period) and not (old @rhythm).is_halved(period, hits)
+      @rhythm.contest.tempo is some(period) and not (old @announcer.pulse).is_halved(period, hits)
     }
   }
 
@@ -300,14 +301,14 @@ export fn Predictor.listen(edit self, samples: [F32]) -> Heard fails BadPosition
     @onsets = Onsets.new(@config)
     @rhythm = Rhythm.new(@config)
     @standing = Standing.new()
-    return Heard { used, event: @announcer.lose(hop_end, :silence) }
+    return Heard { used, event: @announcer.end_song(@config, hop_end) }
   }
 
   // Onsets don't depend on volume, so a hint could find a pulse in a silence that isn't yet
   // sustained.
   hint = if @silence.is_unbroken { none } else { @hinted }
   lead_hops = u8(@config.hops_in(@config.lead_ms))
-  forecast = @rhythm.follow(onset, lead_hops, hint)
+  forecast = @rhythm.follow(@announcer.pulse, onset, lead_hops, hint)
   var announcer = @announcer
   var event = announcer.announce(@config, hop_end, forecast)
   proof any_beat_is_near_hit(@config, hop_end, forecast, @rhythm.hits.even(), event)
@@ -322,7 +323,7 @@ export fn Predictor.listen(edit self, samples: [F32]) -> Heard fails BadPosition
     @announcer = announcer
   }
 
-  if @announcer.has_pulse {
+  if @announcer.pulse.is_on() {
     @rhythm.mark_announced(lead_hops)
   } else {
     @rhythm.mark_lost()

@@ -1,6 +1,7 @@
 // Decides what the player is told, and when. A forecast only proposes a beat, and the rules about
 // order, spacing and warning are all kept here.
 
+import ./pulse { Pulse, finding_confidence, losing_confidence }
 import ./rhythm { Confidence, Forecast }
 import ./settings { Config }
 import ./units { ticks_per_hop }
@@ -32,20 +33,13 @@ pub type LossReason = no_rhythm | silence | seek
 
 pub type Event = found(Found) | beat(Beat) | lost(Lost)
 
-// These are apart so that a confidence that hovers doesn't make the notices flicker.
-pub const finding_confidence = 0.25
-pub const losing_confidence = 0.12
-
 // A beat is announced once it's within this many hops of the least warning. It's also how far a
 // beat may be put off to give that warning or to keep its distance, before it's dropped instead.
 const slack_hops = 2
 
 type BeatPosition = Int where 0 <= it <= max_position + (1 << 42)
 
-pub type Announcer {
-  pub readonly has_pulse: Bool = false,
-  pub readonly last_beat: BeatPosition? = none,
-}
+pub type Announcer { pub readonly pulse: Pulse, pub readonly last_beat: BeatPosition? = none }
 
 // Whether a beat is after the one before it by no less than a beat of the fastest tempo.
 pub spec fn keeps_spacing(
@@ -103,10 +97,10 @@ pub spec fn Announcer.owes(
 // Whether "found" and "lost" take turns, with beats only between them.
 pub spec fn is_in_turn(before: Announcer, event: Event?, after: Announcer) -> Bool {
   match event {
-    some(:found(_)) => not before.has_pulse and after.has_pulse
-    some(:beat(_)) => before.has_pulse and after.has_pulse
-    some(:lost(_)) => before.has_pulse and not after.has_pulse
-    none => before.has_pulse == after.has_pulse
+    some(:found(_)) => not before.pulse.is_on() and after.pulse.is_on()
+    some(:beat(_)) => before.pulse.is_on() and after.pulse.is_on()
+    some(:lost(_)) => before.pulse.is_on() and not after.pulse.is_on()
+    none => before.pulse.is_on() == after.pulse.is_on()
   }
 }
 
@@ -119,7 +113,7 @@ pub spec fn reported_bpm(event: Event?) -> F64? {
   }
 }
 
-pub fn Announcer.new() -> Announcer { Announcer {} }
+pub fn Announcer.new(config: Config) -> Announcer { Announcer { pulse: Pulse.new(config) } }
 
 // Takes the forecast for the hop that ends at `now`.
 pub fn Announcer.announce(edit self, config: Config, now: Position, latest: Forecast?) -> Event? {
@@ -128,7 +122,7 @@ pub fn Announcer.announce(edit self, config: Config, now: Position, latest: Fore
   claim is_in_turn(old self, result, self)
   claim is_on_forecast(config, now, latest, result)
   claim every position: Int {
-    if old @has_pulse and @has_pulse and (old self).owes(config, now, latest, position) {
+    if old @pulse.is_on() and @pulse.is_on() and (old self).owes(config, now, latest, position) {
       result is some(:beat(beat)) and beat.position == position
     }
   }
@@ -141,40 +135,46 @@ pub fn Announcer.announce(edit self, config: Config, now: Position, latest: Fore
   claim if result is some(:lost(lost)) { lost.position == now and lost.reason == :no_rhythm }
 
   // The pulse is found at a confidence of 0.25, and lost below 0.12.
-  claim @has_pulse
-    == (latest is some(used) and used.confidence >= if old @has_pulse { 0.12 } else { 0.25 })
+  claim @pulse.is_on()
+    == (latest is some(used) and used.confidence >= if old @pulse.is_on() { 0.12 } else { 0.25 })
   claim if result is some(:beat(beat)) {
     latest is some(used) and identical(beat.confidence, used.confidence)
   }
 
+  had_pulse = @pulse.is_on()
+  needed = if had_pulse { losing_confidence } else { finding_confidence }
   forecast = latest else return @lose(now, :no_rhythm)
-  if forecast.confidence < losing_confidence { return @lose(now, :no_rhythm) }
+  if forecast.confidence < needed { return @lose(now, :no_rhythm) }
 
+  @pulse.mark_on(forecast.period)
   bpm = config.bpm_at(forecast.period)
-  if not @has_pulse {
-    if forecast.confidence < finding_confidence { return none }
-    @has_pulse = true
-    return :found(Found { position: now, bpm })
-  }
-
+  if not had_pulse { return :found(Found { position: now, bpm }) }
   if forecast.is_held_back { return none }
   position = try @due_beat(config, now, forecast)
   @last_beat = position
   :beat(Beat { position, bpm, confidence: forecast.confidence })
 }
 
-// Gives up the pulse, and returns the notice of that if there was one to lose.
+// Ends a hop with no pulse, and returns the notice of that if there was one to lose.
 pub fn Announcer.lose(edit self, now: Position, reason: LossReason) -> Event? {
-  claim not @has_pulse and @last_beat == old @last_beat
-  claim if old @has_pulse {
+  claim not @pulse.is_on() and @last_beat == old @last_beat
+  claim if old @pulse.is_on() {
     result == :lost(Lost { position: now, reason })
   } else {
     result is none
   }
 
-  if not @has_pulse { return none }
-  @has_pulse = false
-  :lost(Lost { position: now, reason })
+  had_pulse = @pulse.is_on()
+  @pulse.mark_lost()
+  if had_pulse { :lost(Lost { position: now, reason }) } else { none }
+}
+
+// Loses the pulse for a sustained silence, and forgets its tempo. The next song's beats still have
+// to keep their distance from the last one.
+pub fn Announcer.end_song(edit self, config: Config, now: Position) -> Event? {
+  notice = @lose(now, :silence)
+  @pulse = Pulse.new(config)
+  notice
 }
 
 // Returns the position of the beat that it's time to announce. A beat stays due for a few hops,

@@ -11,9 +11,15 @@ fn forecast(period_hops: Int, since_hops: Int, confidence: Confidence = 0.9) -> 
   }
 }
 
+fn with_pulse() -> Announcer {
+  var announcer = Announcer.new(config)
+  expect announcer.announce(config, 0, forecast(50, 0)) is some(:found(_))
+  announcer
+}
+
 // Returns the beats that are announced in 3 seconds of a pulse that begins at frame 0.
 fn steady_beats(period_hops: Int, settings: Config = config) -> List<Int> {
-  var announcer = Announcer.new(), beats = List<Int>()
+  var announcer = Announcer.new(settings), beats = List<Int>()
   for hop in 0..300 {
     event = announcer.announce(settings, hop * 80, forecast(period_hops, hop % period_hops))
     if event is some(:beat(beat)) { beats.push(beat.position) }
@@ -39,13 +45,13 @@ test "the lead can be longer than a beat" {
 }
 
 test "a beat that jumps closer than the lead is put off a little, or else dropped" {
-  var announcer = Announcer { has_pulse: true }
+  var announcer = with_pulse()
   expect announcer.announce(config, 0, forecast(50, 43)) is none
   expect announcer.announce(config, 0, forecast(50, 42)) is some(:beat(Beat { position: 800, .. }))
 }
 
 test "it takes more confidence to find the pulse than to keep it" {
-  var announcer = Announcer.new()
+  var announcer = Announcer.new(config)
   expect announcer.announce(config, 0, forecast(50, 0, 0.2)) is none
   expect announcer.announce(config, 80, forecast(50, 1, 0.3))
     == :found(Found { position: 80, bpm: 120.0 })
@@ -56,7 +62,7 @@ test "it takes more confidence to find the pulse than to keep it" {
 }
 
 test "a forecast that's held back keeps the pulse, and gives no beat" {
-  var announcer = Announcer { has_pulse: true }
+  var announcer = with_pulse()
   expect announcer.announce(config, 0, Forecast { ..forecast(50, 40), is_held_back: true }) is none
   expect announcer.announce(config, 0, forecast(50, 40)) is some(:beat(_))
 }

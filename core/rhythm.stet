@@ -3,7 +3,6 @@
 import math
 import ./accents { Accents }
 import ./activity { Activity }
-import ./announcer { finding_confidence, losing_confidence }
 import ./contest { Contest, is_fair_change }
 import ./guesses { Guesses, scored_beats }
 import ./history { History, smoothing_delay_hops, variance_floor }
@@ -11,6 +10,7 @@ import ./hits { EvenHits, Hits, passage_gaps }
 import ./onsets { Onset }
 import ./opening { Run, opening_beats, opening_pulse }
 import ./phase { Age, find_beat, is_in_step, offbeat_of }
+import ./pulse { Pulse, finding_confidence, losing_confidence }
 import ./settings { Config }
 import ./units { Period, is_near_hint, is_same_tempo, ticks_per_hop }
 
@@ -27,9 +27,6 @@ pub data Forecast {
 
 // An onset is found at the end of its hop, which is on average this long after it began.
 const onset_delay = ticks_per_hop * 3 / 4
-
-// Once the pulse has been lost for this long, nothing is a half-time passage of the old tempo.
-const long_break_ms = 10_000
 
 // After such a break, it takes this many gaps at half speed to put the old tempo out of the
 // contest, since a song may come back with a sparse bar. It's one short of being sure, because the
@@ -62,11 +59,6 @@ pub type Rhythm {
   pub readonly hits: Hits,
   activity: Activity,
   pub readonly contest: Contest,
-  // The tempo that the player was last given, once beats have begun.
-  pub readonly announced: Period? = none,
-  // How many hops ago the pulse was lost, counting no further than a long break.
-  pub readonly hops_lost: Size = 0,
-  pub readonly long_break_hops: Size,
   // The lead that would cover the beats that may still stand. It only shrinks as they go by, so it
   // can be longer than the one in use.
   standing_lead_hops: Size = 0,
@@ -86,7 +78,6 @@ pub type Rhythm {
   pub readonly forecast: ProofOnly<Forecast?> = proof_only(none),
 }
   claim @contest.is_within(@guesses.shortest, @guesses.longest)
-  claim @hops_lost <= @long_break_hops
   claim @hits.shortest == @guesses.shortest and @hits.longest == @guesses.longest
 
 // Whether it counts from the latest beat that could have been heard, which takes three hops or so.
@@ -98,16 +89,6 @@ pub spec fn Forecast.is_recent(self) -> Bool {
 // number of gaps apart, to within 4%.
 pub spec fn Forecast.lands_on(self, hits: EvenHits) -> Bool {
   4 * hits.ticks_from_hit(@period - Int(@since_beat)) <= hits.period and hits.divide(@period)
-}
-
-// Whether the player's beats last had this period, and the hits are at half of its speed.
-pub spec fn Rhythm.is_halved(self, period: Int, hits: EvenHits) -> Bool {
-  @announced is some(last) and 25 * (period - last).abs() <= last and hits.are_half_of(period)
-}
-
-// Whether such hits are a passage, and not yet taken for a song of their own.
-pub spec fn Rhythm.is_half_time(self, period: Int, hits: EvenHits) -> Bool {
-  @is_halved(period, hits) and hits.gaps + 1 < 20 and @hops_lost < @long_break_hops
 }
 
 // Whether the run that began the beats is at least as old as they are.
@@ -133,16 +114,20 @@ pub fn Rhythm.new(config: Config) -> Rhythm {
     hits: Hits.new(config),
     activity: Activity.new(),
     contest: Contest.new(config.hops_in(config.takeover_ms)),
-    long_break_hops: config.hops_in(long_break_ms),
     accents: Accents.new(),
   }
 }
 
 // Takes a hop's onset. There's no forecast until a tempo has been chosen, and none that would put
 // beats between even hits. So a tempo can fall silent while its rival still waits.
-pub fn Rhythm.follow(edit self, onset: Onset, lead_hops: u8, hint: Period? = none) -> Forecast? {
-  claim @announced == old @announced
-  claim if @announced is not none {
+pub fn Rhythm.follow(
+  edit self,
+  pulse: Pulse,
+  onset: Onset,
+  lead_hops: u8,
+  hint: Period? = none,
+) -> Forecast? {
+  claim if pulse.has_begun() {
     is_fair_change(old @contest, @contest, @contest.takeover_hops)
   }
 
@@ -150,8 +135,8 @@ pub fn Rhythm.follow(edit self, onset: Onset, lead_hops: u8, hint: Period? = non
   claim @contest.leaders.size == old @contest.leaders.size + 1
   claim if result is some(forecast) { @contest.tempo == forecast.period and forecast.is_recent() }
   claim identical(@forecast, result)
-  claim @first_lead_hops == if @announced is none { lead_hops } else { old @first_lead_hops }
-  claim if @announced is none {
+  claim @first_lead_hops == if not pulse.has_begun() { lead_hops } else { old @first_lead_hops }
+  claim if not pulse.has_begun() {
     @early_start is none or (hint is not none and @starts_early_now())
   } else {
     identical(@early_start, old @early_start)
@@ -163,19 +148,19 @@ pub fn Rhythm.follow(edit self, onset: Onset, lead_hops: u8, hint: Period? = non
   }
 
   claim if result is some(forecast) and @hits.even() is some(hits) and hits.gaps >= 6 {
-    forecast.lands_on(hits) or @is_half_time(forecast.period, hits)
+    forecast.lands_on(hits) or pulse.is_half_time(forecast.period, hits)
   }
 
   // Otherwise beats could begin at double speed, and the hits then pass for a half-time passage.
-  claim if result is some(forecast) and @announced is none and @hits.even() is some(hits) {
+  claim if result is some(forecast) and not pulse.has_begun() and @hits.even() is some(hits) {
     if hits.come_first { 25 * forecast.period >= 24 * hits.period }
   }
 
   // So could beats that begin again after a long break.
   claim if result is some(forecast)
-      and @hops_lost >= @long_break_hops
+      and pulse.hops_lost >= pulse.long_break_hops
       and @hits.even() is some(hits) {
-    if hits.come_first or hits.gaps >= 2 { not @is_halved(forecast.period, hits) }
+    if hits.come_first or hits.gaps >= 2 { not pulse.is_halved(forecast.period, hits) }
   }
 
   @forecast = proof_only(none)
@@ -184,15 +169,18 @@ pub fn Rhythm.follow(edit self, onset: Onset, lead_hops: u8, hint: Period? = non
   @hits.hear(onset.hit_strength)
   @activity.hear(onset.hit_strength)
   even = @hits.even()
-  @choose_tempo(even, hint, lead_hops)
+  @choose_tempo(pulse, even, hint, lead_hops)
   period = try @contest.tempo
   if @trial_hops > 0 and is_heard_lately(@history, period) { @trial_hops -= 1 }
-  age = @place_beats(period, onset.power)
+  age = @place_beats(pulse, period, onset.power)
 
   since_beat = u16(age + smoothing_delay_hops * ticks_per_hop + onset_delay)
-  if not @suits(period, even, hint) or is_out_of_step(period, since_beat, even) { return none }
-  if @strands_beats(period, even) { return none }
-  if not @has_pulse() {
+  if not @suits(pulse, period, even, hint) or is_out_of_step(period, since_beat, even) {
+    return none
+  }
+
+  if @strands_beats(pulse, period, even) { return none }
+  if not pulse.is_on() {
     if not @activity.is_playing(period) { return none }
     if would_begin_astray(period, since_beat, even, lead_hops) { return none }
   }
@@ -213,25 +201,11 @@ pub fn Rhythm.follow(edit self, onset: Onset, lead_hops: u8, hint: Period? = non
 
 // Call this after each hop in which the player has a pulse.
 pub fn Rhythm.mark_announced(edit self, lead_hops: Size) {
-  @announced = @contest.tempo
-  @hops_lost = 0
   @standing_lead_hops = max(@standing_lead_hops - 1, lead_hops)
 }
 
 // Call this after each of the other hops.
-pub fn Rhythm.mark_lost(edit self) {
-  if @hops_lost < @long_break_hops { @hops_lost += 1 }
-  @standing_lead_hops = 0
-}
-
-fn Rhythm.is_announced(self, period: Period) -> Bool {
-  @announced is some(announced) and is_same_tempo(announced, period)
-}
-
-// Whether the player had a pulse after the last hop.
-pub fn Rhythm.has_pulse(self) -> Bool { @announced is not none and @hops_lost == 0 }
-
-fn Rhythm.has_pulse_at(self, period: Period) -> Bool { @has_pulse() and @is_announced(period) }
+pub fn Rhythm.mark_lost(edit self) { @standing_lead_hops = 0 }
 
 // Returns the even hits that no beat may stand between, if there are any.
 pub fn Rhythm.binding_hits(self) -> EvenHits? {
@@ -241,10 +215,10 @@ pub fn Rhythm.binding_hits(self) -> EvenHits? {
 }
 
 // Returns the age of the latest beat, given the power of this hop's onset.
-fn Rhythm.place_beats(edit self, period: Period, power: F64) -> Age {
+fn Rhythm.place_beats(edit self, pulse: Pulse, period: Period, power: F64) -> Age {
   claim ticks_per_hop / 2 <= result < period + 3 * ticks_per_hop / 2
 
-  if not @has_pulse_at(period) { @accents = Accents.new() }
+  if not pulse.is_on_at(period) { @accents = Accents.new() }
   if @beat_age is some(previous) and @accents.favor_offbeats() {
     @accents.swap_sides()
     @beat_age = offbeat_of(previous, period)
@@ -259,14 +233,14 @@ fn Rhythm.place_beats(edit self, period: Period, power: F64) -> Age {
   age
 }
 
-fn Rhythm.choose_tempo(edit self, even: EvenHits?, hint: Period?, lead_hops: Size) {
-  if @announced is not none {
+fn Rhythm.choose_tempo(edit self, pulse: Pulse, even: EvenHits?, hint: Period?, lead_hops: Size) {
+  if pulse.has_begun() {
     are_few = even is some(hits) and hits.gaps < ousting_gaps
     leader = @follow_opening() else @guesses.leader(@contest.tempo, guess => {
-      @suits(guess, even, hint) or (are_few and @is_announced(guess))
+      @suits(pulse, guess, even, hint) or (are_few and pulse.last_had(guess))
     })
 
-    @observe_with_hint(leader, hint, even)
+    @observe_with_hint(pulse, leader, hint, even)
     return
   }
 
@@ -279,18 +253,18 @@ fn Rhythm.choose_tempo(edit self, even: EvenHits?, hint: Period?, lead_hops: Siz
   // Until beats begin, every guess takes part, and the hits only judge the winner. A tempo that
   // they hold back has then lost no time if the next hit clears it.
   @contest.observe(@guesses.leader(@contest.tempo, _ => true), has_begun: false)
-  if @contest.tempo is some(tempo) and @rules_out(tempo, even, hint) {
-    @contest.overrule(@guesses.leader(none, guess => @suits(guess, even, hint)))
+  if @contest.tempo is some(tempo) and @rules_out(pulse, tempo, even, hint) {
+    @contest.overrule(@guesses.leader(none, guess => @suits(pulse, guess, even, hint)))
   }
 
   expected = hint else return
-  @settle_first_tempo(expected, even)
-  @start_early(expected, even, lead_hops)
+  @settle_first_tempo(pulse, expected, even)
+  @start_early(pulse, expected, even, lead_hops)
 }
 
 // Whether enough hits have been heard to be sure that this period doesn't suit them.
-fn Rhythm.rules_out(self, period: Period, even: EvenHits?, hint: Period?) -> Bool {
-  if even is some(hits) and hits.are_sure() { return not @suits(period, even, hint) }
+fn Rhythm.rules_out(self, pulse: Pulse, period: Period, even: EvenHits?, hint: Period?) -> Bool {
+  if even is some(hits) and hits.are_sure() { return not @suits(pulse, period, even, hint) }
   @hits.are_enough() and @is_unplayed(period)
 }
 
@@ -303,9 +277,9 @@ fn Rhythm.is_unplayed(self, period: Period) -> Bool {
 
 // Puts the hinted tempo in place of the first one. That's only done when it can be found, or is
 // sure to be soon, so a hint that the sound doesn't bear out costs the contest no time.
-fn Rhythm.settle_first_tempo(edit self, hint: Period, even: EvenHits?) {
+fn Rhythm.settle_first_tempo(edit self, pulse: Pulse, hint: Period, even: EvenHits?) {
   tempo = @contest.tempo else return
-  period = @preferred_to(tempo, hint, even) else return
+  period = @preferred_to(pulse, tempo, hint, even) else return
 
   // Half speed takes longer to score, but is borne out by whatever bears the full speed out.
   is_halving = is_near_hint(hint, 2 * tempo) and @confidence(tempo) >= finding_confidence
@@ -316,10 +290,16 @@ fn Rhythm.settle_first_tempo(edit self, hint: Period, even: EvenHits?) {
 }
 
 // Once beats have begun, the hinted tempo leads in place of a leader that it's preferred to.
-fn Rhythm.observe_with_hint(edit self, leader: Period?, hint: Period?, even: EvenHits?) {
+fn Rhythm.observe_with_hint(
+  edit self,
+  pulse: Pulse,
+  leader: Period?,
+  hint: Period?,
+  even: EvenHits?,
+) {
   proved require if leader is some(period) { @guesses.shortest <= period <= @guesses.longest }
 
-  favorite = if @say == :forfeited { none } else { @favorite(leader, hint, even) }
+  favorite = if @say == :forfeited { none } else { @favorite(pulse, leader, hint, even) }
   chosen = favorite else leader
   before = @contest.tempo
   @contest.observe(chosen)
@@ -336,16 +316,22 @@ fn Rhythm.observe_with_hint(edit self, leader: Period?, hint: Period?, even: Eve
 }
 
 // Returns the hinted tempo, if it should lead in place of this leader once beats have begun.
-fn Rhythm.favorite(self, leader: Period?, hint: Period?, even: EvenHits?) -> Period? {
-  period = try @preferred_to(try leader, try hint, even)
-  needed = if @has_pulse_at(period) { losing_confidence } else { finding_confidence }
+fn Rhythm.favorite(self, pulse: Pulse, leader: Period?, hint: Period?, even: EvenHits?) -> Period? {
+  period = try @preferred_to(pulse, try leader, try hint, even)
+  needed = if pulse.is_on_at(period) { losing_confidence } else { finding_confidence }
   if @confidence(period) >= needed { period } else { none }
 }
 
 // Returns the hinted tempo as it's heard, if the music could be followed at it in place of another.
-fn Rhythm.preferred_to(self, other: Period, hint: Period, even: EvenHits?) -> Period? {
+fn Rhythm.preferred_to(
+  self,
+  pulse: Pulse,
+  other: Period,
+  hint: Period,
+  even: EvenHits?,
+) -> Period? {
   period = try @guesses.best_near(hint)
-  if is_same_tempo(other, period) or not @suits(period, even, hint) { return none }
+  if is_same_tempo(other, period) or not @suits(pulse, period, even, hint) { return none }
   if is_same_tempo(2 * other, period) { return period }
 
   // The scores remember for too long to tell when the music drops to a slower pulse.
@@ -365,12 +351,12 @@ fn Rhythm.preferred_to(self, other: Period, hint: Period, even: EvenHits?) -> Pe
 }
 
 // Begins the beats with no wait, if the first few have been heard at the hinted tempo.
-fn Rhythm.start_early(edit self, hint: Period, even: EvenHits?, lead_hops: Size) {
+fn Rhythm.start_early(edit self, pulse: Pulse, hint: Period, even: EvenHits?, lead_hops: Size) {
   run = (opening_pulse(@history, hint, even) else opening_beats(@history, hint)) else return
 
   // So few beats can put a tempo that's just allowed a little outside.
   period = @nearest_allowed(run.period)
-  if 3 * (period - run.period).abs() > 2 * ticks_per_hop or not @suits(period, even, hint) {
+  if 3 * (period - run.period).abs() > 2 * ticks_per_hop or not @suits(pulse, period, even, hint) {
     return
   }
 
@@ -403,21 +389,21 @@ fn Rhythm.nearest_allowed(self, period: Int) -> Period {
 }
 
 // Whether beats may have this period, given the latest hits, and those of them that are even.
-fn Rhythm.suits(self, period: Period, even: EvenHits?, hint: Period? = none) -> Bool {
+fn Rhythm.suits(self, pulse: Pulse, period: Period, even: EvenHits?, hint: Period? = none) -> Bool {
   claim if result and even is some(sure) and sure.gaps >= 6 {
-    sure.divide(period) or @is_half_time(period, sure)
+    sure.divide(period) or pulse.is_half_time(period, sure)
   }
 
-  is_announced = @is_announced(period)
-  if not is_announced and @is_unplayed(period) { return false }
+  is_last_tempo = pulse.last_had(period)
+  if not is_last_tempo and @is_unplayed(period) { return false }
 
   hits = even else return true
   if is_same_tempo(hits.period, period) { return true }
 
-  is_halved = is_announced and is_same_tempo(hits.period, 2 * period)
+  is_halved = is_last_tempo and is_same_tempo(hits.period, 2 * period)
 
   // This can't wait until the hits are sure, since finding the old tempo would end the break.
-  has_no_passage = @hops_lost >= @long_break_hops or @trial_hops > 0
+  has_no_passage = pulse.is_in_long_break() or @trial_hops > 0
   if is_halved and has_no_passage and (hits.come_first or hits.gaps >= 2) { return false }
 
   if hits.are_sure() {
@@ -426,17 +412,17 @@ fn Rhythm.suits(self, period: Period, even: EvenHits?, hint: Period? = none) -> 
     if hits.carry(period) {
       is_hinted =
         hint is some(expected) and is_near_hint(expected, period) and hits.are_double(period)
-      return is_announced or is_hinted or @guesses.is_accented(hits.period, period)
+      return is_last_tempo or is_hinted or @guesses.is_accented(hits.period, period)
     }
 
     // Only a half-time passage has beats between its hits.
-    return is_announced and hits.are_passage_of(period)
+    return is_last_tempo and hits.are_passage_of(period)
   }
 
   // A few long gaps may only be a sparse bar. They cast doubt on a faster tempo if they're all that
   // there's been, or if its own beat was never heard.
   is_in_doubt = hits.come_first or (hits.gaps >= 2 and not @guesses.has_heard(period))
-  is_announced or period > hits.period or not is_in_doubt
+  is_last_tempo or period > hits.period or not is_in_doubt
 }
 
 // The comb takes several beats to notice that even hits have moved to where there were none.
@@ -455,10 +441,10 @@ fn would_begin_astray(period: Period, since_beat: u16, even: EvenHits?, lead_hop
 
 // Whether this period has just taken over from a half-time passage, whose beats may have been
 // announced past its end. Only losing the pulse takes those back, so it's lost for one hop.
-fn Rhythm.strands_beats(self, period: Period, even: EvenHits?) -> Bool {
+fn Rhythm.strands_beats(self, pulse: Pulse, period: Period, even: EvenHits?) -> Bool {
   hits = even else return false
-  last = @announced else return false
-  if @hops_lost > 0 or is_same_tempo(last, period) or hits.carry(last) { return false }
+  last = pulse.last_tempo else return false
+  if not pulse.is_on() or is_same_tempo(last, period) or hits.carry(last) { return false }
 
   to_end = (passage_gaps - hits.gaps) * hits.period - hits.hops_since_last * ticks_per_hop
   (to_end + hits.period / 4) / ticks_per_hop < @standing_lead_hops
