@@ -16,7 +16,7 @@ import ./core/pulse { Pulse }
 import ./core/rhythm { Forecast, Rhythm }
 import ./core/settings { BadSetting, Config, HopFrames, LeadMs, Settings }
 import ./core/silence { Silence, ends_in_silence }
-import ./core/standing { Placed, Standing, is_in_gap, most_standing }
+import ./core/standing { Placed, is_in_gap, most_standing }
 import ./core/units { Period, ticks_per_hop }
 
 // What came of one call of `listen`.
@@ -41,7 +41,6 @@ pub type Predictor {
   silence: Silence,
   rhythm: Rhythm,
   announcer: Announcer,
-  standing: Standing,
   // The period that the player expects. It's kept out of the rhythm, which a silence forgets.
   hinted: Period? = none,
 } where samples_in_hop < config.hop_samples()
@@ -53,8 +52,7 @@ pub type Predictor {
   claim if @announcer.pulse.is_on() { @announcer.pulse.last_tempo == @rhythm.contest.tempo }
   claim @silence.needed == @config.silence_samples()
   claim @rhythm.opening_came_first()
-  claim @announcer.pulse.is_on() or @standing.beats.all(beat => beat is none)
-  claim @standing.trails(@announcer.last_beat, @config.sample_rate)
+  claim @announcer.standing.trails(@announcer.last_beat, @config.sample_rate)
   claim if @announcer.last_beat is some(last) {
     (last - @hop_start) * 1000 <= 2041 * @config.sample_rate
   }
@@ -79,7 +77,6 @@ fn Predictor.starting_at(config: Config, position: Position) -> Predictor {
     silence: Silence.new(config),
     rhythm: Rhythm.new(config),
     announcer: Announcer.new(config),
-    standing: Standing.new(),
   }
 }
 
@@ -226,14 +223,14 @@ export fn Predictor.listen(edit self, samples: [F32]) -> Heard fails BadPosition
   // Each beat is remembered until it has come, or has been made void.
   claim if succeeds and result.event is some(:beat(beat)) {
     @rhythm.contest.tempo is some(period)
-      and @standing.beats[0] == Placed { position: beat.position, period }
+      and @announcer.standing.beats[0] == Placed { position: beat.position, period }
   }
 
   claim every age in 0..most_standing {
     if @announcer.pulse.is_on()
-        and old @standing.beats[age] is some(beat)
+        and old @announcer.standing.beats[age] is some(beat)
         and beat.position >= @hop_start {
-      @standing.beats.has(beat)
+      @announcer.standing.beats.has(beat)
     }
   }
 
@@ -241,7 +238,7 @@ export fn Predictor.listen(edit self, samples: [F32]) -> Heard fails BadPosition
   // warning.
   claim every age in 0..most_standing {
     if @hop_start != old @hop_start
-        and @standing.beats[age] is some(beat)
+        and @announcer.standing.beats[age] is some(beat)
         and @rhythm.hits.even() is some(hits)
         and @rhythm.contest.tempo is some(period) {
       hits.gaps < 6
@@ -300,7 +297,6 @@ export fn Predictor.listen(edit self, samples: [F32]) -> Heard fails BadPosition
     // as loud as it was.
     @onsets = Onsets.new(@config)
     @rhythm = Rhythm.new(@config)
-    @standing = Standing.new()
     return Heard { used, event: @announcer.end_song(@config, hop_end) }
   }
 
@@ -309,27 +305,8 @@ export fn Predictor.listen(edit self, samples: [F32]) -> Heard fails BadPosition
   hint = if @silence.is_unbroken { none } else { @hinted }
   lead_hops = u8(@config.hops_in(@config.lead_ms))
   forecast = @rhythm.follow(@announcer.pulse, onset, lead_hops, hint)
-  var announcer = @announcer
-  var event = announcer.announce(@config, hop_end, forecast)
+  event = @announcer.announce(@config, hop_end, forecast, @rhythm.hits.even())
   proof any_beat_is_near_hit(@config, hop_end, forecast, @rhythm.hits.even(), event)
-  if event is some(:beat(beat)) and forecast is some(placing) {
-    @standing.add(Placed { position: beat.position, period: placing.period })
-  }
-
-  // Only losing the pulse takes a beat back. If that's the one just placed, it's never announced.
-  if @rhythm.binding_hits() is some(hits) and @standing.has_stray(@config, hop_end, hits) {
-    event = @announcer.lose(hop_end, :no_rhythm)
-  } else {
-    @announcer = announcer
-  }
-
-  if @announcer.pulse.is_on() {
-    @rhythm.mark_announced(lead_hops)
-  } else {
-    @rhythm.mark_lost()
-    @standing = Standing.new()
-  }
-
   Heard { used, event }
 }
 

@@ -1,9 +1,11 @@
 // Decides what the player is told, and when. A forecast only proposes a beat, and the rules about
 // order, spacing and warning are all kept here.
 
+import ./hits { EvenHits }
 import ./pulse { Pulse, finding_confidence, losing_confidence }
 import ./rhythm { Confidence, Forecast }
 import ./settings { Config }
+import ./standing { Placed, Standing }
 import ./units { ticks_per_hop }
 
 // A stream at the highest rate would take 190,000 years to get this far.
@@ -39,7 +41,13 @@ const slack_hops = 2
 
 type BeatPosition = Int where 0 <= it <= max_position + (1 << 42)
 
-pub type Announcer { pub readonly pulse: Pulse, pub readonly last_beat: BeatPosition? = none }
+pub type Announcer {
+  pub readonly pulse: Pulse,
+  pub readonly last_beat: BeatPosition? = none,
+  pub readonly standing: Standing = Standing.new(),
+}
+  // Losing the pulse makes the waiting beats void.
+  claim @pulse.is_on() or @standing.beats.all(beat => beat is none)
 
 // Whether a beat is after the one before it by no less than a beat of the fastest tempo.
 pub spec fn keeps_spacing(
@@ -115,8 +123,14 @@ pub spec fn reported_bpm(event: Event?) -> F64? {
 
 pub fn Announcer.new(config: Config) -> Announcer { Announcer { pulse: Pulse.new(config) } }
 
-// Takes the forecast for the hop that ends at `now`.
-pub fn Announcer.announce(edit self, config: Config, now: Position, latest: Forecast?) -> Event? {
+// Takes the forecast for the hop that ends at `now`, and the latest hits if they're even.
+pub fn Announcer.announce(
+  edit self,
+  config: Config,
+  now: Position,
+  latest: Forecast?,
+  even: EvenHits? = none,
+) -> Event? {
   claim keeps_spacing(config, old self, result, self)
   claim gives_warning(config, now, result)
   claim is_in_turn(old self, result, self)
@@ -134,9 +148,18 @@ pub fn Announcer.announce(edit self, config: Config, now: Position, latest: Fore
   claim if result is some(:found(found)) { found.position == now }
   claim if result is some(:lost(lost)) { lost.position == now and lost.reason == :no_rhythm }
 
-  // The pulse is found at a confidence of 0.25, and lost below 0.12.
-  claim @pulse.is_on()
-    == (latest is some(used) and used.confidence >= if old @pulse.is_on() { 0.12 } else { 0.25 })
+  // The pulse is found at a confidence of 0.25. It's lost below 0.12, or to take beats back, which
+  // needs seven even hits, or a jump in tempo during fewer.
+  spec is_confident = latest is some(used)
+    and used.confidence >= if old @pulse.is_on() { 0.12 } else { 0.25 }
+
+  claim if @pulse.is_on() { is_confident }
+  claim if is_confident and not @pulse.is_on() {
+    old @pulse.is_on()
+      and even is some(hits)
+      and (hits.gaps >= 6 or latest?.period != old @pulse.last_tempo)
+  }
+
   claim if result is some(:beat(beat)) {
     latest is some(used) and identical(beat.confidence, used.confidence)
   }
@@ -146,11 +169,26 @@ pub fn Announcer.announce(edit self, config: Config, now: Position, latest: Fore
   forecast = latest else return @lose(now, :no_rhythm)
   if forecast.confidence < needed { return @lose(now, :no_rhythm) }
 
+  due = if had_pulse and not forecast.is_held_back {
+    @due_beat(config, now, forecast)
+  } else {
+    none
+  }
+
+  if due is some(position) { @standing.add(Placed { position, period: forecast.period }) }
+
+  // Only losing the pulse takes a beat back. If that's the one just placed, it's never announced.
+  if even is some(hits) and @pulse.tempo() is some(before) {
+    if @standing.must_be_taken_back(config, now, hits, before, forecast.period) {
+      return @lose(now, :no_rhythm)
+    }
+  }
+
   @pulse.mark_on(forecast.period)
+  @standing.end_hop(config.hops_in(config.lead_ms))
   bpm = config.bpm_at(forecast.period)
   if not had_pulse { return :found(Found { position: now, bpm }) }
-  if forecast.is_held_back { return none }
-  position = try @due_beat(config, now, forecast)
+  position = try due
   @last_beat = position
   :beat(Beat { position, bpm, confidence: forecast.confidence })
 }
@@ -166,6 +204,7 @@ pub fn Announcer.lose(edit self, now: Position, reason: LossReason) -> Event? {
 
   had_pulse = @pulse.is_on()
   @pulse.mark_lost()
+  @standing = Standing.new()
   if had_pulse { :lost(Lost { position: now, reason }) } else { none }
 }
 

@@ -52,6 +52,11 @@ pub fn Pulse.has_begun(self) -> Bool { @last_tempo is not none }
 // Whether the last notice was a "found".
 pub fn Pulse.is_on(self) -> Bool { @has_begun() and @hops_lost == 0 }
 
+// Returns none unless the pulse is on.
+pub fn Pulse.tempo(self) -> Period? {
+  if @is_on() { @last_tempo } else { none }
+}
+
 pub fn Pulse.is_on_at(self, period: Period) -> Bool { @is_on() and @last_had(period) }
 
 // Whether this is the tempo that the player was last given, even if the pulse has since been lost.

@@ -6,7 +6,7 @@ import ./activity { Activity }
 import ./contest { Contest, is_fair_change }
 import ./guesses { Guesses, scored_beats }
 import ./history { History, smoothing_delay_hops, variance_floor }
-import ./hits { EvenHits, Hits, passage_gaps }
+import ./hits { EvenHits, Hits }
 import ./onsets { Onset }
 import ./opening { Run, opening_beats, opening_pulse }
 import ./phase { Age, find_beat, is_in_step, offbeat_of }
@@ -59,9 +59,6 @@ pub type Rhythm {
   pub readonly hits: Hits,
   activity: Activity,
   pub readonly contest: Contest,
-  // The lead that would cover the beats that may still stand. It only shrinks as they go by, so it
-  // can be longer than the one in use.
-  standing_lead_hops: Size = 0,
   beat_age: Age? = none,
   accents: Accents,
   // The onsets that bore a hint out and began the beats, until the scores have caught up with them.
@@ -179,7 +176,6 @@ pub fn Rhythm.follow(
     return none
   }
 
-  if @strands_beats(pulse, period, even) { return none }
   if not pulse.is_on() {
     if not @activity.is_playing(period) { return none }
     if would_begin_astray(period, since_beat, even, lead_hops) { return none }
@@ -197,21 +193,6 @@ pub fn Rhythm.follow(
 
   @forecast = proof_only(forecast)
   forecast
-}
-
-// Call this after each hop in which the player has a pulse.
-pub fn Rhythm.mark_announced(edit self, lead_hops: Size) {
-  @standing_lead_hops = max(@standing_lead_hops - 1, lead_hops)
-}
-
-// Call this after each of the other hops.
-pub fn Rhythm.mark_lost(edit self) { @standing_lead_hops = 0 }
-
-// Returns the even hits that no beat may stand between, if there are any.
-pub fn Rhythm.binding_hits(self) -> EvenHits? {
-  hits = try @hits.even()
-  is_passage = @contest.tempo is some(period) and hits.are_passage_of(period)
-  if hits.are_sure() and not is_passage { hits } else { none }
 }
 
 // Returns the age of the latest beat, given the power of this hop's onset.
@@ -437,17 +418,6 @@ fn would_begin_astray(period: Period, since_beat: u16, even: EvenHits?, lead_hop
   lead = Int(lead_hops) * ticks_per_hop
   ahead = lead + (-Int(since_beat) - lead).floor_mod(period)
   hits.are_sure() and hits.carry(period) and hits.could_miss(ahead)
-}
-
-// Whether this period has just taken over from a half-time passage, whose beats may have been
-// announced past its end. Only losing the pulse takes those back, so it's lost for one hop.
-fn Rhythm.strands_beats(self, pulse: Pulse, period: Period, even: EvenHits?) -> Bool {
-  hits = even else return false
-  last = pulse.last_tempo else return false
-  if not pulse.is_on() or is_same_tempo(last, period) or hits.carry(last) { return false }
-
-  to_end = (passage_gaps - hits.gaps) * hits.period - hits.hops_since_last * ticks_per_hop
-  (to_end + hits.period / 4) / ticks_per_hop < @standing_lead_hops
 }
 
 // The guess's score is steady but slow to fall, so the last few seconds have to agree with it.
