@@ -46,8 +46,8 @@ pub type Predictor {
 } where samples_in_hop < config.hop_samples()
   claim @rhythm.contest.takeover_hops == @config.hops_in(@config.takeover_ms)
   claim @announcer.pulse.long_break_hops == @config.hops_in(10_000)
-  claim @rhythm.guesses.shortest == @config.period_at(@config.fastest_bpm)
-  claim @rhythm.guesses.longest == @config.period_at(@config.slowest_bpm)
+  claim @rhythm.evidence.guesses.shortest == @config.period_at(@config.fastest_bpm)
+  claim @rhythm.evidence.guesses.longest == @config.period_at(@config.slowest_bpm)
   claim if @rhythm.contest.tempo is some(period) { @config.allows(period) }
   claim if @announcer.pulse.is_on() { @announcer.pulse.last_tempo == @rhythm.contest.tempo }
   claim @silence.needed == @config.silence_samples()
@@ -214,7 +214,7 @@ export fn Predictor.listen(edit self, samples: [F32]) -> Heard fails BadPosition
   claim if succeeds
       and result.event is some(:beat(beat))
       and @rhythm.contest.tempo is some(period) {
-    if @rhythm.hits.even() is some(hits) and hits.gaps >= 6 {
+    if @rhythm.evidence.hits.even() is some(hits) and hits.gaps >= 6 {
       is_near_hit(@config, @position(), hits, beat.position)
         or (old @announcer.pulse).is_half_time(period, hits)
     }
@@ -239,7 +239,7 @@ export fn Predictor.listen(edit self, samples: [F32]) -> Heard fails BadPosition
   claim every age in 0..most_standing {
     if @hop_start != old @hop_start
         and @announcer.standing.beats[age] is some(beat)
-        and @rhythm.hits.even() is some(hits)
+        and @rhythm.evidence.hits.even() is some(hits)
         and @rhythm.contest.tempo is some(period) {
       hits.gaps < 6
         or not is_in_gap(@config, @hop_start, hits, beat.position)
@@ -267,14 +267,14 @@ export fn Predictor.listen(edit self, samples: [F32]) -> Heard fails BadPosition
   claim if succeeds
       and result.event is some(:found(_))
       and old @announcer.pulse.hops_lost >= @config.hops_in(10_000) {
-    if @rhythm.hits.even() is some(hits) and (hits.come_first or hits.gaps >= 2) {
+    if @rhythm.evidence.hits.even() is some(hits) and (hits.come_first or hits.gaps >= 2) {
       @rhythm.contest.tempo is some(period) and not (old @announcer.pulse).is_halved(period, hits)
     }
   }
 
   // The first tempo is no faster than even hits that are all that's been heard.
   claim if succeeds and result.event is some(:found(_)) and not (old self).has_begun() {
-    if @rhythm.hits.even() is some(hits) and hits.come_first {
+    if @rhythm.evidence.hits.even() is some(hits) and hits.come_first {
       @rhythm.contest.tempo is some(period) and 25 * period >= 24 * hits.period
     }
   }
@@ -305,8 +305,8 @@ export fn Predictor.listen(edit self, samples: [F32]) -> Heard fails BadPosition
   hint = if @silence.is_unbroken { none } else { @hinted }
   lead_hops = u8(@config.hops_in(@config.lead_ms))
   forecast = @rhythm.follow(@announcer.pulse, onset, lead_hops, hint)
-  event = @announcer.announce(@config, hop_end, forecast, @rhythm.hits.even())
-  proof any_beat_is_near_hit(@config, hop_end, forecast, @rhythm.hits.even(), event)
+  event = @announcer.announce(@config, hop_end, forecast, @rhythm.evidence.hits.even())
+  proof any_beat_is_near_hit(@config, hop_end, forecast, @rhythm.evidence.hits.even(), event)
   Heard { used, event }
 }
 

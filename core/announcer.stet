@@ -1,9 +1,10 @@
 // Decides what the player is told, and when. A forecast only proposes a beat, and the rules about
 // order, spacing and warning are all kept here.
 
+import ./evidence { Confidence }
 import ./hits { EvenHits }
 import ./pulse { Pulse, finding_confidence, losing_confidence }
-import ./rhythm { Confidence, Forecast }
+import ./rhythm { Forecast }
 import ./settings { Config }
 import ./standing { Placed, Standing }
 import ./units { ticks_per_hop }

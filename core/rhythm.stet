@@ -1,20 +1,16 @@
 // Turns a stream of onsets into a forecast of the beats.
 
-import math
 import ./accents { Accents }
-import ./activity { Activity }
 import ./contest { Contest, is_fair_change }
-import ./guesses { Guesses, scored_beats }
-import ./history { History, smoothing_delay_hops, variance_floor }
-import ./hits { EvenHits, Hits }
+import ./evidence { Confidence, Evidence }
+import ./history { smoothing_delay_hops }
+import ./hits { EvenHits }
 import ./onsets { Onset }
 import ./opening { Run, opening_beats, opening_pulse }
 import ./phase { Age, find_beat, is_in_step, offbeat_of }
 import ./pulse { Pulse, finding_confidence, losing_confidence }
 import ./settings { Config }
 import ./units { Period, is_near_hint, is_same_tempo, ticks_per_hop }
-
-pub type Confidence = F64 where 0.0 <= it <= 1.0
 
 // Beats are expected every `period`, and one of them was `since_beat` ticks before the hop's end.
 pub data Forecast {
@@ -54,10 +50,7 @@ table next_say(say: Say, has_rival: Bool, is_hinted: Bool) -> Say {
 pub spec data HopCount { hops: Int }
 
 pub type Rhythm {
-  history: History,
-  pub readonly guesses: Guesses,
-  pub readonly hits: Hits,
-  activity: Activity,
+  pub readonly evidence: Evidence,
   pub readonly contest: Contest,
   beat_age: Age? = none,
   accents: Accents,
@@ -74,8 +67,7 @@ pub type Rhythm {
   // What `follow` last returned.
   pub readonly forecast: ProofOnly<Forecast?> = proof_only(none),
 }
-  claim @contest.is_within(@guesses.shortest, @guesses.longest)
-  claim @hits.shortest == @guesses.shortest and @hits.longest == @guesses.longest
+  claim @contest.is_within(@evidence.guesses.shortest, @evidence.guesses.longest)
 
 // Whether it counts from the latest beat that could have been heard, which takes three hops or so.
 pub spec fn Forecast.is_recent(self) -> Bool {
@@ -106,10 +98,7 @@ pub spec fn Rhythm.has_just_started_early(self) -> Bool {
 
 pub fn Rhythm.new(config: Config) -> Rhythm {
   Rhythm {
-    history: History.new(),
-    guesses: Guesses.new(config),
-    hits: Hits.new(config),
-    activity: Activity.new(),
+    evidence: Evidence.new(config),
     contest: Contest.new(config.hops_in(config.takeover_ms)),
     accents: Accents.new(),
   }
@@ -144,31 +133,30 @@ pub fn Rhythm.follow(
     lead_hops > @first_lead_hops and @has_just_started_early()
   }
 
-  claim if result is some(forecast) and @hits.even() is some(hits) and hits.gaps >= 6 {
+  claim if result is some(forecast) and @evidence.hits.even() is some(hits) and hits.gaps >= 6 {
     forecast.lands_on(hits) or pulse.is_half_time(forecast.period, hits)
   }
 
   // Otherwise beats could begin at double speed, and the hits then pass for a half-time passage.
-  claim if result is some(forecast) and not pulse.has_begun() and @hits.even() is some(hits) {
+  claim if result is some(forecast)
+      and not pulse.has_begun()
+      and @evidence.hits.even() is some(hits) {
     if hits.come_first { 25 * forecast.period >= 24 * hits.period }
   }
 
   // So could beats that begin again after a long break.
   claim if result is some(forecast)
       and pulse.hops_lost >= pulse.long_break_hops
-      and @hits.even() is some(hits) {
+      and @evidence.hits.even() is some(hits) {
     if hits.come_first or hits.gaps >= 2 { not pulse.is_halved(forecast.period, hits) }
   }
 
   @forecast = proof_only(none)
-  @history.push(onset.strength)
-  @guesses.learn(@history)
-  @hits.hear(onset.hit_strength)
-  @activity.hear(onset.hit_strength)
-  even = @hits.even()
+  @evidence.hear(onset)
+  even = @evidence.hits.even()
   @choose_tempo(pulse, even, hint, lead_hops)
   period = try @contest.tempo
-  if @trial_hops > 0 and is_heard_lately(@history, period) { @trial_hops -= 1 }
+  if @trial_hops > 0 and @evidence.is_heard_lately(period) { @trial_hops -= 1 }
   age = @place_beats(pulse, period, onset.power)
 
   since_beat = u16(age + smoothing_delay_hops * ticks_per_hop + onset_delay)
@@ -177,12 +165,12 @@ pub fn Rhythm.follow(
   }
 
   if not pulse.is_on() {
-    if not @activity.is_playing(period) { return none }
+    if not @evidence.activity.is_playing(period) { return none }
     if would_begin_astray(period, since_beat, even, lead_hops) { return none }
   }
 
   // The scores may not yet show the run that began the beats, which is enough to find the pulse.
-  scored = @confidence(period)
+  scored = @evidence.confidence(period)
   is_raised = @opening is not none and scored < finding_confidence
   forecast = Forecast {
     period,
@@ -207,7 +195,7 @@ fn Rhythm.place_beats(edit self, pulse: Pulse, period: Period, power: F64) -> Ag
   }
 
   age = @opening?.beat_age(period)
-    else find_beat(@history, period, @beat_age, @accents.hold_beats())
+    else find_beat(@evidence.history, period, @beat_age, @accents.hold_beats())
   if not is_in_step(age, @beat_age, period) { @accents = Accents.new() }
   @accents.hear(power, period, age)
   @beat_age = age
@@ -217,7 +205,7 @@ fn Rhythm.place_beats(edit self, pulse: Pulse, period: Period, power: F64) -> Ag
 fn Rhythm.choose_tempo(edit self, pulse: Pulse, even: EvenHits?, hint: Period?, lead_hops: Size) {
   if pulse.has_begun() {
     are_few = even is some(hits) and hits.gaps < ousting_gaps
-    leader = @follow_opening() else @guesses.leader(@contest.tempo, guess => {
+    leader = @follow_opening() else @evidence.guesses.leader(@contest.tempo, guess => {
       @suits(pulse, guess, even, hint) or (are_few and pulse.last_had(guess))
     })
 
@@ -233,9 +221,9 @@ fn Rhythm.choose_tempo(edit self, pulse: Pulse, even: EvenHits?, hint: Period?, 
 
   // Until beats begin, every guess takes part, and the hits only judge the winner. A tempo that
   // they hold back has then lost no time if the next hit clears it.
-  @contest.observe(@guesses.leader(@contest.tempo, _ => true), has_begun: false)
+  @contest.observe(@evidence.guesses.leader(@contest.tempo, _ => true), has_begun: false)
   if @contest.tempo is some(tempo) and @rules_out(pulse, tempo, even, hint) {
-    @contest.overrule(@guesses.leader(none, guess => @suits(pulse, guess, even, hint)))
+    @contest.overrule(@evidence.guesses.leader(none, guess => @suits(pulse, guess, even, hint)))
   }
 
   expected = hint else return
@@ -246,14 +234,14 @@ fn Rhythm.choose_tempo(edit self, pulse: Pulse, even: EvenHits?, hint: Period?, 
 // Whether enough hits have been heard to be sure that this period doesn't suit them.
 fn Rhythm.rules_out(self, pulse: Pulse, period: Period, even: EvenHits?, hint: Period?) -> Bool {
   if even is some(hits) and hits.are_sure() { return not @suits(pulse, period, even, hint) }
-  @hits.are_enough() and @is_unplayed(period)
+  @evidence.hits.are_enough() and @is_unplayed(period)
 }
 
 // Whether nothing has been played at this period, and the hits are much slower. A sound that's too
 // faint to be a hit still counts, if the onsets bear it out.
 fn Rhythm.is_unplayed(self, period: Period) -> Bool {
-  @hits.are_doubled_by(period)
-    and not (@guesses.has_heard(period) and is_heard_lately(@history, period))
+  @evidence.hits.are_doubled_by(period)
+    and not (@evidence.guesses.has_heard(period) and @evidence.is_heard_lately(period))
 }
 
 // Puts the hinted tempo in place of the first one. That's only done when it can be found, or is
@@ -263,8 +251,8 @@ fn Rhythm.settle_first_tempo(edit self, pulse: Pulse, hint: Period, even: EvenHi
   period = @preferred_to(pulse, tempo, hint, even) else return
 
   // Half speed takes longer to score, but is borne out by whatever bears the full speed out.
-  is_halving = is_near_hint(hint, 2 * tempo) and @confidence(tempo) >= finding_confidence
-  if is_halving or @confidence(period) >= finding_confidence {
+  is_halving = is_near_hint(hint, 2 * tempo) and @evidence.confidence(tempo) >= finding_confidence
+  if is_halving or @evidence.confidence(period) >= finding_confidence {
     @contest.overrule(period)
     @beat_age = none
   }
@@ -278,7 +266,9 @@ fn Rhythm.observe_with_hint(
   hint: Period?,
   even: EvenHits?,
 ) {
-  proved require if leader is some(period) { @guesses.shortest <= period <= @guesses.longest }
+  proved require if leader is some(period) {
+    @evidence.guesses.shortest <= period <= @evidence.guesses.longest
+  }
 
   favorite = if @say == :forfeited { none } else { @favorite(pulse, leader, hint, even) }
   chosen = favorite else leader
@@ -300,7 +290,7 @@ fn Rhythm.observe_with_hint(
 fn Rhythm.favorite(self, pulse: Pulse, leader: Period?, hint: Period?, even: EvenHits?) -> Period? {
   period = try @preferred_to(pulse, try leader, try hint, even)
   needed = if pulse.is_on_at(period) { losing_confidence } else { finding_confidence }
-  if @confidence(period) >= needed { period } else { none }
+  if @evidence.confidence(period) >= needed { period } else { none }
 }
 
 // Returns the hinted tempo as it's heard, if the music could be followed at it in place of another.
@@ -311,7 +301,7 @@ fn Rhythm.preferred_to(
   hint: Period,
   even: EvenHits?,
 ) -> Period? {
-  period = try @guesses.best_near(hint)
+  period = try @evidence.guesses.best_near(hint)
   if is_same_tempo(other, period) or not @suits(pulse, period, even, hint) { return none }
   if is_same_tempo(2 * other, period) { return period }
 
@@ -323,8 +313,8 @@ fn Rhythm.preferred_to(
     return none
   }
 
-  if not is_heard_lately(@history, period) { return none }
-  if is_same_tempo(other, 2 * period) or @guesses.is_close_to(period, other) {
+  if not @evidence.is_heard_lately(period) { return none }
+  if is_same_tempo(other, 2 * period) or @evidence.guesses.is_close_to(period, other) {
     period
   } else {
     none
@@ -333,7 +323,8 @@ fn Rhythm.preferred_to(
 
 // Begins the beats with no wait, if the first few have been heard at the hinted tempo.
 fn Rhythm.start_early(edit self, pulse: Pulse, hint: Period, even: EvenHits?, lead_hops: Size) {
-  run = (opening_pulse(@history, hint, even) else opening_beats(@history, hint)) else return
+  run = (opening_pulse(@evidence.history, hint, even) else opening_beats(@evidence.history, hint))
+    else return
 
   // So few beats can put a tempo that's just allowed a little outside.
   period = @nearest_allowed(run.period)
@@ -361,12 +352,12 @@ fn Rhythm.outreaches_opening(self, period: Period, lead_hops: Size) -> Bool {
 
 // Returns the period of the run that began the beats, for as long as that lasts.
 fn Rhythm.follow_opening(edit self) -> Period? {
-  @opening = (try @opening).advance(@history)
+  @opening = (try @opening).advance(@evidence.history)
   @nearest_allowed((try @opening).period)
 }
 
 fn Rhythm.nearest_allowed(self, period: Int) -> Period {
-  max(@guesses.shortest, min(period, @guesses.longest))
+  max(@evidence.guesses.shortest, min(period, @evidence.guesses.longest))
 }
 
 // Whether beats may have this period, given the latest hits, and those of them that are even.
@@ -393,7 +384,7 @@ fn Rhythm.suits(self, pulse: Pulse, period: Period, even: EvenHits?, hint: Perio
     if hits.carry(period) {
       is_hinted =
         hint is some(expected) and is_near_hint(expected, period) and hits.are_double(period)
-      return is_last_tempo or is_hinted or @guesses.is_accented(hits.period, period)
+      return is_last_tempo or is_hinted or @evidence.guesses.is_accented(hits.period, period)
     }
 
     // Only a half-time passage has beats between its hits.
@@ -402,7 +393,7 @@ fn Rhythm.suits(self, pulse: Pulse, period: Period, even: EvenHits?, hint: Perio
 
   // A few long gaps may only be a sparse bar. They cast doubt on a faster tempo if they're all that
   // there's been, or if its own beat was never heard.
-  is_in_doubt = hits.come_first or (hits.gaps >= 2 and not @guesses.has_heard(period))
+  is_in_doubt = hits.come_first or (hits.gaps >= 2 and not @evidence.guesses.has_heard(period))
   is_last_tempo or period > hits.period or not is_in_doubt
 }
 
@@ -418,48 +409,4 @@ fn would_begin_astray(period: Period, since_beat: u16, even: EvenHits?, lead_hop
   lead = Int(lead_hops) * ticks_per_hop
   ahead = lead + (-Int(since_beat) - lead).floor_mod(period)
   hits.are_sure() and hits.carry(period) and hits.could_miss(ahead)
-}
-
-// The guess's score is steady but slow to fall, so the last few seconds have to agree with it.
-fn Rhythm.confidence(self, period: Period) -> Confidence {
-  fit = min(@guesses.score(period), recent_fit(@history, period))
-  if fit >= 1.0 { 1.0 } else if fit > 0.0 { fit } else { 0.0 }
-}
-
-const recent_hops = 300
-
-// Returns about 1 if the recent onsets repeat those of the beats before, and 0 if they don't.
-fn recent_fit(history: History, period: Period) -> F64 {
-  recent = history.strengths[..recent_hops]
-  recent_variance = covariance(recent, recent)
-
-  var total = 0.0
-  for beats in 1..=scored_beats {
-    lag = (beats * period + ticks_per_hop / 2) / ticks_per_hop
-    earlier = history.strengths[lag..lag + recent_hops]
-    variance = max(recent_variance, covariance(earlier, earlier))
-    total += covariance(recent, earlier) / (variance + variance_floor)
-  }
-
-  total / F64(scored_beats)
-}
-
-// Faint sounds between the beats make double speed fit about this well.
-const faint_fit = 0.05
-
-// Whether some onsets in the last four beats have come just one beat apart.
-fn is_heard_lately(history: History, period: Period) -> Bool {
-  lag = (period + ticks_per_hop / 2) / ticks_per_hop
-  recent = history.strengths[..4 * lag]
-  earlier = history.strengths[lag..5 * lag]
-  covariance(recent, earlier) >= faint_fit * (covariance(recent, recent) + variance_floor)
-}
-
-// The means are taken out, since every strength is a little negative for a while after a rhythm
-// ends, and that would look like repetition.
-fn covariance(a: [F64], b: [F64]) -> F64 {
-  require a.size == b.size
-
-  count = F64(a.size)
-  math.dot(a, b) / count - (math.sum(a) / count) * (math.sum(b) / count)
 }

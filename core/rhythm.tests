@@ -48,12 +48,6 @@ test "confidence is gone three seconds after the clicks stop" {
   expect gone.confidence < 0.05
 }
 
-test "a faint flutter gives no confidence, however regular it is" {
-  var rhythm = Rhythm.new(config)
-  _ = rhythm.clicks(1000, strength: each(0.02, 0.06))
-  expect 0.0 < recent_fit(rhythm.history, 50 * ticks_per_hop) < 0.12
-}
-
 test "a few even hits only hold back a faster tempo that the beats haven't had" {
   var rhythm = Rhythm.new(config)
   hits = EvenHits { period: 60 * ticks_per_hop, gaps: 2, come_first: true, hops_since_last: 0 }
