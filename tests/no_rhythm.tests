@@ -132,9 +132,22 @@ test "however a rhythm ends, no pulse is found more than two of its beats later"
 
   // The start of another sound is played too.
   last_played = if ending is :silence { song.beats[song.beats.size - 1] } else { end }
-  for event in events {
-    if event is :found(found) {
+
+  // This is the limit that the next test shows.
+  may_begin_in_hiss = ending is :hiss(_) and sound == :piano and bpm > 200 and end < frames(3.5)
+  for at, event in events {
+    if event is :found(found) and not (may_begin_in_hiss and at == 0) {
       expect found.position - last_played <= frames(120.0 / found.bpm)
     }
   }
+}
+
+// README.md gives this limit. Such notes ring into each other, so they rise little more than hiss
+// does.
+test "hiss can pass for playing after a few very fast notes" {
+  var song = Song { rng: random.new(300) }
+  for beat in 0..4 { song.play_beat(Sound.piano.pattern, beat, 300.0) }
+  song.hiss(7.0, 0.084)
+  [:found(found), :lost(lost)] = notices_in(events_in(song, any_tempo)) else panic("wrong notices")
+  expect found.position == 28_000 and lost.position == 29_200
 }
