@@ -55,6 +55,13 @@ pub data EvenHits {
   hops_since_last: Gap,
 }
 
+// How many ticks to widen a gap by at each end. At worst, the last hit came a little before it was
+// noticed, and the next will come a little late, since a gap is measured roughly.
+pub table Timing | last_earlier: Int         | next_later: Int {
+  as_measured    | 0                         | 0
+  at_worst       | blur_hops * ticks_per_hop | ticks_per_hop / 2
+}
+
 pub fn Hits.new(config: Config) -> Hits {
   Hits {
     shortest: config.period_at(config.fastest_bpm),
@@ -181,20 +188,14 @@ pub fn EvenHits.carry(self, period: Period) -> Bool {
 }
 
 // Whether the time that's this many ticks from now is more than a quarter of a gap from any hit.
-pub fn EvenHits.are_either_side_of(self, ticks_ahead: i32) -> Bool {
-  claim result == (4 * @ticks_from_hit(ticks_ahead) > @period)
+pub fn EvenHits.miss(self, ticks_ahead: Int, timing: Timing) -> Bool {
+  require -(1 << 62) < ticks_ahead < 1 << 62
+
+  claim if timing == :as_measured { result == (4 * @ticks_from_hit(ticks_ahead) > @period) }
 
   after_hit = (@hops_since_last * ticks_per_hop + ticks_ahead).floor_mod(@period)
-  min(after_hit, @period - after_hit) > @period / 4
-}
-
-// Whether the time that's this many ticks from now could be more than a quarter of a gap from any
-// hit, given that a hit is noticed a little late, and a gap is measured roughly.
-pub fn EvenHits.could_miss(self, ticks_ahead: Int) -> Bool {
-  require 0 <= ticks_ahead < 1 << 62
-
-  after_hit = (@hops_since_last * ticks_per_hop + ticks_ahead) % @period
-  @period / 4 - blur_hops * ticks_per_hop < after_hit < @period - @period / 4 + ticks_per_hop / 2
+  before_next = @period - after_hit
+  min(after_hit + timing.last_earlier, before_next + timing.next_later) > @period / 4
 }
 
 // Returns how far the time that's this many ticks from now is from the nearest hit, if they go on.

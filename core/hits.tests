@@ -94,8 +94,8 @@ test "the middle half of a gap has hits on either side" {
   var hits = after([80, 80])
   hits.rest(10)
   even = hits.even() else panic("they aren't even")
-  expect even.are_either_side_of(i32(each(-50, 11, 49, 110) * ticks_per_hop))
-  expect not even.are_either_side_of(i32(each(-10, 10, 50, 70) * ticks_per_hop))
+  expect even.miss(each(-50, 11, 49, 110) * ticks_per_hop, :as_measured)
+  expect not even.miss(each(-10, 10, 50, 70) * ticks_per_hop, :as_measured)
 }
 
 test "slow hits are too slow for double their tempo, through a rest or a late one" {

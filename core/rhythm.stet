@@ -5,6 +5,7 @@ import ./contest { Contest, is_fair_change }
 import ./evidence { Confidence, Evidence }
 import ./history { smoothing_delay_hops }
 import ./hits { EvenHits }
+import ./judge { Judge }
 import ./onsets { Onset }
 import ./opening { Run, opening_beats, opening_pulse }
 import ./phase { Age, find_beat, is_in_step, offbeat_of }
@@ -160,14 +161,9 @@ pub fn Rhythm.follow(
   age = @place_beats(pulse, period, onset.power)
 
   since_beat = u16(age + smoothing_delay_hops * ticks_per_hop + onset_delay)
-  if not @suits(pulse, period, even, hint) or is_out_of_step(period, since_beat, even) {
-    return none
-  }
-
-  if not pulse.is_on() {
-    if not @evidence.activity.is_playing(period) { return none }
-    if would_begin_astray(period, since_beat, even, lead_hops) { return none }
-  }
+  judge = @judge(pulse, even, hint)
+  if not judge.allows(period) or judge.is_out_of_step(period, since_beat, lead_hops) { return none }
+  if not pulse.is_on() and not @evidence.activity.is_playing(period) { return none }
 
   // The scores may not yet show the run that began the beats, which is enough to find the pulse.
   scored = @evidence.confidence(period)
@@ -206,7 +202,7 @@ fn Rhythm.choose_tempo(edit self, pulse: Pulse, even: EvenHits?, hint: Period?, 
   if pulse.has_begun() {
     are_few = even is some(hits) and hits.gaps < ousting_gaps
     leader = @follow_opening() else @evidence.guesses.leader(@contest.tempo, guess => {
-      @suits(pulse, guess, even, hint) or (are_few and pulse.last_had(guess))
+      @judge(pulse, even, hint).allows(guess) or (are_few and pulse.last_had(guess))
     })
 
     @observe_with_hint(pulse, leader, hint, even)
@@ -222,26 +218,15 @@ fn Rhythm.choose_tempo(edit self, pulse: Pulse, even: EvenHits?, hint: Period?, 
   // Until beats begin, every guess takes part, and the hits only judge the winner. A tempo that
   // they hold back has then lost no time if the next hit clears it.
   @contest.observe(@evidence.guesses.leader(@contest.tempo, _ => true), has_begun: false)
-  if @contest.tempo is some(tempo) and @rules_out(pulse, tempo, even, hint) {
-    @contest.overrule(@evidence.guesses.leader(none, guess => @suits(pulse, guess, even, hint)))
+  if @contest.tempo is some(tempo) and @judge(pulse, even, hint).verdict(tempo) == :ruled_out {
+    @contest.overrule(
+      @evidence.guesses.leader(none, guess => @judge(pulse, even, hint).allows(guess))
+    )
   }
 
   expected = hint else return
   @settle_first_tempo(pulse, expected, even)
   @start_early(pulse, expected, even, lead_hops)
-}
-
-// Whether enough hits have been heard to be sure that this period doesn't suit them.
-fn Rhythm.rules_out(self, pulse: Pulse, period: Period, even: EvenHits?, hint: Period?) -> Bool {
-  if even is some(hits) and hits.are_sure() { return not @suits(pulse, period, even, hint) }
-  @evidence.hits.are_enough() and @is_unplayed(period)
-}
-
-// Whether nothing has been played at this period, and the hits are much slower. A sound that's too
-// faint to be a hit still counts, if the onsets bear it out.
-fn Rhythm.is_unplayed(self, period: Period) -> Bool {
-  @evidence.hits.are_doubled_by(period)
-    and not (@evidence.guesses.has_heard(period) and @evidence.is_heard_lately(period))
 }
 
 // Puts the hinted tempo in place of the first one. That's only done when it can be found, or is
@@ -302,7 +287,7 @@ fn Rhythm.preferred_to(
   even: EvenHits?,
 ) -> Period? {
   period = try @evidence.guesses.best_near(hint)
-  if is_same_tempo(other, period) or not @suits(pulse, period, even, hint) { return none }
+  if is_same_tempo(other, period) or not @judge(pulse, even, hint).allows(period) { return none }
   if is_same_tempo(2 * other, period) { return period }
 
   // The scores remember for too long to tell when the music drops to a slower pulse.
@@ -328,7 +313,8 @@ fn Rhythm.start_early(edit self, pulse: Pulse, hint: Period, even: EvenHits?, le
 
   // So few beats can put a tempo that's just allowed a little outside.
   period = @nearest_allowed(run.period)
-  if 3 * (period - run.period).abs() > 2 * ticks_per_hop or not @suits(pulse, period, even, hint) {
+  if 3 * (period - run.period).abs() > 2 * ticks_per_hop
+      or not @judge(pulse, even, hint).allows(period) {
     return
   }
 
@@ -360,53 +346,6 @@ fn Rhythm.nearest_allowed(self, period: Int) -> Period {
   max(@evidence.guesses.shortest, min(period, @evidence.guesses.longest))
 }
 
-// Whether beats may have this period, given the latest hits, and those of them that are even.
-fn Rhythm.suits(self, pulse: Pulse, period: Period, even: EvenHits?, hint: Period? = none) -> Bool {
-  claim if result and even is some(sure) and sure.gaps >= 6 {
-    sure.divide(period) or pulse.is_half_time(period, sure)
-  }
-
-  is_last_tempo = pulse.last_had(period)
-  if not is_last_tempo and @is_unplayed(period) { return false }
-
-  hits = even else return true
-  if is_same_tempo(hits.period, period) { return true }
-
-  is_halved = is_last_tempo and is_same_tempo(hits.period, 2 * period)
-
-  // This can't wait until the hits are sure, since finding the old tempo would end the break.
-  has_no_passage = pulse.is_in_long_break() or @trial_hops > 0
-  if is_halved and has_no_passage and (hits.come_first or hits.gaps >= 2) { return false }
-
-  if hits.are_sure() {
-    // Beats may skip hits in a double-time passage, at half their speed if that's hinted, or if
-    // some hits stand out from the rest.
-    if hits.carry(period) {
-      is_hinted =
-        hint is some(expected) and is_near_hint(expected, period) and hits.are_double(period)
-      return is_last_tempo or is_hinted or @evidence.guesses.is_accented(hits.period, period)
-    }
-
-    // Only a half-time passage has beats between its hits.
-    return is_last_tempo and hits.are_passage_of(period)
-  }
-
-  // A few long gaps may only be a sparse bar. They cast doubt on a faster tempo if they're all that
-  // there's been, or if its own beat was never heard.
-  is_in_doubt = hits.come_first or (hits.gaps >= 2 and not @evidence.guesses.has_heard(period))
-  is_last_tempo or period > hits.period or not is_in_doubt
-}
-
-// The comb takes several beats to notice that even hits have moved to where there were none.
-fn is_out_of_step(period: Period, since_beat: u16, even: EvenHits?) -> Bool {
-  hits = even else return false
-  hits.are_sure() and hits.carry(period) and hits.are_either_side_of(i32(period - Int(since_beat)))
-}
-
-// Whether the first beat with this lead could be between even hits, and so be taken back.
-fn would_begin_astray(period: Period, since_beat: u16, even: EvenHits?, lead_hops: u8) -> Bool {
-  hits = even else return false
-  lead = Int(lead_hops) * ticks_per_hop
-  ahead = lead + (-Int(since_beat) - lead).floor_mod(period)
-  hits.are_sure() and hits.carry(period) and hits.could_miss(ahead)
+fn Rhythm.judge(self, pulse: Pulse, even: EvenHits?, hint: Period?) -> Judge {
+  Judge { evidence: @evidence, even, pulse, hint, is_on_trial: @trial_hops > 0 }
 }

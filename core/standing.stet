@@ -86,7 +86,7 @@ fn Standing.has_stray(self, config: Config, now: Position, hits: EvenHits) -> Bo
     if beat.position < now or hits.are_passage_of(beat.period) { continue }
     frames = i32.of(beat.position - now) else continue
     ahead = Int(frames) * ticks_per_hop / config.hop_frames()
-    if ahead < to_next_hit and hits.could_miss(ahead) { return true }
+    if ahead < to_next_hit and hits.miss(ahead, :at_worst) { return true }
   }
 
   false
