@@ -51,7 +51,6 @@ pub type Predictor {
   claim if @rhythm.contest.tempo is some(period) { @config.allows(period) }
   claim if @announcer.pulse.is_on() { @announcer.pulse.last_tempo == @rhythm.contest.tempo }
   claim @silence.needed == @config.silence_samples()
-  claim @rhythm.opening_came_first()
   claim @announcer.standing.trails(@announcer.last_beat, @config.sample_rate)
   claim if @announcer.last_beat is some(last) {
     (last - @hop_start) * 1000 <= 2041 * @config.sample_rate
@@ -197,17 +196,17 @@ export fn Predictor.listen(edit self, samples: [F32]) -> Heard fails BadPosition
 
   // They're only held back within 3 s of a hint's quick start, for a longer warning than it had.
   claim if @hop_start != old @hop_start and @rhythm.forecast is some(used) and used.is_held_back {
-    @rhythm.has_just_started_early() and @config.hops_in(@config.lead_ms) > @rhythm.first_lead_hops
+    @rhythm.quick_start.may_hold_back(@config.hops_in(@config.lead_ms))
   }
 
   claim if not (old self).has_begun() and @has_begun() {
-    @rhythm.first_lead_hops == @config.hops_in(@config.lead_ms)
-      and (@rhythm.early_start is none or (@hinted is not none and @rhythm.starts_early_now()))
+    not @rhythm.quick_start.was_made()
+      or (@hinted is not none
+        and @rhythm.quick_start.was_just_made(@config.hops_in(@config.lead_ms)))
   }
 
   claim if (old self).has_begun() and @has_begun() {
-    @rhythm.first_lead_hops == old @rhythm.first_lead_hops
-      and identical(@rhythm.early_start, old @rhythm.early_start)
+    @rhythm.quick_start.carries_on(old @rhythm.quick_start, Int(@hop_start != old @hop_start))
   }
 
   // No beat falls between even hits, unless they're a half-time passage.

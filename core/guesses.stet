@@ -135,7 +135,11 @@ pub fn Guesses.is_close_to(self, period: Period, other: Period) -> Bool {
 fn Guesses.refine(self, guess: Period) -> Period {
   offset =
     peak_offset(@score(guess - guess_step), @score(guess), @score(guess + guess_step), guess_step)
-  max(@shortest, min(guess + offset, @longest))
+  @nearest_allowed(guess + offset)
+}
+
+pub fn Guesses.nearest_allowed(self, period: Int) -> Period {
+  max(@shortest, min(period, @longest))
 }
 
 // Syncopated hits often repeat best at three quarters of a beat, but only the true beat adds up to

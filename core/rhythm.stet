@@ -7,9 +7,9 @@ import ./history { smoothing_delay_hops }
 import ./hits { EvenHits }
 import ./judge { Judge }
 import ./onsets { Onset }
-import ./opening { Run, opening_beats, opening_pulse }
 import ./phase { Age, find_beat, is_in_step, offbeat_of }
 import ./pulse { Pulse, finding_confidence, losing_confidence }
+import ./quick_start { QuickStart }
 import ./settings { Config }
 import ./units { Period, is_near_hint, is_same_tempo, ticks_per_hop }
 
@@ -30,13 +30,6 @@ const onset_delay = ticks_per_hop * 3 / 4
 // sound of the break often hides the first hit.
 const ousting_gaps = 5
 
-// A tempo that a hint began early is on trial until it's been heard lately for this many half
-// beats. That takes two more of its beats, since each is heard lately for four.
-const trial_half_beats = 11
-
-// A longer lead holds beats back for no more than this many hops from an early start's first onset.
-const longest_hold_hops = 300
-
 // A hint's say in the contest. If its tempo loses the lead while it waits to take over, the hint
 // forfeits that until no rival is waiting. Otherwise two could take turns, and neither take over.
 type Say = free | waiting | forfeited
@@ -48,22 +41,12 @@ table next_say(say: Say, has_rival: Bool, is_hinted: Bool) -> Say {
   _     | true  | false => :forfeited
 }
 
-pub spec data HopCount { hops: Int }
-
 pub type Rhythm {
   pub readonly evidence: Evidence,
   pub readonly contest: Contest,
   beat_age: Age? = none,
   accents: Accents,
-  // The onsets that bore a hint out and began the beats, until the scores have caught up with them.
-  opening: Run? = none,
-  // How many hops the contest had seen, if a hint began the beats early.
-  pub readonly early_start: ProofOnly<HopCount?> = proof_only(none),
-  // The lead that the beats began with.
-  pub readonly first_lead_hops: Size = 0,
-  // Until these have run out, the tempo may only have been a count-in, and has no half-time
-  // passage.
-  trial_hops: Size = 0,
+  pub readonly quick_start: QuickStart,
   say: Say = :free,
   // What `follow` last returned.
   pub readonly forecast: ProofOnly<Forecast?> = proof_only(none),
@@ -81,27 +64,12 @@ pub spec fn Forecast.lands_on(self, hits: EvenHits) -> Bool {
   4 * hits.ticks_from_hit(@period - Int(@since_beat)) <= hits.period and hits.divide(@period)
 }
 
-// Whether the run that began the beats is at least as old as they are.
-pub spec fn Rhythm.opening_came_first(self) -> Bool {
-  run = @opening else return true
-  @early_start is some(start) and (@contest.leaders.size - start.hops) * ticks_per_hop < run.first
-}
-
-// Whether a hint began the beats early in the latest hop.
-pub spec fn Rhythm.starts_early_now(self) -> Bool {
-  @early_start is some(start) and start.hops == @contest.leaders.size
-}
-
-// Whether a hint began the beats early, less than 3 s ago.
-pub spec fn Rhythm.has_just_started_early(self) -> Bool {
-  @early_start is some(start) and @contest.leaders.size - start.hops < 300
-}
-
 pub fn Rhythm.new(config: Config) -> Rhythm {
   Rhythm {
     evidence: Evidence.new(config),
     contest: Contest.new(config.hops_in(config.takeover_ms)),
     accents: Accents.new(),
+    quick_start: QuickStart.new(),
   }
 }
 
@@ -122,16 +90,14 @@ pub fn Rhythm.follow(
   claim @contest.leaders.size == old @contest.leaders.size + 1
   claim if result is some(forecast) { @contest.tempo == forecast.period and forecast.is_recent() }
   claim identical(@forecast, result)
-  claim @first_lead_hops == if not pulse.has_begun() { lead_hops } else { old @first_lead_hops }
-  claim if not pulse.has_begun() {
-    @early_start is none or (hint is not none and @starts_early_now())
+  claim if pulse.has_begun() {
+    @quick_start.carries_on(old @quick_start, 1)
   } else {
-    identical(@early_start, old @early_start)
+    not @quick_start.was_made() or (hint is not none and @quick_start.was_just_made(lead_hops))
   }
 
-  claim if (old self).opening_came_first() { @opening_came_first() }
-  claim if result is some(forecast) and forecast.is_held_back and @opening_came_first() {
-    lead_hops > @first_lead_hops and @has_just_started_early()
+  claim if result is some(forecast) and forecast.is_held_back {
+    @quick_start.may_hold_back(lead_hops)
   }
 
   claim if result is some(forecast) and @evidence.hits.even() is some(hits) and hits.gaps >= 6 {
@@ -155,9 +121,10 @@ pub fn Rhythm.follow(
   @forecast = proof_only(none)
   @evidence.hear(onset)
   even = @evidence.hits.even()
-  @choose_tempo(pulse, even, hint, lead_hops)
+  @quick_start.follow(Judge { evidence: @evidence, even, pulse, hint }, lead_hops)
+  @choose_tempo(pulse, even, hint)
   period = try @contest.tempo
-  if @trial_hops > 0 and @evidence.is_heard_lately(period) { @trial_hops -= 1 }
+  @quick_start.count_trial(@evidence, period)
   age = @place_beats(pulse, period, onset.power)
 
   since_beat = u16(age + smoothing_delay_hops * ticks_per_hop + onset_delay)
@@ -165,14 +132,11 @@ pub fn Rhythm.follow(
   if not judge.allows(period) or judge.is_out_of_step(period, since_beat, lead_hops) { return none }
   if not pulse.is_on() and not @evidence.activity.is_playing(period) { return none }
 
-  // The scores may not yet show the run that began the beats, which is enough to find the pulse.
-  scored = @evidence.confidence(period)
-  is_raised = @opening is not none and scored < finding_confidence
   forecast = Forecast {
     period,
     since_beat,
-    confidence: if is_raised { finding_confidence } else { scored },
-    is_held_back: @outreaches_opening(period, lead_hops),
+    confidence: @quick_start.raise(@evidence.confidence(period)),
+    is_held_back: @quick_start.holds_back(@evidence, period, lead_hops),
   }
 
   @forecast = proof_only(forecast)
@@ -187,10 +151,10 @@ fn Rhythm.place_beats(edit self, pulse: Pulse, period: Period, power: F64) -> Ag
   if @beat_age is some(previous) and @accents.favor_offbeats() {
     @accents.swap_sides()
     @beat_age = offbeat_of(previous, period)
-    @opening = none
+    @quick_start.end_run()
   }
 
-  age = @opening?.beat_age(period)
+  age = @quick_start.beat_age(period)
     else find_beat(@evidence.history, period, @beat_age, @accents.hold_beats())
   if not is_in_step(age, @beat_age, period) { @accents = Accents.new() }
   @accents.hear(power, period, age)
@@ -198,22 +162,16 @@ fn Rhythm.place_beats(edit self, pulse: Pulse, period: Period, power: F64) -> Ag
   age
 }
 
-fn Rhythm.choose_tempo(edit self, pulse: Pulse, even: EvenHits?, hint: Period?, lead_hops: Size) {
+fn Rhythm.choose_tempo(edit self, pulse: Pulse, even: EvenHits?, hint: Period?) {
   if pulse.has_begun() {
     are_few = even is some(hits) and hits.gaps < ousting_gaps
-    leader = @follow_opening() else @evidence.guesses.leader(@contest.tempo, guess => {
+    leader = @quick_start.tempo(@evidence) else @evidence.guesses.leader(@contest.tempo, guess => {
       @judge(pulse, even, hint).allows(guess) or (are_few and pulse.last_had(guess))
     })
 
     @observe_with_hint(pulse, leader, hint, even)
     return
   }
-
-  // An early start that gave no pulse is forgotten.
-  @opening = none
-  @early_start = proof_only(none)
-  @trial_hops = 0
-  @first_lead_hops = lead_hops
 
   // Until beats begin, every guess takes part, and the hits only judge the winner. A tempo that
   // they hold back has then lost no time if the next hit clears it.
@@ -226,7 +184,7 @@ fn Rhythm.choose_tempo(edit self, pulse: Pulse, even: EvenHits?, hint: Period?, 
 
   expected = hint else return
   @settle_first_tempo(pulse, expected, even)
-  @start_early(pulse, expected, even, lead_hops)
+  if @quick_start.tempo(@evidence) is some(period) { @contest.overrule(period) }
 }
 
 // Puts the hinted tempo in place of the first one. That's only done when it can be found, or is
@@ -263,7 +221,7 @@ fn Rhythm.observe_with_hint(
   is_hinted = hint is some(expected) and chosen is some(period) and is_near_hint(expected, period)
   @say = next_say(@say, hint is not none and @contest.has_rival(), is_hinted)
   if favorite is none { return }
-  @opening = none
+  @quick_start.end_run()
 
   // Half of a faster tempo's beats are offbeats, so they get no head start.
   if before is some(last) and @contest.tempo is some(tempo) and not is_same_tempo(last, tempo) {
@@ -306,46 +264,6 @@ fn Rhythm.preferred_to(
   }
 }
 
-// Begins the beats with no wait, if the first few have been heard at the hinted tempo.
-fn Rhythm.start_early(edit self, pulse: Pulse, hint: Period, even: EvenHits?, lead_hops: Size) {
-  run = (opening_pulse(@evidence.history, hint, even) else opening_beats(@evidence.history, hint))
-    else return
-
-  // So few beats can put a tempo that's just allowed a little outside.
-  period = @nearest_allowed(run.period)
-  if 3 * (period - run.period).abs() > 2 * ticks_per_hop
-      or not @judge(pulse, even, hint).allows(period) {
-    return
-  }
-
-  if run.is_too_short_for(period, lead_hops, lag: 0) { return }
-  @contest.overrule(period)
-  @opening = run
-  @early_start = proof_only(HopCount { hops: @contest.leaders.size })
-  @trial_hops = trial_half_beats * period / (2 * ticks_per_hop)
-}
-
-// Whether the lead has grown since an early start, to one that its few onsets can't support yet.
-fn Rhythm.outreaches_opening(self, period: Period, lead_hops: Size) -> Bool {
-  if lead_hops <= @first_lead_hops { return false }
-  run = @opening else return false
-  if run.first > longest_hold_hops * ticks_per_hop { return false }
-
-  // The tempo only glides toward the run's, so it may not yet have gained from the latest onset.
-  lag = u16((period - @nearest_allowed(run.period)).abs())
-  run.is_too_short_for(period, lead_hops, lag)
-}
-
-// Returns the period of the run that began the beats, for as long as that lasts.
-fn Rhythm.follow_opening(edit self) -> Period? {
-  @opening = (try @opening).advance(@evidence.history)
-  @nearest_allowed((try @opening).period)
-}
-
-fn Rhythm.nearest_allowed(self, period: Int) -> Period {
-  max(@evidence.guesses.shortest, min(period, @evidence.guesses.longest))
-}
-
 fn Rhythm.judge(self, pulse: Pulse, even: EvenHits?, hint: Period?) -> Judge {
-  Judge { evidence: @evidence, even, pulse, hint, is_on_trial: @trial_hops > 0 }
+  Judge { evidence: @evidence, even, pulse, hint, is_on_trial: @quick_start.is_on_trial() }
 }

@@ -1,4 +1,5 @@
-// Looks for a song's first few beats at the hinted tempo, before the guesses have heard enough.
+// Finds and follows the run of onsets that a quick start is made from. Those are a song's first few
+// beats at the hinted tempo, before the guesses have heard enough.
 
 import ./history { History, history_hops, smoothing_delay_hops }
 import ./hits { EvenHits }
@@ -42,7 +43,7 @@ const leeway = 3 * ticks_per_hop
 const catch_up = 400 * ticks_per_hop
 
 // Returns the run of four even hits at the hinted tempo, if little else has been heard.
-pub fn opening_pulse(history: History, hint: Period, even: EvenHits?) -> Run? {
+pub fn run_of_even_hits(history: History, hint: Period, even: EvenHits?) -> Run? {
   hits = try even
 
   // Only three need have been noticed, since the sound that a seek lands in can hide the first.
@@ -57,7 +58,7 @@ pub fn opening_pulse(history: History, hint: Period, even: EvenHits?) -> Run? {
 }
 
 // Returns the run of five beats at the hinted tempo, if they stand out from what's between them.
-pub fn opening_beats(history: History, hint: Period) -> Run? {
+pub fn run_of_beats(history: History, hint: Period) -> Run? {
   // The strongest four say where the beats fall, since an offbeat may be the first to reach five.
   var best: Run? = none, typical = clear_beat
   for age in ticks_per_hop..=hint + hint_reach(hint) by ticks_per_hop {
