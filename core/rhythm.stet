@@ -1,13 +1,11 @@
 // Turns a stream of onsets into a forecast of the beats.
 
-import ./accents { Accents }
 import ./contest { Contest, is_fair_change }
 import ./evidence { Confidence, Evidence }
-import ./history { smoothing_delay_hops }
 import ./hits { EvenHits }
 import ./judge { Judge }
 import ./onsets { Onset }
-import ./phase { Age, find_beat, is_in_step, offbeat_of }
+import ./placement { Placement }
 import ./pulse { Pulse, finding_confidence, losing_confidence }
 import ./quick_start { QuickStart }
 import ./settings { Config }
@@ -21,9 +19,6 @@ pub data Forecast {
   // There's a pulse, but it can't yet be trusted as far ahead as the lead, so it gives no beats.
   is_held_back: Bool = false,
 }
-
-// An onset is found at the end of its hop, which is on average this long after it began.
-const onset_delay = ticks_per_hop * 3 / 4
 
 // After such a break, it takes this many gaps at half speed to put the old tempo out of the
 // contest, since a song may come back with a sparse bar. It's one short of being sure, because the
@@ -44,8 +39,7 @@ table next_say(say: Say, has_rival: Bool, is_hinted: Bool) -> Say {
 pub type Rhythm {
   pub readonly evidence: Evidence,
   pub readonly contest: Contest,
-  beat_age: Age? = none,
-  accents: Accents,
+  placement: Placement,
   pub readonly quick_start: QuickStart,
   say: Say = :free,
   // What `follow` last returned.
@@ -68,7 +62,7 @@ pub fn Rhythm.new(config: Config) -> Rhythm {
   Rhythm {
     evidence: Evidence.new(config),
     contest: Contest.new(config.hops_in(config.takeover_ms)),
-    accents: Accents.new(),
+    placement: Placement.new(),
     quick_start: QuickStart.new(),
   }
 }
@@ -125,9 +119,10 @@ pub fn Rhythm.follow(
   @choose_tempo(pulse, even, hint)
   period = try @contest.tempo
   @quick_start.count_trial(@evidence, period)
-  age = @place_beats(pulse, period, onset.power)
+  if @placement.move_to_louder_offbeats(pulse, period) { @quick_start.end_run() }
+  since_beat =
+    @placement.place(@evidence.history, period, onset.power, @quick_start.beat_age(period))
 
-  since_beat = u16(age + smoothing_delay_hops * ticks_per_hop + onset_delay)
   judge = @judge(pulse, even, hint)
   if not judge.allows(period) or judge.is_out_of_step(period, since_beat, lead_hops) { return none }
   if not pulse.is_on() and not @evidence.activity.is_playing(period) { return none }
@@ -141,25 +136,6 @@ pub fn Rhythm.follow(
 
   @forecast = proof_only(forecast)
   forecast
-}
-
-// Returns the age of the latest beat, given the power of this hop's onset.
-fn Rhythm.place_beats(edit self, pulse: Pulse, period: Period, power: F64) -> Age {
-  claim ticks_per_hop / 2 <= result < period + 3 * ticks_per_hop / 2
-
-  if not pulse.is_on_at(period) { @accents = Accents.new() }
-  if @beat_age is some(previous) and @accents.favor_offbeats() {
-    @accents.swap_sides()
-    @beat_age = offbeat_of(previous, period)
-    @quick_start.end_run()
-  }
-
-  age = @quick_start.beat_age(period)
-    else find_beat(@evidence.history, period, @beat_age, @accents.hold_beats())
-  if not is_in_step(age, @beat_age, period) { @accents = Accents.new() }
-  @accents.hear(power, period, age)
-  @beat_age = age
-  age
 }
 
 fn Rhythm.choose_tempo(edit self, pulse: Pulse, even: EvenHits?, hint: Period?) {
@@ -197,7 +173,7 @@ fn Rhythm.settle_first_tempo(edit self, pulse: Pulse, hint: Period, even: EvenHi
   is_halving = is_near_hint(hint, 2 * tempo) and @evidence.confidence(tempo) >= finding_confidence
   if is_halving or @evidence.confidence(period) >= finding_confidence {
     @contest.overrule(period)
-    @beat_age = none
+    @placement.forget_beat()
   }
 }
 
@@ -225,7 +201,7 @@ fn Rhythm.observe_with_hint(
 
   // Half of a faster tempo's beats are offbeats, so they get no head start.
   if before is some(last) and @contest.tempo is some(tempo) and not is_same_tempo(last, tempo) {
-    @beat_age = none
+    @placement.forget_beat()
   }
 }
 
