@@ -44,12 +44,12 @@ pub type Predictor {
   // The period that the player expects. It's kept out of the rhythm, which a silence forgets.
   hinted: Period? = none,
 } where samples_in_hop < config.hop_samples()
-  claim @rhythm.contest.takeover_hops == @config.hops_in(@config.takeover_ms)
+  claim @rhythm.chooser.contest.takeover_hops == @config.hops_in(@config.takeover_ms)
   claim @announcer.pulse.long_break_hops == @config.hops_in(10_000)
   claim @rhythm.evidence.guesses.shortest == @config.period_at(@config.fastest_bpm)
   claim @rhythm.evidence.guesses.longest == @config.period_at(@config.slowest_bpm)
-  claim if @rhythm.contest.tempo is some(period) { @config.allows(period) }
-  claim if @announcer.pulse.is_on() { @announcer.pulse.last_tempo == @rhythm.contest.tempo }
+  claim if @rhythm.chooser.contest.tempo is some(period) { @config.allows(period) }
+  claim if @announcer.pulse.is_on() { @announcer.pulse.last_tempo == @rhythm.chooser.contest.tempo }
   claim @silence.needed == @config.silence_samples()
   claim @announcer.standing.trails(@announcer.last_beat, @config.sample_rate)
   claim if @announcer.last_beat is some(last) {
@@ -152,20 +152,20 @@ export fn Predictor.listen(edit self, samples: [F32]) -> Heard fails BadPosition
   claim if (old self).has_begun() {
     (@has_begun()
         and is_fair_change(
-          old @rhythm.contest,
-          @rhythm.contest,
+          old @rhythm.chooser.contest,
+          @rhythm.chooser.contest,
           @config.hops_in(@config.takeover_ms),
         ))
-      or (@is_in_silence() and @rhythm.contest.tempo is none)
+      or (@is_in_silence() and @rhythm.chooser.contest.tempo is none)
   }
 
   // The contest sees one leader for each hop of sound, and it's that tempo which is reported.
   claim @hop_start == old @hop_start or @hop_start == old @hop_start + @config.hop_frames()
   claim @is_in_silence()
-    or @rhythm.contest.leaders.size
-      == old @rhythm.contest.leaders.size + Int(@hop_start != old @hop_start)
+    or @rhythm.chooser.contest.leaders.size
+      == old @rhythm.chooser.contest.leaders.size + Int(@hop_start != old @hop_start)
   claim if succeeds and reported_bpm(result.event) is some(bpm) {
-    @rhythm.contest.tempo is some(period) and identical(bpm, @config.bpm_at(period))
+    @rhythm.chooser.contest.tempo is some(period) and identical(bpm, @config.bpm_at(period))
   }
 
   claim if succeeds and reported_bpm(result.event) is some(bpm) {
@@ -173,12 +173,13 @@ export fn Predictor.listen(edit self, samples: [F32]) -> Heard fails BadPosition
   }
 
   claim if succeeds and reported_bpm(result.event) is some(bpm) {
-    @rhythm.contest.tempo is some(period) and @config.is_tempo_of(@config.beat_frames(period), bpm)
+    @rhythm.chooser.contest.tempo is some(period)
+      and @config.is_tempo_of(@config.beat_frames(period), bpm)
   }
 
   // The beats are those of a forecast at that tempo, and while there's a pulse, none is left out.
   claim if succeeds and result.event is some(:beat(_)) {
-    @rhythm.forecast is some(used) and @rhythm.contest.tempo == used.period
+    @rhythm.forecast is some(used) and @rhythm.chooser.contest.tempo == used.period
   }
 
   claim if succeeds {
@@ -212,7 +213,7 @@ export fn Predictor.listen(edit self, samples: [F32]) -> Heard fails BadPosition
   // No beat falls between even hits, unless they're a half-time passage.
   claim if succeeds
       and result.event is some(:beat(beat))
-      and @rhythm.contest.tempo is some(period) {
+      and @rhythm.chooser.contest.tempo is some(period) {
     if @rhythm.evidence.hits.even() is some(hits) and hits.gaps >= 6 {
       is_near_hit(@config, @position(), hits, beat.position)
         or (old @announcer.pulse).is_half_time(period, hits)
@@ -221,7 +222,7 @@ export fn Predictor.listen(edit self, samples: [F32]) -> Heard fails BadPosition
 
   // Each beat is remembered until it has come, or has been made void.
   claim if succeeds and result.event is some(:beat(beat)) {
-    @rhythm.contest.tempo is some(period)
+    @rhythm.chooser.contest.tempo is some(period)
       and @announcer.standing.beats[0] == Placed { position: beat.position, period }
   }
 
@@ -239,7 +240,7 @@ export fn Predictor.listen(edit self, samples: [F32]) -> Heard fails BadPosition
     if @hop_start != old @hop_start
         and @announcer.standing.beats[age] is some(beat)
         and @rhythm.evidence.hits.even() is some(hits)
-        and @rhythm.contest.tempo is some(period) {
+        and @rhythm.chooser.contest.tempo is some(period) {
       hits.gaps < 6
         or not is_in_gap(@config, @hop_start, hits, beat.position)
         or (hits.gaps + 1 < 20 and (hits.are_half_of(period) or hits.are_half_of(beat.period)))
@@ -267,14 +268,15 @@ export fn Predictor.listen(edit self, samples: [F32]) -> Heard fails BadPosition
       and result.event is some(:found(_))
       and old @announcer.pulse.hops_lost >= @config.hops_in(10_000) {
     if @rhythm.evidence.hits.even() is some(hits) and (hits.come_first or hits.gaps >= 2) {
-      @rhythm.contest.tempo is some(period) and not (old @announcer.pulse).is_halved(period, hits)
+      @rhythm.chooser.contest.tempo is some(period)
+        and not (old @announcer.pulse).is_halved(period, hits)
     }
   }
 
   // The first tempo is no faster than even hits that are all that's been heard.
   claim if succeeds and result.event is some(:found(_)) and not (old self).has_begun() {
     if @rhythm.evidence.hits.even() is some(hits) and hits.come_first {
-      @rhythm.contest.tempo is some(period) and 25 * period >= 24 * hits.period
+      @rhythm.chooser.contest.tempo is some(period) and 25 * period >= 24 * hits.period
     }
   }
 
