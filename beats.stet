@@ -292,23 +292,30 @@ export fn Predictor.listen(edit self, samples: [F32]) -> Heard fails BadPosition
 
   @hop_start = hop_end
   @samples_in_hop = 0
-  onset = @onsets.end_hop()
-  if @silence.is_sustained() {
-    // What comes next may be another song, which shouldn't have to displace this one's tempo, or be
-    // as loud as it was.
-    @onsets = Onsets.new(@config)
-    @rhythm = Rhythm.new(@config)
-    return Heard { used, event: @announcer.end_song(@config, hop_end) }
-  }
+  Heard { used, event: if @silence.is_sustained() { @end_song() } else { @follow_hop() } }
+}
 
+// Ends a hop of sustained silence. What comes next may be another song, which shouldn't have to
+// displace this one's tempo, or be as loud as it was.
+fn Predictor.end_song(edit self) -> Event? {
+  @onsets = Onsets.new(@config)
+  @rhythm = Rhythm.new(@config)
+  @announcer.end_song(@config, @hop_start)
+}
+
+// Ends any other hop. Its onset leads to a forecast, and that may lead to an event.
+fn Predictor.follow_hop(edit self) -> Event? {
   // Onsets don't depend on volume, so a hint could find a pulse in a silence that isn't yet
   // sustained.
   hint = if @silence.is_unbroken { none } else { @hinted }
   lead_hops = u8(@config.hops_in(@config.lead_ms))
+  onset = @onsets.end_hop()
   forecast = @rhythm.follow(@announcer.pulse, onset, lead_hops, hint)
-  event = @announcer.announce(@config, hop_end, forecast, @rhythm.evidence.hits.even())
-  proof any_beat_is_near_hit(@config, hop_end, forecast, @rhythm.evidence.hits.even(), event)
-  Heard { used, event }
+
+  even = @rhythm.evidence.hits.even()
+  event = @announcer.announce(@config, @hop_start, forecast, even)
+  proof any_beat_is_near_hit(@config, @hop_start, forecast, even, event)
+  event
 }
 
 // Changes the least warning of each beat that's announced from now on. Nothing starts over, and the
