@@ -3,11 +3,11 @@
 // A panic would end the player's process.
 must not panic
 
-part proofs/beats
+part rules, proofs/beats
 
 import ./core/announcer {
-  Announcer, Event, Position, frames_past_beat, gives_warning, is_in_turn, is_on_forecast,
-  keeps_spacing, max_position, reported_bpm,
+  Announcer, Event, LossReason, Position, frames_past_beat, gives_warning, is_in_turn,
+  is_on_forecast, keeps_spacing, max_position, reported_bpm,
 }
 import ./core/contest { is_fair_change }
 import ./core/hits { EvenHits }
@@ -44,16 +44,24 @@ pub type Predictor {
   // The period that the player expects. It's kept out of the rhythm, which a silence forgets.
   hinted: Period? = none,
 } where samples_in_hop < config.hop_samples()
-  claim @rhythm.chooser.contest.takeover_hops == @config.hops_in(@config.takeover_ms)
-  claim @announcer.pulse.long_break_hops == @config.hops_in(10_000)
-  claim @rhythm.evidence.guesses.shortest == @config.period_at(@config.fastest_bpm)
-  claim @rhythm.evidence.guesses.longest == @config.period_at(@config.slowest_bpm)
-  claim if @rhythm.chooser.contest.tempo is some(period) { @config.allows(period) }
-  claim if @announcer.pulse.is_on() { @announcer.pulse.last_tempo == @rhythm.chooser.contest.tempo }
+  // The parts count the times that were set, and 10 s for a long break.
+  claim @rhythm.contest().takeover_hops == @config.hops_in(@config.takeover_ms)
   claim @silence.needed == @config.silence_samples()
+  claim @pulse().long_break_hops == @config.hops_in(10_000)
+  // The guesses are just the allowed tempos, and the tempo in use is one of them.
+  claim @rhythm.guesses_between(
+    @config.period_at(@config.fastest_bpm),
+    @config.period_at(@config.slowest_bpm),
+  )
+  claim if @rhythm.tempo() is some(period) { @config.allows(period) }
+  // While the player has a pulse, it's at the tempo in use.
+  claim if @pulse().is_on() { @pulse().last_tempo == @rhythm.tempo() }
+  // There's room to remember every waiting beat. They're spaced out, and the last is no further
+  // ahead than the longest warning of 2,000 ms, plus the 41 ms by which a beat may be announced
+  // early.
   claim @announcer.standing.trails(@announcer.last_beat, @config.sample_rate)
   claim if @announcer.last_beat is some(last) {
-    (last - @hop_start) * 1000 <= 2041 * @config.sample_rate
+    (last - @hop_start) * 1000 <= (2000 + 41) * @config.sample_rate
   }
 
 // Returns a predictor for a stream that starts at frame 0.
@@ -86,199 +94,44 @@ export fn Predictor.position(self) -> Int {
   @hop_start + @samples_in_hop / @config.channels
 }
 
-spec fn Predictor.sample_index(self) -> Int { @hop_start * @config.channels + @samples_in_hop }
-
-// Whether a pulse has been found since the start, the last seek or the last sustained silence.
-spec fn Predictor.has_begun(self) -> Bool { @announcer.pulse.last_tempo is not none }
-
-spec fn Predictor.is_in_silence(self) -> Bool {
-  ends_in_silence(@silence.heard, @config.silence_samples())
-}
-
-// Whether a position is within a quarter of a gap of where one of these hits will be. It's allowed
-// 25 ms more, since a beat may be put off, and 5% of how far ahead it is, since tempos differ a
-// little.
-spec fn is_near_hit(config: Config, now: Int, hits: EvenHits, position: Int) -> Bool {
-  ahead = (position - now) * ticks_per_hop / config.hop_frames()
-  hits.ticks_from_hit(ahead) <= hits.period / 4 + 5 * ticks_per_hop / 2 + ahead / 20
-}
-
 // Takes interleaved samples, whose full scale is -1 to 1. It stops at the end of the current 10 ms
 // of sound, so that a call is short and has at most one event. Call it again with those it left.
+// rules.stet spells out the rules that it claims to keep.
 export fn Predictor.listen(edit self, samples: [F32]) -> Heard fails BadPosition {
   claim never allocates
   claim terminates
   claim @config == old @config and @hinted == old @hinted
   claim fails == (old @hop_start + @config.hop_frames() > max_position)
   claim if fails { identical(self, old self) }
-  claim if succeeds {
-    min(1, samples.size) <= result.used <= samples.size
-      and @sample_index() == (old self).sample_index() + result.used
-  }
+  claim if succeeds { takes_samples(old self, self, samples, result.used) }
 
+  // Events are in order and in time, and a sustained silence stops them.
   claim if succeeds {
     keeps_spacing(@config, old @announcer, result.event, @announcer)
   }
 
   claim if succeeds { gives_warning(@config, @position(), result.event) }
   claim if succeeds { is_in_turn(old @announcer, result.event, @announcer) }
+  claim if succeeds { gives_true_notice(self, result.event) }
+  claim if succeeds { stops_for_silence(old self, self, result.event) }
 
-  // A notice says where the stream is, and a loss says why.
-  claim if succeeds and result.event is some(:found(found)) { found.position == @position() }
-  claim if succeeds and result.event is some(:lost(lost)) {
-    lost.position == @position()
-      and lost.reason == if @is_in_silence() { :silence } else { :no_rhythm }
-  }
+  // The tempo only jumps once a rival has led for the set time, and it's the one that's reported.
+  claim makes_rivals_wait(old self, self) and times_rivals(old self, self)
+  claim if succeeds { reports_true_tempo(self, result.event) }
 
-  // Once a silence has lasted for the set time, the pulse is gone by the end of that hop.
-  claim if succeeds {
-    identical(@silence.heard, old @silence.heard + samples[..result.used])
-  }
+  // The beats are that tempo's, and while there's a pulse, none is left out.
+  claim if succeeds { places_beat_by_tempo(self, result.event) }
+  claim if succeeds { announces_due_beat(old self, self, result.event) }
+  claim holds_back_briefly(old self, self) and starts_quickly_once(old self, self)
 
-  claim if succeeds and @is_in_silence() {
-    result.event is none | some(:lost(_))
-      and (@hop_start == old @hop_start or not @announcer.pulse.is_on())
-  }
-
-  // What comes after that is heard as a new predictor would hear it.
-  claim if succeeds and @is_in_silence() and @hop_start != old @hop_start {
-    identical(@onsets, Onsets.new(@config))
-      and identical(@rhythm, Rhythm.new(@config))
-      and @announcer.pulse == Pulse.new(@config)
-  }
-
-  // Once beats have begun, the tempo only changes by the contest's rule, until a silence makes us
-  // forget it.
-  claim if (old self).has_begun() {
-    (@has_begun()
-        and is_fair_change(
-          old @rhythm.chooser.contest,
-          @rhythm.chooser.contest,
-          @config.hops_in(@config.takeover_ms),
-        ))
-      or (@is_in_silence() and @rhythm.chooser.contest.tempo is none)
-  }
-
-  // The contest sees one leader for each hop of sound, and it's that tempo which is reported.
-  claim @hop_start == old @hop_start or @hop_start == old @hop_start + @config.hop_frames()
-  claim @is_in_silence()
-    or @rhythm.chooser.contest.leaders.size
-      == old @rhythm.chooser.contest.leaders.size + Int(@hop_start != old @hop_start)
-  claim if succeeds and reported_bpm(result.event) is some(bpm) {
-    @rhythm.chooser.contest.tempo is some(period) and identical(bpm, @config.bpm_at(period))
-  }
-
-  claim if succeeds and reported_bpm(result.event) is some(bpm) {
-    F64(@config.slowest_bpm) <= bpm <= F64(@config.fastest_bpm)
-  }
-
-  claim if succeeds and reported_bpm(result.event) is some(bpm) {
-    @rhythm.chooser.contest.tempo is some(period)
-      and @config.is_tempo_of(@config.beat_frames(period), bpm)
-  }
-
-  // The beats are those of a forecast at that tempo, and while there's a pulse, none is left out.
-  claim if succeeds and result.event is some(:beat(_)) {
-    @rhythm.forecast is some(used) and @rhythm.chooser.contest.tempo == used.period
-  }
-
-  claim if succeeds {
-    is_on_forecast(@config, @position(), @rhythm.forecast, result.event)
-  }
-
-  claim if succeeds and @hop_start != old @hop_start and @announcer.pulse.is_on() {
-    @rhythm.forecast is not none and every position: Int {
-      if (old @announcer.pulse).is_on()
-          and (old @announcer).owes(@config, @position(), @rhythm.forecast, position) {
-        result.event is some(:beat(beat)) and beat.position == position
-      }
-    }
-  }
-
-  // They're only held back within 3 s of a hint's quick start, for a longer warning than it had.
-  claim if @hop_start != old @hop_start and @rhythm.forecast is some(used) and used.is_held_back {
-    @rhythm.quick_start.may_hold_back(@config.hops_in(@config.lead_ms))
-  }
-
-  claim if not (old self).has_begun() and @has_begun() {
-    not @rhythm.quick_start.was_made()
-      or (@hinted is not none
-        and @rhythm.quick_start.was_just_made(@config.hops_in(@config.lead_ms)))
-  }
-
-  claim if (old self).has_begun() and @has_begun() {
-    @rhythm.quick_start.carries_on(old @rhythm.quick_start, Int(@hop_start != old @hop_start))
-  }
-
-  // No beat falls between even hits, unless they're a half-time passage.
-  claim if succeeds
-      and result.event is some(:beat(beat))
-      and @rhythm.chooser.contest.tempo is some(period) {
-    if @rhythm.evidence.hits.even() is some(hits) and hits.gaps >= 6 {
-      is_near_hit(@config, @position(), hits, beat.position)
-        or (old @announcer.pulse).is_half_time(period, hits)
-    }
-  }
-
-  // Each beat is remembered until it has come, or has been made void.
-  claim if succeeds and result.event is some(:beat(beat)) {
-    @rhythm.chooser.contest.tempo is some(period)
-      and @announcer.standing.beats[0] == Placed { position: beat.position, period }
-  }
-
-  claim every age in 0..most_standing {
-    if @announcer.pulse.is_on()
-        and old @announcer.standing.beats[age] is some(beat)
-        and beat.position >= @hop_start {
-      @announcer.standing.beats.has(beat)
-    }
-  }
-
-  // None is left standing in the gap after the seventh even hit or a later one, whatever its
-  // warning.
-  claim every age in 0..most_standing {
-    if @hop_start != old @hop_start
-        and @announcer.standing.beats[age] is some(beat)
-        and @rhythm.evidence.hits.even() is some(hits)
-        and @rhythm.chooser.contest.tempo is some(period) {
-      hits.gaps < 6
-        or not is_in_gap(@config, @hop_start, hits, beat.position)
-        or (hits.gaps + 1 < 20 and (hits.are_half_of(period) or hits.are_half_of(beat.period)))
-    }
-  }
-
-  // A tempo only counts as one that the beats had if the player had a pulse at it.
-  claim @announcer.pulse.is_on()
-    or @announcer.pulse.last_tempo is none
-    or @announcer.pulse.last_tempo == old @announcer.pulse.last_tempo
-
-  // A break is timed from the loss of the pulse, a hop at a time.
-  claim @is_in_silence()
-    or @announcer.pulse.hops_lost
-      == if @hop_start == old @hop_start {
-        old @announcer.pulse.hops_lost
-      } else if @announcer.pulse.is_on() {
-        0
-      } else {
-        min(old @announcer.pulse.hops_lost + 1, @config.hops_in(10_000))
-      }
-
-  // After 10 s of that, the old tempo isn't found again from even hits at half its speed.
-  claim if succeeds
-      and result.event is some(:found(_))
-      and old @announcer.pulse.hops_lost >= @config.hops_in(10_000) {
-    if @rhythm.evidence.hits.even() is some(hits) and (hits.come_first or hits.gaps >= 2) {
-      @rhythm.chooser.contest.tempo is some(period)
-        and not (old @announcer.pulse).is_halved(period, hits)
-    }
-  }
-
-  // The first tempo is no faster than even hits that are all that's been heard.
-  claim if succeeds and result.event is some(:found(_)) and not (old self).has_begun() {
-    if @rhythm.evidence.hits.even() is some(hits) and hits.come_first {
-      @rhythm.chooser.contest.tempo is some(period) and 25 * period >= 24 * hits.period
-    }
-  }
+  // No beat stands between even hits, unless they're a half-time passage.
+  claim if succeeds { begins_no_faster_than_hits(old self, self, result.event) }
+  claim if succeeds { places_beat_near_hit(old self, self, result.event) }
+  claim leaves_no_beat_in_gap(old self, self)
+  claim if succeeds { remembers_new_beat(self, result.event) }
+  claim keeps_waiting_beats(old self, self)
+  claim if succeeds { bars_passage_after_break(old self, self, result.event) }
+  claim times_breaks(old self, self)
 
   hop_end = Position.of(@hop_start + @config.hop_frames()) else fail :out_of_range
   room = @config.hop_samples() - @samples_in_hop

@@ -6,7 +6,7 @@ import ./hits { EvenHits }
 import ./pulse { Pulse, finding_confidence, losing_confidence }
 import ./rhythm { Forecast }
 import ./settings { Config }
-import ./standing { Placed, Standing }
+import ./standing { Placed, Standing, most_standing }
 import ./units { ticks_per_hop }
 
 // A stream at the highest rate would take 190,000 years to get this far.
@@ -153,16 +153,31 @@ pub fn Announcer.announce(
   // needs seven even hits, or a jump in tempo during fewer.
   spec is_confident = latest is some(used)
     and used.confidence >= if old @pulse.is_on() { 0.12 } else { 0.25 }
+  spec has_jumped = latest is some(used)
+    and old @pulse.last_tempo is some(last)
+    and 25 * (used.period - last).abs() > last
 
   claim if @pulse.is_on() { is_confident }
   claim if is_confident and not @pulse.is_on() {
-    old @pulse.is_on()
-      and even is some(hits)
-      and (hits.gaps >= 6 or latest?.period != old @pulse.last_tempo)
+    old @pulse.is_on() and even is some(hits) and (hits.gaps >= 6 or has_jumped)
   }
 
   claim if result is some(:beat(beat)) {
     latest is some(used) and identical(beat.confidence, used.confidence)
+  }
+
+  // A hop with no pulse counts toward a long break.
+  claim @pulse.is_on() or @pulse.hops_lost == min(old @pulse.hops_lost + 1, @pulse.long_break_hops)
+
+  // While the pulse lasts, the waiting beats only move up for a new one, and they stay spaced out.
+  spec added = Int(result is some(:beat(_)))
+
+  claim every age in added..most_standing {
+    if @pulse.is_on() { @standing.beats[age] == (old @standing.beats)[age - added] }
+  }
+
+  claim if (old @standing).trails(old @last_beat, config.sample_rate) {
+    @standing.trails(@last_beat, config.sample_rate)
   }
 
   had_pulse = @pulse.is_on()

@@ -1,7 +1,7 @@
 // Turns a stream of onsets into a forecast of the beats.
 
 import ./chooser { Chooser }
-import ./contest { is_fair_change }
+import ./contest { Contest, is_fair_change }
 import ./evidence { Confidence, Evidence }
 import ./hits { EvenHits }
 import ./judge { Judge }
@@ -43,6 +43,18 @@ pub spec fn Forecast.lands_on(self, hits: EvenHits) -> Bool {
   4 * hits.ticks_from_hit(@period - Int(@since_beat)) <= hits.period and hits.divide(@period)
 }
 
+pub spec fn Rhythm.contest(self) -> Contest { @chooser.contest }
+
+// Returns the tempo that's in use, once one has been chosen.
+pub spec fn Rhythm.tempo(self) -> Period? { @contest().tempo }
+
+pub spec fn Rhythm.even_hits(self) -> EvenHits? { @evidence.hits.even() }
+
+// Whether it guesses at just the periods from one of these to the other.
+pub spec fn Rhythm.guesses_between(self, shortest: Int, longest: Int) -> Bool {
+  @evidence.guesses.shortest == shortest and @evidence.guesses.longest == longest
+}
+
 pub fn Rhythm.new(config: Config) -> Rhythm {
   Rhythm {
     evidence: Evidence.new(config),
@@ -61,17 +73,17 @@ pub fn Rhythm.follow(
   lead_hops: u8,
   hint: Period? = none,
 ) -> Forecast? {
-  claim if pulse.has_begun() {
-    is_fair_change(old @chooser.contest, @chooser.contest, @chooser.contest.takeover_hops)
-  }
-
-  claim @chooser.contest.takeover_hops == old @chooser.contest.takeover_hops
-  claim @chooser.contest.leaders.size == old @chooser.contest.leaders.size + 1
-  claim if result is some(forecast) {
-    @chooser.contest.tempo == forecast.period and forecast.is_recent()
-  }
-
   claim identical(@forecast, result)
+  claim if result is some(forecast) { @tempo() == forecast.period and forecast.is_recent() }
+
+  // The contest sees one more leader, and once beats have begun, only its rule changes the tempo.
+  claim @contest().leaders.size == (old self).contest().leaders.size + 1
+  claim @contest().takeover_hops == (old self).contest().takeover_hops
+  claim if pulse.has_begun() {
+    is_fair_change((old self).contest(), @contest(), @contest().takeover_hops)
+  }
+
+  // A quick start takes a hint and comes before the beats, and nothing else holds them back.
   claim if pulse.has_begun() {
     @quick_start.carries_on(old @quick_start, 1)
   } else {
@@ -82,22 +94,21 @@ pub fn Rhythm.follow(
     @quick_start.may_hold_back(lead_hops)
   }
 
-  claim if result is some(forecast) and @evidence.hits.even() is some(hits) and hits.gaps >= 6 {
+  // Its beats land on seven or more even hits, unless those are a half-time passage.
+  claim if result is some(forecast) and @even_hits() is some(hits) and hits.gaps >= 6 {
     forecast.lands_on(hits) or pulse.is_half_time(forecast.period, hits)
   }
 
-  // Otherwise beats could begin at double speed, and the hits then pass for a half-time passage.
-  claim if result is some(forecast)
-      and not pulse.has_begun()
-      and @evidence.hits.even() is some(hits) {
+  // Beats don't begin at double speed, or the hits would then pass for such a passage.
+  claim if result is some(forecast) and @even_hits() is some(hits) and not pulse.has_begun() {
     if hits.come_first { 25 * forecast.period >= 24 * hits.period }
   }
 
-  // So could beats that begin again after a long break.
-  claim if result is some(forecast)
-      and pulse.hops_lost >= pulse.long_break_hops
-      and @evidence.hits.even() is some(hits) {
-    if hits.come_first or hits.gaps >= 2 { not pulse.is_halved(forecast.period, hits) }
+  // Nor do they begin again at double speed after a long break.
+  claim if result is some(forecast) and @even_hits() is some(hits) {
+    if pulse.hops_lost >= pulse.long_break_hops and (hits.come_first or hits.gaps >= 2) {
+      not pulse.is_halved(forecast.period, hits)
+    }
   }
 
   @forecast = proof_only(none)
