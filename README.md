@@ -1,27 +1,83 @@
 # Live Beat Predictor
 
-A library for C++ music players. You push decoded samples, and it announces each beat slightly before
-it happens, with a confidence, so that an animation can land on it. It also says when it finds or
-loses the pulse. Playback and drawing stay with the player.
+This library lets a C++ music player move its artwork in time with the song. You push decoded samples,
+and it announces each beat slightly before it happens, so that an animation can land on it. It also says
+when it finds or loses the pulse, which is the music's steady beat, so that the artwork can settle down
+when the rhythm stops. Playback and drawing stay with the player.
 
-## Build it and run the demo
+The order, spacing and warning of its beats are [proved](#whats-proved) for all sound, and so is that it
+can't crash, hang or allocate as it listens. That it hears music rightly is
+[only tested](#whats-only-tested). **It has only been tried on synthesized music.** Listen to it on real
+songs before you ship.
 
-    stet release beats.stet --lib c -o dist/c
-    c++ -std=c++17 -O2 -Idist/c hosts/cpp/demo.cpp dist/c/libbeats.a -pthread -o dist/demo
-    dist/demo
+## A first program
+This pushes five seconds of clicks, and prints each beat as it's announced.
 
-The demo plays itself a drum loop, with a seek and a silence, and begins:
+```cpp
+#include <cstdio>
+#include <vector>
 
-       3.50 s  found the pulse, 120 BPM
-       3.89 s  beat at 4.003 s, confidence 0.83
-       4.39 s  beat at 4.503 s, confidence 0.85
+#include "beat_predictor.hpp"
 
-To try a song, decode it to raw 32-bit floats, and give the sample rate and the number of channels:
-`dist/demo 44100 2 < song.f32`. To hint at its tempo, add that: `dist/demo 44100 2 117.5 < song.f32`.
-`sh test/hosts.sh` builds and runs the C++ tests.
+int main() {
+  // Five seconds of mono sound, with a click every half second.
+  const int rate = 44100;
+  std::vector<float> samples(5 * rate);
+  for (std::size_t at = 0; at < samples.size(); at += rate / 2) samples[at] = 0.5f;
 
-## Use it
-Put hosts/cpp and dist/c on the include path, and link with dist/c/libbeats.a.
+  beats::Predictor predictor(beats::default_settings(rate, 1));
+  predictor.push(samples.data(), samples.size(), [&](const beats::Event& event) {
+    if (auto* beat = std::get_if<beats::Beat>(&event)) {
+      std::printf("beat at %.2f s, %.0f BPM\n", double(beat->position) / rate, beat->bpm);
+    }
+  });
+}
+```
+
+Save it as first.cpp in this folder. Then build the library and the program, and run it:
+
+```sh
+stet build --lib c beats.stet -o dist/c
+c++ -std=c++17 -O2 -Ihosts/cpp -Idist/c first.cpp dist/c/libbeats.a -pthread -o dist/first
+dist/first
+```
+
+The library listens for 3.5 s before it's sure of the pulse, so the program prints:
+
+```text
+beat at 4.00 s, 120 BPM
+beat at 4.50 s, 120 BPM
+beat at 5.00 s, 120 BPM
+```
+
+For the library that you ship, run `stet release` in place of `stet build`. That takes a few minutes,
+since it first proves the claims and runs the tests.
+
+## Events and settings
+A position counts frames (one sample for each channel) from the start of the song. There are three kinds
+of event. `Found` and `Lost` are called notices, and a beat that a `Lost` tells you to drop is void.
+
+| Event | It has | It means |
+|-|-|-|
+| `Found` | position, bpm | Beats will follow. |
+| `Beat` | position, bpm, confidence from 0 to 1 | A beat is coming at that position. |
+| `Lost` | position, reason (`no_rhythm`, `silence` or `seek`) | Drop the beats after that position, and settle down. |
+
+To choose a setting, edit what `default_settings` returns. One that's out of range makes the
+constructor throw `std::invalid_argument`. Only `lead_ms` can be changed afterwards.
+
+| Setting | Default | Range | What it is |
+|-|-|-|-|
+| `sample_rate` | | 8,000 to 768,000 | Frames a second |
+| `channels` | | 1 to 32 | |
+| `slowest_bpm`, `fastest_bpm` | 60, 200 | 30 to 300 | The allowed tempos |
+| `lead_ms` | 100 | 0 to 2,000 | The least warning of a beat, counted from `position()` as it's announced |
+| `takeover_ms` | 3,000 | from 0 | How long a rival tempo has to lead |
+| `silence_ms` | 1,500 | from 1 | How long a silence (below -60 dB) has to last to stop the beats |
+
+## In a player
+This class queues the beats until playback reaches them. It also handles seeks, and gives the tempo in a
+song's tag as a [hint](#tempo-hints).
 
 ```cpp
 #include <deque>
@@ -98,32 +154,28 @@ class Artwork {
 };
 ```
 
+**Drop all waiting beats whenever you seek,** since a seek only gives a `Lost` if there's a pulse to
+lose. Events come on the thread that pushes. A Predictor, like this Artwork, is for one thread at a
+time, so if you draw on another, pass the events and your seeks over in one queue.
+
 A song's hint is its own tag, if that's an allowed tempo, and any other song starts with none. A seek
 within such a song hands back the tempo that was last reported for it. **That can be wrong:** a seek
 out of a half-time intro leaves the rest of the song at half speed.
 
-A position counts frames (one sample for each channel) from the start of the song. Events come on
-the thread that pushes. A Predictor, like this Artwork, is for one thread at a time, so if you draw
-on another, pass the events and your seeks over in one queue. **Drop all waiting beats whenever you
-seek,** since a seek only gives a `Lost` if there's a pulse to lose.
+## Trying a song
+Once the library is built, you can build and run the demo:
 
-| Event | It has | It means |
-|-|-|-|
-| `Found` | position, bpm | Beats will follow. |
-| `Beat` | position, bpm, confidence from 0 to 1 | A beat is coming at that position. |
-| `Lost` | position, reason (`no_rhythm`, `silence` or `seek`) | Drop the beats after that position, and settle down. |
+    c++ -std=c++17 -O2 -Idist/c hosts/cpp/demo.cpp dist/c/libbeats.a -pthread -o dist/demo
+    dist/demo
 
-To choose a setting, edit what `default_settings` returns. One that's out of range makes the
-constructor throw `std::invalid_argument`. Only `lead_ms` can be changed afterwards.
+The demo plays itself a drum loop, with a seek and a silence, and begins:
 
-| Setting | Default | Range | What it is |
-|-|-|-|-|
-| `sample_rate` | | 8,000 to 768,000 | Frames a second |
-| `channels` | | 1 to 32 | |
-| `slowest_bpm`, `fastest_bpm` | 60, 200 | 30 to 300 | The allowed tempos |
-| `lead_ms` | 100 | 0 to 2,000 | The least warning of a beat, counted from `position()` as it's announced |
-| `takeover_ms` | 3,000 | from 0 | How long a rival tempo has to lead |
-| `silence_ms` | 1,500 | from 1 | How long a silence (below -60 dB) has to last to stop the beats |
+       3.50 s  found the pulse, 120 BPM
+       3.89 s  beat at 4.003 s, confidence 0.83
+       4.39 s  beat at 4.503 s, confidence 0.85
+
+To try a song, decode it to raw 32-bit floats, and give the sample rate and the number of channels:
+`dist/demo 44100 2 < song.f32`. To hint at its tempo, add that: `dist/demo 44100 2 117.5 < song.f32`.
 
 ## Changing the warning
 Call `set_lead_ms(lead_ms)` between any two pushes. Every beat that's announced afterwards has the new
@@ -236,8 +288,6 @@ music's if it's within 30 ms.
 - A song at just `fastest_bpm` misses a beat now and then, since beats can't come any closer to catch
   up. So leave some room.
 - An hour of CD audio took about 10 s of one core. A Predictor is 36 KB, and has no other memory.
-
-**It has only been tried on synthesized music.** Listen to it on real songs before you ship.
 
 ## How it works
 | In core/ | Its job, every 10 ms |

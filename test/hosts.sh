@@ -2,16 +2,29 @@
 # Builds the library for C++, and runs the C++ tests and the demo. It runs in the package's folder.
 set -eu
 
-stet build --lib c beats.stet -o dist/c
+build='stet build --lib c beats.stet -o dist/c'
+$build
 
 compile() {
   c++ -std=c++17 -O2 -Wall -Wextra -Werror -Idist -Idist/c -Ihosts/cpp \
     "hosts/cpp/$1.cpp" dist/c/libbeats.a -pthread -o "dist/$1"
 }
 
-# Players copy the README's example, so the tests try it just as it's printed.
-sed -n '/^```cpp$/,/^```$/p' README.md | sed '/^```/d' > dist/readme_example.hpp
+# Players copy the README's examples, so they're tried just as they're printed. This prints the block
+# that's in language $1 and has number $2 among those.
+readme_block() {
+  awk -v fence="\`\`\`$1" -v wanted="$2" \
+    '/^```/ { inside = $0 == fence && ++seen == wanted; next } inside' README.md
+}
 
+# The first program's commands are run too, but for the one that has built the library already.
+readme_block cpp 1 > dist/first.cpp
+readme_block sh 1 | grep -vxF "$build" | sed 's| first.cpp | dist/first.cpp |' > dist/first.sh
+sh -e dist/first.sh > dist/first.txt
+readme_block text 1 | diff - dist/first.txt
+test -s dist/first.txt
+
+readme_block cpp 2 > dist/readme_example.hpp
 compile tests
 dist/tests
 
