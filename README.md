@@ -177,6 +177,84 @@ The demo plays itself a drum loop, with a seek and a silence, and begins:
 To try a song, decode it to raw 32-bit floats, and give the sample rate and the number of channels:
 `dist/demo 44100 2 < song.f32`. To hint at its tempo, add that: `dist/demo 44100 2 117.5 < song.f32`.
 
+## What to expect
+A hit is a sudden rise in the sound, such as a drum stroke or the start of a note. An even pulse is a row
+of evenly spaced hits with nothing between them, and an offbeat is halfway between two beats.
+
+### In every player
+- With no hint, a clear beat is found about 3.5 s after the start or a seek, and a faint one can take
+  10 s or more.
+- If the rhythm stops but the sound goes on, confidence falls, and the pulse is lost within about 3 s.
+- After a sudden change of tempo, the pulse is usually lost, and found at the new one 7 to 9 s later.
+  If the new one is an even pulse, the old beats stop falling between its hits at the seventh, whatever
+  the warning. That can take a `Lost`, even for a small change, and it may come only just before a
+  beat that it makes void. With a long warning, the gap until the next beat is then about as long.
+- The notices can flicker at a change of tempo, with several of `Lost` and `Found` in a second.
+- A slow song with busy cymbals may be followed at double speed, and a very fast one with strong
+  accents at half. Give a hint or narrow the allowed tempos to settle that.
+- **Where the beat lies is a guess, and the louder hits win.** If those halfway between the beats are
+  steadily half as loud again, the beats are on them by the twenty-fourth. So music whose offbeats are
+  meant to be the louder is followed on its offbeats. Equal hits, or one bar of loud offbeats, move
+  nothing, but for the [limits below](#offbeats-and-syncopation).
+- The longer `lead_ms` is, the further off a beat can be while the tempo drifts. A pulse that speeds
+  up briskly, by 2 BPM a second, can have no beats for long, or misplaced ones with a long warning.
+- An hour of CD audio took about 10 s of one core. A Predictor is 36 KB, and has no other memory.
+
+### Half-time and double-time passages
+- A song that drops to half time after its pulse was found resists flipping, and keeps its beats
+  between the hits. So does a next song at half its tempo, unless a seek or a silence comes first.
+  **A half-time passage ends at its twentieth even hit,** which leaves room for eight bars. The pulse
+  is then lost until the slower tempo has led for `takeover_ms`. There's no such limit if something
+  is played between the hits, or if they're slower than is allowed. **A hit that's left out or added
+  starts the count again,** so a calm song with a rest every few bars can stay at double speed. If that
+  happens while the slower tempo waits, the old one can come back for another passage, even after a
+  long break.
+- **Once the pulse has been lost for 10 s, nothing is a half-time passage of the old tempo.** Even
+  hits at half of it get no beats until their own tempo has led for `takeover_ms`.
+- A double-time passage has no end. Clicks at 180 BPM after a song at 90 keep a beat on every other one.
+
+### Offbeats and syncopation
+- Heavy syncopation can put the beats on the offbeats, or now and then at 4/3 of the tempo.
+- Among hits that are about as loud, the beats go to those that are much more sudden. So equally loud
+  notes that ring into each other can swap the beats by chance.
+- From about 175 BPM, offbeats that are nearly as loud as the beats can give two thirds of the tempo.
+
+### Slow or sparse music
+- Evenly spaced hits with nothing between them are followed at their own tempo, if it's allowed. Below
+  about 70 BPM it usually waits for the seventh hit, to be sure. If they're slower than is allowed,
+  they may be followed at double speed.
+- A rest or a late hit doesn't double a slow pulse. Beats only begin at double the speed of slow hits
+  once two sounds have come one such beat apart, or if the hits are slower than is allowed. So a sparse
+  song that never plays two may be followed at half speed, even with a hint. Loosely timed hits within
+  about 2 BPM of `slowest_bpm` can be taken for either allowed or too slow.
+- Uneven slow hits don't hold back the tempo that the beats last had, until a seek or a sustained
+  silence has it forgotten.
+- A faint sound between slow hits counts as a hit, so from 60 to about 70 BPM the beats can be at
+  double speed. A rumble at -30 dB is enough, and so is a low note that's cut off over other sound.
+  Hiss can pass for a hit too.
+- Fast music that opens by playing only every other beat is just like a slow pulse. It waits for its
+  first hit in between, or is found at the slow tempo. The same goes after 10 s with no pulse.
+
+### Held notes, hiss and faint playing
+- A pulse is never found when nothing has been played for more than two of its beats. Rises that are
+  far fainter than the last few seconds' don't count, so after a sudden drop of 20 dB or more, it can
+  take a few seconds longer to come back.
+- Hiss can pass for playing if it's about as loud as the hits were. Softer hiss can too, after a few
+  very fast notes that ring into each other.
+- A close chord whose root is under about 85 Hz throbs, and that can pass for a pulse, with a
+  confidence of up to about 0.6. A held note on two detuned voices throbs too, and can get a pulse.
+- Repeats of one pitch at one level need a rest of 80 ms between them, to be sure of being found in
+  time. A 440 Hz tone at 120 BPM is still in time with 70 ms, is found after 6 to 8 s with 60 or
+  50 ms, and is never found with 40 ms.
+
+### The ends of the allowed tempos
+- A song at just `fastest_bpm` misses a beat now and then, since beats can't come any closer to catch
+  up. So leave some room.
+- A song outside a narrow range of tempos can be followed at two thirds of its speed, with half its
+  beats between the hits. With 100 to 140 allowed, clicks at 150 BPM are followed at 100.
+- Below 40 BPM, set `silence_ms` above the slowest beat. By default each gap is a sustained silence,
+  and there are no beats.
+
 ## Changing the warning
 Call `set_lead_ms(lead_ms)` between any two pushes. Every beat that's announced afterwards has the new
 warning. The call gives no event and doesn't allocate, and the pulse, its tempo, a rival's wait and any
@@ -229,79 +307,6 @@ music's if it's within 30 ms.
 - **If a hint has a slow song followed at double speed,** and the sounds between its beats then stop,
   that's a half-time passage, since the beats had that tempo and the sound bore it out. So beats fall
   between the hits up to the twentieth, where with no hint there would be none.
-
-## What to expect
-- With no hint, a clear beat is found about 3.5 s after the start or a seek, and a faint one can take
-  10 s or more.
-- Evenly spaced hits with nothing between them are followed at their own tempo, if it's allowed. Below
-  about 70 BPM it usually waits for the seventh hit, to be sure. If they're slower than is allowed,
-  they may be followed at double speed.
-- A rest or a late hit doesn't double a slow pulse. Beats only begin at double the speed of slow hits
-  once two sounds have come one such beat apart, or if the hits are slower than is allowed. So a sparse
-  song that never plays two may be followed at half speed, even with a hint. Loosely timed hits within
-  about 2 BPM of `slowest_bpm` can be taken for either allowed or too slow. None of this holds back the
-  tempo that the beats last had, until a seek or a sustained silence.
-- Below 40 BPM, set `silence_ms` above the slowest beat. By default each gap is a sustained silence,
-  and there are no beats.
-- A faint sound between slow hits counts as a hit, so from 60 to about 70 BPM the beats can be at
-  double speed. A rumble at -30 dB is enough, and so is a low note that's cut off over other sound.
-- Fast music that opens by playing only every other beat is just like a slow pulse. It waits for its
-  first hit in between, or is found at the slow tempo. The same goes after 10 s with no pulse.
-- Repeats of one pitch at one level need a rest of 80 ms between them, to be sure of being found in
-  time. A 440 Hz tone at 120 BPM is still in time with 70 ms, is found after 6 to 8 s with 60 or
-  50 ms, and is never found with 40 ms.
-- A song that drops to half time after its pulse was found resists flipping, and keeps its beats
-  between the hits. So does a next song at half its tempo, unless a seek or a silence comes first.
-  **A half-time passage ends at its twentieth even hit,** which leaves room for eight bars. The pulse
-  is then lost until the slower tempo has led for `takeover_ms`. There's no such limit if something
-  is played between the hits, or if they're slower than is allowed. **A hit that's left out or added
-  starts the count again,** so a calm song with a rest every few bars can stay at double speed. If that
-  happens while the slower tempo waits, the old one can come back for another passage, even after a
-  long break.
-- A double-time passage has no end. Clicks at 180 BPM after a song at 90 keep a beat on every other one.
-- **Once the pulse has been lost for 10 s, nothing is a half-time passage of the old tempo.** Even
-  hits at half of it get no beats until their own tempo has led for `takeover_ms`.
-- If the rhythm stops but the sound goes on, confidence falls, and the pulse is lost within about 3 s.
-  But a close chord whose root is under about 85 Hz throbs, and that can pass for a pulse, with a
-  confidence of up to about 0.6. A held note on two detuned voices throbs too, and can get a pulse.
-- A pulse is never found when nothing has been played for more than two of its beats. Rises that are
-  far fainter than the last few seconds' don't count, so after a sudden drop of 20 dB or more, it can
-  take a few seconds longer to come back. Hiss that's about as loud as the hits were can still count.
-- The longer `lead_ms` is, the further off a beat can be while the tempo drifts. A pulse that speeds
-  up briskly, by 2 BPM a second, can have no beats for long, or misplaced ones with a long warning.
-- After a sudden change of tempo, the pulse is usually lost, and found at the new one 7 to 9 s later.
-  If the new one is an even pulse, the old beats stop falling between its hits at the seventh, whatever
-  the warning. That can take a `Lost`, even for a small change, and it may come only just before a
-  beat that it makes void. With a long warning, the gap until the next beat is then about as long.
-- The notices can flicker at a change of tempo, with several of `Lost` and `Found` in a second.
-- **Where the beat lies is a guess, and the louder hits win.** If those halfway between the beats are
-  steadily half as loud again, the beats are on them by the twenty-fourth. So music whose offbeats are
-  meant to be the louder is followed on its offbeats. Equal hits, or one bar of loud offbeats, move
-  nothing. But among hits that are about as loud, the beats go to those that are much more sudden, and
-  with notes that ring on into each other that can be chance.
-- A slow song with busy cymbals may be followed at double speed, and a very fast one with strong
-  accents at half. Give a hint or narrow the allowed tempos to settle that. Heavy syncopation can put
-  the beats on the offbeats, or now and then at 4/3 of the tempo. From about 175 BPM, offbeats that are
-  nearly as loud as the beats can put them at 2/3 of it.
-- A song outside a narrow range of tempos can be followed at two thirds of its speed, with half its
-  beats between the hits. With 100 to 140 allowed, clicks at 150 BPM are followed at 100.
-- A song at just `fastest_bpm` misses a beat now and then, since beats can't come any closer to catch
-  up. So leave some room.
-- An hour of CD audio took about 10 s of one core. A Predictor is 36 KB, and has no other memory.
-
-## How it works
-| In core/ | Its job, every 10 ms |
-|-|-|
-| onsets | Measures sudden rises of energy in four frequency bands |
-| history, guesses | Score each allowed tempo by how well the rises repeat at it, with a handicap for half and double the current speed |
-| hits | Notices an even pulse with nothing between its hits, or hits that are slow, and rules out the guesses that don't suit them |
-| contest | Lets the leading guess take over once it has led for long enough |
-| phase, rhythm | Find where the beats fall, and how confident to be |
-| accents | Moves the beats onto offbeats that are steadily louder, and keeps them off the rest |
-| activity | Notices whether anything is still being played, which it takes to find a pulse |
-| silence | Notices a sustained silence |
-| announcer | Turns the forecast into events that are in order, spaced and early enough |
-| standing | Remembers the beats that are still to come, and has the pulse lost if one would be between even hits |
 
 ## What's proved
 These hold for all samples, settings, hints, changes of warning and block sizes.
@@ -366,25 +371,59 @@ judging whether fewer than seven are even, and whether they're all that's been h
   panics or allocates. But the C++ wrapper throws when a value is refused, and throwing allocates.
 
 ## What's only tested
-- That it finds a pulse at all, in any one of the four frequency bands, and that noise and a held note
-  have none.
-- That no pulse is found more than two beats after the rhythm has stopped.
-- That its beats land on the music's (within 15 ms, on the tests' drum patterns).
-- That an even pulse is found at its own tempo, and in time, with a beat on each hit and none between.
-  That's tried on drawn tempos, sounds, openings, breaks and changes of tempo.
-- That a rest, or a hit that's out of time, doesn't have a slow pulse found at double speed.
-- That no beat stands between the hits as they were really played, from the seventh on, with any warning.
-- That a `Lost` makes void any beats that were announced past the end of a half-time passage, even if
-  the warning has changed since, and that shorter passages keep their beats.
-- That no allowed `lead_ms` puts beats between the hits of a pulse that speeds up by 1 BPM a second.
-- The confidence, the handicap on half and double speed, and that a rival does take over.
-- That the first `Found` doesn't wait for `takeover_ms`.
-- That a hint gives a quick start and settles half or double speed, and that a wrong one costs at most 1 s.
-- That no hint finds a pulse in noise, a held note or a silence that isn't yet sustained, keeps a pulse
+These were tried on synthesized sound, and they have the limits that are given above.
+
+**Finding the pulse**
+- A pulse is found in any one of the four frequency bands, and noise and a held note have none.
+- No pulse is found more than two beats after the rhythm has stopped.
+- An even pulse is found at its own tempo, and in time, with a beat on each hit and none between.
+  That's tried on random tempos, sounds, starts, breaks and changes of tempo.
+- A rest, or a hit that's out of time, doesn't have a slow pulse found at double speed.
+- The first `Found` doesn't wait for `takeover_ms`.
+
+**Following it**
+- The beats land on the music's (within 15 ms, on the tests' drum patterns).
+- The confidence is high for a steady rhythm, and falls when that stops.
+- Half and double speed have a handicap, and a rival that leads for long enough does take over.
+- No beat stands between even hits as they were really played, from the seventh on, with any warning.
+- A `Lost` makes void any beats that were announced past the end of a half-time passage, even if the
+  warning has changed since. Shorter passages keep their beats.
+- No allowed `lead_ms` puts beats between the hits of a pulse that speeds up by 1 BPM a second.
+- Beats move onto louder offbeats in time, and not for equal ones or for one loud bar.
+
+**Hints and the warning**
+- A hint gives a quick start and settles half or double speed, and a wrong one costs at most 1 s.
+- No hint finds a pulse in noise, a held note or a silence that isn't yet sustained, keeps a pulse
   going, or starts a half-time passage.
-- That beats move onto louder offbeats in time, and not for equal ones or for one loud bar.
-- That the events of eleven long streams that were followed rightly stay just as they were.
-- That a change of warning doesn't lose a steady pulse, repeat a beat, or put beats between the hits
-  of an even pulse, even just after a quick start.
-- That block sizes make no difference, and that a seek's position only shifts the events after it.
-- The C++ wrapper, including that it doesn't allocate, the demo, and the example above.
+- A change of warning doesn't lose a steady pulse, repeat a beat, or put beats between the hits of an
+  even pulse, even just after a quick start.
+
+**The stream and the C++ code**
+- Block sizes make no difference, and a seek's position only shifts the events after it.
+- A sample that's NaN or infinite gives the same events as a zero.
+- Eleven long streams that are followed rightly give just the events that were recorded for them.
+- The C++ wrapper passes calls and events on, and doesn't allocate. The demo and both examples above
+  work as shown.
+
+## How it works
+beats.stet takes the samples, and runs these parts after every 10 ms of sound. The onsets become a
+forecast of the beats, and the forecast becomes events.
+
+| In core/ | Its job |
+|-|-|
+| silence | Notices a sustained silence |
+| onsets | Measures sudden rises of energy in four frequency bands |
+| **rhythm** | Makes the forecast, by running the next five in turn |
+| evidence | Keeps the latest rises (history), each tempo's score (guesses), the gaps between hits (hits) and whether anything is being played (activity), and measures the confidence |
+| judge | Says which tempos suit the hits, and whether the beats are in step with them |
+| quick_start | Lets the beats begin from a few rises at the hinted tempo (runs) |
+| chooser | Picks the leading guess and weighs the hint, and has a rival wait its time (contest) |
+| placement | Finds where the beats fall (phase), and moves them onto louder offbeats (accents) |
+| **announcer** | Turns the forecast into events that are in order, spaced and early enough, with the next two |
+| pulse | Keeps whether the player has a pulse, its last tempo, and how long it's been lost |
+| standing | Remembers the beats that are still to come, and says when they have to be taken back |
+
+rules.stet spells out what's proved of taking samples, and NOTES.md has the rules that must always hold.
+The tests in tests/ play whole songs, with a file for each rule or feature. To check a change, run
+`stet prove --thorough`, and then `stet test --thorough --scripts`. `sh test/hosts.sh` builds and runs
+just the C++ tests.
