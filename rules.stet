@@ -111,8 +111,7 @@ spec fn holds_back_briefly(before: Predictor, after: Predictor) -> Bool {
   not is_held_back or after.rhythm.quick_start.may_hold_back(after.lead_hops())
 }
 
-// A quick start is only made as the beats begin, and only with a hint. From then on it just gets
-// older.
+// A quick start takes a hint, and is only made as the beats begin. From then on it just gets older.
 spec fn starts_quickly_once(before: Predictor, after: Predictor) -> Bool {
   if not after.pulse().has_begun() { return true }
   start = after.rhythm.quick_start

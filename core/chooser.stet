@@ -1,5 +1,4 @@
-// Chooses the tempo. It picks the guess that leads the contest in each hop, and gives a hint its
-// say.
+// Chooses the tempo. It picks the contest's leader in each hop, and gives a hint its say.
 
 import ./contest { Contest, is_fair_change }
 import ./judge { Judge }

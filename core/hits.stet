@@ -1,5 +1,5 @@
-// Notices when the latest hits are evenly spaced with nothing between them, or too slow for a
-// tempo.
+// Notices when the latest hits are evenly spaced with nothing between them, and when a tempo would
+// double their speed.
 
 import ./settings { Config }
 import ./units { Period, is_same_tempo, max_period, ticks_per_hop }

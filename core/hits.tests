@@ -98,7 +98,7 @@ test "the middle half of a gap has hits on either side" {
   expect not even.miss(each(-10, 10, 50, 70) * ticks_per_hop, :as_measured)
 }
 
-test "slow hits are too slow for double their tempo, through a rest or a late one" {
+test "slow hits are doubled by twice their tempo, through a rest or a late one" {
   gaps: List<Int> = each([100, 100, 200], [100, 100, 104], [100, 130, 70, 100], [100, 70, 30, 100])
   expect after(gaps).are_doubled_by(50 * ticks_per_hop)
   expect not after(gaps).are_doubled_by(100 * ticks_per_hop)
@@ -110,7 +110,7 @@ test "two hits that are a beat apart make the rest fast enough, unless one was t
   expect after([50, 100, 100]).are_doubled_by(period)
 }
 
-test "syncopation, and hits that are slower than is allowed, aren't too slow for the beats" {
+test "syncopation, and hits that are slower than is allowed, aren't doubled by the beats" {
   gaps: List<Int> = each([38, 37, 25, 100, 38, 37], [102, 101, 102], [120, 240, 120])
   expect not after(gaps).are_doubled_by(50 * ticks_per_hop)
 }

@@ -53,8 +53,7 @@ fn Judge.doubles_slow_hits(self, period: Period) -> Bool {
     and not (@evidence.guesses.has_heard(period) and @evidence.is_heard_lately(period))
 }
 
-// Whether the hits are a half-time passage of the beats' tempo. Only that has beats between its
-// hits.
+// Whether the hits are a half-time passage of the beats' tempo, and so may have beats between them.
 fn Judge.is_passage(self, hits: EvenHits, period: Period) -> Bool {
   @pulse.last_had(period) and hits.are_passage_of(period)
 }

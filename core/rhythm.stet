@@ -124,6 +124,8 @@ pub fn Rhythm.follow(
   @quick_start.follow(judge, lead_hops)
   hint_effect = @chooser.choose(judge, @quick_start.tempo(@evidence))
   period = try @chooser.contest.tempo
+
+  // The trial goes by the tempo that was chosen, and may end in time for this hop's forecast.
   @quick_start.count_trial(@evidence, period)
   judge.is_on_trial = @quick_start.is_on_trial()
 

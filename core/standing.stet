@@ -58,7 +58,7 @@ pub fn Standing.end_hop(edit self, lead_hops: Size) {
 //
 // The two reasons measure the beats differently. A stray is looked for in the list, but the end of
 // a passage goes by their reach, as NOTES.md says. Going by the list there too would change the
-// events, since the reach can pass the end when no beat does.
+// events, since the reach can pass the end when no beat between the hits does.
 pub fn Standing.must_be_taken_back(
   self,
   config: Config,

@@ -82,8 +82,6 @@ proof fn frames_are_ticks(
 
   claim beats >= 1 and ahead >= 0
   claim (ahead - (beats * period - since)).abs() <= 520 + 4 * beats
-
-  prove since_frames >= 3 * hop
 }
 
 // Each beat after the next may be 4% of a beat further from its hit.

@@ -142,8 +142,7 @@ test "however a rhythm ends, no pulse is found more than two of its beats later"
   }
 }
 
-// README.md gives this limit. Such notes ring into each other, so they rise little more than hiss
-// does.
+// README.md gives this limit. Such notes ring into each other, so their rises are faint.
 test "hiss can pass for playing after a few very fast notes" {
   var song = Song { rng: random.new(300) }
   for beat in 0..4 { song.play_beat(Sound.piano.pattern, beat, 300.0) }
